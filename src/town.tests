@@ -1,0 +1,70 @@
+// The town that the tests drive in. Numbers are metres east and north of Town.
+//
+//                  Estate (3000, 600)        Hill (2000, 2000), on route 8
+//                    |
+//     Town -- Market -- School -+- Clinic -- Church -- Terminus
+//      0       1000      2000  3000  4000      5000      6000
+//
+// Route 46 runs out and back on that one road, and calls at Estate only on the way out. Route 8
+// shares the road as far as School, where it turns north. The ring is a one-way square to the
+// south.
+import ./geo { Point }
+import ./network { DirectionEntry, Network, PathEntry, RouteEntry, RoutesFile }
+
+pub const route_46: Size = 0
+pub const route_8: Size = 1
+pub const ring: Size = 2
+
+pub fn at(east: Int, north: Int = 0) -> Point { Point { east, north } }
+
+// The town is on the equator, where a degree is as long both ways.
+pub fn latitude(point: Point) -> F64 { F64(point.north) / 111_195.0 }
+pub fn longitude(point: Point) -> F64 { 36.0 + F64(point.east) / 111_195.0 }
+
+pub fn direction(name: Str, path: [(Int, Int, Str)]) -> DirectionEntry {
+  entries = path.map(((east, north, stop)) => PathEntry {
+    lat: latitude(at(east, north)),
+    lon: longitude(at(east, north)),
+    stop: if stop == "" { none } else { stop },
+  })
+
+  DirectionEntry { name, path: entries }
+}
+
+pub fn routes_file() -> RoutesFile {
+  trunk: List<(Int, Int, Str)> = [(0, 0, "Town"), (1000, 0, "Market"), (2000, 0, "School")]
+  spur: List<(Int, Int, Str)> = [(3000, 0, ""), (3000, 600, "Estate"), (3000, 0, "")]
+  outskirts: List<(Int, Int, Str)> = [
+    (4000, 0, "Clinic"),
+    (5000, 0, "Church"),
+    (6000, 0, "Terminus"),
+  ]
+  hill: List<(Int, Int, Str)> = [(2000, 2000, "Hill")]
+  square = [
+    (0, -5000, "Depot"),
+    (2000, -5000, "Mill"),
+    (2000, -7000, "Dam"),
+    (0, -7000, "Farm"),
+    (0, -5000, ""),
+  ]
+  RoutesFile {
+    routes: [
+      RouteEntry {
+        name: "46",
+        directions: [
+          direction("out", trunk + spur + outskirts),
+          direction("in", (trunk + outskirts).reversed()),
+        ],
+      },
+      RouteEntry {
+        name: "8",
+        directions: [direction("out", trunk + hill), direction("in", (trunk + hill).reversed())],
+      },
+      RouteEntry { name: "ring", directions: [direction("round", square)] },
+    ],
+  }
+}
+
+pub fn routes() -> Network {
+  Network(routes_file()) catch e { panic("{e.reason}") }
+}
