@@ -22,12 +22,13 @@ fn main() {
     fail config.exit_error(2, "{e.reason}")
   }
 
+  tokens = config.tokens_from_env("TOKENS")
   has_listened = listener.serve(
     options.dispatch.host,
     options.dispatch.port,
     talk.options,
     port => Console.line("listening on {options.dispatch.line_with_port(port)}"),
-    connection => talk.handle_connection(edit connection, routes),
+    connection => talk.handle_connection(edit connection, tokens, routes),
     talk.send_goodbye,
   )
   if not has_listened { tasks.quit(1) }

@@ -1,10 +1,13 @@
 // Handles one dispatcher's connection: it reads each line, parses it, and sends the reply.
 import net
+import server/auth_throttle
+import server/config
 import server/listener
 import ./listings
 import ./network { Network }
 
 const max_line_size = 512
+const sign_in_timeout = 30s
 
 pub const options: listener.Options = listener.Options { idle_timeout: 30m, shutdown_timeout: 4s }
 
@@ -18,7 +21,36 @@ fn parse_command(line: [u8]) -> Command? {
   }
 }
 
-pub fn handle_connection(edit connection: listener.Connection, routes: Network) {
+pub fn handle_connection(
+  edit connection: listener.Connection,
+  tokens: config.Tokens,
+  routes: Network,
+) {
+  if sign_in(edit connection, tokens) { answer_commands(edit connection, routes) }
+}
+
+// The first line has to be `LOGIN token`.
+fn sign_in(edit connection: listener.Connection, tokens: config.Tokens) -> Bool {
+  connection.mark_idle()
+  connection.idle_timeout = sign_in_timeout
+  line = connection.read_line(max_line_size).utf8_lossy()
+  connection.idle_timeout = options.idle_timeout
+  ["LOGIN", token] = line.words().list()[..] else {
+    connection.send("ERR login_first\n")
+    return false
+  }
+
+  outcome = auth_throttle.verify_token_text(connection.socket, token, tokens)
+  connection.send(match outcome {
+    :valid(_) => "OK 0\n"
+    :invalid => "ERR wrong_token\n"
+    :try_later => "ERR try_later\n"
+  })
+
+  outcome is :valid(_)
+}
+
+fn answer_commands(edit connection: listener.Connection, routes: Network) {
   loop {
     connection.mark_idle()  // A shutdown doesn't wait for a connection that is between requests.
     line = connection.read_line(max_line_size)
