@@ -8,6 +8,9 @@
 // Route 46 runs out and back on that one road, and calls at Estate only on the way out. Route 8
 // shares the road as far as School, where it turns north. The ring is a one-way square to the
 // south.
+import codec
+import sha256
+import ./fleet { FleetFile, VehicleEntry }
 import ./geo { Point }
 import ./network { DirectionEntry, Network, PathEntry, RouteEntry, RoutesFile }
 
@@ -67,4 +70,16 @@ pub fn routes_file() -> RoutesFile {
 
 pub fn routes() -> Network {
   Network(routes_file()) catch e { panic("{e.reason}") }
+}
+
+fn key_of(id: Str) -> Text { "the secret key of {id}" }
+
+// KEE may work only route 8, and the others any route.
+pub fn fleet_file() -> FleetFile {
+  vehicles = ["KAA", "KBB", "KCC", "KDD"].map(id => VehicleEntry { id, key: key_of(id) })
+  FleetFile { vehicles: vehicles + [VehicleEntry { id: "KEE", key: key_of("KEE"), routes: ["8"] }] }
+}
+
+pub fn signed(id: Str, message: Str) -> Text {
+  "{id} {message} {codec.hex(sha256.hmac_bytes(key_of(id), "{id} {message}"))}"
 }

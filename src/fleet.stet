@@ -1,0 +1,65 @@
+// The vehicles, and the signed datagrams that their trackers send. Keys don't leave this module.
+import codec
+import json { Json }
+import sha256
+import ./geo { Latitude, Longitude }
+import ./network { BadFile, Network, Word }
+
+pub type TrackerKey = Text where it.size >= 16, "must be at least 16 bytes"
+
+pub data FleetFile is Json { vehicles: List<VehicleEntry> }
+
+// A vehicle with no `routes` may work any of them.
+pub data VehicleEntry { id: Word, key: TrackerKey, routes: List<Word> = [] }
+
+type Vehicle { key: TrackerKey, routes: List<Size> }
+
+pub type Fleet { vehicles: Map<Text, Vehicle> }
+
+pub fn Fleet.new(file: FleetFile, all: Network) -> Fleet fails BadFile {
+  var vehicles = Map<Text, Vehicle>()
+  for VehicleEntry { id, key, routes: names } in file.vehicles {
+    if vehicles.has(id) { fail BadFile { reason: "two vehicles are called {id}" } }
+    var routes = List<Size>()
+    if names.is_empty() { routes = List.filled_by(all.routes.size, at => Size(at)) }
+    for name in names {
+      routes.push_unique(all.find(name)
+        else fail BadFile { reason: "{id}: no route is called {name}" })
+    }
+
+    vehicles[id] = Vehicle { key, routes }
+  }
+
+  Fleet { vehicles }
+}
+
+pub fn Fleet.ids(self) -> List<Text> { @vehicles.keys() }
+
+pub fn Fleet.has(self, id: Str) -> Bool { @vehicles.has(id) }
+
+// What a vehicle has put its signature to, with the routes that it may work, the preferred first.
+pub check Signed { pub vehicle: Text, pub routes: List<Size>, pub message: Text }
+
+// A datagram is `VEHICLE MESSAGE SIGNATURE`. Returns none unless that vehicle's key signed it.
+pub fn Fleet.authenticate(self, datagram: [u8]) -> Signed? {
+  (text, signature) = (try datagram.utf8()).trim_end().cut_last(' ')
+  (id, message) = text.cut(' ')
+  vehicle = try @vehicles.get(id)
+  if not sha256.hmac(vehicle.key, text).matches(try codec.from_hex(try signature)) { return none }
+  Signed { vehicle: id, routes: vehicle.routes, message: try message }
+}
+
+// Seconds since 1970, up to the end of the year 9999.
+pub type UnixTime = Int where 0 <= it <= 253_402_300_799
+
+pub data Report { time: UnixTime, lat: Latitude, lon: Longitude }
+
+// The message is `TIME LATITUDE LONGITUDE`.
+pub fn Signed.report(self) -> Report? {
+  [time, lat, lon] = @message.words().list()[..] else return none
+  Report {
+    time: try UnixTime.of(try time.parse_digits(10)),
+    lat: try Latitude.of(try lat.to_float()),
+    lon: try Longitude.of(try lon.to_float()),
+  }
+}
