@@ -1,35 +1,57 @@
 // The minibus spacing board. README.md describes its files and its protocols.
 import cli
 import net
+import serving
 import settings
 import system
 import tasks
 import server/config
 import server/listener
-import ./network { Network, RoutesFile }
+import server/saved_state
+import ./collector
+import ./fleet { Fleet, FleetFile }
+import ./network { BadFile, Network, RoutesFile }
+import ./state { database }
 import ./talk
 
 data Options is cli.Cli {
-  dispatch: net.Address,  // where dispatchers connect, over TCP
-  routes: cli.File,       // the routes, in JSON
+  positions: net.Address,  // where trackers send positions, over UDP
+  dispatch: net.Address,   // where dispatchers connect, over TCP
+  routes: cli.File,        // the routes, in JSON
+  fleet: cli.File,         // the vehicles and their keys, in JSON
+  data: cli.File,          // the folder that holds the recent positions
 }
 
-// The exit code is 2 for a bad option or file, and 1 for any other failure.
+// The exit code is 2 for a bad option or file, 3 if the data is in use, 4 if it's damaged, and 1
+// for any other failure.
 fn main() {
   system.private_file_modes()  // so that this machine's other users can't read what it saves
   options = cli.read<Options>("spacing-board")
-  routes = Network(settings.json_file<RoutesFile>(options.routes.path())) catch network.BadFile(e) {
-    fail config.exit_error(2, "{e.reason}")
-  }
-
+  routes_file = settings.json_file<RoutesFile>(options.routes.path())
+  fleet_file = settings.json_file<FleetFile>(options.fleet.path())
+  routes = Network(routes_file) catch e { fail config.exit_error(2, "--routes: {e.reason}") }
+  vehicles = Fleet(fleet_file, routes) catch e { fail config.exit_error(2, "--fleet: {e.reason}") }
   tokens = config.tokens_from_env("TOKENS")
-  has_listened = listener.serve(
-    options.dispatch.host,
-    options.dispatch.port,
-    talk.options,
-    port => Console.line("listening on {options.dispatch.line_with_port(port)}"),
-    connection => talk.handle_connection(edit connection, tokens, routes),
-    talk.send_goodbye,
+  with saved_state.Store = database.open_in(options.data.path(), saved_state.Options {}) {
+    database.upkeep().run(() => serve(options, tokens, routes, vehicles))
+  }
+}
+
+// The listener ends at SIGTERM, and the collector with it.
+fn serve(options: Options, tokens: config.Tokens, routes: Network, vehicles: Fleet) {
+  _serving = serving.begin()
+  socket = net.listen_udp(options.positions.host, options.positions.port)
+  has_listened = tasks.cancel_when(
+    () => listener.serve(
+      options.dispatch.host,
+      options.dispatch.port,
+      talk.options,
+      port => Console.line("listening on {options.dispatch.line_with_port(port)}"),
+      connection => talk.handle_connection(edit connection, tokens, routes),
+      talk.send_goodbye,
+    ),
+    () => collector.collect(socket, routes, vehicles),
   )
   if not has_listened { tasks.quit(1) }
+  if not listener.is_stopping() { fail config.exit_error(1, "the socket for positions failed") }
 }

@@ -1,6 +1,8 @@
 // These tests run the real main on a simulated network and clock.
 import json
-import server/scenarios { checkpoint, send_sigterm, write_bytes }
+import server/scenarios {
+  checkpoint, power_loss, send_sigterm, set_disk_fault, start, udp_connect_to, write_bytes,
+}
 import ./town
 
 with scenarios
@@ -9,12 +11,31 @@ const token = "0123456789abcdef0123456789abcdef"
 
 fn with_server(scenario: fn()) {
   routes = json.encode(town.routes_file())
+  vehicles = json.encode(town.fleet_file())
+  addresses = "--positions 127.0.0.1:8091 --dispatch 127.0.0.1:8090"
+  files = "--routes routes.json --fleet fleet.json --data data"
   scenarios.run(
     main,
-    settings: ["--dispatch", "127.0.0.1:8090", "--routes", "routes.json", "TOKENS=wanjiru:{token}"],
-    files: [("routes.json", routes)],
+    settings: "{addresses} {files} TOKENS=wanjiru:{token}".words().list(),
+    files: [("routes.json", routes), ("fleet.json", vehicles)],
     scenario,
   )
+}
+
+// The server's time, in seconds since 1970.
+fn now() -> Int { Clock.now().seconds() }
+
+// Sends a datagram, and returns the reply, which is empty if there wasn't one.
+fn send_datagram(tracker: Str, text: Str) -> Text {
+  udp_connect_to(tracker, 8091)
+  write_bytes(tracker, text, 1s).bytes().utf8_lossy().trim_end()
+}
+
+// Reports a position, and returns the reply without its time, as in "OK current".
+fn report(vehicle: Str, time: Int, east: Int, north: Int = 0) -> Text {
+  point = town.at(east, north)
+  datagram = town.signed(vehicle, "{time} {town.latitude(point)} {town.longitude(point)}")
+  send_datagram("{vehicle} {time}", datagram).replace(" {time} ", " ")
 }
 
 // Sends a line on the named connection, which stays open, and returns the reply.
@@ -72,5 +93,51 @@ test "a shutdown doesn't wait for an idle dispatcher" {
     since = checkpoint()
     send_sigterm()
     expect since.exit_codes() == [0] and checkpoint().at - since.at < 1000
+  })
+}
+
+test "a tracker is told what became of each position" {
+  with_server(() => {
+    time = now()
+    expect report("KAA", time, 500) == "OK current"
+    expect report("KAA", time, 500) == "OK repeat"
+    expect report("KAA", time - 60, 100) == "OK late"
+    expect report("KAA", time + 600, 900) == "ERR future"
+    expect report("KAA", time - 5 * 3600, 900) == "ERR too_old"
+    expect send_datagram("KAA", town.signed("KAA", "{time + 1} 0 0")) == "ERR {time + 1} off_map"
+    expect send_datagram("KAA", town.signed("KAA", "hello")) == "ERR - malformed"
+  })
+}
+
+test "a datagram that its vehicle didn't sign gets no reply, and isn't saved" {
+  with_server(() => {
+    time = now()
+    forged = town.signed("KBB", "{time} 0 36").replace("KBB", "KAA")
+    for text in [forged, "OK {time} current", "x".repeat(2000)] {
+      expect send_datagram("stranger", text) == ""
+    }
+
+    expect report("KAA", time, 0) == "OK current"
+  })
+}
+
+test "a position that can't be saved isn't acknowledged" {
+  with_server(() => {
+    time = now()
+    set_disk_fault(:full)
+    expect report("KAA", time, 500) == "ERR try_later"
+    set_disk_fault(:ok)
+    expect report("KAA", time, 500) == "OK current"
+  })
+}
+
+test "whatever fails, a position that was acknowledged is kept" {
+  with_server(() => {
+    time = now()
+    reply = simulate(() => report("KAA", time, 500))
+    power_loss()
+    start([])
+    again = report("KAA", time, 500)
+    expect again == "OK repeat" or (again == "OK current" and not reply.starts_with("OK"))
   })
 }
