@@ -7,6 +7,12 @@ const min_direction_length = 500
 // The furthest that a direction may begin from where the one before it ends.
 const max_join = 200
 
+// A position this close to the line, in metres, is on it. This allows for GPS error.
+pub const corridor = 50
+
+// A vehicle this close to a stop, along the line, is at it.
+const stop_radius = 30
+
 pub type Speed = Int where 1 <= it <= 120  // In kilometres an hour.
 
 // A direction as it's drawn in the routes file.
@@ -36,6 +42,8 @@ pub fn Flaw.explain(self) -> Text {
     :not_joined(name) => "{name} ends over {max_join} m from where the next direction begins"
   }
 }
+
+// ## Building a route
 
 pub fn Route.new(name: Str, usual_speed: Speed, drawings: [Drawing]) -> Route fails Flaw {
   check_drawings(drawings)
@@ -71,5 +79,85 @@ fn check_drawings(drawings: [Drawing]) fails Flaw {
   for at, Drawing { name, path } in drawings {
     next = drawings[(at + 1) % drawings.size]
     if distance(path[path.size - 1].point, next.path[0].point) > max_join { fail :not_joined(name) }
+  }
+}
+
+// ## Offsets
+
+// How far a vehicle drives from one offset to another, going round the circuit if it has to.
+pub fn Route.ahead(self, from: Int, to: Int) -> Int { (to - from).floor_mod(@length) }
+
+// A terminus belongs to the direction that begins there.
+pub fn Route.direction_at(self, offset: Int) -> Size {
+  on_circuit = @ahead(0, offset)
+  @directions.find_where(each => on_circuit < each.end)
+    else panic("the directions cover the circuit")
+}
+
+fn Route.segment_at(self, offset: Int) -> Segment {
+  on_circuit = @ahead(0, offset)
+  @segments[@segments.partition_point(segment => segment.start + segment.length <= on_circuit)]
+}
+
+pub fn Route.point_at(self, offset: Int) -> Point {
+  segment = @segment_at(offset)
+  segment.point_at(@ahead(segment.start, offset), segment.length)
+}
+
+// ## Fitting a point to the line
+
+// Returns an offset for each time that the line passes the point, so a road that's driven both ways
+// gives two. Returns none at all for a point that's off the route.
+pub fn Route.offsets_near(self, point: Point) -> List<Int> {
+  var offsets = List<Int>()
+  for at, segment in @segments {
+    if not segment.may_pass(point) { continue }
+
+    // Keep just the closest approach of each pass, which is beside a segment or outside a corner.
+    (along, whole) = segment.projection(point)
+    if along >= whole { continue }
+    if along <= 0 {
+      before = @segments[(at - 1).floor_mod(@segments.size)].projection(point)
+      if before.0 < before.1 { continue }
+    }
+
+    part = max(along, 0)
+    if distance(segment.point_at(part, whole), point) <= corridor {
+      offsets.push_unique(@snap_to_stop(segment.start + segment.length * part / whole))
+    }
+  }
+
+  offsets
+}
+
+fn Route.snap_to_stop(self, offset: Int) -> Int {
+  nearest = @stops.min_by(stop => @apart(stop.offset, offset)) else return offset
+  if @apart(nearest.offset, offset) <= stop_radius { @ahead(0, nearest.offset) } else { offset }
+}
+
+// The shorter way round between two offsets.
+pub fn Route.apart(self, a: Int, b: Int) -> Int { min(@ahead(a, b), @ahead(b, a)) }
+
+// A quick test, which rules out nearly every segment.
+fn Segment.may_pass(self, point: Point) -> Bool {
+  min(@from.east, @to.east) - corridor <= point.east <= max(@from.east, @to.east) + corridor
+    and min(@from.north, @to.north) - corridor
+      <= point.north
+      <= max(@from.north, @to.north) + corridor
+}
+
+// How far along the segment the point is, as a fraction that's from 0 to 1 if it's beside it.
+fn Segment.projection(self, point: Point) -> (Int, Int) {
+  (east, north) = (@to.east - @from.east, @to.north - @from.north)
+  along = (point.east - @from.east) * east + (point.north - @from.north) * north
+  (along, east * east + north * north)
+}
+
+fn Segment.point_at(self, part: Int, whole: Int) -> Point {
+  require 0 <= part <= whole, whole > 0
+
+  Point {
+    east: @from.east + (@to.east - @from.east) * part / whole,
+    north: @from.north + (@to.north - @from.north) * part / whole,
   }
 }
