@@ -4,8 +4,8 @@ import tasks
 import server/rules
 import ./fleet { Fleet, Signed }
 import ./network { Network }
-import ./sighting { Fix }
 import ./state { database }
+import ./track { Fix }
 
 const max_datagram_size = 256
 

@@ -2,7 +2,8 @@
 // vehicle's current location is the last of its trail, and is stored nowhere else.
 import server/saved_state
 import server/store
-import ./sighting { Fix, Sighting }
+import ./sighting { Sighting }
+import ./track { Fix }
 
 // How far ahead of the server's a tracker's clock may be, in seconds.
 const max_clock_lead = 30

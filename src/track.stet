@@ -1,0 +1,156 @@
+// Follows a vehicle from one position to the next, and decides its route, direction and offset.
+//
+// One position can't give a direction, since most roads are driven both ways. So a vehicle is first
+// placed by two positions that move forward along a line. After that it's given the least progress
+// that explains each position, which never assumes that it has been somewhere that it may not have.
+import ./geo { distance, Point }
+import ./network { Network }
+import ./route { Route }
+
+// After this many seconds without a position, earlier ones say nothing about a vehicle.
+pub const max_silence = 10 * 60
+
+// After this many seconds off its route, a vehicle is no longer on a detour from it.
+const max_detour = 30 * 60
+
+// Slipping back by up to this many metres is GPS error, and the vehicle keeps its place.
+pub const jitter = 120
+
+// A vehicle has to move this many metres to show which way it's going.
+const min_move = 80
+
+const top_speed_kmh = 130
+
+// A position: where a vehicle was, and when, in seconds since 1970 by its tracker's clock.
+pub data Fix { time: Int, point: Point }
+
+// The offset also gives the direction, so a place is on exactly one route and direction.
+pub data Place { route: Size, offset: Int }
+
+pub type Status = unplaced | on_route(Place) | off_route(left: Place, since: Int)
+
+// What's known of a vehicle at one position.
+pub data Track {
+  fix: Fix,
+  status: Status,
+
+  // Where its next move is measured from. This stays behind while it creeps or stands.
+  anchor: Point,
+
+  // How much further on it may really be, where the line passes the same spot again soon.
+  doubt: Int = 0,
+}
+
+// Where the vehicle is, or where it left its route.
+pub fn Track.last_place(self) -> Place? {
+  match @status {
+    :unplaced => none
+    :on_route(place) | :off_route(place, _) => place
+  }
+}
+
+// No minibus could have gone from one to the other, so one of them is a GPS fault.
+pub fn is_jump(from: Fix, to: Fix) -> Bool {
+  distance(from.point, to.point) > jitter + metres_at(top_speed_kmh, to.time - from.time)
+}
+
+fn metres_at(kmh: Int, seconds: Int) -> Int { kmh * seconds * 1000 / 3600 }
+
+// A vehicle's move between two positions.
+pub data Move { straight_metres: Int, seconds: Int }
+
+// Returns how far the vehicle drove if it kept to the line between these offsets, or none if that
+// isn't believable. It is if that way is fairly direct, or takes at most twice the usual speed.
+pub fn Move.metres_along(self, line: Route, from: Int, to: Int, doubt: Int = 0) -> Int? {
+  if line.ahead(to, from) <= jitter { return 0 }
+  metres = line.ahead(from, to)
+  reach = max(@straight_metres * 3 / 2 + jitter, metres_at(2 * line.usual_speed, @seconds))
+  if metres <= reach + doubt { metres } else { none }
+}
+
+// `allowed` has the routes that the vehicle may work, the preferred first.
+pub fn follow(all: Network, allowed: [Size], previous: Track?, fix: Fix) -> Track {
+  lost = Track { fix, status: :unplaced, anchor: fix.point }
+  before = previous else return lost
+  seconds = fix.time - before.fix.time
+  if seconds > max_silence or is_jump(before.fix, fix) { return lost }
+  if before.last_place() is some(last) and not allowed.has(last.route) { return lost }
+
+  move = Move { straight_metres: distance(before.anchor, fix.point), seconds }
+  if carry_on(all, before, move, fix) is some(next) { return next }
+  if find_place(all, allowed, before, move, fix) is some(place) { return placed(all, fix, place) }
+
+  anchor = if move.straight_metres < min_move { before.anchor } else { fix.point }
+  status: Status = match before.status {
+    :on_route(place) => :off_route(place, fix.time)
+    :off_route(_, since) if fix.time - since <= max_detour => before.status
+    :off_route(_, _) | :unplaced => :unplaced
+  }
+
+  Track { fix, status, anchor }
+}
+
+fn placed(all: Network, fix: Fix, place: Place, doubt: Int = 0) -> Track {
+  anchor = all.routes[place.route].point_at(place.offset)
+  Track { fix, status: :on_route(place), anchor, doubt }
+}
+
+// The usual case, in which the vehicle stands or goes on along its route.
+fn carry_on(all: Network, before: Track, move: Move, fix: Fix) -> Track? {
+  :on_route(place) = before.status else return none
+  line = all.routes[place.route]
+  offsets = line.offsets_near(fix.point)
+  least =
+    try offsets.filter_map(to => move.metres_along(line, place.offset, to, before.doubt)).min()
+  most = offsets.filter_map(to => move.metres_along(line, place.offset, to)).max() else least
+  next = Place { route: place.route, offset: line.ahead(0, place.offset + least) }
+  placed(all, fix, next, doubt: most - least)
+}
+
+// Places a vehicle that didn't simply carry on. Its own route is tried before any other.
+fn find_place(all: Network, allowed: [Size], before: Track, move: Move, fix: Fix) -> Place? {
+  if before.last_place() is some(last) {
+    found = fit_move(all, [last.route], before.anchor, move, fix.point)
+      else rejoin(all.routes[last.route], last, fix.point)
+
+    // One position on another route's road is more likely a detour than a change of route.
+    if found is not none or before.status is :on_route(_) { return found }
+  }
+
+  fit_move(all, allowed, before.anchor, move, fix.point)
+}
+
+// Finds the line that leads most directly from one point to the other. Routes that share a road
+// differ by a few metres, so the first that's about as direct as the best wins.
+fn fit_move(all: Network, routes: [Size], from: Point, move: Move, to: Point) -> Place? {
+  if move.straight_metres < min_move { return none }
+  var fits = List<(Place, Int)>()
+  for number in routes {
+    line = all.routes[number]
+    var ways = List<(Place, Int)>()
+    for start in line.offsets_near(from) {
+      for end in line.offsets_near(to) {
+        if move.metres_along(line, start, end) is some(metres) and metres > 0 {
+          ways.push((Place { route: number, offset: end }, metres))
+        }
+      }
+    }
+
+    if ways.min_by(way => way.1) is some(way) { fits.push(way) }
+  }
+
+  best = try fits.map(fit => fit.1).min()
+  fits.first_where(fit => fit.1 <= best + jitter)?.0
+}
+
+// One position is enough to end a detour, if it's further on in the same direction.
+fn rejoin(line: Route, left: Place, point: Point) -> Place? {
+  direction = line.directions[line.direction_at(left.offset)]
+  gains = line.offsets_near(point)
+    .map(offset => direction.start + line.ahead(direction.start, offset))
+    .filter(offset => offset <= direction.end)
+    .map(offset => offset - left.offset)
+  gain = try gains.min_by(each => each.abs())
+  if not (-jitter <= gain <= line.length / 2) { return none }
+  Place { route: left.route, offset: line.ahead(0, left.offset + max(gain, 0)) }
+}

@@ -1,0 +1,81 @@
+import ./town
+
+// Follows positions of (seconds, east, north), and says where the vehicle was at each.
+fn drive(fixes: [(Int, Int, Int)], allowed: [Size] = [0, 1, 2]) -> List<Text> {
+  all = town.routes()
+  var latest: Track? = none, places = List<Text>()
+  for (time, east, north) in fixes {
+    next = follow(all, allowed, latest, Fix { time, point: town.at(east, north) })
+    places.push(match next.status {
+      :unplaced => "?"
+      :off_route(_, _) => "off"
+      :on_route(Place { route: number, offset }) => {
+        line = all.routes[number]
+        direction = line.directions[line.direction_at(offset)]
+        "{line.name} {direction.name} {offset - direction.start}"
+      }
+    })
+
+    latest = next
+  }
+
+  places
+}
+
+test "the second position settles the direction on a road that's driven both ways" {
+  expect drive([(0, 1200, 0), (60, 1600, 0)]) == ["?", "46 out 1600"]
+  expect drive([(0, 1600, 0), (60, 1200, 0)]) == ["?", "46 in 4800"]
+}
+
+test "a standing vehicle has no direction, and a creeping one gets it in the end" {
+  expect drive([(0, 500, 0), (60, 540, 10), (120, 470, -10)]) == ["?", "?", "?"]
+  expect drive([(0, 500, 0), (60, 530, 0), (120, 560, 0), (180, 590, 0)])
+    == ["?", "?", "?", "46 out 590"]
+}
+
+test "GPS error neither moves a vehicle back nor turns it round" {
+  expect drive([(0, 200, 0), (60, 600, 0), (120, 520, 20), (180, 700, 0)])
+    == ["?", "46 out 600", "46 out 600", "46 out 700"]
+}
+
+test "a vehicle turns at the terminus, whether or not it reports from there" {
+  expect drive([(0, 5200, 0), (60, 5600, 0), (120, 6010, 0), (400, 5990, 0), (460, 5500, 0)])
+    == ["?", "46 out 6800", "46 in 0", "46 in 0", "46 in 500"]
+  expect drive([(0, 5200, 0), (60, 5700, 0), (240, 5400, 0)]) == ["?", "46 out 6900", "46 in 600"]
+}
+
+test "on a spur, a vehicle is on its way in until a position shows otherwise" {
+  expect drive([(0, 2400, 0), (60, 2800, 0), (240, 3000, 200), (270, 3100, 0)])
+    == ["?", "46 out 2800", "46 out 3200", "46 out 4300"]
+}
+
+test "a ring has no end, and can't be driven backward" {
+  expect drive([(0, 0, -5900), (60, 0, -5400), (180, 300, -5000)])
+    == ["?", "ring round 7600", "ring round 300"]
+  expect drive([(0, 900, -5000), (60, 500, -5000)]) == ["?", "?"]
+  expect drive([(0, 0, -5400), (60, 100, -5000), (120, 0, -5200)]) == ["?", "ring round 100", "off"]
+}
+
+test "a vehicle that turns early changes direction, however slowly it goes" {
+  expect drive([(0, 1200, 0), (60, 1600, 0), (120, 1300, 0)]) == ["?", "46 out 1600", "46 in 4700"]
+  expect drive([(0, 1200, 0), (60, 1600, 0), (70, 1550, 0), (80, 1500, 0), (90, 1450, 0)])
+    == ["?", "46 out 1600", "46 out 1600", "46 out 1600", "46 in 4550"]
+}
+
+test "a vehicle keeps its direction through a detour, but not through half an hour of one" {
+  start: List<(Int, Int, Int)> = [(0, 200, 0), (60, 600, 0), (120, 1000, -400)]
+  expect drive(start + [(240, 1500, 0)]) == ["?", "46 out 600", "off", "46 out 1500"]
+  expect drive(start + List.filled_by(4, i => (620 + 500 * i, 1000, -400)))[5..] == ["off", "?"]
+}
+
+test "on a shared road a vehicle is on its preferred route, until it takes another's" {
+  fixes = [(0, 1200, 0), (60, 1600, 0), (180, 2000, 400), (240, 2000, 900)]
+  expect drive(fixes) == ["?", "46 out 1600", "off", "8 out 2900"]
+  expect drive(fixes, allowed: [1, 0]) == ["?", "8 out 1600", "8 out 2400", "8 out 2900"]
+  expect drive(fixes, allowed: [0]) == ["?", "46 out 1600", "off", "off"]
+}
+
+test "after ten minutes of silence, the direction has to be settled again" {
+  expect drive([(0, 200, 0), (60, 600, 0), (660, 1500, 0)])[2] == "46 out 1500"
+  expect drive([(0, 200, 0), (60, 600, 0), (661, 1500, 0)])[2] == "?"
+}
