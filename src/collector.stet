@@ -45,7 +45,7 @@ fn save(signed: Signed, routes: Network) -> Text {
   fix = Fix { time: report.time, point }
   receipt = database.change(
     rules.no_caller(),
-    (draft, tx) => draft.record(signed.vehicle, fix, tx.now.seconds()),
+    (draft, tx) => draft.record(routes, signed.vehicle, signed.routes, fix, tx.now.seconds()),
   ) catch e {
     Log.line("can't save a position: {e}")
     return "ERR {report.time} try_later"

@@ -1,6 +1,8 @@
 // The tables that dispatchers read.
 import unicode
 import ./network { Network }
+import ./state { State }
+import ./track { Place, Track }
 
 // Every listing is `OK n` and then n lines, of which the first has the headings.
 fn listing(headings: List<Text>, rows: List<List<Text>>) -> Text {
@@ -8,6 +10,18 @@ fn listing(headings: List<Text>, rows: List<List<Text>>) -> Text {
 }
 
 fn kilometres(metres: Int) -> Text { (F64(metres) / 1000.0).to_fixed(1) }
+
+fn minutes(seconds: Int) -> Text { (F64(seconds) / 60.0).to_fixed(1) }
+
+// A tracker's clock may be a little fast, and what it reports then counts as just now.
+fn age(time: Int, now: Int) -> Text { minutes(max(now - time, 0)) }
+
+// The route, the direction, and the kilometres along that direction.
+fn place_cells(all: Network, place: Place) -> List<Text> {
+  line = all.routes[place.route]
+  direction = line.directions[line.direction_at(place.offset)]
+  [line.name, direction.name, kilometres(place.offset - direction.start)]
+}
 
 pub fn routes(all: Network) -> Text {
   var rows = List<List<Text>>()
@@ -19,4 +33,18 @@ pub fn routes(all: Network) -> Text {
   }
 
   listing(["route", "direction", "km", "stops"], rows)
+}
+
+pub fn fleet(all: Network, saved: State, ids: [Text], now: Int) -> Text {
+  rows = ids.map(id => vehicle_cells(all, id, saved.latest(id)?.track, now))
+  listing(["vehicle", "status", "age_min", "route", "direction", "km"], rows)
+}
+
+fn vehicle_cells(all: Network, id: Str, latest: Track?, now: Int) -> List<Text> {
+  known = latest else return [id, "silent", "-", "-", "-", "-"]
+  seen = age(known.fix.time, now)
+  if not known.is_fresh(now) { return [id, "silent", seen, "-", "-", "-"] }
+  place = known.last_place() else return [id, "unplaced", seen, "-", "-", "-"]
+  cells: List<Text> = [id, if known.status is :on_route(_) { "on_route" } else { "detour" }, seen]
+  cells + place_cells(all, place)
 }

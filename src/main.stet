@@ -47,7 +47,7 @@ fn serve(options: Options, tokens: config.Tokens, routes: Network, vehicles: Fle
       options.dispatch.port,
       talk.options,
       port => Console.line("listening on {options.dispatch.line_with_port(port)}"),
-      connection => talk.handle_connection(edit connection, tokens, routes),
+      connection => talk.handle_connection(edit connection, tokens, routes, vehicles),
       talk.send_goodbye,
     ),
     () => collector.collect(socket, routes, vehicles),

@@ -141,3 +141,42 @@ test "whatever fails, a position that was acknowledged is kept" {
     expect again == "OK repeat" or (again == "OK current" and not reply.starts_with("OK"))
   })
 }
+
+// Reports positions of (minutes before `time`, east, north), in the order given.
+fn drive(vehicle: Str, time: Int, fixes: [(Int, Int, Int)]) {
+  for (minutes, east, north) in fixes {
+    expect report(vehicle, time - 60 * minutes, east, north).starts_with("OK")
+  }
+}
+
+test "FLEET says where each vehicle is" {
+  with_server(() => {
+    time = now()
+    drive("KAA", time, [(3, 1600, 0), (2, 1200, 0)])
+    drive("KBB", time, [(3, 200, 0), (2, 600, 0), (1, 900, -400)])
+    drive("KCC", time, [(1, 500, 0)])
+    drive("KDD", time, [(12, 200, 0), (11, 600, 0)])
+    expect ask("FLEET") == """
+      OK 6
+      vehicle  status    age_min  route  direction  km
+      KAA      on_route  2.0      46     in         4.8
+      KBB      detour    1.0      46     out        0.6
+      KCC      unplaced  1.0      -      -          -
+      KDD      silent    11.0     -      -          -
+      KEE      silent    -        -      -          -
+      """
+  })
+}
+
+test "a delayed position doesn't move a vehicle back, even after a power cut, and nor does a jump" {
+  with_server(() => {
+    time = now()
+    drive("KAA", time, [(2, 1200, 0), (1, 1600, 0)])
+    power_loss()
+    start([])
+    expect report("KAA", time - 240, 300) == "OK late"
+    expect report("KAA", time - 90, 1400) == "OK late"
+    expect report("KAA", time - 50, 300) == "ERR too_fast"
+    expect ask("FLEET").lines()[2].ends_with("46     out        1.6")
+  })
+}

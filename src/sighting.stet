@@ -1,4 +1,4 @@
 // What's saved about each position.
-import ./track { Fix }
+import ./track { Track }
 
-pub data Sighting { fix: Fix }
+pub data Sighting { track: Track }

@@ -2,6 +2,7 @@
 // vehicle's current location is the last of its trail, and is stored nowhere else.
 import server/saved_state
 import server/store
+import ./network { Network }
 import ./sighting { Sighting }
 import ./track { Fix }
 
@@ -18,11 +19,18 @@ pub const database = saved_state.Database<State>.new()
 pub fn State.new() -> State { State {} }
 
 pub State is saved_state.Stored {
-  fn rules(_before: State, _after: State, edit _tx: saved_state.Tx) {}
+  // This runs after every change, and nothing is saved if a rule is broken.
+  fn rules(before: State, after: State, edit tx: saved_state.Tx) {
+    places_are_fixed = after.sightings.all_changes(before.sightings, (_, was, now) => {
+      was is none or now is none or was?.track == now?.track
+    })
+
+    tx.guard_rule("where a vehicle was placed is never revised", places_are_fixed)
+  }
 }
 
 // What became of a position. The tracker is told the case's name.
-pub type Receipt = current | late | repeat | too_old | future
+pub type Receipt = current | late | repeat | too_old | future | too_fast
 
 pub fn Receipt.is_saved(self) -> Bool { self is :current | :late | :repeat }
 
@@ -30,13 +38,35 @@ pub fn State.latest(self, vehicle: Str) -> Sighting? {
   @sightings.all().under(vehicle).reversed().limit(1).values().pop()
 }
 
-pub fn State.record(edit self, vehicle: Str, fix: Fix, now: Int) -> Receipt {
+fn State.last_before(self, vehicle: Str, time: Int) -> Sighting? {
+  @sightings.all().under(vehicle).before((vehicle, time)).reversed().limit(1).values().pop()
+}
+
+fn State.first_after(self, vehicle: Str, time: Int) -> Sighting? {
+  @sightings.all().under(vehicle).after((vehicle, time)).limit(1).values().pop()
+}
+
+// Puts a position in its vehicle's trail. A delayed one goes behind the newer ones, and so leaves
+// the current location alone.
+pub fn State.record(
+  edit self,
+  all: Network,
+  vehicle: Str,
+  allowed: [Size],
+  fix: Fix,
+  now: Int,
+) -> Receipt {
   // A time from the future would make every true position look delayed until then.
   if fix.time > now + max_clock_lead { return :future }
   if fix.time < now - retention { return :too_old }
   if @sightings.has((vehicle, fix.time)) { return :repeat }
 
-  is_late = @latest(vehicle) is some(latest) and latest.fix.time > fix.time
-  @sightings.insert((vehicle, fix.time), Sighting { fix })
-  if is_late { :late } else { :current }
+  previous = @last_before(vehicle, fix.time)?.track
+  if previous is some(before) and before.rules_out(fix) { return :too_fast }
+
+  @sightings.insert((vehicle, fix.time), Sighting {
+    track: track.follow(all, allowed, previous, fix),
+  })
+
+  if @first_after(vehicle, fix.time) is none { :current } else { :late }
 }

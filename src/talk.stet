@@ -3,19 +3,23 @@ import net
 import server/auth_throttle
 import server/config
 import server/listener
+import ./fleet { Fleet }
 import ./listings
 import ./network { Network }
+import ./state { database }
 
 const max_line_size = 512
 const sign_in_timeout = 30s
 
 pub const options: listener.Options = listener.Options { idle_timeout: 30m, shutdown_timeout: 4s }
 
-type Command = routes | quit
+type Command = ask(Query) | quit
+type Query = routes | fleet
 
 fn parse_command(line: [u8]) -> Command? {
   match (try line.utf8()).words().list() {
-    ["ROUTES"] => :routes
+    ["ROUTES"] => :ask(:routes)
+    ["FLEET"] => :ask(:fleet)
     ["QUIT"] => :quit
     else => none
   }
@@ -25,8 +29,9 @@ pub fn handle_connection(
   edit connection: listener.Connection,
   tokens: config.Tokens,
   routes: Network,
+  vehicles: Fleet,
 ) {
-  if sign_in(edit connection, tokens) { answer_commands(edit connection, routes) }
+  if sign_in(edit connection, tokens) { answer_commands(edit connection, routes, vehicles) }
 }
 
 // The first line has to be `LOGIN token`.
@@ -50,7 +55,7 @@ fn sign_in(edit connection: listener.Connection, tokens: config.Tokens) -> Bool 
   outcome is :valid(_)
 }
 
-fn answer_commands(edit connection: listener.Connection, routes: Network) {
+fn answer_commands(edit connection: listener.Connection, routes: Network, vehicles: Fleet) {
   loop {
     connection.mark_idle()  // A shutdown doesn't wait for a connection that is between requests.
     line = connection.read_line(max_line_size)
@@ -58,9 +63,19 @@ fn answer_commands(edit connection: listener.Connection, routes: Network) {
     // A bad line closes the connection, since the client may be speaking some other protocol.
     command = parse_command(line) else return connection.send("ERR unknown_command\n")
     match command {
-      :routes => connection.send(listings.routes(routes))
+      :ask(query) => connection.send(answer(query, routes, vehicles))
       :quit => return connection.send("OK 0\n")
     }
+  }
+}
+
+// Each reply is worked out from one moment's state.
+fn answer(query: Query, routes: Network, vehicles: Fleet) -> Text {
+  saved = database.state()
+  now = Clock.now().seconds()
+  match query {
+    :routes => listings.routes(routes)
+    :fleet => listings.fleet(routes, saved, vehicles.ids(), now)
   }
 }
 

@@ -54,6 +54,11 @@ pub fn is_jump(from: Fix, to: Fix) -> Bool {
   distance(from.point, to.point) > jitter + metres_at(top_speed_kmh, to.time - from.time)
 }
 
+// A jump away from a route is the new position's fault. Otherwise it may be the old one's.
+pub fn Track.rules_out(self, fix: Fix) -> Bool { @status is :on_route(_) and is_jump(@fix, fix) }
+
+pub fn Track.is_fresh(self, now: Int) -> Bool { now - @fix.time <= max_silence }
+
 fn metres_at(kmh: Int, seconds: Int) -> Int { kmh * seconds * 1000 / 3600 }
 
 // A vehicle's move between two positions.
