@@ -1,7 +1,8 @@
 // The tables that dispatchers read.
 import unicode
 import ./network { Network }
-import ./state { State }
+import ./sighting { Visit }
+import ./state { State, window }
 import ./track { Place, Track }
 
 // Every listing is `OK n` and then n lines, of which the first has the headings.
@@ -13,6 +14,8 @@ fn kilometres(metres: Int) -> Text { (F64(metres) / 1000.0).to_fixed(1) }
 
 fn minutes(seconds: Int) -> Text { (F64(seconds) / 60.0).to_fixed(1) }
 
+fn timestamp(seconds: Int) -> Text { "{Moment.from_seconds(seconds)}".replace(".000Z", "Z") }
+
 // A tracker's clock may be a little fast, and what it reports then counts as just now.
 fn age(time: Int, now: Int) -> Text { minutes(max(now - time, 0)) }
 
@@ -21,6 +24,12 @@ fn place_cells(all: Network, place: Place) -> List<Text> {
   line = all.routes[place.route]
   direction = line.directions[line.direction_at(place.offset)]
   [line.name, direction.name, kilometres(place.offset - direction.start)]
+}
+
+// The route, the direction, and the stop's name.
+fn stop_cells(all: Network, number: Size, stop: Size) -> List<Text> {
+  line = all.routes[number]
+  [line.name, line.directions[line.stops[stop].direction].name, line.stops[stop].name]
 }
 
 pub fn routes(all: Network) -> Text {
@@ -48,3 +57,23 @@ fn vehicle_cells(all: Network, id: Str, latest: Track?, now: Int) -> List<Text> 
   cells: List<Text> = [id, if known.status is :on_route(_) { "on_route" } else { "detour" }, seen]
   cells + place_cells(all, place)
 }
+
+pub fn history(all: Network, saved: State, id: Str, now: Int) -> Text {
+  trail = saved.trail(id, now - window)
+  var rows = List<List<Text>>()
+  for at, each in trail {
+    for visit in each.visits {
+      // A vehicle at a stop has a visit on each side of that position. Show only when it left.
+      is_continued = visit.time == each.track.fix.time
+        and trail.get(at + 1) is some(next)
+        and next.visits.any(later => is_same_call(visit, later))
+      if is_continued or visit.time < now - window { continue }
+      cells: List<Text> = [timestamp(visit.time), visit.outcome.name]
+      rows.push(cells + stop_cells(all, visit.route, visit.stop))
+    }
+  }
+
+  listing(["time", "outcome", "route", "direction", "stop"], rows)
+}
+
+fn is_same_call(a: Visit, b: Visit) -> Bool { a == Visit { ..b, time: a.time } }

@@ -180,3 +180,19 @@ test "a delayed position doesn't move a vehicle back, even after a power cut, an
     expect ask("FLEET").lines()[2].ends_with("46     out        1.6")
   })
 }
+
+test "HISTORY says when a vehicle left each stop" {
+  with_server(() => {
+    time = now()  // Every scene begins at 09:00.
+    drive("KAA", time, [(20, 500, 0), (18, 1000, 0), (15, 1010, 0), (9, 2500, 0), (1, 4500, 0)])
+    expect ask("HISTORY KAA") == """
+      OK 5
+      time                  outcome      route  direction  stop
+      2027-03-01T08:45:00Z  served       46     out        Market
+      2027-03-01T08:49:00Z  served       46     out        School
+      2027-03-01T08:53:45Z  unconfirmed  46     out        Estate
+      2027-03-01T08:57:45Z  served       46     out        Clinic
+      """
+    expect ask("HISTORY KZZ") == "ERR unknown_vehicle"
+  })
+}

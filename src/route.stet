@@ -104,6 +104,17 @@ pub fn Route.point_at(self, offset: Int) -> Point {
   segment.point_at(@ahead(segment.start, offset), segment.length)
 }
 
+// The stops in the `metres` that end at an offset, with both ends, in the order they're driven.
+pub fn Route.stops_up_to(self, end: Int, metres: Int) -> List<Size> {
+  var found = List<Size>()
+  for at, stop in @stops {
+    if @ahead(stop.offset, end) <= metres { found.push(at) }
+  }
+
+  // The circuit's last stop may be at the same spot as its first, and then comes before it.
+  found.sorted_by(at => (-@ahead(@stops[at].offset, end), @stops[at].offset < @length))
+}
+
 // ## Fitting a point to the line
 
 // Returns an offset for each time that the line passes the point, so a road that's driven both ways

@@ -1,4 +1,89 @@
-// What's saved about each position.
-import ./track { Track }
+// What's saved about each position: where it puts the vehicle, and what the vehicle did since the
+// position before it.
+import ./geo { distance, Point }
+import ./network { Network }
+import ./route { corridor, Route }
+import ./track { is_jump, max_silence, Move, Place, Track }
 
-pub data Sighting { track: Track }
+// How finely the line is sampled when looking for a way round a stop, in metres.
+const sample_step = 50
+
+// The part of its route that a vehicle drove, from the time `since` up to a sighting's place.
+pub data Leg { since: Int, metres: Int }
+
+// A stop is unconfirmed if the vehicle may have come to it, but could as well have cut it off.
+pub type Outcome = served | unconfirmed
+
+// The time is an estimate.
+pub data Visit { route: Size, stop: Size, outcome: Outcome, time: Int }
+
+pub data Sighting { track: Track, leg: Leg? = none, visits: List<Visit> = [] }
+
+// `previous` has to be the position just before this one, with no other between them.
+pub fn Sighting.new(all: Network, previous: Track?, now: Track) -> Sighting {
+  before = previous else return Sighting { track: now }
+  :on_route(place) = now.status else return Sighting { track: now }
+  line = all.routes[place.route]
+  leg = find_leg(line, before, now, place) else return Sighting { track: now }
+  Sighting { track: now, leg, visits: visits_on(line, leg, place, now.fix.time) }
+}
+
+// Returns none unless both positions are on the line, and it leads from one to the other.
+fn find_leg(line: Route, before: Track, now: Track, place: Place) -> Leg? {
+  seconds = now.fix.time - before.fix.time
+  if seconds > max_silence or is_jump(before.fix, now.fix) { return none }
+  starts = line.offsets_near(before.fix.point)
+  if starts.is_empty() { return none }
+
+  move = Move { straight_metres: distance(before.fix.point, now.fix.point), seconds }
+  since = before.fix.time
+  if before.status is :on_route(from) and from.route == place.route {
+    if move.metres_along(line, from.offset, place.offset) is some(metres) {
+      return Leg { since, metres }
+    }
+  }
+
+  // It has just been placed, or it was on another pass of the line than it seemed to be.
+  Leg {
+    since,
+    metres: try starts.filter_map(start => move.metres_along(line, start, place.offset)).min(),
+  }
+}
+
+// When the vehicle was this far short of the leg's end, supposing that it kept a steady speed.
+pub fn Leg.time_at(self, metres_left: Int, end_time: Int) -> Int {
+  require 0 <= metres_left <= @metres
+
+  if metres_left == 0 { end_time } else { end_time - (end_time - @since) * metres_left / @metres }
+}
+
+// Both ends of the leg are included, so a vehicle that stands at a stop goes on serving it.
+fn visits_on(line: Route, leg: Leg, end: Place, end_time: Int) -> List<Visit> {
+  var visits = List<Visit>()
+  for stop in line.stops_up_to(end.offset, leg.metres) {
+    offset = line.stops[stop].offset
+    metres_left = line.ahead(offset, end.offset)
+    is_doubtful = is_out_of_the_way(line, offset, leg.metres - metres_left, metres_left)
+    outcome: Outcome = if is_doubtful { :unconfirmed } else { :served }
+    visits.push(Visit { route: end.route, stop, outcome, time: leg.time_at(metres_left, end_time) })
+  }
+
+  visits
+}
+
+// Whether the line loops or doubles back round a stop, within so many metres before and after it.
+// If so, a driver could have cut across, and the positions at the two ends would look the same.
+fn is_out_of_the_way(line: Route, offset: Int, before: Int, after: Int) -> Bool {
+  stop = line.point_at(offset)
+  exits = samples(line, offset, after, 1)
+  samples(line, offset, before, -1).any(entry => exits.any(exit => {
+    distance(entry, stop) + distance(stop, exit) > distance(entry, exit) * 3 / 2 + 2 * corridor
+  }))
+}
+
+fn samples(line: Route, offset: Int, metres: Int, sign: Int) -> List<Point> {
+  List.filled_by(
+    metres.ceil_div(sample_step),
+    i => line.point_at(offset + sign * min((i + 1) * sample_step, metres)),
+  )
+}

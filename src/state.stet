@@ -12,6 +12,10 @@ const max_clock_lead = 30
 // How long a sighting is kept, in seconds.
 const retention = 4 * 3600
 
+// How far back dispatchers can see. It's less than `retention` by more than any leg lasts, so a
+// delayed position is never too old to correct what they're shown.
+pub const window = 3 * 3600
+
 pub type State { sightings: store.Table<(Text, Int), Sighting> = store.Table() }
 pub State is store.Tables
 pub const database = saved_state.Database<State>.new()
@@ -36,6 +40,11 @@ pub fn Receipt.is_saved(self) -> Bool { self is :current | :late | :repeat }
 
 pub fn State.latest(self, vehicle: Str) -> Sighting? {
   @sightings.all().under(vehicle).reversed().limit(1).values().pop()
+}
+
+// A vehicle's sightings from a time on, the oldest first.
+pub fn State.trail(self, vehicle: Str, since: Int) -> List<Sighting> {
+  @sightings.all().under(vehicle).from((vehicle, since)).values()
 }
 
 fn State.last_before(self, vehicle: Str, time: Int) -> Sighting? {
@@ -64,9 +73,7 @@ pub fn State.record(
   previous = @last_before(vehicle, fix.time)?.track
   if previous is some(before) and before.rules_out(fix) { return :too_fast }
 
-  @sightings.insert((vehicle, fix.time), Sighting {
-    track: track.follow(all, allowed, previous, fix),
-  })
-
+  placed = track.follow(all, allowed, previous, fix)
+  @sightings.insert((vehicle, fix.time), Sighting(all, previous, placed))
   if @first_after(vehicle, fix.time) is none { :current } else { :late }
 }

@@ -14,12 +14,13 @@ const sign_in_timeout = 30s
 pub const options: listener.Options = listener.Options { idle_timeout: 30m, shutdown_timeout: 4s }
 
 type Command = ask(Query) | quit
-type Query = routes | fleet
+type Query = routes | fleet | history(vehicle: Text)
 
 fn parse_command(line: [u8]) -> Command? {
   match (try line.utf8()).words().list() {
     ["ROUTES"] => :ask(:routes)
     ["FLEET"] => :ask(:fleet)
+    ["HISTORY", vehicle] => :ask(:history(vehicle))
     ["QUIT"] => :quit
     else => none
   }
@@ -76,6 +77,8 @@ fn answer(query: Query, routes: Network, vehicles: Fleet) -> Text {
   match query {
     :routes => listings.routes(routes)
     :fleet => listings.fleet(routes, saved, vehicles.ids(), now)
+    :history(id) if vehicles.has(id) => listings.history(routes, saved, id, now)
+    :history(_) => "ERR unknown_vehicle\n"
   }
 }
 
