@@ -30,7 +30,20 @@ pub State is saved_state.Stored {
     })
 
     tx.guard_rule("where a vehicle was placed is never revised", places_are_fixed)
+
+    legs_are_unbroken = after.sightings.all_changes(before.sightings, (key, _, row) => {
+      row is none or after.has_unbroken_legs(key.0, key.1)
+    })
+
+    tx.guard_rule("stops are counted only between consecutive positions", legs_are_unbroken)
   }
+}
+
+// Whether the legs into and out of a sighting each begin at the position just before their end.
+fn State.has_unbroken_legs(self, vehicle: Str, time: Int) -> Bool {
+  if @first_after(vehicle, time)?.leg is some(out) and out.since != time { return false }
+  into = @sightings.get((vehicle, time))?.leg else return true
+  @last_before(vehicle, time)?.track.fix.time == into.since
 }
 
 // What became of a position. The tracker is told the case's name.
@@ -75,5 +88,10 @@ pub fn State.record(
 
   placed = track.follow(all, allowed, previous, fix)
   @sightings.insert((vehicle, fix.time), Sighting(all, previous, placed))
-  if @first_after(vehicle, fix.time) is none { :current } else { :late }
+  next = @first_after(vehicle, fix.time)?.track else return :current
+
+  // What the vehicle did before the next position has to be worked out again. This one may show
+  // that it left the route, or that it did go up a spur.
+  @sightings.put((vehicle, next.fix.time), Sighting(all, placed, next))
+  :late
 }

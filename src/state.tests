@@ -1,0 +1,61 @@
+import ./sighting { Outcome }
+import ./town
+
+const all = town.routes()
+
+// Records KAA's positions of (seconds, east, north), in the order given.
+fn State.drive(edit self, fixes: [(Int, Int, Int)]) {
+  for (time, east, north) in fixes {
+    receipt = @record(all, "KAA", [0, 1, 2], Fix { time, point: town.at(east, north) }, 3600)
+    expect receipt.is_saved()
+  }
+}
+
+fn State.stops(self, outcome: Outcome) -> List<Text> {
+  @trail("KAA", 0)
+    .flat_map(each => each.visits)
+    .filter(visit => visit.outcome == outcome)
+    .map(visit => "{all.routes[visit.route].stops[visit.stop].name} {visit.time}")
+}
+
+test "a delayed position off the route takes back the stops that were counted across it" {
+  var state = State {}
+  state.drive([(0, 200, 0), (60, 500, 0), (260, 1500, 0), (460, 2500, 0)])
+  expect state.stops(:served) == ["Market 160", "School 360"]
+
+  location = state.latest("KAA")?.track
+  state.drive([(160, 1000, -400)])
+  expect state.stops(:served) == ["School 360"]
+  expect state.latest("KAA")?.track == location
+}
+
+test "a delayed position on the route sharpens the times, and can confirm a stop" {
+  var state = State {}
+  state.drive([(0, 2200, 0), (60, 2500, 0), (380, 4500, 0)])
+  expect state.stops(:served) == ["Clinic 330"]
+  state.drive([(170, 3000, 600), (300, 3800, 0)])
+  expect state.stops(:served) == ["Estate 170", "Estate 170", "Clinic 323"]
+}
+
+test "a backlog that's sent after the newest position fills the gap" {
+  var state = State {}
+  state.drive([(0, 200, 0), (60, 500, 0), (900, 2600, 0), (960, 2800, 0)])
+  expect state.stops(:served) == []
+  state.drive([(360, 1500, 0), (660, 2500, 0)])
+  expect state.stops(:served) == ["Market 210", "School 510"]
+}
+
+test "a second position with the same time changes nothing" {
+  var state = State {}
+  state.drive([(0, 200, 0), (60, 600, 0), (60, 300, 0)])
+  expect state.latest("KAA")?.track.fix.point == town.at(600)
+}
+
+test "a leg that spans another position breaks the store's rule" {
+  var state = State {}
+  state.drive([(0, 200, 0), (60, 500, 0), (260, 1500, 0)])
+  expect state.has_unbroken_legs("KAA", 60) and state.has_unbroken_legs("KAA", 260)
+  stray = track.follow(all, [], none, Fix { time: 160, point: town.at(1000, -400) })
+  state.sightings.insert(("KAA", 160), Sighting { track: stray })
+  expect not state.has_unbroken_legs("KAA", 160) and not state.has_unbroken_legs("KAA", 260)
+}
