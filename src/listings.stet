@@ -5,6 +5,8 @@ import ./sighting { Visit }
 import ./state { State, window }
 import ./track { Place, Track }
 
+const max_alerts = 50
+
 // Every listing is `OK n` and then n lines, of which the first has the headings.
 fn listing(headings: List<Text>, rows: List<List<Text>>) -> Text {
   "OK {rows.size + 1}\n{unicode.format_table([headings] + rows, [])}"
@@ -77,3 +79,16 @@ pub fn history(all: Network, saved: State, id: Str, now: Int) -> Text {
 }
 
 fn is_same_call(a: Visit, b: Visit) -> Bool { a == Visit { ..b, time: a.time } }
+
+pub fn alerts(all: Network, saved: State, route: Size?, now: Int) -> Text {
+  rows = saved.alerts(route, now - window, max_alerts).map(((id, each)) => {
+    alert = each.alert else panic("only sightings with an alert are indexed")
+    bypassed = each.visits.count(visit => visit.outcome is :bypassed)
+    var cells: List<Text> = [age(each.track.fix.time, now), id, alert.kind.name]
+    cells.append(place_cells(all, alert.left))
+    cells.push("{bypassed}")
+    cells
+  })
+
+  listing(["age_min", "vehicle", "alert", "route", "direction", "km", "stops_bypassed"], rows)
+}

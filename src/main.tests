@@ -196,3 +196,20 @@ test "HISTORY says when a vehicle left each stop" {
     expect ask("HISTORY KZZ") == "ERR unknown_vehicle"
   })
 }
+
+test "ALERTS lists detours and early turnarounds, the newest first" {
+  with_server(() => {
+    time = now()
+    drive("KAA", time, [(9, 200, 0), (8, 600, 0), (7, 1000, -400), (4, 2500, 0)])
+    drive("KEE", time, [(7, 1200, 0), (6, 1600, 0), (5, 1300, 0)])
+    expect ask("ALERTS") == """
+      OK 4
+      age_min  vehicle  alert       route  direction  km   stops_bypassed
+      4.0      KAA      rejoined    46     out        0.6  2
+      5.0      KEE      turnaround  8      out        1.6  4
+      7.0      KAA      detour      46     out        0.6  0
+      """
+    expect ask("ALERTS 8").lines().size == 3
+    expect ask("ALERTS 9") == "ERR unknown_route"
+  })
+}

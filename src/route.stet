@@ -104,6 +104,11 @@ pub fn Route.point_at(self, offset: Int) -> Point {
   segment.point_at(@ahead(segment.start, offset), segment.length)
 }
 
+pub fn Route.runs_opposite_ways(self, a: Int, b: Int) -> Bool {
+  (first, second) = (@segment_at(a), @segment_at(b))
+  first.projection(second.to).0 < first.projection(second.from).0
+}
+
 // The stops in the `metres` that end at an offset, with both ends, in the order they're driven.
 pub fn Route.stops_up_to(self, end: Int, metres: Int) -> List<Size> {
   var found = List<Size>()

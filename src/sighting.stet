@@ -1,5 +1,6 @@
 // What's saved about each position: where it puts the vehicle, and what the vehicle did since the
 // position before it.
+import ./alert { Alert }
 import ./geo { distance, Point }
 import ./network { Network }
 import ./route { corridor, Route }
@@ -12,20 +13,35 @@ const sample_step = 50
 pub data Leg { since: Int, metres: Int }
 
 // A stop is unconfirmed if the vehicle may have come to it, but could as well have cut it off.
-pub type Outcome = served | unconfirmed
+// It's bypassed if it's between where a vehicle was last seen on its route, and where it came back.
+pub type Outcome = served | unconfirmed | bypassed
 
 // The time is an estimate.
 pub data Visit { route: Size, stop: Size, outcome: Outcome, time: Int }
 
-pub data Sighting { track: Track, leg: Leg? = none, visits: List<Visit> = [] }
+pub data Sighting { track: Track, leg: Leg? = none, visits: List<Visit> = [], alert: Alert? = none }
 
 // `previous` has to be the position just before this one, with no other between them.
 pub fn Sighting.new(all: Network, previous: Track?, now: Track) -> Sighting {
   before = previous else return Sighting { track: now }
-  :on_route(place) = now.status else return Sighting { track: now }
+  :on_route(place) = now.status
+    else return Sighting { track: now, alert: alert.notice(all, before, now, 0) }
+
   line = all.routes[place.route]
-  leg = find_leg(line, before, now, place) else return Sighting { track: now }
-  Sighting { track: now, leg, visits: visits_on(line, leg, place, now.fix.time) }
+  leg = find_leg(line, before, now, place)
+  noticed = alert.notice(all, before, now, leg?.metres else 0)
+  var visits = List<Visit>()
+  if noticed is some(skip) { visits.append(bypassed_stops(all, skip, before.fix.time)) }
+  if leg is some(driven) { visits.append(visits_on(line, driven, place, now.fix.time)) }
+  Sighting { track: now, leg, visits, alert: noticed }
+}
+
+// The vehicle was seen at both ends of what it skipped, so a stop at either end is left out.
+fn bypassed_stops(all: Network, skip: Alert, time: Int) -> List<Visit> {
+  all.routes[skip.left.route].stops_up_to(
+    skip.left.offset + skip.skipped_metres - 1,
+    skip.skipped_metres - 2,
+  ).map(stop => Visit { route: skip.left.route, stop, outcome: :bypassed, time })
 }
 
 // Returns none unless both positions are on the line, and it leads from one to the other.

@@ -48,7 +48,57 @@ test "a terminus isn't served by a vehicle that may have turned before it" {
 }
 
 test "no stop is served across a position off the route, or across a long silence" {
-  expect last_of([(0, 200, 0), (60, 600, 0), (120, 1000, -400), (240, 1500, 0)]).visits
-    .all(visit => visit.outcome is not :served)
+  expect visits([(0, 200, 0), (60, 600, 0), (120, 1000, -400), (240, 1500, 0)])
+    == ["Market bypassed 120"]
   expect visits([(0, 200, 0), (60, 600, 0), (661, 1500, 0)]) == []
+}
+
+// The last position's alert, and the stops that it says were bypassed.
+fn alert_of(fixes: [(Int, Int, Int)]) -> Text {
+  last = last_of(fixes)
+  noticed = last.alert else return "none"
+  stops = town.routes().routes[noticed.left.route].stops
+  bypassed = last.visits.filter(visit => visit.outcome is :bypassed)
+  "{noticed.kind.name} at {noticed.left.offset} {bypassed.map(visit => stops[visit.stop].name).join(" ")}".trim_end()
+}
+
+test "a detour is noticed once as it begins, and again with its stops as it ends" {
+  start: List<(Int, Int, Int)> = [(0, 500, 0), (60, 1000, 0), (120, 1300, -400)]
+  expect alert_of(start) == "detour at 1000"
+  expect alert_of(start + [(180, 1900, -400)]) == "none"
+  expect alert_of(start + [(300, 2500, 0)]) == "rejoined at 1000 School"
+  expect alert_of(start + [(300, 2000, 0)]) == "rejoined at 1000"
+}
+
+test "a trip round the block bypasses nothing" {
+  expect alert_of([(0, 900, 0), (60, 1400, 0), (120, 1200, -300), (180, 700, 0), (240, 900, 0)])
+    == "rejoined at 1400"
+}
+
+test "a spur that's passed too quickly to have been driven is a shortcut" {
+  expect alert_of([(0, 2400, 0), (60, 2800, 0), (120, 3300, 0)]) == "shortcut at 2800 Estate"
+}
+
+test "an early turnaround bypasses the far end of the route, both ways" {
+  expect alert_of([(0, 4100, 0), (60, 4500, 0), (120, 4200, 0)])
+    == "turnaround at 5700 Church Terminus Terminus Church"
+  expect alert_of([(0, 4100, 0), (60, 4500, 0), (120, 4500, 300), (180, 4300, 0), (240, 3800, 0)])
+    == "turnaround at 5700 Church Terminus Terminus Church"
+}
+
+test "turning back halfway up a spur is an early turnaround too" {
+  expect alert_of([(0, 2700, 0), (60, 3000, 100), (80, 3000, 250), (100, 3000, 100)])
+    == "turnaround at 3250 Estate"
+}
+
+test "a turn at the terminus isn't early, even if it's unseen or follows a detour" {
+  expect alert_of([(0, 5200, 0), (60, 5700, 0), (240, 5400, 0)]) == "none"
+  expect alert_of([(0, 4500, 0), (60, 5000, 0), (300, 5600, 0), (420, 4600, 0)]) == "none"
+  expect alert_of([(0, 4100, 0), (60, 4500, 0), (120, 5000, 400), (300, 6000, 0)])
+    == "rejoined at 5700 Church"
+}
+
+test "a vehicle that takes another route is noticed on the one that it left" {
+  expect alert_of([(0, 1200, 0), (60, 1600, 0), (180, 2000, 400), (240, 2000, 900)])
+    == "route_change at 1600"
 }

@@ -16,7 +16,19 @@ const retention = 4 * 3600
 // delayed position is never too old to correct what they're shown.
 pub const window = 3 * 3600
 
-pub type State { sightings: store.Table<(Text, Int), Sighting> = store.Table() }
+data SightingIndexes { alert_time: store.Index<Int> }
+
+SightingIndexes is store.Indexes<(Text, Int), Sighting> {
+  fn add_keys(edit self, _key: (Text, Int), row: Sighting) {
+    if row.alert is not none { @alert_time.add(row.track.fix.time) }
+  }
+}
+
+// A sighting's key is its vehicle and its time.
+pub type State {
+  sightings: store.Table<(Text, Int), Sighting, store.InMemory, SightingIndexes> = store.Table(),
+}
+
 pub State is store.Tables
 pub const database = saved_state.Database<State>.new()
 
@@ -58,6 +70,19 @@ pub fn State.latest(self, vehicle: Str) -> Sighting? {
 // A vehicle's sightings from a time on, the oldest first.
 pub fn State.trail(self, vehicle: Str, since: Int) -> List<Sighting> {
   @sightings.all().under(vehicle).from((vehicle, since)).values()
+}
+
+// The newest sightings that have an alert, each with its vehicle, on one route or on all of them.
+pub fn State.alerts(self, route: Size?, since: Int, limit: Size) -> List<(Text, Sighting)> {
+  var found = List<(Text, Sighting)>()
+  for row in @sightings.all_by(it => it.alert_time).from(since).reversed() {
+    if found.size == limit { break }
+    if route is none or row.value().alert?.left.route == route {
+      found.push((row.key().0, row.value()))
+    }
+  }
+
+  found
 }
 
 fn State.last_before(self, vehicle: Str, time: Int) -> Sighting? {

@@ -14,13 +14,17 @@ const sign_in_timeout = 30s
 pub const options: listener.Options = listener.Options { idle_timeout: 30m, shutdown_timeout: 4s }
 
 type Command = ask(Query) | quit
-type Query = routes | fleet | history(vehicle: Text)
+type Query = routes | fleet | history(vehicle: Text) | alerts(route: Text?)
+
+type Refusal = unknown_route | unknown_vehicle
 
 fn parse_command(line: [u8]) -> Command? {
   match (try line.utf8()).words().list() {
     ["ROUTES"] => :ask(:routes)
     ["FLEET"] => :ask(:fleet)
     ["HISTORY", vehicle] => :ask(:history(vehicle))
+    ["ALERTS"] => :ask(:alerts(none))
+    ["ALERTS", route] => :ask(:alerts(route))
     ["QUIT"] => :quit
     else => none
   }
@@ -64,22 +68,31 @@ fn answer_commands(edit connection: listener.Connection, routes: Network, vehicl
     // A bad line closes the connection, since the client may be speaking some other protocol.
     command = parse_command(line) else return connection.send("ERR unknown_command\n")
     match command {
-      :ask(query) => connection.send(answer(query, routes, vehicles))
+      :ask(query) => {
+        reply = answer(query, routes, vehicles) catch refusal { "ERR {refusal.name}\n" }
+        connection.send(reply)
+      }
       :quit => return connection.send("OK 0\n")
     }
   }
 }
 
 // Each reply is worked out from one moment's state.
-fn answer(query: Query, routes: Network, vehicles: Fleet) -> Text {
+fn answer(query: Query, routes: Network, vehicles: Fleet) -> Text fails Refusal {
   saved = database.state()
   now = Clock.now().seconds()
   match query {
     :routes => listings.routes(routes)
     :fleet => listings.fleet(routes, saved, vehicles.ids(), now)
     :history(id) if vehicles.has(id) => listings.history(routes, saved, id, now)
-    :history(_) => "ERR unknown_vehicle\n"
+    :history(_) => fail :unknown_vehicle
+    :alerts(none) => listings.alerts(routes, saved, none, now)
+    :alerts(some(name)) => listings.alerts(routes, saved, find_route(routes, name), now)
   }
+}
+
+fn find_route(routes: Network, name: Str) -> Size fails Refusal {
+  routes.find(name) else fail :unknown_route
 }
 
 pub fn send_goodbye(socket: net.Conn, reason: listener.EndReason) {
