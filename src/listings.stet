@@ -1,5 +1,6 @@
 // The tables that dispatchers read.
 import unicode
+import ./board { Entry }
 import ./network { Network }
 import ./sighting { Visit }
 import ./state { State, window }
@@ -58,6 +59,28 @@ fn vehicle_cells(all: Network, id: Str, latest: Track?, now: Int) -> List<Text> 
   place = known.last_place() else return [id, "unplaced", seen, "-", "-", "-"]
   cells: List<Text> = [id, if known.status is :on_route(_) { "on_route" } else { "detour" }, seen]
   cells + place_cells(all, place)
+}
+
+pub fn spacing(all: Network, entries: [Entry], now: Int) -> Text {
+  rows = entries.map(entry => {
+    runner = entry.runner
+    var cells: List<Text> = [runner.id]
+    cells.extend(place_cells(all, runner.place)[1..])
+    cells.push(age(runner.latest.track.fix.time, now))
+    cells.append(match entry.gap {
+      some(gap) => [gap.ahead, "{if gap.is_measured { "" } else { "~" }}{minutes(gap.seconds)}"]
+      none => ["-", "-"]
+    })
+
+    cells.push(entry.spacing.name)
+    cells.push(all.routes[runner.place.route].next_stop(runner.place.offset)?.name else "-")
+    cells
+  })
+
+  listing(
+    ["vehicle", "direction", "km", "age_min", "follows", "gap_min", "spacing", "next_stop"],
+    rows,
+  )
 }
 
 pub fn history(all: Network, saved: State, id: Str, now: Int) -> Text {

@@ -213,3 +213,22 @@ test "ALERTS lists detours and early turnarounds, the newest first" {
     expect ask("ALERTS 9") == "ERR unknown_route"
   })
 }
+
+test "BOARD gives a route's vehicles in order, and the minutes between them" {
+  with_server(() => {
+    time = now()
+    drive("KAA", time, [(4, 500, 0), (0, 1500, 0)])
+    drive("KBB", time, [(4, 800, 0), (0, 1800, 0)])
+    drive("KCC", time, [(3, 5000, 0), (1, 4400, 0)])
+    drive("KEE", time, [(2, 1200, 0), (1, 1600, 0)])
+    expect ask("BOARD 46") == """
+      OK 4
+      vehicle  direction  km   age_min  follows  gap_min  spacing   next_stop
+      KBB      out        1.8  0.0      KCC      ~21.0    long_gap  School
+      KAA      out        1.5  0.0      KBB      1.2      bunched   School
+      KCC      in         1.6  1.0      KAA      ~17.7    even      Clinic
+      """
+    expect ask("BOARD ring").lines().size == 2
+    expect ask("BOARD 9") == "ERR unknown_route"
+  })
+}

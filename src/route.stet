@@ -13,6 +13,9 @@ pub const corridor = 50
 // A vehicle this close to a stop, along the line, is at it.
 const stop_radius = 30
 
+// Vehicles wait for passengers within this many metres of where a direction begins.
+const terminus_radius = 100
+
 pub type Speed = Int where 1 <= it <= 120  // In kilometres an hour.
 
 // A direction as it's drawn in the routes file.
@@ -92,6 +95,17 @@ pub fn Route.direction_at(self, offset: Int) -> Size {
   on_circuit = @ahead(0, offset)
   @directions.find_where(each => on_circuit < each.end)
     else panic("the directions cover the circuit")
+}
+
+pub fn Route.is_terminus(self, offset: Int) -> Bool {
+  @directions.any(each => @apart(each.start, offset) <= terminus_radius)
+}
+
+pub fn Route.usual_seconds(self, metres: Int) -> Int { metres * 3600 / (@usual_speed * 1000) }
+
+// The stop that a vehicle is at, or else comes to next. Returns none if the route has no stops.
+pub fn Route.next_stop(self, offset: Int) -> Stop? {
+  @stops.min_by(stop => @ahead(offset, stop.offset))
 }
 
 fn Route.segment_at(self, offset: Int) -> Segment {

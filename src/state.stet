@@ -72,6 +72,13 @@ pub fn State.trail(self, vehicle: Str, since: Int) -> List<Sighting> {
   @sightings.all().under(vehicle).from((vehicle, since)).values()
 }
 
+// Visits a vehicle's sightings, the newest first, for as long as `visit` returns true.
+pub fn State.walk_back(self, vehicle: Str, visit: fn(Sighting) -> Bool) {
+  for row in @sightings.all().under(vehicle).reversed() {
+    if not visit(row.value()) { return }
+  }
+}
+
 // The newest sightings that have an alert, each with its vehicle, on one route or on all of them.
 pub fn State.alerts(self, route: Size?, since: Int, limit: Size) -> List<(Text, Sighting)> {
   var found = List<(Text, Sighting)>()

@@ -3,6 +3,7 @@ import net
 import server/auth_throttle
 import server/config
 import server/listener
+import ./board
 import ./fleet { Fleet }
 import ./listings
 import ./network { Network }
@@ -14,7 +15,7 @@ const sign_in_timeout = 30s
 pub const options: listener.Options = listener.Options { idle_timeout: 30m, shutdown_timeout: 4s }
 
 type Command = ask(Query) | quit
-type Query = routes | fleet | history(vehicle: Text) | alerts(route: Text?)
+type Query = routes | fleet | board(route: Text) | history(vehicle: Text) | alerts(route: Text?)
 
 type Refusal = unknown_route | unknown_vehicle
 
@@ -22,6 +23,7 @@ fn parse_command(line: [u8]) -> Command? {
   match (try line.utf8()).words().list() {
     ["ROUTES"] => :ask(:routes)
     ["FLEET"] => :ask(:fleet)
+    ["BOARD", route] => :ask(:board(route))
     ["HISTORY", vehicle] => :ask(:history(vehicle))
     ["ALERTS"] => :ask(:alerts(none))
     ["ALERTS", route] => :ask(:alerts(route))
@@ -84,6 +86,10 @@ fn answer(query: Query, routes: Network, vehicles: Fleet) -> Text fails Refusal 
   match query {
     :routes => listings.routes(routes)
     :fleet => listings.fleet(routes, saved, vehicles.ids(), now)
+    :board(name) => {
+      entries = board.entries(routes, saved, vehicles.ids(), find_route(routes, name), now)
+      listings.spacing(routes, entries, now)
+    }
     :history(id) if vehicles.has(id) => listings.history(routes, saved, id, now)
     :history(_) => fail :unknown_vehicle
     :alerts(none) => listings.alerts(routes, saved, none, now)

@@ -1,0 +1,137 @@
+// The order of a route's vehicles, and the time between each and the one ahead of it.
+import ./network { Network }
+import ./route { Route }
+import ./sighting { Sighting }
+import ./state { State }
+import ./track { jitter, Place }
+
+// A vehicle that's on the board. If it's on a detour, `place` is where it left the route.
+pub data Runner { id: Text, place: Place, latest: Sighting }
+
+// A gap is measured if both vehicles were seen to pass one spot, and else comes from their
+// distance.
+pub data Gap { ahead: Text, seconds: Int, is_measured: Bool }
+
+pub type Spacing = even | bunched | long_gap | at_terminus | detour | alone
+
+pub data Entry { runner: Runner, gap: Gap?, spacing: Spacing }
+
+// Lists a route's vehicles, direction by direction, with the leading one of each first.
+pub fn entries(all: Network, saved: State, ids: [Text], route: Size, now: Int) -> List<Entry> {
+  line = all.routes[route]
+  var runners = ids.filter_map(id => runner_on(route, id, saved.latest(id), now))
+  put_in_order(edit runners, line, saved)
+  serving = runners.filter(runner => runner.is_on_route())
+  runners
+    .map(runner => {
+      gap = gap_ahead(line, saved, serving, runner)
+      Entry { runner, gap, spacing: judge(line, runner, gap, serving.size) }
+    })
+    .sorted_by(entry => line.direction_at(entry.runner.place.offset))
+}
+
+fn runner_on(route: Size, id: Str, latest: Sighting?, now: Int) -> Runner? {
+  known = try latest
+  place = try known.track.last_place()
+  if place.route != route or not known.track.is_fresh(now) { return none }
+  Runner { id, place, latest: known }
+}
+
+fn Runner.is_on_route(self) -> Bool { @latest.track.status is :on_route(_) }
+
+// ## Order
+
+// Puts the vehicle that's furthest round the circuit first. Positions differ in age, so one that
+// was last seen further back may really be in front.
+fn put_in_order(edit runners: List<Runner>, line: Route, saved: State) {
+  runners.sort_by(runner => (-runner.place.offset, arrival_time(saved, runner)))
+  for next in 1..runners.size {
+    var at = next
+    while at > 0 and came_through_first(line, saved, runners[at], runners[at - 1]) {
+      runners.swap(at - 1, at)
+      at -= 1
+    }
+  }
+}
+
+// When the vehicle was first seen at its place, which gives its turn in a queue there.
+fn arrival_time(saved: State, runner: Runner) -> Int {
+  var time = runner.latest.track.fix.time
+  saved.walk_back(runner.id, each => {
+    is_there = each.track.last_place() == runner.place
+    if is_there { time = each.track.fix.time }
+    is_there
+  })
+
+  time
+}
+
+// Whether a vehicle drove through its last known place before another, which is beyond it, got
+// there. One that was standing there has more likely been overtaken.
+fn came_through_first(line: Route, saved: State, runner: Runner, beyond: Runner) -> Bool {
+  line.direction_at(runner.place.offset) == line.direction_at(beyond.place.offset)
+    and runner.place.offset < beyond.place.offset
+    and not line.is_terminus(runner.place.offset)
+    and runner.latest.leg is some(leg)
+    and leg.metres > 0
+    and lead(line, saved, beyond, runner) is some(seconds)
+    and seconds < 0
+}
+
+// ## Gaps
+
+// `serving` has the vehicles that are on the route, in order. The first follows the last.
+fn gap_ahead(line: Route, saved: State, serving: [Runner], runner: Runner) -> Gap? {
+  at = try serving.find_where(each => each.id == runner.id)
+  if serving.size == 1 { return none }
+  ahead = serving[(at - 1).floor_mod(serving.size)]
+  lap = if at == 0 { line.length } else { 0 }
+  metres = ahead.place.offset + lap - runner.place.offset
+  measured = if metres < 0 {
+    lead(line, saved, runner, ahead).map(seconds => -seconds)
+  } else if metres < line.length {
+    lead(line, saved, ahead, runner)
+  } else {
+    none
+  }
+
+  match measured {
+    // It's negative if this one stood there as the other went by, so that they were together.
+    some(seconds) => Gap { ahead: ahead.id, seconds: max(seconds, 0), is_measured: true }
+    none => Gap { ahead: ahead.id, seconds: line.usual_seconds(metres.abs()), is_measured: false }
+  }
+}
+
+// How many seconds before `behind` was at its place `beyond` passed there. Returns none unless
+// `beyond` was seen to drive through that place on its way to where it is now.
+fn lead(line: Route, saved: State, beyond: Runner, behind: Runner) -> Int? {
+  var metres_left = line.ahead(behind.place.offset, beyond.place.offset)
+  var passed: Int? = none
+  saved.walk_back(beyond.id, each => {
+    place = each.track.last_place() else return false
+    metres = line.ahead(behind.place.offset, place.offset)
+
+    // The distance grows if the vehicle skipped the place. Its lap before that doesn't count.
+    if place.route != behind.place.route or metres > metres_left + jitter { return false }
+    metres_left = metres
+    if each.leg is some(leg) and metres <= leg.metres {
+      passed = leg.time_at(metres, each.track.fix.time)
+    }
+
+    passed is none
+  })
+
+  behind.latest.track.fix.time - try passed
+}
+
+// Compares a gap with the one that `count` vehicles would have if they were spread evenly.
+fn judge(line: Route, runner: Runner, gap: Gap?, count: Size) -> Spacing {
+  if not runner.is_on_route() { return :detour }
+  seconds = gap?.seconds else return :alone
+  lap_seconds = line.usual_seconds(line.length)
+  if 2 * seconds * count > 3 * lap_seconds { return :long_gap }
+
+  // Vehicles that queue for passengers aren't a bunch.
+  if line.is_terminus(runner.place.offset) { return :at_terminus }
+  if 4 * seconds * count < lap_seconds { :bunched } else { :even }
+}

@@ -1,0 +1,78 @@
+import ./town
+import ./track { Fix }
+
+const all = town.routes()
+const ids: List<Text> = ["KAA", "KBB", "KCC"]
+
+// Records positions of (seconds, east, north), in the order given.
+fn drive(edit saved: State, id: Str, fixes: [(Int, Int, Int)]) {
+  for (time, east, north) in fixes {
+    expect saved.record(all, id, [0, 1, 2], Fix { time, point: town.at(east, north) }, time)
+      .is_saved()
+  }
+}
+
+fn board(saved: State, now: Int, route: Size = town.route_46) -> List<Text> {
+  entries(all, saved, ids, route, now).map(entry => {
+    gap = entry.gap else return "{entry.runner.id} {entry.spacing.name}"
+    about = if gap.is_measured { "" } else { "~" }
+    "{entry.runner.id} {about}{gap.seconds} behind {gap.ahead} {entry.spacing.name}"
+  })
+}
+
+test "a gap is the time since the vehicle ahead passed the same spot, however slow the road is" {
+  var saved = State()
+  drive(edit saved, "KAA", [(0, 200, 0), (200, 600, 0), (800, 900, 0)])
+  expect board(saved, 800) == ["KAA alone"]
+  drive(edit saved, "KBB", [(740, 100, 0), (800, 400, 0)])
+  expect board(saved, 800) == ["KAA ~2286 behind KBB long_gap", "KBB 700 behind KAA even"]
+  drive(edit saved, "KCC", [(770, 100, 0), (830, 300, 0)])
+  expect board(saved, 830)[2] == "KCC 50 behind KBB bunched"
+}
+
+test "the leader of one direction follows the last vehicle of the next" {
+  var saved = State()
+  drive(edit saved, "KAA", [(0, 4500, 0), (300, 6000, 0), (600, 5500, 0)])
+  drive(edit saved, "KBB", [(540, 4500, 0), (600, 5000, 0)])
+  expect board(saved, 600) == ["KBB 500 behind KAA even", "KAA ~2106 behind KBB long_gap"]
+}
+
+test "an older position doesn't lose a vehicle its lead, unless it was standing" {
+  var saved = State()
+  drive(edit saved, "KAA", [(0, 900, 0), (60, 1400, 0)])
+  drive(edit saved, "KBB", [(180, 1200, 0), (240, 1600, 0)])
+  expect board(saved, 240) == ["KAA ~2412 behind KBB long_gap", "KBB 150 behind KAA bunched"]
+  drive(edit saved, "KAA", [(120, 1400, 0)])
+  expect board(saved, 240)[1] == "KAA 0 behind KBB bunched"
+}
+
+test "vehicles at a terminus queue in the order that they came, and aren't a bunch" {
+  var saved = State()
+  drive(edit saved, "KBB", [(0, 500, 0), (60, 0, 0), (300, 10, 0)])
+  drive(edit saved, "KAA", [(120, 500, 0), (180, 0, 0)])
+  expect board(saved, 300)[1] == "KAA 0 behind KBB at_terminus"
+  drive(edit saved, "KBB", [(360, 400, 0)])
+  expect board(saved, 360)[1] == "KAA 0 behind KBB at_terminus"
+  drive(edit saved, "KAA", [(420, 0, 0)])
+  expect board(saved, 420)[1] == "KAA 120 behind KBB at_terminus"
+}
+
+test "a vehicle on a detour fills no gap, and none is measured where it didn't drive" {
+  var saved = State()
+  drive(edit saved, "KAA", [(0, 200, 0), (60, 600, 0), (120, 1000, -400)])
+  drive(edit saved, "KBB", [(60, 100, 0), (120, 400, 0)])
+  expect board(saved, 120) == ["KAA detour", "KBB alone"]
+  drive(edit saved, "KAA", [(240, 1500, 0)])
+  expect board(saved, 240)[1] == "KBB 90 behind KAA bunched"
+  drive(edit saved, "KBB", [(240, 1000, 0)])
+  expect board(saved, 240)[1] == "KBB ~90 behind KAA bunched"
+}
+
+test "a vehicle leaves one board as it joins another, and any board once it's silent" {
+  var saved = State()
+  drive(edit saved, "KAA", [(0, 1200, 0), (60, 1600, 0), (180, 2000, 400)])
+  expect board(saved, 180) == ["KAA detour"] and board(saved, 180, town.route_8) == []
+  drive(edit saved, "KAA", [(240, 2000, 900)])
+  expect board(saved, 240) == [] and board(saved, 840, town.route_8) == ["KAA alone"]
+  expect board(saved, 841, town.route_8) == []
+}
