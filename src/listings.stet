@@ -5,6 +5,7 @@ import ./network { Network }
 import ./sighting { Visit }
 import ./state { State, window }
 import ./track { Place, Track }
+import ./waits { Wait }
 
 const max_alerts = 50
 
@@ -81,6 +82,19 @@ pub fn spacing(all: Network, entries: [Entry], now: Int) -> Text {
     ["vehicle", "direction", "km", "age_min", "follows", "gap_min", "spacing", "next_stop"],
     rows,
   )
+}
+
+pub fn stops(all: Network, longest_first: [Wait], now: Int) -> Text {
+  rows = longest_first.map(wait => {
+    cells: List<Text> = match wait.last {
+      some(last) => [age(last.time, now), last.vehicle]
+      none => ["-", "-"]
+    }
+
+    cells + stop_cells(all, wait.route, wait.stop)
+  })
+
+  listing(["wait_min", "last_vehicle", "route", "direction", "stop"], rows)
 }
 
 pub fn history(all: Network, saved: State, id: Str, now: Int) -> Text {

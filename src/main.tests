@@ -232,3 +232,25 @@ test "BOARD gives a route's vehicles in order, and the minutes between them" {
     expect ask("BOARD 9") == "ERR unknown_route"
   })
 }
+
+test "STOPS puts the longest wait first, and a bypassed stop goes on waiting" {
+  with_server(() => {
+    time = now()
+    drive("KAA", time, [(30, 1500, -5000), (26, 2000, -5500), (20, 1500, -7000)])
+    drive("KBB", time, [(11, 1000, -5000), (10, 1500, -5000), (6, 2000, -5500)])
+    expect ask("STOPS ring") == """
+      OK 5
+      wait_min  last_vehicle  route  direction  stop
+      -         -             ring   round      Depot
+      -         -             ring   round      Farm
+      21.5      KAA           ring   round      Dam
+      8.0       KBB           ring   round      Mill
+      """
+
+    // A delayed position shows that KBB cut the corner.
+    drive("KBB", time, [(8, 1700, -5300)])
+    expect ask("STOPS ring").lines()[4] == "28.0      KAA           ring   round      Mill"
+    expect ask("STOPS").starts_with("OK 26\n")
+    expect ask("STOPS 9") == "ERR unknown_route"
+  })
+}

@@ -36,6 +36,12 @@ pub fn Sighting.new(all: Network, previous: Track?, now: Track) -> Sighting {
   Sighting { track: now, leg, visits, alert: noticed }
 }
 
+pub fn Sighting.time_served(self, route: Int, stop: Int) -> Int? {
+  @visits.last_where(
+    visit => visit.route == route and visit.stop == stop and visit.outcome is :served
+  )?.time
+}
+
 // The vehicle was seen at both ends of what it skipped, so a stop at either end is left out.
 fn bypassed_stops(all: Network, skip: Alert, time: Int) -> List<Visit> {
   all.routes[skip.left.route].stops_up_to(

@@ -16,11 +16,17 @@ const retention = 4 * 3600
 // delayed position is never too old to correct what they're shown.
 pub const window = 3 * 3600
 
-data SightingIndexes { alert_time: store.Index<Int> }
+data SightingIndexes {
+  alert_time: store.Index<Int>,
+  service: store.Index<(Int, Int, Int)>,  // The route, the stop, and when it was served.
+}
 
 SightingIndexes is store.Indexes<(Text, Int), Sighting> {
   fn add_keys(edit self, _key: (Text, Int), row: Sighting) {
     if row.alert is not none { @alert_time.add(row.track.fix.time) }
+    for visit in row.visits {
+      if visit.outcome is :served { @service.add((visit.route, visit.stop, visit.time)) }
+    }
   }
 }
 
@@ -90,6 +96,22 @@ pub fn State.alerts(self, route: Size?, since: Int, limit: Size) -> List<(Text, 
   }
 
   found
+}
+
+pub data Service { vehicle: Text, time: Int }
+
+// The last time that any vehicle served a stop, unless that was before `since`.
+pub fn State.last_service(self, route: Int, stop: Int, since: Int) -> Service? {
+  for row in @sightings
+      .all_by(it => it.service)
+      .under((route, stop))
+      .from((route, stop, since))
+      .reversed() {
+    time = row.value().time_served(route, stop) else panic("only served stops are indexed")
+    return Service { vehicle: row.key().0, time }
+  }
+
+  none
 }
 
 fn State.last_before(self, vehicle: Str, time: Int) -> Sighting? {

@@ -8,6 +8,7 @@ import ./fleet { Fleet }
 import ./listings
 import ./network { Network }
 import ./state { database }
+import ./waits
 
 const max_line_size = 512
 const sign_in_timeout = 30s
@@ -15,7 +16,14 @@ const sign_in_timeout = 30s
 pub const options: listener.Options = listener.Options { idle_timeout: 30m, shutdown_timeout: 4s }
 
 type Command = ask(Query) | quit
-type Query = routes | fleet | board(route: Text) | history(vehicle: Text) | alerts(route: Text?)
+
+type Query =
+  | routes
+  | fleet
+  | board(route: Text)
+  | stops(route: Text?)
+  | history(vehicle: Text)
+  | alerts(route: Text?)
 
 type Refusal = unknown_route | unknown_vehicle
 
@@ -24,6 +32,8 @@ fn parse_command(line: [u8]) -> Command? {
     ["ROUTES"] => :ask(:routes)
     ["FLEET"] => :ask(:fleet)
     ["BOARD", route] => :ask(:board(route))
+    ["STOPS"] => :ask(:stops(none))
+    ["STOPS", route] => :ask(:stops(route))
     ["HISTORY", vehicle] => :ask(:history(vehicle))
     ["ALERTS"] => :ask(:alerts(none))
     ["ALERTS", route] => :ask(:alerts(route))
@@ -90,15 +100,23 @@ fn answer(query: Query, routes: Network, vehicles: Fleet) -> Text fails Refusal 
       entries = board.entries(routes, saved, vehicles.ids(), find_route(routes, name), now)
       listings.spacing(routes, entries, now)
     }
+    :stops(name) => {
+      found = waits.longest_first(routes, saved, route_filter(routes, name), now)
+      listings.stops(routes, found, now)
+    }
     :history(id) if vehicles.has(id) => listings.history(routes, saved, id, now)
     :history(_) => fail :unknown_vehicle
-    :alerts(none) => listings.alerts(routes, saved, none, now)
-    :alerts(some(name)) => listings.alerts(routes, saved, find_route(routes, name), now)
+    :alerts(name) => listings.alerts(routes, saved, route_filter(routes, name), now)
   }
 }
 
 fn find_route(routes: Network, name: Str) -> Size fails Refusal {
   routes.find(name) else fail :unknown_route
+}
+
+// Returns none, which stands for every route, if the command named none.
+fn route_filter(routes: Network, name: Text?) -> Size? fails Refusal {
+  find_route(routes, try name)
 }
 
 pub fn send_goodbye(socket: net.Conn, reason: listener.EndReason) {
