@@ -1,12 +1,11 @@
 // The order of a route's vehicles, and the time between each and the one ahead of it.
 import ./network { Network }
 import ./route { Route }
-import ./sighting { Sighting }
-import ./state { State }
+import ./state { Location, State }
 import ./track { jitter, Place }
 
 // A vehicle that's on the board. If it's on a detour, `place` is where it left the route.
-pub data Runner { id: Text, place: Place, latest: Sighting }
+pub data Runner { id: Text, place: Place, location: Location }
 
 // A gap is measured if both vehicles were seen to pass one spot, and else comes from their
 // distance.
@@ -19,7 +18,7 @@ pub data Entry { runner: Runner, gap: Gap?, spacing: Spacing }
 // Lists a route's vehicles, direction by direction, with the leading one of each first.
 pub fn entries(all: Network, saved: State, ids: [Text], route: Size, now: Int) -> List<Entry> {
   line = all.routes[route]
-  var runners = ids.filter_map(id => runner_on(route, id, saved.latest(id), now))
+  var runners = ids.filter_map(id => runner_on(route, id, saved.location(id), now))
   put_in_order(edit runners, line, saved)
   serving = runners.filter(runner => runner.is_on_route())
   runners
@@ -30,14 +29,14 @@ pub fn entries(all: Network, saved: State, ids: [Text], route: Size, now: Int) -
     .sorted_by(entry => line.direction_at(entry.runner.place.offset))
 }
 
-fn runner_on(route: Size, id: Str, latest: Sighting?, now: Int) -> Runner? {
-  known = try latest
+fn runner_on(route: Size, id: Str, location: Location?, now: Int) -> Runner? {
+  known = try location
   place = try known.track.last_place()
   if place.route != route or not known.track.is_fresh(now) { return none }
-  Runner { id, place, latest: known }
+  Runner { id, place, location: known }
 }
 
-fn Runner.is_on_route(self) -> Bool { @latest.track.status is :on_route(_) }
+fn Runner.is_on_route(self) -> Bool { @location.track.status is :on_route(_) }
 
 // ## Order
 
@@ -56,7 +55,7 @@ fn put_in_order(edit runners: List<Runner>, line: Route, saved: State) {
 
 // When the vehicle was first seen at its place, which gives its turn in a queue there.
 fn arrival_time(saved: State, runner: Runner) -> Int {
-  var time = runner.latest.track.fix.time
+  var time = runner.location.track.fix.time
   saved.walk_back(runner.id, each => {
     is_there = each.track.last_place() == runner.place
     if is_there { time = each.track.fix.time }
@@ -72,8 +71,7 @@ fn came_through_first(line: Route, saved: State, runner: Runner, beyond: Runner)
   line.direction_at(runner.place.offset) == line.direction_at(beyond.place.offset)
     and runner.place.offset < beyond.place.offset
     and not line.is_terminus(runner.place.offset)
-    and runner.latest.leg is some(leg)
-    and leg.metres > 0
+    and runner.location.is_moving
     and lead(line, saved, beyond, runner) is some(seconds)
     and seconds < 0
 }
@@ -121,7 +119,7 @@ fn lead(line: Route, saved: State, beyond: Runner, behind: Runner) -> Int? {
     passed is none
   })
 
-  behind.latest.track.fix.time - try passed
+  behind.location.track.fix.time - try passed
 }
 
 // Compares a gap with the one that `count` vehicles would have if they were spread evenly.

@@ -49,7 +49,7 @@ pub fn routes(all: Network) -> Text {
 }
 
 pub fn fleet(all: Network, saved: State, ids: [Text], now: Int) -> Text {
-  rows = ids.map(id => vehicle_cells(all, id, saved.latest(id)?.track, now))
+  rows = ids.map(id => vehicle_cells(all, id, saved.location(id)?.track, now))
   listing(["vehicle", "status", "age_min", "route", "direction", "km"], rows)
 }
 
@@ -67,7 +67,7 @@ pub fn spacing(all: Network, entries: [Entry], now: Int) -> Text {
     runner = entry.runner
     var cells: List<Text> = [runner.id]
     cells.extend(place_cells(all, runner.place)[1..])
-    cells.push(age(runner.latest.track.fix.time, now))
+    cells.push(age(runner.location.track.fix.time, now))
     cells.append(match entry.gap {
       some(gap) => [gap.ahead, "{if gap.is_measured { "" } else { "~" }}{minutes(gap.seconds)}"]
       none => ["-", "-"]

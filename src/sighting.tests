@@ -98,6 +98,11 @@ test "a turn at the terminus isn't early, even if it's unseen or follows a detou
     == "rejoined at 5700 Church"
 }
 
+test "an unseen turn at the terminus isn't early if the way back begins slowly" {
+  expect alert_of([(0, 5200, 0), (60, 5543, 0), (138, 5814, 0), (151, 5744, 0), (164, 5601, 0)])
+    == "none"
+}
+
 test "a vehicle that takes another route is noticed on the one that it left" {
   expect alert_of([(0, 1200, 0), (60, 1600, 0), (180, 2000, 400), (240, 2000, 900)])
     == "route_change at 1600"

@@ -1,10 +1,10 @@
-// The saved state, which is each vehicle's trail of sightings, in the order of their own times. A
-// vehicle's current location is the last of its trail, and is stored nowhere else.
+// The saved state. Each vehicle has a trail of sightings, in the order of their own times, which a
+// delayed position may correct. It also has one current location, which only a newer one changes.
 import server/saved_state
 import server/store
 import ./network { Network }
 import ./sighting { Sighting }
-import ./track { Fix }
+import ./track { Fix, Track }
 
 // How far ahead of the server's a tracker's clock may be, in seconds.
 const max_clock_lead = 30
@@ -15,6 +15,13 @@ const retention = 4 * 3600
 // How far back dispatchers can see. It's less than `retention` by more than any leg lasts, so a
 // delayed position is never too old to correct what they're shown.
 pub const window = 3 * 3600
+
+// A delayed position has at most this many later ones placed again, so that one tracker can't hold
+// up the rest. It's usually two or three.
+const max_corrections = 500
+
+// What a vehicle's newest position showed when it arrived.
+pub data Location { track: Track, is_moving: Bool }
 
 data SightingIndexes {
   alert_time: store.Index<Int>,
@@ -30,8 +37,9 @@ SightingIndexes is store.Indexes<(Text, Int), Sighting> {
   }
 }
 
-// A sighting's key is its vehicle and its time.
+// A location's key is its vehicle, and a sighting's is its vehicle and its time.
 pub type State {
+  locations: store.Table<Text, Location> = store.Table(),
   sightings: store.Table<(Text, Int), Sighting, store.InMemory, SightingIndexes> = store.Table(),
 }
 
@@ -43,11 +51,12 @@ pub fn State.new() -> State { State {} }
 pub State is saved_state.Stored {
   // This runs after every change, and nothing is saved if a rule is broken.
   fn rules(before: State, after: State, edit tx: saved_state.Tx) {
-    places_are_fixed = after.sightings.all_changes(before.sightings, (_, was, now) => {
-      was is none or now is none or was?.track == now?.track
+    only_moves_on = after.locations.all_changes(before.locations, (_, was, now) => {
+      was is not some(earlier)
+        or (now is some(later) and later.track.fix.time > earlier.track.fix.time)
     })
 
-    tx.guard_rule("where a vehicle was placed is never revised", places_are_fixed)
+    tx.guard_rule("only a newer position changes a vehicle's location", only_moves_on)
 
     legs_are_unbroken = after.sightings.all_changes(before.sightings, (key, _, row) => {
       row is none or after.has_unbroken_legs(key.0, key.1)
@@ -69,9 +78,7 @@ pub type Receipt = current | late | repeat | too_old | future | too_fast
 
 pub fn Receipt.is_saved(self) -> Bool { self is :current | :late | :repeat }
 
-pub fn State.latest(self, vehicle: Str) -> Sighting? {
-  @sightings.all().under(vehicle).reversed().limit(1).values().pop()
-}
+pub fn State.location(self, vehicle: Str) -> Location? { @locations.get(vehicle) }
 
 // A vehicle's sightings from a time on, the oldest first.
 pub fn State.trail(self, vehicle: Str, since: Int) -> List<Sighting> {
@@ -140,12 +147,30 @@ pub fn State.record(
   previous = @last_before(vehicle, fix.time)?.track
   if previous is some(before) and before.rules_out(fix) { return :too_fast }
 
-  placed = track.follow(all, allowed, previous, fix)
-  @sightings.insert((vehicle, fix.time), Sighting(all, previous, placed))
-  next = @first_after(vehicle, fix.time)?.track else return :current
+  seen = Sighting(all, previous, track.follow(all, allowed, previous, fix))
+  @sightings.insert((vehicle, fix.time), seen)
+  if @location(vehicle) is some(known) and fix.time <= known.track.fix.time {
+    @correct_after(all, vehicle, allowed, seen.track)
+    return :late
+  }
 
-  // What the vehicle did before the next position has to be worked out again. This one may show
-  // that it left the route, or that it did go up a spur.
-  @sightings.put((vehicle, next.fix.time), Sighting(all, placed, next))
-  :late
+  @locations.put(vehicle, Location {
+    track: seen.track,
+    is_moving: seen.leg is some(leg) and leg.metres > 0,
+  })
+
+  :current
+}
+
+// Follows a vehicle again from a delayed position, until that agrees with its trail. The position
+// may show that it left the route, or went up a spur, or was going the other way.
+fn State.correct_after(edit self, all: Network, vehicle: Str, allowed: [Size], delayed: Track) {
+  var previous = delayed
+  for done in 0..=max_corrections {
+    was = @first_after(vehicle, previous.fix.time)?.track else return
+    next = if done < max_corrections { track.follow(all, allowed, previous, was.fix) } else { was }
+    @sightings.put((vehicle, was.fix.time), Sighting(all, previous, next))
+    if next == was { return }
+    previous = next
+  }
 }

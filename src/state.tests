@@ -23,10 +23,10 @@ test "a delayed position off the route takes back the stops that were counted ac
   state.drive([(0, 200, 0), (60, 500, 0), (260, 1500, 0), (460, 2500, 0)])
   expect state.stops(:served) == ["Market 160", "School 360"]
 
-  location = state.latest("KAA")?.track
+  location = state.location("KAA")?.track
   state.drive([(160, 1000, -400)])
   expect state.stops(:served) == ["School 360"]
-  expect state.latest("KAA")?.track == location
+  expect state.location("KAA")?.track == location
 }
 
 test "a delayed position on the route sharpens the times, and can confirm a stop" {
@@ -48,7 +48,7 @@ test "a backlog that's sent after the newest position fills the gap" {
 test "a second position with the same time changes nothing" {
   var state = State {}
   state.drive([(0, 200, 0), (60, 600, 0), (60, 300, 0)])
-  expect state.latest("KAA")?.track.fix.point == town.at(600)
+  expect state.location("KAA")?.track.fix.point == town.at(600)
 }
 
 test "a leg that spans another position breaks the store's rule" {
@@ -70,4 +70,29 @@ test "a stop's last service is the latest by its own time, and an unconfirmed vi
   expect state.last_service(town.route_8, market, 0) is none
   expect state.stops(:unconfirmed) == ["Estate 510"]
   expect state.last_service(town.route_46, estate, 0) is none
+}
+
+test "delayed positions that show a turn leave one turnaround, and the location as it was" {
+  var state = State {}
+  state.drive([(34, 3501, 0), (61, 3738, 0), (260, 3711, 0)])
+  location = state.location("KAA")
+  state.drive([(125, 4333, 0), (160, 4606, 0), (212, 4171, 0)])
+  expect state.location("KAA") == location
+  state.drive([(326, 3141, 0)])
+  expect state.alerts(none, 0, 9).map(found => found.1.track.fix.time) == [212]
+}
+
+test "a backlog that's sent newest first counts the same stops" {
+  var state = State {}
+  state.drive([(400, 2500, 0), (200, 1500, 0), (0, 500, 0)])
+  expect state.stops(:served) == ["Market 100", "School 300"]
+}
+
+test "a correction that never agrees with the trail ends, and leaves its legs unbroken" {
+  var state = State {}
+  state.drive(List.filled_by(max_corrections + 9, i => (100 + i, 600, 0)))
+  state.drive([(0, 200, 0)])
+  trail = state.trail("KAA", 0)
+  expect trail.count(each => each.track.status is :on_route(_)) == max_corrections
+  expect trail.all(each => state.has_unbroken_legs("KAA", each.track.fix.time))
 }

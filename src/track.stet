@@ -5,7 +5,7 @@
 // that explains each position, which never assumes that it has been somewhere that it may not have.
 import ./geo { distance, Point }
 import ./network { Network }
-import ./route { Route }
+import ./route { corridor, Route }
 
 // After this many seconds without a position, earlier ones say nothing about a vehicle.
 pub const max_silence = 10 * 60
@@ -107,7 +107,10 @@ fn carry_on(all: Network, before: Track, move: Move, fix: Fix) -> Track? {
   offsets = line.offsets_near(fix.point)
   least =
     try offsets.filter_map(to => move.metres_along(line, place.offset, to, before.doubt)).min()
-  most = offsets.filter_map(to => move.metres_along(line, place.offset, to)).max() else least
+
+  // A doubt lasts until the vehicle is seen to move on.
+  doubt = if least <= corridor { before.doubt } else { 0 }
+  most = offsets.filter_map(to => move.metres_along(line, place.offset, to, doubt)).max() else least
   next = Place { route: place.route, offset: line.ahead(0, place.offset + least) }
   placed(all, fix, next, doubt: most - least)
 }
