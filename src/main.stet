@@ -9,6 +9,7 @@ import server/config
 import server/listener
 import server/saved_state
 import ./collector
+import ./expiry
 import ./fleet { Fleet, FleetFile }
 import ./network { BadFile, Network, RoutesFile }
 import ./state { database }
@@ -33,6 +34,7 @@ fn main() {
   vehicles = Fleet(fleet_file, routes) catch e { fail config.exit_error(2, "--fleet: {e.reason}") }
   tokens = config.tokens_from_env("TOKENS")
   with saved_state.Store = database.open_in(options.data.path(), saved_state.Options {}) {
+    expiry.use_routes(routes_file.fingerprint())
     database.upkeep().run(() => serve(options, tokens, routes, vehicles))
   }
 }
@@ -49,6 +51,7 @@ fn serve(options: Options, tokens: config.Tokens, routes: Network, vehicles: Fle
       port => Console.line("listening on {options.dispatch.line_with_port(port)}"),
       connection => talk.handle_connection(edit connection, tokens, routes, vehicles),
       talk.send_goodbye,
+      background: expiry.expire_sightings,
     ),
     () => collector.collect(socket, routes, vehicles),
   )

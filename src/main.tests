@@ -9,15 +9,22 @@ with scenarios
 
 const token = "0123456789abcdef0123456789abcdef"
 
-fn with_server(scenario: fn()) {
-  routes = json.encode(town.routes_file())
-  vehicles = json.encode(town.fleet_file())
+fn arguments(routes: Str) -> List<Text> {
   addresses = "--positions 127.0.0.1:8091 --dispatch 127.0.0.1:8090"
-  files = "--routes routes.json --fleet fleet.json --data data"
+  "{addresses} --routes {routes} --fleet fleet.json --data data".words().map(word => "{word}")
+}
+
+fn with_server(scenario: fn()) {
+  var without_46 = town.routes_file()
+  _ = without_46.routes.remove(town.route_46)
   scenarios.run(
     main,
-    settings: "{addresses} {files} TOKENS=wanjiru:{token}".words().list(),
-    files: [("routes.json", routes), ("fleet.json", vehicles)],
+    settings: arguments("routes.json") + ["TOKENS=wanjiru:{token}"],
+    files: [
+      ("routes.json", json.encode(town.routes_file())),
+      ("without-46.json", json.encode(without_46)),
+      ("fleet.json", json.encode(town.fleet_file())),
+    ],
     scenario,
   )
 }
@@ -252,5 +259,36 @@ test "STOPS puts the longest wait first, and a bypassed stop goes on waiting" {
     expect ask("STOPS ring").lines()[4] == "28.0      KAA           ring   round      Mill"
     expect ask("STOPS").starts_with("OK 26\n")
     expect ask("STOPS 9") == "ERR unknown_route"
+  })
+}
+
+test "after four hours, only a vehicle's last location is kept" {
+  with_server(() => {
+    time = now()
+    drive("KAA", time, [(4, 500, 0), (0, 1500, 0)])
+    scenarios.move_clock(4h)
+    scenarios.wait(2m)
+
+    // With the clock put back, anything that was kept would be shown.
+    scenarios.move_clock(-4h)
+    expect ask("HISTORY KAA").starts_with("OK 1\n")
+    expect report("KAA", time - 240, 500) == "OK late"
+    expect ask("FLEET").lines()[2].ends_with("46     out        1.5")
+  })
+}
+
+test "a restart keeps the history, unless the routes have changed" {
+  with_server(() => {
+    time = now()
+    drive("KAA", time, [(6, 500, 0), (4, 1200, 0)])
+    start([])
+    expect ask("HISTORY KAA").ends_with("Market")
+
+    start(arguments("without-46.json"))
+    expect ask("HISTORY KAA").starts_with("OK 1\n") and not ask("STOPS").contains("KAA")
+    expect ask("FLEET").lines()[2].starts_with("KAA      unplaced")
+    expect report("KAA", time - 300, 800) == "OK late"
+    expect report("KAA", time, 1800) == "OK current"
+    expect ask("FLEET").lines()[2].ends_with("8      out        1.8")
   })
 }

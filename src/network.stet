@@ -1,5 +1,7 @@
 // All of the cooperative's routes, as the routes file gives them.
+import codec
 import json { Json }
+import sha256
 import ./geo { Grid, Latitude, Longitude }
 import ./route { Drawing, Route, Speed, Waypoint }
 
@@ -16,6 +18,9 @@ pub data RoutesFile is Json { routes: List<RouteEntry> }
 pub data RouteEntry { name: Word, usual_kmh: Speed = 20, directions: List<DirectionEntry> }
 pub data DirectionEntry { name: Word, path: List<PathEntry> }
 pub data PathEntry { lat: Latitude, lon: Longitude, stop: StopName? = none }
+
+// The file's spacing makes no difference to this.
+pub fn RoutesFile.fingerprint(self) -> Text { codec.hex(sha256.sha256(json.encode(self))) }
 
 // A mistake in one of the operator's files.
 pub data BadFile { reason: Text }

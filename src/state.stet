@@ -10,7 +10,7 @@ import ./track { Fix, Track }
 const max_clock_lead = 30
 
 // How long a sighting is kept, in seconds.
-const retention = 4 * 3600
+pub const retention = 4 * 3600
 
 // How far back dispatchers can see. It's less than `retention` by more than any leg lasts, so a
 // delayed position is never too old to correct what they're shown.
@@ -41,6 +41,9 @@ SightingIndexes is store.Indexes<(Text, Int), Sighting> {
 pub type State {
   locations: store.Table<Text, Location> = store.Table(),
   sightings: store.Table<(Text, Int), Sighting, store.InMemory, SightingIndexes> = store.Table(),
+
+  // Stands for the routes whose numbers and offsets the rows hold.
+  pub readonly routes_hash: Text = "",
 }
 
 pub State is store.Tables
@@ -52,11 +55,10 @@ pub State is saved_state.Stored {
   // This runs after every change, and nothing is saved if a rule is broken.
   fn rules(before: State, after: State, edit tx: saved_state.Tx) {
     only_moves_on = after.locations.all_changes(before.locations, (_, was, now) => {
-      was is not some(earlier)
-        or (now is some(later) and later.track.fix.time > earlier.track.fix.time)
+      was is not some(earlier) or (now is some(later) and earlier.may_become(later))
     })
 
-    tx.guard_rule("only a newer position changes a vehicle's location", only_moves_on)
+    tx.guard_rule("only a newer position moves a vehicle", only_moves_on)
 
     legs_are_unbroken = after.sightings.all_changes(before.sightings, (key, _, row) => {
       row is none or after.has_unbroken_legs(key.0, key.1)
@@ -64,6 +66,12 @@ pub State is saved_state.Stored {
 
     tx.guard_rule("stops are counted only between consecutive positions", legs_are_unbroken)
   }
+}
+
+// Without a newer position, a vehicle can only lose its place, as it does if the routes change.
+fn Location.may_become(self, next: Location) -> Bool {
+  next.track.fix.time > @track.fix.time
+    or (next.track.fix == @track.fix and next.track.status is :unplaced)
 }
 
 // Whether the legs into and out of a sighting each begin at the position just before their end.
@@ -173,4 +181,31 @@ fn State.correct_after(edit self, all: Network, vehicle: Str, allowed: [Size], d
     if next == was { return }
     previous = next
   }
+}
+
+// Removes up to `limit` of the sightings from before a time, and returns whether that was all of
+// them. Locations stay, so that a position is known to be delayed however old it is.
+pub fn State.forget_before(edit self, time: Int, limit: Int) -> Bool {
+  var room = limit
+  for vehicle in @locations.all().keys() {
+    for key in @sightings.all().under(vehicle).before((vehicle, time)).limit(room).keys() {
+      @sightings.remove(key)
+      room -= 1
+    }
+
+    if room == 0 { return false }
+  }
+
+  true
+}
+
+// Places on the earlier routes mean nothing on these.
+pub fn State.adopt_routes(edit self, hash: Str) {
+  require @sightings.size() == 0
+
+  for (vehicle, known) in @locations.all().to_list() {
+    @locations.put(vehicle, Location { track: Track.unplaced(known.track.fix), is_moving: false })
+  }
+
+  @routes_hash = hash
 }

@@ -96,3 +96,11 @@ test "a correction that never agrees with the trail ends, and leaves its legs un
   expect trail.count(each => each.track.status is :on_route(_)) == max_corrections
   expect trail.all(each => state.has_unbroken_legs("KAA", each.track.fix.time))
 }
+
+test "old sightings are removed a batch at a time" {
+  var state = State {}
+  state.drive([(0, 200, 0), (60, 500, 0), (120, 800, 0), (180, 1100, 0)])
+  expect not state.forget_before(180, 2)
+  expect state.forget_before(180, 2)
+  expect state.trail("KAA", 0).map(each => each.track.fix.time) == [180]
+}

@@ -41,6 +41,8 @@ pub data Track {
   doubt: Int = 0,
 }
 
+pub fn Track.unplaced(fix: Fix) -> Track { Track { fix, status: :unplaced, anchor: fix.point } }
+
 // Where the vehicle is, or where it left its route.
 pub fn Track.last_place(self) -> Place? {
   match @status {
@@ -75,7 +77,7 @@ pub fn Move.metres_along(self, line: Route, from: Int, to: Int, doubt: Int = 0) 
 
 // `allowed` has the routes that the vehicle may work, the preferred first.
 pub fn follow(all: Network, allowed: [Size], previous: Track?, fix: Fix) -> Track {
-  lost = Track { fix, status: :unplaced, anchor: fix.point }
+  lost = Track.unplaced(fix)
   before = previous else return lost
   seconds = fix.time - before.fix.time
   if seconds > max_silence or is_jump(before.fix, fix) { return lost }

@@ -1,0 +1,32 @@
+// Removes the sightings that are too old, or that were placed on routes that have since changed.
+import tasks
+import server/rules
+import ./state { database, retention }
+
+// Positions wait while a batch is removed.
+const batch_size = 5000
+
+// Runs until it's canceled.
+pub fn expire_sightings() {
+  while tasks.sleep(1m) is :woke {
+    forget_before(Clock.now().seconds() - retention) catch e {
+      Log.line("can't remove old positions: {e}")
+    }
+  }
+}
+
+// Call this before serving. The hash is saved last, so after a crash the next start carries on.
+pub fn use_routes(hash: Str) {
+  if database.state().routes_hash == hash { return }
+  Log.line("these routes are new, so no earlier positions are kept")
+  forget_before(Int.max_value())
+  database.change(rules.no_caller(), (draft, _) => draft.adopt_routes(hash))
+}
+
+fn forget_before(time: Int) {
+  loop {
+    is_done =
+      database.change(rules.no_caller(), (draft, _) => draft.forget_before(time, batch_size))
+    if is_done { return }
+  }
+}
