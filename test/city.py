@@ -1,0 +1,138 @@
+#!/usr/bin/env python3
+"""Runs the built server on real sockets with a large city, kills it, and checks what it kept.
+
+PROGRAM is the server, and PORT a free port. ROUNDS is how many positions each vehicle sends.
+"""
+import hmac
+import json
+import os
+import socket
+import subprocess
+import time
+
+PORT = int(os.environ["PORT"])
+ROUNDS = int(os.environ.get("ROUNDS", 20))
+TOKEN = "0123456789abcdef0123456789abcdef"
+
+# Each route is 18 km out and back, with a point every 20 m and a stop every 500 m. Its vehicles go
+# at 5 m/s, three minutes apart, and report every 30 s.
+ROUTES, PER_ROUTE, LENGTH, SPEED, HEADWAY, INTERVAL = 50, 40, 18_000, 5, 180, 30
+VEHICLES = [(route, number) for route in range(ROUTES) for number in range(PER_ROUTE)]
+
+
+def place(route, metres):
+    return {"lat": route * 500 / 111_195, "lon": 36 + metres / 111_195}
+
+
+def key_of(vehicle):
+    return f"the secret key of {vehicle}"
+
+
+def write_files():
+    routes = []
+    for route in range(ROUTES):
+        path = [
+            place(route, metres) | ({"stop": f"Stop {metres}"} if metres % 500 == 0 else {})
+            for metres in range(0, LENGTH + 1, 20)
+        ]
+        directions = [{"name": "out", "path": path}, {"name": "in", "path": path[::-1]}]
+        routes.append({"name": str(route), "usual_kmh": 18, "directions": directions})
+    ids = [f"K{route}-{number}" for route, number in VEHICLES] + ["parked"]
+    with open("routes.json", "w") as file:
+        json.dump({"routes": routes}, file)
+    with open("fleet.json", "w") as file:
+        json.dump({"vehicles": [{"id": id, "key": key_of(id)} for id in ids]}, file)
+
+
+def start():
+    address = f"127.0.0.1:{PORT}"
+    files = "--routes routes.json --fleet fleet.json --data data".split()
+    server = subprocess.Popen(
+        [os.environ["PROGRAM"], "--positions", address, "--dispatch", address, *files],
+        env=os.environ | {"TOKENS": f"desk:{TOKEN}"},
+        stdout=subprocess.PIPE,
+    )
+    assert server.stdout.readline().startswith(b"listening"), "the server didn't start"
+    return server
+
+
+def signed(vehicle, when, where):
+    text = f"{vehicle} {when} {where['lat']:.6f} {where['lon']:.6f}".encode()
+    return text + b" " + hmac.new(key_of(vehicle).encode(), text, "sha256").hexdigest().encode()
+
+
+def send_all(datagrams):
+    """Sends fifty at a time, which fit in a socket's buffer, and expects each to be saved."""
+    with socket.socket(type=socket.SOCK_DGRAM) as tracker:
+        tracker.connect(("127.0.0.1", PORT))
+        tracker.settimeout(60)
+        for junk in [b"", b"\xff" * 60_000]:
+            tracker.send(junk)
+        for at in range(0, len(datagrams), 50):
+            batch = datagrams[at : at + 50]
+            for datagram in batch:
+                tracker.send(datagram)
+            for _ in batch:
+                reply = tracker.recv(256)
+                assert reply.startswith(b"OK"), reply
+
+
+def drive(now):
+    for age in reversed(range(0, ROUNDS * INTERVAL, INTERVAL)):
+        datagrams = []
+        for route, number in VEHICLES:
+            driven = (450 + (number * HEADWAY - age) * SPEED) % (2 * LENGTH)
+            where = place(route, min(driven, 2 * LENGTH - driven))
+            datagrams.append(signed(f"K{route}-{number}", now - age, where))
+        send_all(datagrams)
+
+
+def ask(command):
+    """Returns the words of each row of the reply."""
+    with socket.create_connection(("127.0.0.1", PORT), timeout=60) as desk:
+        desk.sendall(f"LOGIN {TOKEN}\n{command}\nQUIT\n".encode())
+        _, status, *lines, _ = desk.makefile().read().splitlines()
+    assert status == f"OK {len(lines)}", status
+    return [line.split() for line in lines[1:]]
+
+
+def check_boards():
+    for route in range(ROUTES):
+        rows = ask(f"BOARD {route}")
+        order = [*range(19, -1, -1), *range(39, 19, -1)]
+        assert [row[0] for row in rows] == [f"K{route}-{number}" for number in order], rows
+        assert all(row[5:7] == ["3.0", "even"] for row in rows), rows
+
+
+def timed(name, work):
+    began = time.monotonic()
+    result = work()
+    print(f"{name}: {time.monotonic() - began:.2f} s", flush=True)
+    return result
+
+
+write_files()
+server = timed("start", start)
+try:
+    now = int(time.time())
+    timed(f"{ROUNDS * len(VEHICLES)} positions", lambda: drive(now))
+
+    # This is the dearest kind of backlog, as each position has all the later ones placed again.
+    backlog = [signed("parked", now - age, place(0, 200 + age % 40)) for age in range(10 * min(ROUNDS, 60))]
+    timed("a backlog, newest first", lambda: send_all(backlog))
+
+    timed("every board", check_boards)
+    assert len(timed("STOPS", lambda: ask("STOPS"))) == ROUTES * 2 * (LENGTH // 500 + 1)
+    assert len(timed("FLEET", lambda: ask("FLEET"))) == len(VEHICLES) + 1
+    assert timed("ALERTS", lambda: ask("ALERTS")) == []
+    last_visit = timed("HISTORY", lambda: ask("HISTORY K0-5"))[-1]
+
+    server.kill()
+    server.wait()
+    server = timed("restart", start)
+    check_boards()
+    assert ask("HISTORY K0-5")[-1] == last_visit
+    server.terminate()
+    assert server.wait(30) == 0
+finally:
+    server.kill()
