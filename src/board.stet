@@ -17,23 +17,46 @@ pub data Entry { runner: Runner, gap: Gap?, spacing: Spacing }
 
 // Lists a route's vehicles, direction by direction, with the leading one of each first.
 pub fn entries(all: Network, saved: State, ids: [Text], route: Size, now: Int) -> List<Entry> {
+  // A vehicle is shown only at its one current place, and so only on that route's board.
+  claim every entry in result {
+    entry.runner.place.route == route
+      and saved.location(entry.runner.id)?.track.last_place() == entry.runner.place
+  }
+
+  // Nor is it shown twice, as it would be if it were in both directions.
+  claim every id: Text {
+    result.count(entry => entry.runner.id == id) <= ids.count(each => each == id)
+  }
+
   line = all.routes[route]
-  var runners = ids.filter_map(id => runner_on(route, id, saved.location(id), now))
+  var runners = runners_on(route, saved, ids, now)
   put_in_order(edit runners, line, saved)
-  serving = runners.filter(runner => runner.is_on_route())
-  runners
-    .map(runner => {
-      gap = gap_ahead(line, saved, serving, runner)
-      Entry { runner, gap, spacing: judge(line, runner, gap, serving.size) }
-    })
-    .sorted_by(entry => line.direction_at(entry.runner.place.offset))
+  with_gaps(line, saved, runners).sorted_by(entry => line.direction_at(entry.runner.place.offset))
 }
 
-fn runner_on(route: Size, id: Str, location: Location?, now: Int) -> Runner? {
-  known = try location
-  place = try known.track.last_place()
-  if place.route != route or not known.track.is_fresh(now) { return none }
-  Runner { id, place, location: known }
+fn runners_on(route: Size, saved: State, ids: [Text], now: Int) -> List<Runner> {
+  claim every runner in result {
+    runner.place.route == route and saved.location(runner.id)?.track.last_place() == runner.place
+  }
+
+  claim every id: Text {
+    result.count(runner => runner.id == id) <= ids.count(each => each == id)
+  }
+
+  var runners = List<Runner>()
+  for at, id in ids {
+    invariant every other: Text {
+      runners.count(runner => runner.id == other) <= ids[..at].count(each => each == other)
+    }
+
+    location = saved.location(id) else continue
+    place = location.track.last_place() else continue
+    if place.route == route and location.track.is_fresh(now) {
+      runners.push(Runner { id, place, location })
+    }
+  }
+
+  runners
 }
 
 fn Runner.is_on_route(self) -> Bool { @location.track.status is :on_route(_) }
@@ -43,6 +66,8 @@ fn Runner.is_on_route(self) -> Bool { @location.track.status is :on_route(_) }
 // Puts the vehicle that's furthest round the circuit first. Positions differ in age, so one that
 // was last seen further back may really be in front.
 fn put_in_order(edit runners: List<Runner>, line: Route, saved: State) {
+  claim is_permutation(runners, old runners)
+
   runners.sort_by(runner => (-runner.place.offset, arrival_time(saved, runner)))
   for next in 1..runners.size {
     var at = next
@@ -77,6 +102,16 @@ fn came_through_first(line: Route, saved: State, runner: Runner, beyond: Runner)
 }
 
 // ## Gaps
+
+fn with_gaps(line: Route, saved: State, runners: [Runner]) -> List<Entry> {
+  claim result.map(entry => entry.runner) == runners
+
+  serving = runners.filter(runner => runner.is_on_route())
+  runners.map(runner => {
+    gap = gap_ahead(line, saved, serving, runner)
+    Entry { runner, gap, spacing: judge(line, runner, gap, serving.size) }
+  })
+}
 
 // `serving` has the vehicles that are on the route, in order. The first follows the last.
 fn gap_ahead(line: Route, saved: State, serving: [Runner], runner: Runner) -> Gap? {

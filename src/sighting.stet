@@ -23,6 +23,18 @@ pub data Sighting { track: Track, leg: Leg? = none, visits: List<Visit> = [], al
 
 // `previous` has to be the position just before this one, with no other between them.
 pub fn Sighting.new(all: Network, previous: Track?, now: Track) -> Sighting {
+  // Nothing is served on the way into a detour, during one, on the way back, or across a silence.
+  claim every visit in result.visits {
+    if visit.outcome is :served {
+      now.status is :on_route(end)
+        and end.route == visit.route
+        and previous is some(start)
+        and all.routes[visit.route].offsets_near(start.fix.point).size > 0
+        and now.fix.time - start.fix.time <= 10 * 60
+        and result.leg?.since == start.fix.time
+    }
+  }
+
   before = previous else return Sighting { track: now }
   :on_route(place) = now.status
     else return Sighting { track: now, alert: alert.notice(all, before, now, 0) }

@@ -147,6 +147,20 @@ pub fn State.record(
   fix: Fix,
   now: Int,
 ) -> Receipt {
+  // A delayed position leaves the location exactly as it was.
+  claim if (old @locations).row(vehicle) is some(was) and fix.time <= was.track.fix.time {
+    @locations.row(vehicle) == was
+  }
+
+  // The location changes just when the tracker is told so, and no other vehicle's does.
+  claim if result is :current {
+    @locations.row(vehicle)?.track.fix == fix
+  } else {
+    @locations.row(vehicle) == (old @locations).row(vehicle)
+  }
+
+  claim @locations.differs_only_at(old @locations, vehicle)
+
   // A time from the future would make every true position look delayed until then.
   if fix.time > now + max_clock_lead { return :future }
   if fix.time < now - retention { return :too_old }

@@ -48,6 +48,10 @@ pub fn handle_connection(
   routes: Network,
   vehicles: Fleet,
 ) {
+  claim before answer(_, _, _) {
+    auth_throttle.verify_token_text(_, _, tokens) returned :valid(_)
+  }
+
   if sign_in(edit connection, tokens) { answer_commands(edit connection, routes, vehicles) }
 }
 

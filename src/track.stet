@@ -77,6 +77,13 @@ pub fn Move.metres_along(self, line: Route, from: Int, to: Int, doubt: Int = 0) 
 
 // `allowed` has the routes that the vehicle may work, the preferred first.
 pub fn follow(all: Network, allowed: [Size], previous: Track?, fix: Fix) -> Track {
+  claim result.fix == fix
+
+  // A position that's off a route's line never leaves the vehicle on that route.
+  claim if result.status is :on_route(place) {
+    all.routes[place.route].offsets_near(fix.point).size > 0
+  }
+
   lost = Track.unplaced(fix)
   before = previous else return lost
   seconds = fix.time - before.fix.time
@@ -133,9 +140,13 @@ fn find_place(all: Network, allowed: [Size], before: Track, move: Move, fix: Fix
 // Finds the line that leads most directly from one point to the other. Routes that share a road
 // differ by a few metres, so the first that's about as direct as the best wins.
 fn fit_move(all: Network, routes: [Size], from: Point, move: Move, to: Point) -> Place? {
+  claim if result is some(place) { all.routes[place.route].offsets_near(to).size > 0 }
+
   if move.straight_metres < min_move { return none }
   var fits = List<(Place, Int)>()
   for number in routes {
+    invariant every fit in fits { all.routes[fit.0.route].offsets_near(to).size > 0 }
+
     line = all.routes[number]
     var ways = List<(Place, Int)>()
     for start in line.offsets_near(from) {
@@ -155,6 +166,10 @@ fn fit_move(all: Network, routes: [Size], from: Point, move: Move, to: Point) ->
 
 // One position is enough to end a detour, if it's further on in the same direction.
 fn rejoin(line: Route, left: Place, point: Point) -> Place? {
+  claim if result is some(place) {
+    place.route == left.route and line.offsets_near(point).size > 0
+  }
+
   direction = line.directions[line.direction_at(left.offset)]
   gains = line.offsets_near(point)
     .map(offset => direction.start + line.ahead(direction.start, offset))
