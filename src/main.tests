@@ -3,6 +3,7 @@ import json
 import server/scenarios {
   checkpoint, power_loss, send_sigterm, set_disk_fault, start, udp_connect_to, write_bytes,
 }
+import tasks
 import ./town
 
 with scenarios
@@ -23,6 +24,8 @@ fn with_server(scenario: fn()) {
     files: [
       ("routes.json", json.encode(town.routes_file())),
       ("without-46.json", json.encode(without_46)),
+      ("empty.json", `{"routes": []}`),
+      ("two-lines.json", json.encode(town.routes_file()).replace("Mill", `Old\nMill`)),
       ("fleet.json", json.encode(town.fleet_file())),
     ],
     scenario,
@@ -290,5 +293,48 @@ test "a restart keeps the history, unless the routes have changed" {
     expect report("KAA", time - 300, 800) == "OK late"
     expect report("KAA", time, 1800) == "OK current"
     expect ask("FLEET").lines()[2].ends_with("8      out        1.8")
+  })
+}
+
+test "whatever fails, trackers and a dispatcher that act at once leave the same board" {
+  with_server(() => {
+    time = now()
+    fixes = [("KAA", 4, 500), ("KAA", 0, 1500), ("KBB", 4, 800), ("KBB", 0, 1800)]
+    simulate(() => {
+      _ = tasks.all(
+        () => tasks.map(fixes, ((id, minutes, east)) => report(id, time - 60 * minutes, east)),
+        () => {
+          shown = send("watcher", "LOGIN {token}\nBOARD 46")
+          expect shown.count("\nKAA") <= 1 and shown.count("\nKBB") <= 1
+        },
+      )
+    })
+
+    // Trackers send again what may have been lost, and then carry on.
+    start([])
+    for (id, minutes, east) in fixes {
+      scenarios.close("{id} {time - 60 * minutes}")
+      drive(id, time, [(minutes, east, 0)])
+    }
+
+    drive("KAA", time + 24, [(0, 1600, 0)])
+    drive("KBB", time + 24, [(0, 1900, 0)])
+    rows = ask("BOARD 46").lines()[2..].map(row => row.words().map(word => "{word}"))
+    expect rows.map(row => "{row[0]} {row[2]} {row[5]}") == ["KBB 1.9 ~38.7", "KAA 1.6 1.2"]
+  })
+}
+
+test "the server doesn't start with a bad routes file" {
+  with_server(() => {
+    ended = scenarios.run_command(arguments("empty.json").join(" "))
+    expect ended.exit_code == 2 and ended.stderr.contains("there has to be a route")
+  })
+}
+
+test "a line break in a stop's name doesn't add a line to a listing" {
+  with_server(() => {
+    start(arguments("two-lines.json"))
+    reply = ask("STOPS ring")
+    expect reply.starts_with("OK 5\n") and reply.lines().size == 6
   })
 }

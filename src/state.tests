@@ -104,3 +104,16 @@ test "old sightings are removed a batch at a time" {
   expect state.forget_before(180, 2)
   expect state.trail("KAA", 0).map(each => each.track.fix.time) == [180]
 }
+
+test "a location that goes back in time, or moves without a new position, breaks the store's rule" {
+  var state = State {}
+  state.drive([(0, 200, 0), (60, 500, 0)])
+  first = state.location("KAA") else panic("it has reported")
+  state.drive([(120, 900, 0)])
+  second = state.location("KAA") else panic("it has reported")
+  expect first.may_become(second) and not second.may_become(first)
+  expect not second.may_become(Location {
+    ..first,
+    track: Track { ..first.track, fix: second.track.fix },
+  })
+}
