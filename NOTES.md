@@ -1,14 +1,12 @@
 # Notes
 
 ## Open questions
-- **What about a detour that no position shows?** A vehicle can leave its route and come back between two positions. Where the route loops or doubles back round a stop, that stop isn't counted without a position to show for it. On a plain stretch of road it is counted, since otherwise sparse positions would count almost nothing. Trackers that report more often narrow this gap.
-- **Which route is a vehicle on where its routes share a road?** Positions can't tell. It stays on the route that it was on, or else takes the first that the fleet file lists for it, until the roads part.
-- **Does one route's vehicle serve another route's stop at the same place?** Here it doesn't. Each route and direction has its own wait, since its passengers may be going somewhere else.
+None.
 
 ## Rules that must always hold
 1. A vehicle appears on only one route and direction at a time.
 2. A delayed position never moves a vehicle's current location backward, even across a restart.
-3. A stop bypassed on a detour is never counted as served, even if the position that shows the detour arrives late.
+3. A stop bypassed on a detour is never counted as served, even if the position that shows the detour arrives late. A detour counts only where a position shows it.
 4. Only a vehicle's own tracker can move it, and only a dispatcher can ask where it is.
 5. A position that was acknowledged isn't lost in a crash.
 
@@ -20,6 +18,8 @@
 - A vehicle on a detour is shown where it left its route, and has no part in the gaps. After 30 minutes it leaves the board.
 - A detour bypasses every stop between the last position on the route and the first one back on it. An early turnaround bypasses the far end, both ways.
 - A stop that the vehicle could have cut off unseen, such as a terminus or one up a spur, is `unconfirmed`, and goes on waiting.
+- Each route and direction has its own wait at a shared stop.
+- On a road that its routes share, a vehicle keeps its route, or else takes its preferred one.
 - A vehicle changes route when two positions in a row fit only another route that it may work.
 - A delayed position corrects the stops, gaps and alerts, by placing up to 500 later positions again. The location takes up that correction only at the next new position.
 - An even gap is the time for a lap at the usual speed, divided by the vehicles on the route. Under a quarter of that is `bunched`, and over one and a half times it is a `long_gap`. A vehicle within 100 m of a terminus is never `bunched`.

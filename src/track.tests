@@ -75,6 +75,11 @@ test "on a shared road a vehicle is on its preferred route, until it takes anoth
   expect drive(fixes, allowed: [0]) == ["?", "46 out 1600", "off", "off"]
 }
 
+test "a vehicle that comes onto a shared road keeps its route, even if it prefers another" {
+  expect drive([(0, 2000, 900), (60, 2000, 400), (180, 1600, 0), (240, 1200, 0)])
+    == ["?", "8 in 1600", "8 in 2400", "8 in 2800"]
+}
+
 test "after ten minutes of silence, the direction has to be settled again" {
   expect drive([(0, 200, 0), (60, 600, 0), (660, 1500, 0)])[2] == "46 out 1500"
   expect drive([(0, 200, 0), (60, 600, 0), (661, 1500, 0)])[2] == "?"
