@@ -103,6 +103,14 @@ fn came_through_first(line: Route, saved: State, runner: Runner, beyond: Runner)
 
 // ## Gaps
 
+// A gap may last for as long as the follower's position is the newer, and then for as long as it
+// takes to drive the `metres` between the two at a quarter of the usual speed.
+spec fn is_within_limit(line: Route, ahead: Runner, runner: Runner, metres: Int, gap: Int) -> Bool {
+  newer_by = runner.location.track.fix.time - ahead.location.track.fix.time
+  driving = if newer_by > 0 { gap - newer_by } else { gap }
+  driving * line.usual_speed * 1000 <= 4 * metres.abs() * 3600
+}
+
 fn with_gaps(line: Route, saved: State, runners: [Runner]) -> List<Entry> {
   claim result.map(entry => entry.runner) == runners
 
@@ -115,6 +123,17 @@ fn with_gaps(line: Route, saved: State, runners: [Runner]) -> List<Entry> {
 
 // `serving` has the vehicles that are on the route, in order. The first follows the last.
 fn gap_ahead(line: Route, saved: State, serving: [Runner], runner: Runner) -> Gap? {
+  // No gap is over its limit, however long either vehicle has stood.
+  claim if result is some(gap) {
+    any turn in 0..serving.size {
+      followed = serving[if turn == 0 { serving.size - 1 } else { turn - 1 }]
+      apart = followed.place.offset - runner.place.offset + if turn == 0 { line.length } else { 0 }
+      serving[turn].id == runner.id
+        and gap.ahead == followed.id
+        and is_within_limit(line, followed, runner, apart, gap.seconds)
+    }
+  }
+
   at = try serving.find_where(each => each.id == runner.id)
   if serving.size == 1 { return none }
   ahead = serving[(at - 1).floor_mod(serving.size)]
@@ -167,4 +186,25 @@ fn judge(line: Route, runner: Runner, gap: Gap?, count: Size) -> Spacing {
   // Vehicles that queue for passengers aren't a bunch.
   if line.is_terminus(runner.place.offset) { return :at_terminus }
   if 4 * seconds * count < lap_seconds { :bunched } else { :even }
+}
+
+// Under the limit, a dispatcher is never told to hurry a vehicle that's close behind one that has
+// reported as recently. Close is within a quarter of the distance that they'd have if spread
+// evenly.
+pub proof fn close_is_never_a_long_gap(
+  line: Route,
+  ahead: Runner,
+  runner: Runner,
+  metres: Size,
+  gap: Gap,
+  count: Size,
+) {
+  require is_within_limit(line, ahead, runner, metres, gap.seconds)
+  require ahead.location.track.fix.time >= runner.location.track.fix.time
+  require 4 * metres * count <= line.length
+  claim judge(line, runner, gap, count) is not :long_gap
+
+  prove gap.seconds * line.usual_speed * 1000 <= 4 * metres * 3600
+  prove gap.seconds * count * (line.usual_speed * 1000) <= line.length * 3600
+  prove gap.seconds * count <= line.length * 3600 / (line.usual_speed * 1000)
 }

@@ -1,4 +1,5 @@
 // The gaps between vehicles that stand or crawl, on a straight road that's 6 km out and 6 km back.
+import random
 import ./board
 import ./listings
 import ./network { Network, RouteEntry, RoutesFile }
@@ -72,4 +73,82 @@ test "a gap is as timed if the vehicle ahead has driven on, or may have" {
 test "on a road that's slower than a quarter of the usual speed, the limit understates a gap" {
   v = List.filled_by(11, i => (120 * i, 1100 + 120 * i))
   expect shown(v, v.map(((time, metres)) => (time, metres - 600))) == "~7.2 even"
+}
+
+// ## Made-up traffic
+
+const lap = 12_000
+
+// A vehicle, with how far it has truly gone, and its place at each minute. Both count every lap.
+data Bus { id: Text, metres: Int = 0, places: List<Int> = [] }
+
+// Its first 120 m back from a terminus are taken for GPS error, so it keeps its place there.
+fn Bus.move_to(edit self, metres: Int) {
+  @metres = metres
+  past_terminus = metres % (lap / 2)
+  @places.push(if past_terminus <= 120 { metres - past_terminus } else { metres })
+}
+
+// The time and the place of its latest position.
+fn Bus.latest(self) -> (Int, Int) { (60 * (@places.size - 1), @places[@places.size - 1]) }
+
+// The last time that it was at a spot, which is none if it began beyond it.
+fn Bus.time_at(self, metres: Int) -> Int? {
+  minute = try @places.find_last_where(each => each <= metres)
+  next = @places.get(minute + 1) else return 60 * minute
+  60 * minute + (60 * (metres - @places[minute])).ceil_div(next - @places[minute])
+}
+
+// The gap that the board should give, for a vehicle that's less than a lap behind another.
+fn true_gap(ahead: Bus, follower: Bus, usual_kmh: Speed) -> board.Gap {
+  (ahead_time, ahead_metres) = ahead.latest()
+  (time, metres) = follower.latest()
+  apart = ahead_metres - metres
+  estimate = board.Gap {
+    ahead: ahead.id,
+    seconds: apart * 18 / (5 * usual_kmh),
+    is_measured: false,
+  }
+
+  passed = ahead.time_at(metres) else return estimate
+  limit = apart * 72 / (5 * usual_kmh) + max(time - ahead_time, 0)
+  if time - passed > limit { return board.Gap { ..estimate, seconds: limit } }
+  board.Gap { ahead: ahead.id, seconds: max(time - passed, 0), is_measured: true }
+}
+
+// Three vehicles stand, crawl and drive round the route in one order, and report in any order.
+// Each calls at every terminus.
+test "in stop-and-go traffic, every gap is the true time or else its limit" (seed: u32) {
+  var rng = random.new(seed)
+  usual_kmh: Speed = 10 + rng.below(50)
+  all = straight_road(usual_kmh)
+  ids: List<Text> = ["V", "W", "X"]
+  start = 6000 * rng.below(2) + 3000 + 100 * rng.below(25)
+  var buses = ids.map(id => Bus { id }), saved = State()
+  var turns: List<Size> = [0, 1, 2], pace = 0
+  for minute in 0..40 {
+    if rng.below(8) == 0 { pace = rng.below(2) * rng.below(7) }
+    rng.shuffle(edit turns)
+    for at in turns {
+      // Steps of 50 m keep a vehicle from being taken to be at a stop that it's only near.
+      var metres = start - 300 * at + 200 * minute
+      if minute > 1 {
+        was = buses[at].metres
+        step = 50 * if at == 0 { pace } else { rng.below(7) }
+        metres = min(was + step, (was + 1).round_up(lap / 2))
+        if at > 0 { metres = min(metres, buses[at - 1].metres - 50) }
+      }
+
+      buses[at].move_to(metres)
+      fix = Fix { time: 60 * minute, point: town.at(min(metres % lap, lap - metres % lap)) }
+      expect saved.record(all, ids[at], [0], fix, fix.time) is :current
+      if minute <= 1 { continue }
+
+      entries = board.entries(all, saved, ids, 0, fix.time)
+      for behind in 1..buses.size {
+        expect entries.first_where(entry => entry.runner.id == ids[behind])?.gap
+          == true_gap(buses[behind - 1], buses[behind], usual_kmh)
+      }
+    }
+  }
 }
