@@ -9,6 +9,8 @@ None.
 3. A stop bypassed on a detour is never counted as served, even if the position that shows the detour arrives late. A detour counts only where a position shows it.
 4. Only a vehicle's own tracker can move it, and only a dispatcher can ask where it is.
 5. A position that was acknowledged isn't lost in a crash.
+6. No gap on a board is over its limit, which README.md gives, however long either vehicle has stood.
+7. A timed gap that's within its limit is shown exactly as it was timed.
 
 ## Other rules
 - A position within 50 m of a route's line is on it, and one within 30 m of a stop, along the line, is at that stop.

@@ -4,11 +4,14 @@ import ./route { Route }
 import ./state { Location, State }
 import ./track { jitter, Place }
 
+// The road between two vehicles is taken to be at most this many times as slow as usual.
+const max_slowdown = 4
+
 // A vehicle that's on the board. If it's on a detour, `place` is where it left the route.
 pub data Runner { id: Text, place: Place, location: Location }
 
-// A gap is measured if both vehicles were seen to pass one spot, and else comes from their
-// distance.
+// A gap is measured if both vehicles were seen to pass one spot, and that time is within its limit.
+// Otherwise it comes from their distance.
 pub data Gap { ahead: Text, seconds: Int, is_measured: Bool }
 
 pub type Spacing = even | bunched | long_gap | at_terminus | detour | alone
@@ -149,9 +152,25 @@ fn gap_ahead(line: Route, saved: State, serving: [Runner], runner: Runner) -> Ga
 
   match measured {
     // It's negative if this one stood there as the other went by, so that they were together.
-    some(seconds) => Gap { ahead: ahead.id, seconds: max(seconds, 0), is_measured: true }
+    some(seconds) => limit_gap(line, ahead, runner, metres, max(seconds, 0))
     none => Gap { ahead: ahead.id, seconds: line.usual_seconds(metres.abs()), is_measured: false }
   }
+}
+
+// A timed gap goes on growing while the follower stands, even if the vehicle ahead stands just in
+// front of it. So their distance limits it, allowing for that one to have driven on unseen.
+fn limit_gap(line: Route, ahead: Runner, runner: Runner, metres: Int, timed: Int) -> Gap {
+  // A gap that's within its limit is exactly as it was timed, and any other is cut to the limit.
+  claim result.is_measured == is_within_limit(line, ahead, runner, metres, timed)
+  claim if result.is_measured {
+    result.seconds == timed
+  } else {
+    not is_within_limit(line, ahead, runner, metres, result.seconds + 1)
+  }
+
+  newer_by = max(runner.location.track.fix.time - ahead.location.track.fix.time, 0)
+  limit = line.usual_seconds(max_slowdown * metres.abs()) + newer_by
+  Gap { ahead: ahead.id, seconds: min(timed, limit), is_measured: timed <= limit }
 }
 
 // How many seconds before `behind` was at its place `beyond` passed there. Returns none unless

@@ -20,14 +20,25 @@ fn board(saved: State, now: Int, route: Size = town.route_46) -> List<Text> {
   })
 }
 
-test "a gap is the time since the vehicle ahead passed the same spot, however slow the road is" {
+test "a gap is the time since the vehicle ahead passed the same spot, up to its limit" {
   var saved = State()
   drive(edit saved, "KAA", [(0, 200, 0), (200, 600, 0), (800, 900, 0)])
   expect board(saved, 800) == ["KAA alone"]
   drive(edit saved, "KBB", [(740, 100, 0), (800, 400, 0)])
-  expect board(saved, 800) == ["KAA ~2286 behind KBB long_gap", "KBB 700 behind KAA even"]
+  expect board(saved, 800) == ["KAA ~2286 behind KBB long_gap", "KBB ~360 behind KAA even"]
   drive(edit saved, "KCC", [(770, 100, 0), (830, 300, 0)])
   expect board(saved, 830)[2] == "KCC 50 behind KBB bunched"
+}
+
+test "a gap that's just at its limit is still as timed" {
+  var saved = State()
+  drive(edit saved, "KAA", [(0, 200, 0), (200, 600, 0), (460, 900, 0)])
+  drive(edit saved, "KBB", [(400, 100, 0), (460, 400, 0)])
+  expect board(saved, 460)[1] == "KBB 360 behind KAA even"
+  drive(edit saved, "KBB", [(461, 400, 0)])
+  expect board(saved, 461)[1] == "KBB 361 behind KAA even"
+  drive(edit saved, "KAA", [(461, 900, 0)])
+  expect board(saved, 461)[1] == "KBB ~360 behind KAA even"
 }
 
 test "the leader of one direction follows the last vehicle of the next" {
