@@ -225,5 +225,4 @@ pub proof fn close_is_never_a_long_gap(
 
   prove gap.seconds * line.usual_speed * 1000 <= 4 * metres * 3600
   prove gap.seconds * count * (line.usual_speed * 1000) <= line.length * 3600
-  prove gap.seconds * count <= line.length * 3600 / (line.usual_speed * 1000)
 }
