@@ -90,6 +90,9 @@ fn check_drawings(drawings: [Drawing]) fails Flaw {
 // How far a vehicle drives from one offset to another, going round the circuit if it has to.
 pub fn Route.ahead(self, from: Int, to: Int) -> Int { (to - from).floor_mod(@length) }
 
+// The same for claims, which mustn't share a slip in `ahead`.
+pub spec fn Route.span(self, from: Int, to: Int) -> Int { (to - from).floor_mod(@length) }
+
 // A terminus belongs to the direction that begins there.
 pub fn Route.direction_at(self, offset: Int) -> Size {
   on_circuit = @ahead(0, offset)
@@ -125,6 +128,11 @@ pub fn Route.runs_opposite_ways(self, a: Int, b: Int) -> Bool {
 
 // The stops in the `metres` that end at an offset, with both ends, in the order they're driven.
 pub fn Route.stops_up_to(self, end: Int, metres: Int) -> List<Size> {
+  claim every at in result { at < @stops.size and @span(@stops[at].offset, end) <= metres }
+  claim every at, stop in @stops {
+    if @span(stop.offset, end) <= metres { result.has(at) }
+  }
+
   var found = List<Size>()
   for at, stop in @stops {
     if @ahead(stop.offset, end) <= metres { found.push(at) }

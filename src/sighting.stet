@@ -21,6 +21,37 @@ pub data Visit { route: Size, stop: Size, outcome: Outcome, time: Int }
 
 pub data Sighting { track: Track, leg: Leg? = none, visits: List<Visit> = [], alert: Alert? = none }
 
+// A vehicle that has slipped back by up to 120 m is standing, and hasn't driven a lap.
+spec fn metres_between(line: Route, start: Int, end: Int) -> Int {
+  if line.span(end, start) <= 120 { 0 } else { line.span(start, end) }
+}
+
+// Whether a leg begins where the vehicle was placed before, or else where the line passes that
+// position.
+spec fn Leg.joins(self, line: Route, before: Track, end: Place) -> Bool {
+  (before.status is :on_route(start)
+      and start.route == end.route
+      and @metres == metres_between(line, start.offset, end.offset))
+    or any start in line.offsets_near(before.fix.point) {
+      @metres == metres_between(line, start, end.offset)
+    }
+}
+
+// Whether the visits that aren't bypassed are to the stops on a leg, and leave none out.
+spec fn Leg.has_just_its_stops(self, line: Route, end: Place, visits: [Visit]) -> Bool {
+  (every visit in visits {
+    visit.outcome is :bypassed
+      or (visit.route == end.route
+        and visit.stop < line.stops.size
+        and line.span(line.stops[visit.stop].offset, end.offset) <= @metres)
+  })
+    and every at, stop in line.stops {
+      if line.span(stop.offset, end.offset) <= @metres {
+        any visit in visits { visit.stop == at and visit.outcome is not :bypassed }
+      }
+    }
+}
+
 // `previous` has to be the position just before this one, with no other between them.
 pub fn Sighting.new(all: Network, previous: Track?, now: Track) -> Sighting {
   // Nothing is served on the way into a detour, during one, on the way back, or across a silence.
@@ -32,6 +63,22 @@ pub fn Sighting.new(all: Network, previous: Track?, now: Track) -> Sighting {
         and all.routes[visit.route].offsets_near(start.fix.point).size > 0
         and now.fix.time - start.fix.time <= 10 * 60
         and result.leg?.since == start.fix.time
+    }
+  }
+
+  // The leg runs from the one position to the other. A stop that's served lies on it, and every
+  // stop on it is served or unconfirmed.
+  claim if result.leg is some(leg) {
+    previous is some(start)
+      and now.status is :on_route(end)
+      and leg.joins(all.routes[end.route], start, end)
+      and leg.has_just_its_stops(all.routes[end.route], end, result.visits)
+  }
+
+  // A stop is served at a time between the two positions.
+  claim every visit in result.visits {
+    if visit.outcome is :served and previous is some(start) and start.fix.time <= now.fix.time {
+      start.fix.time <= visit.time <= now.fix.time
     }
   }
 
@@ -64,6 +111,8 @@ fn bypassed_stops(all: Network, skip: Alert, time: Int) -> List<Visit> {
 
 // Returns none unless both positions are on the line, and it leads from one to the other.
 fn find_leg(line: Route, before: Track, now: Track, place: Place) -> Leg? {
+  claim if result is some(leg) { leg.joins(line, before, place) }
+
   seconds = now.fix.time - before.fix.time
   if seconds > max_silence or is_jump(before.fix, now.fix) { return none }
   starts = line.offsets_near(before.fix.point)
@@ -87,12 +136,19 @@ fn find_leg(line: Route, before: Track, now: Track, place: Place) -> Leg? {
 // When the vehicle was this far short of the leg's end, supposing that it kept a steady speed.
 pub fn Leg.time_at(self, metres_left: Int, end_time: Int) -> Int {
   require 0 <= metres_left <= @metres
+  claim if @since <= end_time { @since <= result <= end_time }
 
   if metres_left == 0 { end_time } else { end_time - (end_time - @since) * metres_left / @metres }
 }
 
 // Both ends of the leg are included, so a vehicle that stands at a stop goes on serving it.
 fn visits_on(line: Route, leg: Leg, end: Place, end_time: Int) -> List<Visit> {
+  claim leg.has_just_its_stops(line, end, result)
+  claim every visit in result {
+    visit.outcome is not :bypassed
+      and if leg.since <= end_time { leg.since <= visit.time <= end_time }
+  }
+
   var visits = List<Visit>()
   for stop in line.stops_up_to(end.offset, leg.metres) {
     offset = line.stops[stop].offset
