@@ -18,6 +18,16 @@ pub data Alert { kind: Kind, left: Place, skipped_metres: Int = 0 }
 
 // `driven` is how much of its route the vehicle is known to have driven, up to its new place.
 pub fn notice(all: Network, before: Track, now: Track, driven: Int) -> Alert? {
+  // What's skipped runs from the vehicle's last place to where it took up the same route again.
+  claim if result is some(alert) and alert.skipped_metres != 0 {
+    line = all.routes[alert.left.route]
+    before.last_place() == alert.left
+      and now.status is :on_route(end)
+      and end.route == alert.left.route
+      and alert.skipped_metres == line.span(alert.left.offset, end.offset - driven)
+      and line.span(end.offset - driven, alert.left.offset) > max_step_back
+  }
+
   left = try before.last_place()
   seconds = now.fix.time - before.fix.time
   if seconds > max_silence { return none }

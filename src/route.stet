@@ -93,6 +93,18 @@ pub fn Route.ahead(self, from: Int, to: Int) -> Int { (to - from).floor_mod(@len
 // The same for claims, which mustn't share a slip in `ahead`.
 pub spec fn Route.span(self, from: Int, to: Int) -> Int { (to - from).floor_mod(@length) }
 
+// Going by way of a third offset is as far as going straight there, or else a lap further.
+pub proof fn spans_add_up(line: Route, from: Int, via: Int, to: Int) {
+  claim line.span(from, via) + line.span(via, to) == line.span(from, to)
+    or line.span(from, via) + line.span(via, to) == line.span(from, to) + line.length
+
+  laps = (to - from).floor_div(line.length)
+    - (via - from).floor_div(line.length)
+    - (to - via).floor_div(line.length)
+  prove line.span(from, via) + line.span(via, to) == line.span(from, to) + laps * line.length
+  prove 0 <= laps <= 1
+}
+
 // A terminus belongs to the direction that begins there.
 pub fn Route.direction_at(self, offset: Int) -> Size {
   on_circuit = @ahead(0, offset)

@@ -52,6 +52,36 @@ spec fn Leg.has_just_its_stops(self, line: Route, end: Place, visits: [Visit]) -
     }
 }
 
+spec fn is_skipped(line: Route, stop: Size, left: Int, came_back: Int) -> Bool {
+  line.stops.get(stop) is some(found)
+    and 0 < line.span(left, found.offset) < line.span(left, came_back)
+}
+
+// Whether a leg runs for over 500 m up to `left`, and only then comes to the stop.
+spec fn Leg.passes_in_turn(self, line: Route, left: Int, stop: Size, end: Int) -> Bool {
+  run_up = line.span(end - @metres, left)
+  run_up > 500
+    and line.stops.get(stop) is some(found)
+    and run_up + line.span(left, found.offset) <= @metres
+}
+
+proof fn skipped_needs_another_lap(line: Route, leg: Leg, left: Int, stop: Size, end: Int) {
+  about leg.passes_in_turn(line, left, stop, end)
+  claim if is_skipped(line, stop, left, end - leg.metres)
+      and line.span(end - leg.metres, left) > 500
+      and line.span(line.stops[stop].offset, end) <= leg.metres {
+    leg.passes_in_turn(line, left, stop, end)
+  }
+
+  if line.stops.get(stop) is some(found) {
+    entry = end - leg.metres
+    route.spans_add_up(line, entry, left, entry)
+    route.spans_add_up(line, entry, left, found.offset)
+    route.spans_add_up(line, entry, found.offset, end)
+    prove if 0 <= leg.metres < line.length { line.span(entry, end) == leg.metres }
+  }
+}
+
 // `previous` has to be the position just before this one, with no other between them.
 pub fn Sighting.new(all: Network, previous: Track?, now: Track) -> Sighting {
   // Nothing is served on the way into a detour, during one, on the way back, or across a silence.
@@ -82,6 +112,37 @@ pub fn Sighting.new(all: Network, previous: Track?, now: Track) -> Sighting {
     }
   }
 
+  // A bypassed stop lies beyond where the vehicle left its route, and short of where it came back.
+  claim every visit in result.visits {
+    if visit.outcome is :bypassed {
+      previous?.last_place() is some(left)
+        and now.status is :on_route(end)
+        and visit.route == left.route
+        and visit.route == end.route
+        and is_skipped(
+          all.routes[end.route],
+          visit.stop,
+          left.offset,
+          end.offset - (result.leg?.metres else 0),
+        )
+    }
+  }
+
+  // No stop is both bypassed and served on one pass. To be both, the vehicle has to have come
+  // back, and then driven on past the place where it left, so that it's on its next lap.
+  claim every skipped in result.visits {
+    every visit in result.visits {
+      if skipped.outcome is :bypassed
+          and visit.outcome is not :bypassed
+          and visit.stop == skipped.stop {
+        previous?.last_place() is some(left)
+          and now.status is :on_route(end)
+          and result.leg is some(leg)
+          and leg.passes_in_turn(all.routes[end.route], left.offset, visit.stop, end.offset)
+      }
+    }
+  }
+
   before = previous else return Sighting { track: now }
   :on_route(place) = now.status
     else return Sighting { track: now, alert: alert.notice(all, before, now, 0) }
@@ -103,6 +164,21 @@ pub fn Sighting.time_served(self, route: Int, stop: Int) -> Int? {
 
 // The vehicle was seen at both ends of what it skipped, so a stop at either end is left out.
 fn bypassed_stops(all: Network, skip: Alert, time: Int) -> List<Visit> {
+  claim every visit in result {
+    visit.outcome is :bypassed and visit.route == skip.left.route
+  }
+
+  claim if skip.skipped_metres < all.routes[skip.left.route].length {
+    every visit in result {
+      is_skipped(
+        all.routes[skip.left.route],
+        visit.stop,
+        skip.left.offset,
+        skip.left.offset + skip.skipped_metres,
+      )
+    }
+  }
+
   all.routes[skip.left.route].stops_up_to(
     skip.left.offset + skip.skipped_metres - 1,
     skip.skipped_metres - 2,

@@ -107,3 +107,17 @@ test "a vehicle that takes another route is noticed on the one that it left" {
   expect alert_of([(0, 1200, 0), (60, 1600, 0), (180, 2000, 400), (240, 2000, 900)])
     == "route_change at 1600"
 }
+
+test "a stop that was bypassed is served when the vehicle comes round to it again" {
+  detour: List<(Int, Int, Int)> = [(0, 1000, -5000), (60, 1500, -5000), (120, 1500, -5400)]
+  expect visits(detour + [(300, 2000, -5500)]) == ["Mill bypassed 120"]
+  expect visits(detour + [(300, 2000, -5500), (900, 0, -6000), (1500, 2000, -5500)]).last()
+    == "Mill served 1415"
+}
+
+test "slipping back to a stop that was just bypassed doesn't serve it" {
+  detour: List<(Int, Int, Int)> = [(0, 200, 0), (60, 600, 0), (120, 900, -400), (240, 1100, 0)]
+  expect visits(detour) == ["Market bypassed 120"]
+  expect visits(detour + [(300, 990, 0)]) == []
+  expect visits(detour + [(300, 990, 0), (360, 1500, 0)]) == []
+}
