@@ -156,7 +156,15 @@ pub fn Sighting.new(all: Network, previous: Track?, now: Track) -> Sighting {
   Sighting { track: now, leg, visits, alert: noticed }
 }
 
+pub spec fn Sighting.serves(self, route: Int, stop: Int, time: Int) -> Bool {
+  any visit in @visits {
+    visit.outcome is :served and visit.route == route and visit.stop == stop and visit.time == time
+  }
+}
+
 pub fn Sighting.time_served(self, route: Int, stop: Int) -> Int? {
+  claim if result is some(time) { @serves(route, stop, time) }
+
   @visits.last_where(
     visit => visit.route == route and visit.stop == stop and visit.outcome is :served
   )?.time

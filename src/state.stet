@@ -115,8 +115,17 @@ pub fn State.alerts(self, route: Size?, since: Int, limit: Size) -> List<(Text, 
 
 pub data Service { vehicle: Text, time: Int }
 
+// Whether one of that vehicle's saved sightings has this stop as served, at that time.
+pub spec fn State.has_service(self, route: Int, stop: Int, service: Service) -> Bool {
+  any time: Int {
+    @sightings.row((service.vehicle, time)) is some(seen) and seen.serves(route, stop, service.time)
+  }
+}
+
 // The last time that any vehicle served a stop, unless that was before `since`.
 pub fn State.last_service(self, route: Int, stop: Int, since: Int) -> Service? {
+  claim if result is some(service) { @has_service(route, stop, service) }
+
   for row in @sightings
       .all_by(it => it.service)
       .under((route, stop))

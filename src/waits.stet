@@ -5,8 +5,39 @@ import ./state { Service, State, window }
 // `last` is none if no vehicle has served the stop for as long as dispatchers can see.
 pub data Wait { route: Size, stop: Size, last: Service? }
 
+spec fn has_wait(waits: [Wait], route: Int, stop: Int) -> Bool {
+  any wait in waits { wait.route == route and wait.stop == stop }
+}
+
 // Lists the stops of one route, or of all of them, with the one that has waited longest first.
 pub fn longest_first(all: Network, saved: State, only: Size?, now: Int) -> List<Wait> {
+  // Only a served visit ends a wait, so a stop that was bypassed or is unconfirmed goes on waiting.
+  claim every wait in result {
+    if wait.last is some(service) { saved.has_service(wait.route, wait.stop, service) }
+  }
+
+  // It lists the stops that were asked for, and no others.
+  claim every wait in result {
+    wait.route < all.routes.size
+      and wait.stop < all.routes[wait.route].stops.size
+      and (only is none or only == wait.route)
+  }
+
+  claim every route, line in all.routes {
+    if only is none or only == route {
+      every stop in 0..line.stops.size { has_wait(result, route, stop) }
+    }
+  }
+
+  // The stops that have had no service come first, and then the rest by when they last had one.
+  claim every later in 0..result.size {
+    every at in 0..later {
+      if result[at].last is some(service) and service.time > Int.min_value() {
+        result[later].last is some(next) and service.time <= next.time
+      }
+    }
+  }
+
   var waits = List<Wait>()
   for route, line in all.routes {
     if only is some(wanted) and wanted != route { continue }

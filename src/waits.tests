@@ -1,3 +1,4 @@
+import random
 import ./town
 import ./track { Fix }
 
@@ -18,4 +19,44 @@ test "each route and direction has its own wait at a shared stop" {
   }
 
   expect at_market == ["46 in -", "8 out -", "8 in -", "46 out KAA"]
+}
+
+// Reads every saved visit, with no index, for the last time that a stop was served.
+fn last_served(saved: State, ids: [Text], wait: Wait, since: Int) -> Int? {
+  ids
+    .flat_map(id => saved.trail(id, 0))
+    .flat_map(each => each.visits)
+    .filter(visit => visit.route == wait.route and visit.stop == wait.stop)
+    .filter(visit => visit.outcome is :served and visit.time >= since)
+    .map(visit => visit.time)
+    .max()
+}
+
+// Two vehicles go up and down the main road, leave it and turn at random. Their positions come in
+// any order, so that later ones take back stops that were counted.
+test "each stop has waited since its latest served visit in the last three hours" (seed: u32) {
+  var rng = random.new(seed)
+  all = town.routes()
+  ids: List<Text> = ["KAA", "KBB"]
+  var reports = List<(Text, Fix)>()
+  for id in ids {
+    var east = 100 * rng.below(60), heading = 1
+    for minute in 0..25 {
+      if rng.below(8) == 0 { heading = -heading }
+      east = (east + heading * 100 * rng.below(7)).clamp(0, 6000)
+      north = if rng.below(6) == 0 { -300 } else { 0 }
+      reports.push((id, Fix { time: 60 * minute, point: town.at(east, north) }))
+    }
+  }
+
+  rng.shuffle(edit reports)
+  var saved = State()
+  for (id, fix) in reports { expect saved.record(all, id, [0, 1], fix, 1500).is_saved() }
+
+  since = 30 * rng.below(40)
+  waits = longest_first(all, saved, none, since + 3 * 3600)
+  expect waits.size == 25
+  for wait in waits {
+    expect wait.last?.time == last_served(saved, ids, wait, since)
+  }
 }
