@@ -18,17 +18,27 @@ pub type Spacing = even | bunched | long_gap | at_terminus | detour | alone
 
 pub data Entry { runner: Runner, gap: Gap?, spacing: Spacing }
 
+// Whether a vehicle was placed on a route, or on a detour from it, in the last ten minutes.
+pub spec fn is_running(saved: State, id: Str, route: Size, now: Int) -> Bool {
+  saved.location(id) is some(known)
+    and known.track.last_place()?.route == route
+    and now - known.track.fix.time <= 10 * 60
+}
+
 // Lists a route's vehicles, direction by direction, with the leading one of each first.
 pub fn entries(all: Network, saved: State, ids: [Text], route: Size, now: Int) -> List<Entry> {
   // A vehicle is shown only at its one current place, and so only on that route's board.
   claim every entry in result {
     entry.runner.place.route == route
-      and saved.location(entry.runner.id)?.track.last_place() == entry.runner.place
+      and saved.location(entry.runner.id) == entry.runner.location
+      and entry.runner.location.track.last_place() == entry.runner.place
   }
 
-  // Nor is it shown twice, as it would be if it were in both directions.
+  // Every vehicle that's running on the route is shown, and no other. Nor is one shown twice, as it
+  // would be if it were in both directions.
   claim every id: Text {
-    result.count(entry => entry.runner.id == id) <= ids.count(each => each == id)
+    result.count(entry => entry.runner.id == id)
+      == if is_running(saved, id, route, now) { ids.count(each => each == id) } else { 0 }
   }
 
   line = all.routes[route]
@@ -39,17 +49,25 @@ pub fn entries(all: Network, saved: State, ids: [Text], route: Size, now: Int) -
 
 fn runners_on(route: Size, saved: State, ids: [Text], now: Int) -> List<Runner> {
   claim every runner in result {
-    runner.place.route == route and saved.location(runner.id)?.track.last_place() == runner.place
+    runner.place.route == route
+      and saved.location(runner.id) == runner.location
+      and runner.location.track.last_place() == runner.place
   }
 
   claim every id: Text {
-    result.count(runner => runner.id == id) <= ids.count(each => each == id)
+    result.count(runner => runner.id == id)
+      == if is_running(saved, id, route, now) { ids.count(each => each == id) } else { 0 }
   }
 
   var runners = List<Runner>()
   for at, id in ids {
     invariant every other: Text {
-      runners.count(runner => runner.id == other) <= ids[..at].count(each => each == other)
+      runners.count(runner => runner.id == other)
+        == if is_running(saved, other, route, now) {
+          ids[..at].count(each => each == other)
+        } else {
+          0
+        }
     }
 
     location = saved.location(id) else continue

@@ -33,7 +33,13 @@ pub fn Fleet.new(file: FleetFile, all: Network) -> Fleet fails BadFile {
   Fleet { vehicles }
 }
 
-pub fn Fleet.ids(self) -> List<Text> { @vehicles.keys() }
+pub fn Fleet.ids(self) -> List<Text> {
+  claim every id: Text {
+    result.count(each => each == id) == if @has(id) { 1 } else { 0 }
+  }
+
+  @vehicles.keys()
+}
 
 pub fn Fleet.has(self, id: Str) -> Bool { @vehicles.has(id) }
 

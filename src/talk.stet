@@ -95,6 +95,13 @@ fn answer_commands(edit connection: listener.Connection, routes: Network, vehicl
 
 // Each reply is worked out from one moment's state.
 fn answer(query: Query, routes: Network, vehicles: Fleet) -> Text fails Refusal {
+  // A board is drawn up from the whole fleet, for the route that was named.
+  claim before board.entries(all, _, ids, route, _) {
+    query is :board(name) and all.routes.get(route)?.name == name and every id: Text {
+      ids.count(each => each == id) == if vehicles.has(id) { 1 } else { 0 }
+    }
+  }
+
   saved = database.state()
   now = Clock.now().seconds()
   match query {
