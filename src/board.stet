@@ -92,11 +92,21 @@ fn put_in_order(edit runners: List<Runner>, line: Route, saved: State) {
   runners.sort_by(runner => (-runner.place.offset, arrival_time(saved, runner)))
   for next in 1..runners.size {
     var at = next
-    while at > 0 and came_through_first(line, saved, runners[at], runners[at - 1]) {
+    while at > 0 and moves_up(line, saved, runners[at], runners[..at]) {
       runners.swap(at - 1, at)
       at -= 1
     }
   }
+}
+
+// Whether a vehicle belongs in front of the last of those `above` it. One that's on a detour
+// doesn't hold it back from the next one up, since it would then have a part in their gaps.
+fn moves_up(line: Route, saved: State, runner: Runner, above: [Runner]) -> Bool {
+  last = above[above.size - 1]
+  came_through_first(line, saved, runner, last)
+    or (not last.is_on_route()
+      and above.last_where(each => each.is_on_route()) is some(next)
+      and came_through_first(line, saved, runner, next))
 }
 
 // When the vehicle was first seen at its place, which gives its turn in a queue there.

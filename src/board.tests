@@ -79,6 +79,17 @@ test "a vehicle on a detour fills no gap, and none is measured where it didn't d
   expect board(saved, 240)[1] == "KBB ~90 behind KAA bunched"
 }
 
+test "a vehicle on a detour doesn't change the order of the others, or their gaps" {
+  var saved = State()
+  drive(edit saved, "KAA", [(0, 900, 0), (60, 1400, 0)])
+  drive(edit saved, "KBB", [(180, 1200, 0), (240, 1600, 0)])
+  without = board(saved, 240)
+
+  // It left the route between the two, and was ahead of both until then.
+  drive(edit saved, "KCC", [(0, 1100, 0), (40, 1500, 0), (100, 1700, -400)])
+  expect board(saved, 240) == without + ["KCC detour"]
+}
+
 test "a vehicle leaves one board as it joins another, and any board once it's silent" {
   var saved = State()
   drive(edit saved, "KAA", [(0, 1200, 0), (60, 1600, 0), (180, 2000, 400)])
