@@ -26,6 +26,6 @@ None.
 - A delayed position corrects the stops, gaps and alerts, by placing up to 500 later positions again. The location takes up that correction only at the next new position.
 - An even gap is the time for a lap at the usual speed, divided by the vehicles on the route. Under a quarter of that is `bunched`, and over one and a half times it is a `long_gap`. A vehicle within 100 m of a terminus is never `bunched`.
 - The leader of a direction follows the last vehicle of the next.
-- A moving vehicle stays ahead of one that reached the same spot later, even if that one has since reported from further on. Vehicles at one spot are in the order that they came.
+- A moving vehicle stays ahead of one that reached the same spot later, even if that one has since reported from further on. It doesn't if a third vehicle on the route is between them and seems to be ahead of it, since no order then fits all three. Vehicles at one spot are in the order that they came.
 - Positions are removed after four hours, but each vehicle's last location is kept.
 - Starting with changed routes removes all history, and each vehicle is `unplaced` until it's seen to move again.

@@ -8,7 +8,7 @@ import ./track { jitter, Place }
 const max_slowdown = 4
 
 // A vehicle that's on the board. If it's on a detour, `place` is where it left the route.
-pub data Runner { id: Text, place: Place, location: Location }
+pub data Runner { id: Text, place: Place, direction: Size, location: Location }
 
 // A gap is measured if both vehicles were seen to pass one spot, and that time is within its limit.
 // Otherwise it comes from their distance.
@@ -41,17 +41,27 @@ pub fn entries(all: Network, saved: State, ids: [Text], route: Size, now: Int) -
       == if is_running(saved, id, route, now) { ids.count(each => each == id) } else { 0 }
   }
 
+  // Each vehicle is listed under the direction that its place is in, and they're all in order.
+  claim every entry in result {
+    entry.runner.direction == all.routes[route].direction_at(entry.runner.place.offset)
+  }
+
+  spec listed = result.map(entry => entry.runner)
+  claim is_in_order(all.routes[route], saved, listed)
+  claim is_settled(all.routes[route], saved, listed, listed.size, -1)
+
   line = all.routes[route]
-  var runners = runners_on(route, saved, ids, now)
+  var runners = runners_on(line, route, saved, ids, now)
   put_in_order(edit runners, line, saved)
-  with_gaps(line, saved, runners).sorted_by(entry => line.direction_at(entry.runner.place.offset))
+  with_gaps(line, saved, runners)
 }
 
-fn runners_on(route: Size, saved: State, ids: [Text], now: Int) -> List<Runner> {
+fn runners_on(line: Route, route: Size, saved: State, ids: [Text], now: Int) -> List<Runner> {
   claim every runner in result {
     runner.place.route == route
       and saved.location(runner.id) == runner.location
       and runner.location.track.last_place() == runner.place
+      and runner.direction == line.direction_at(runner.place.offset)
   }
 
   claim every id: Text {
@@ -73,7 +83,7 @@ fn runners_on(route: Size, saved: State, ids: [Text], now: Int) -> List<Runner> 
     location = saved.location(id) else continue
     place = location.track.last_place() else continue
     if place.route == route and location.track.is_fresh(now) {
-      runners.push(Runner { id, place, location })
+      runners.push(Runner { id, place, direction: line.direction_at(place.offset), location })
     }
   }
 
@@ -84,15 +94,81 @@ fn Runner.is_on_route(self) -> Bool { @location.track.status is :on_route(_) }
 
 // ## Order
 
-// Puts the vehicle that's furthest round the circuit first. Positions differ in age, so one that
+// Whether a vehicle that was last seen further back along a direction is really in front. It was
+// moving, and not at a terminus, and it came through that spot before the other did.
+spec fn is_unseen_leader(line: Route, saved: State, runner: Runner, beyond: Runner) -> Bool {
+  runner.direction == beyond.direction
+    and runner.place.offset < beyond.place.offset
+    and not line.is_terminus(runner.place.offset)
+    and runner.location.is_moving
+    and lead(line, saved, beyond, runner) is some(seconds)
+    and seconds < 0
+}
+
+spec fn is_by_direction(board: [Runner]) -> Bool {
+  every later in 0..board.size {
+    every at in 0..later { board[at].direction <= board[later].direction }
+  }
+}
+
+// Within a direction, one vehicle is above another only if it's further along, or came to the same
+// spot no later, or is its unseen leader.
+spec fn may_be_above(line: Route, saved: State, upper: Runner, lower: Runner) -> Bool {
+  upper.place.offset > lower.place.offset
+    or (upper.place.offset == lower.place.offset
+      and arrival_time(saved, upper) <= arrival_time(saved, lower))
+    or is_unseen_leader(line, saved, upper, lower)
+}
+
+// An unseen leader may also be above a vehicle that's on a detour, on its way to the one it leads.
+spec fn is_in_order(line: Route, saved: State, board: [Runner]) -> Bool {
+  is_by_direction(board) and every later in 0..board.size {
+    every at in 0..later {
+      board[at].direction != board[later].direction
+        or may_be_above(line, saved, board[at], board[later])
+        or (not board[later].is_on_route()
+          and any led in board { is_unseen_leader(line, saved, board[at], led) })
+    }
+  }
+}
+
+// Whether none of the first `count` vehicles is next behind one that it leads. Those on a detour
+// are left out, and so is the one at `skip`.
+spec fn is_settled(line: Route, saved: State, board: [Runner], count: Int, skip: Int) -> Bool {
+  every later in 0..min(count, board.size) {
+    every at in 0..later {
+      if at != skip
+          and later != skip
+          and board[at].is_on_route()
+          and board[later].is_on_route()
+          and is_unseen_leader(line, saved, board[later], board[at]) {
+        any between in at + 1..later { between != skip and board[between].is_on_route() }
+      }
+    }
+  }
+}
+
+// Puts the vehicle that's furthest along each direction first. Positions differ in age, so one that
 // was last seen further back may really be in front.
 fn put_in_order(edit runners: List<Runner>, line: Route, saved: State) {
   claim is_permutation(runners, old runners)
+  claim is_in_order(line, saved, runners)
+  claim is_settled(line, saved, runners, runners.size, -1)
 
-  runners.sort_by(runner => (-runner.place.offset, arrival_time(saved, runner)))
+  runners.sort_by(runner => (runner.direction, -runner.place.offset, arrival_time(saved, runner)))
   for next in 1..runners.size {
+    invariant is_in_order(line, saved, runners)
+    invariant is_settled(line, saved, runners, next, -1)
+
     var at = next
     while at > 0 and moves_up(line, saved, runners[at], runners[..at]) {
+      invariant 0 <= at <= next
+      invariant is_in_order(line, saved, runners)
+      invariant is_settled(line, saved, runners, next + 1, at)
+      invariant every passed in at + 1..=next {
+        not runners[passed].is_on_route() or runners[at].place.offset < runners[passed].place.offset
+      }
+
       runners.swap(at - 1, at)
       at -= 1
     }
@@ -124,7 +200,9 @@ fn arrival_time(saved: State, runner: Runner) -> Int {
 // Whether a vehicle drove through its last known place before another, which is beyond it, got
 // there. One that was standing there has more likely been overtaken.
 fn came_through_first(line: Route, saved: State, runner: Runner, beyond: Runner) -> Bool {
-  line.direction_at(runner.place.offset) == line.direction_at(beyond.place.offset)
+  claim result == is_unseen_leader(line, saved, runner, beyond)
+
+  runner.direction == beyond.direction
     and runner.place.offset < beyond.place.offset
     and not line.is_terminus(runner.place.offset)
     and runner.location.is_moving
@@ -152,24 +230,61 @@ fn with_gaps(line: Route, saved: State, runners: [Runner]) -> List<Entry> {
   })
 }
 
-// `serving` has the vehicles that are on the route, in order. The first follows the last.
+// Whether one vehicle of a board is further round the circuit than another.
+spec fn is_in_front(board: [Runner], one: Int, other: Int) -> Bool {
+  0 <= one < board.size
+    and 0 <= other < board.size
+    and (board[one].direction > board[other].direction
+      or (board[one].direction == board[other].direction and one < other))
+}
+
+// A vehicle follows the nearest one that's in front of it. If none is, it follows the hindmost.
+spec fn follows(board: [Runner], at: Int, ahead: Int) -> Bool {
+  0 <= ahead < board.size and every other in 0..board.size {
+    if is_in_front(board, ahead, at) {
+      not (is_in_front(board, ahead, other) and is_in_front(board, other, at))
+    } else {
+      not is_in_front(board, other, at) and not is_in_front(board, ahead, other)
+    }
+  }
+}
+
+// The leader of a direction follows the last vehicle of the next one that has any.
+fn find_followed(serving: [Runner], at: Size) -> Size {
+  claim if is_by_direction(serving) { follows(serving, at, result) }
+
+  own = serving[at].direction
+  if at > 0 and serving[at - 1].direction == own { return at - 1 }
+  next = serving.first_where(each => each.direction > own)?.direction else serving[0].direction
+  serving.find_last_where(each => each.direction == next) else panic("that direction has a vehicle")
+}
+
+// `serving` has the vehicles that are on the route, in the board's order.
 fn gap_ahead(line: Route, saved: State, serving: [Runner], runner: Runner) -> Gap? {
   // No gap is over its limit, however long either vehicle has stood.
-  claim if result is some(gap) {
+  claim if result is some(gap) and is_by_direction(serving) {
     any turn in 0..serving.size {
-      followed = serving[if turn == 0 { serving.size - 1 } else { turn - 1 }]
-      apart = followed.place.offset - runner.place.offset + if turn == 0 { line.length } else { 0 }
-      serving[turn].id == runner.id
-        and gap.ahead == followed.id
-        and is_within_limit(line, followed, runner, apart, gap.seconds)
+      any before in 0..serving.size {
+        followed = serving[before]
+        apart = followed.place.offset
+          - runner.place.offset
+          + if is_in_front(serving, before, turn) { 0 } else { line.length }
+        serving[turn].id == runner.id
+          and follows(serving, turn, before)
+          and gap.ahead == followed.id
+          and is_within_limit(line, followed, runner, apart, gap.seconds)
+      }
     }
   }
 
   at = try serving.find_where(each => each.id == runner.id)
   if serving.size == 1 { return none }
-  ahead = serving[(at - 1).floor_mod(serving.size)]
-  lap = if at == 0 { line.length } else { 0 }
-  metres = ahead.place.offset + lap - runner.place.offset
+  ahead_at = find_followed(serving, at)
+  ahead = serving[ahead_at]
+
+  // The vehicle that's furthest round the circuit follows one that's on the next lap.
+  is_next_lap = (ahead.direction, at) < (serving[at].direction, ahead_at)
+  metres = ahead.place.offset - runner.place.offset + if is_next_lap { line.length } else { 0 }
   measured = if metres < 0 {
     lead(line, saved, runner, ahead).map(seconds => -seconds)
   } else if metres < line.length {

@@ -68,6 +68,17 @@ test "vehicles at a terminus queue in the order that they came, and aren't a bun
   expect board(saved, 420)[1] == "KAA 120 behind KBB at_terminus"
 }
 
+test "where three vehicles each seem to lead the next, they're in the order of their places" {
+  var saved = State()
+  drive(edit saved, "KAA", [(0, 900, 0), (60, 1400, 0)])
+  drive(edit saved, "KBB", [(180, 1200, 0), (240, 1600, 0)])
+
+  // This one was ahead of KAA, and stood while KBB went by.
+  drive(edit saved, "KCC", [(0, 1100, 0), (40, 1500, 0), (240, 1500, 0)])
+  expect entries(all, saved, ids, town.route_46, 240).map(entry => entry.runner.id)
+    == ["KBB", "KCC", "KAA"]
+}
+
 test "a vehicle on a detour fills no gap, and none is measured where it didn't drive" {
   var saved = State()
   drive(edit saved, "KAA", [(0, 200, 0), (60, 600, 0), (120, 1000, -400)])
