@@ -50,6 +50,24 @@ pub fn entries(all: Network, saved: State, ids: [Text], route: Size, now: Int) -
   claim is_in_order(all.routes[route], saved, listed)
   claim is_settled(all.routes[route], saved, listed, listed.size, -1)
 
+  // Each vehicle that's on the route has a gap, unless it's alone. Those on a detour have no part.
+  spec serving = listed.filter(runner => runner.is_on_route())
+  claim every entry in result {
+    (entry.gap is not none) == (entry.runner.is_on_route() and serving.size > 1)
+  }
+
+  // No gap on the board is over its limit, and one that's within it is shown as it was timed.
+  claim every entry in result {
+    if entry.gap is some(gap) {
+      is_gap_of(all.routes[route], saved, serving, entry.runner, gap)
+    }
+  }
+
+  // The spacing is judged from the gap that's shown.
+  claim every entry in result {
+    entry.spacing == judge(all.routes[route], entry.runner, entry.gap, serving.size)
+  }
+
   line = all.routes[route]
   var runners = runners_on(line, route, saved, ids, now)
   put_in_order(edit runners, line, saved)
@@ -220,16 +238,6 @@ spec fn is_within_limit(line: Route, ahead: Runner, runner: Runner, metres: Int,
   driving * line.usual_speed * 1000 <= 4 * metres.abs() * 3600
 }
 
-fn with_gaps(line: Route, saved: State, runners: [Runner]) -> List<Entry> {
-  claim result.map(entry => entry.runner) == runners
-
-  serving = runners.filter(runner => runner.is_on_route())
-  runners.map(runner => {
-    gap = gap_ahead(line, saved, serving, runner)
-    Entry { runner, gap, spacing: judge(line, runner, gap, serving.size) }
-  })
-}
-
 // Whether one vehicle of a board is further round the circuit than another.
 spec fn is_in_front(board: [Runner], one: Int, other: Int) -> Bool {
   0 <= one < board.size
@@ -259,22 +267,72 @@ fn find_followed(serving: [Runner], at: Size) -> Size {
   serving.find_last_where(each => each.direction == next) else panic("that direction has a vehicle")
 }
 
+// A timed gap is kept exactly if it's within its limit, and is otherwise cut to that. One that
+// couldn't be timed is the drive at the usual speed. Only the first counts as measured.
+spec fn is_as_timed(
+  line: Route,
+  saved: State,
+  ahead: Runner,
+  runner: Runner,
+  metres: Int,
+  gap: Gap,
+) -> Bool {
+  match time_gap(line, saved, ahead, runner, metres) {
+    some(timed) => if is_within_limit(line, ahead, runner, metres, timed) {
+      gap.is_measured and gap.seconds == timed
+    } else {
+      not gap.is_measured and not is_within_limit(line, ahead, runner, metres, gap.seconds + 1)
+    }
+    none => not gap.is_measured and gap.seconds == metres.abs() * 3600 / (line.usual_speed * 1000)
+  }
+}
+
+// Whether this is the gap from a vehicle to the one that it follows, of those that are `serving`.
+spec fn is_gap_of(line: Route, saved: State, serving: [Runner], runner: Runner, gap: Gap) -> Bool {
+  any at in 0..serving.size {
+    any ahead_at in 0..serving.size {
+      ahead = serving[ahead_at]
+      lap = if is_in_front(serving, ahead_at, at) { 0 } else { line.length }
+      metres = ahead.place.offset + lap - runner.place.offset
+      serving[at].id == runner.id
+        and follows(serving, at, ahead_at)
+        and gap.ahead == ahead.id
+        and gap.seconds >= 0
+        and is_within_limit(line, ahead, runner, metres, gap.seconds)
+        and Int.min_value() <= metres <= Int.max_value()
+        and is_as_timed(line, saved, ahead, runner, metres, gap)
+    }
+  }
+}
+
+fn with_gaps(line: Route, saved: State, runners: [Runner]) -> List<Entry> {
+  claim result.map(entry => entry.runner) == runners
+
+  spec on_route = runners.filter(runner => runner.is_on_route())
+  claim every entry in result {
+    (entry.gap is not none)
+        == (on_route.size > 1 and any each in on_route { each.id == entry.runner.id })
+      and entry.spacing == judge(line, entry.runner, entry.gap, on_route.size)
+  }
+
+  claim every entry in result {
+    if entry.gap is some(gap) and is_by_direction(runners) {
+      is_gap_of(line, saved, on_route, entry.runner, gap)
+    }
+  }
+
+  serving = runners.filter(runner => runner.is_on_route())
+  runners.map(runner => {
+    gap = gap_ahead(line, saved, serving, runner)
+    Entry { runner, gap, spacing: judge(line, runner, gap, serving.size) }
+  })
+}
+
 // `serving` has the vehicles that are on the route, in the board's order.
 fn gap_ahead(line: Route, saved: State, serving: [Runner], runner: Runner) -> Gap? {
-  // No gap is over its limit, however long either vehicle has stood.
+  claim (result is not none) == (serving.size > 1 and any each in serving { each.id == runner.id })
   claim if result is some(gap) and is_by_direction(serving) {
-    any turn in 0..serving.size {
-      any before in 0..serving.size {
-        followed = serving[before]
-        apart = followed.place.offset
-          - runner.place.offset
-          + if is_in_front(serving, before, turn) { 0 } else { line.length }
-        serving[turn].id == runner.id
-          and follows(serving, turn, before)
-          and gap.ahead == followed.id
-          and is_within_limit(line, followed, runner, apart, gap.seconds)
-      }
-    }
+    is_gap_of(line, saved, serving, runner, gap)
   }
 
   at = try serving.find_where(each => each.id == runner.id)
@@ -285,19 +343,26 @@ fn gap_ahead(line: Route, saved: State, serving: [Runner], runner: Runner) -> Ga
   // The vehicle that's furthest round the circuit follows one that's on the next lap.
   is_next_lap = (ahead.direction, at) < (serving[at].direction, ahead_at)
   metres = ahead.place.offset - runner.place.offset + if is_next_lap { line.length } else { 0 }
-  measured = if metres < 0 {
-    lead(line, saved, runner, ahead).map(seconds => -seconds)
-  } else if metres < line.length {
-    lead(line, saved, ahead, runner)
-  } else {
-    none
+  timed = time_gap(line, saved, ahead, runner, metres) else return Gap {
+    ahead: ahead.id,
+    seconds: line.usual_seconds(metres.abs()),
+    is_measured: false,
   }
 
-  match measured {
-    // It's negative if this one stood there as the other went by, so that they were together.
-    some(seconds) => limit_gap(line, ahead, runner, metres, max(seconds, 0))
-    none => Gap { ahead: ahead.id, seconds: line.usual_seconds(metres.abs()), is_measured: false }
+  limit_gap(line, ahead, runner, metres, timed)
+}
+
+// The seconds between two vehicles at a spot that both were seen to pass, if there is one.
+fn time_gap(line: Route, saved: State, ahead: Runner, runner: Runner, metres: Int) -> Int? {
+  if metres >= line.length { return none }
+  seconds = if metres < 0 {
+    -(try lead(line, saved, runner, ahead))
+  } else {
+    try lead(line, saved, ahead, runner)
   }
+
+  // It's negative if this one stood there as the other went by, so that they were together.
+  max(seconds, 0)
 }
 
 // A timed gap goes on growing while the follower stands, even if the vehicle ahead stands just in

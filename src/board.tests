@@ -41,6 +41,19 @@ test "a gap that's just at its limit is still as timed" {
   expect board(saved, 461)[1] == "KBB ~360 behind KAA even"
 }
 
+test "a gap is bunched under a quarter of an even one, and long over one and a half times it" {
+  var saved = State()
+  drive(edit saved, "KAA", [(0, 200, 0), (60, 600, 0)])
+  runner = entries(all, saved, ids, town.route_46, 60)[0].runner
+
+  // A lap takes 2376 s, so two vehicles would be 1188 s apart.
+  spacings = [296, 297, 1782, 1783].map(seconds => {
+    judge(all.routes[town.route_46], runner, Gap { ahead: "KBB", seconds, is_measured: true }, 2)
+  })
+
+  expect spacings == [:bunched, :even, :even, :long_gap]
+}
+
 test "the leader of one direction follows the last vehicle of the next" {
   var saved = State()
   drive(edit saved, "KAA", [(0, 4500, 0), (300, 6000, 0), (600, 5500, 0)])

@@ -116,6 +116,21 @@ fn true_gap(ahead: Bus, follower: Bus, usual_kmh: Speed) -> board.Gap {
   board.Gap { ahead: ahead.id, seconds: max(time - passed, 0), is_measured: true }
 }
 
+// The listing has the entries in their order, each with its gap to the nearest tenth of a minute.
+fn check_listing(all: Network, entries: [board.Entry], now: Int) {
+  listing = listings.spacing(all, entries, now)
+  rows = listing.lines()[2..]
+  expect rows.size == entries.size
+  for at, entry in entries {
+    cells = rows[at].words().list()
+    gap = entry.gap else panic("no vehicle is alone or on a detour")
+    expect cells[0] == entry.runner.id and cells[4] == gap.ahead and cells[6] == entry.spacing.name
+    expect cells[5].starts_with("~") != gap.is_measured
+    expect cells[5].trim_prefix("~").replace(".", "").to_int() is some(tenths)
+      and (6 * tenths - gap.seconds).abs() <= 3
+  }
+}
+
 // Three vehicles stand, crawl and drive round the route in one order, and report in any order.
 // Each calls at every terminus.
 test "in stop-and-go traffic, every gap is the true time or else its limit" (seed: u32) {
@@ -149,6 +164,8 @@ test "in stop-and-go traffic, every gap is the true time or else its limit" (see
         expect entries.first_where(entry => entry.runner.id == ids[behind])?.gap
           == true_gap(buses[behind - 1], buses[behind], usual_kmh)
       }
+
+      check_listing(all, entries, fix.time)
     }
   }
 }

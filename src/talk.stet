@@ -102,6 +102,15 @@ fn answer(query: Query, routes: Network, vehicles: Fleet) -> Text fails Refusal 
     }
   }
 
+  // What's printed is the board or the waits just as they were worked out.
+  claim before listings.spacing(_, shown, _) {
+    last board.entries returned found and found == shown
+  }
+
+  claim before listings.stops(_, shown, _) {
+    last waits.longest_first returned found and found == shown
+  }
+
   saved = database.state()
   now = Clock.now().seconds()
   match query {
