@@ -4,7 +4,7 @@ import tasks
 import server/rules
 import ./fleet { Fleet, Signed }
 import ./network { Network }
-import ./state { database }
+import ./state { database, State }
 import ./track { Fix }
 
 const max_datagram_size = 256
@@ -21,10 +21,8 @@ pub fn collect(socket: net.Socket, routes: Network, vehicles: Fleet) {
     limits: tasks.request_limits,
     () => next_datagram(socket),
     datagram => {
-      // A stranger gets no reply, and every reply is shorter than a signed datagram. So a forged
-      // sender's address can't be used to flood anyone.
-      signed = vehicles.authenticate(datagram.bytes) else return
-      _ = Udp.reply(socket, datagram.sender, "{save(signed, routes)}\n")
+      reply = receive(datagram.bytes, routes, vehicles) else return
+      _ = Udp.reply(socket, datagram.sender, "{reply}\n")
     },
   )
 }
@@ -38,7 +36,25 @@ fn next_datagram(socket: net.Socket) -> tasks.Next<Datagram> {
   }
 }
 
-// Returns the reply.
+// Returns the reply. A stranger gets none, and every reply is shorter than a signed datagram. So a
+// forged sender's address can't be used to flood anyone.
+pub fn receive(datagram: [u8], routes: Network, vehicles: Fleet) -> Text? {
+  // A position is recorded only for the vehicle whose key signed this datagram, and has the time
+  // and the place that were signed.
+  claim before State.record(_, _, vehicle, allowed, fix, _) {
+    vehicles.authenticate(datagram) is some(signed)
+      and vehicles.is_signed(datagram, vehicle, signed.message)
+      and allowed == signed.routes
+      and signed.report() is some(report)
+      and fix.time == report.time
+      and routes.grid.project(report.lat, report.lon) == fix.point
+  }
+
+  claim (result is not none) == (vehicles.authenticate(datagram) is not none)
+
+  save(try vehicles.authenticate(datagram), routes)
+}
+
 fn save(signed: Signed, routes: Network) -> Text {
   report = signed.report() else return "ERR - malformed"
   point = routes.grid.project(report.lat, report.lon) else return "ERR {report.time} off_map"

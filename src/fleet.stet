@@ -17,6 +17,14 @@ type Vehicle { key: TrackerKey, routes: List<Size> }
 pub type Fleet { vehicles: Map<Text, Vehicle> }
 
 pub fn Fleet.new(file: FleetFile, all: Network) -> Fleet fails BadFile {
+  // It has the file's vehicles and no others, each with the key that the file gives it.
+  claim if succeeds {
+    (every entry in file.vehicles { result.vehicles.get(entry.id)?.key == entry.key })
+      and every id, _ in result.vehicles {
+        any entry in file.vehicles { entry.id == id }
+      }
+  }
+
   var vehicles = Map<Text, Vehicle>()
   for VehicleEntry { id, key, routes: names } in file.vehicles {
     if vehicles.has(id) { fail BadFile { reason: "two vehicles are called {id}" } }
@@ -46,8 +54,22 @@ pub fn Fleet.has(self, id: Str) -> Bool { @vehicles.has(id) }
 // What a vehicle has put its signature to, with the routes that it may work, the preferred first.
 pub check Signed { pub vehicle: Text, pub routes: List<Size>, pub message: Text }
 
+// Whether a datagram is a vehicle's id and a message, and then the HMAC of both under its own key.
+pub spec fn Fleet.is_signed(self, datagram: [u8], id: Str, message: Str) -> Bool {
+  text = id.bytes + [' '] + message.bytes
+  whole = datagram.trim_end()
+  @vehicles.get(id) is some(vehicle)
+    and whole.starts_with(text + [' '])
+    and codec.hex_decoded(whole[text.size + 1..]) == sha256.hmac_of(vehicle.key, text)
+}
+
 // A datagram is `VEHICLE MESSAGE SIGNATURE`. Returns none unless that vehicle's key signed it.
 pub fn Fleet.authenticate(self, datagram: [u8]) -> Signed? {
+  claim if result is some(signed) {
+    @is_signed(datagram, signed.vehicle, signed.message)
+      and @vehicles.get(signed.vehicle)?.routes == signed.routes
+  }
+
   (text, signature) = (try datagram.utf8()).trim_end().cut_last(' ')
   (id, message) = text.cut(' ')
   vehicle = try @vehicles.get(id)

@@ -21,6 +21,20 @@ test "a datagram is read if its own vehicle signed it" {
   expect fleet().authenticate(town.signed("stranger", "1800000000 0 0")) is none
 }
 
+test "a datagram with any one byte changed, added or left out is refused" (other: u8) {
+  vehicles = fleet()
+  sent = town.signed("KAA", "1800000000 -1.2858 36.825").into_bytes()
+  for at, byte in sent {
+    (head, tail) = (sent[..at], sent[at + 1..])
+    expect vehicles.authenticate(head + tail) is none
+    expect vehicles.authenticate(head + [other, byte] + tail) is none
+
+    // The signature's hex digits may be in either case.
+    is_same = other == byte or (at >= sent.size - 64 and other.lower_ascii() == byte)
+    expect (vehicles.authenticate(head + [other] + tail) is not none) == is_same
+  }
+}
+
 test "numbers that aren't a time and a place are refused" {
   bad = each("1 0", "1 0 0 0", "-1 0 0", "1 90.1 0", "1 0 181", "1 NaN 0", "1 0 inf", "1e3 0 0")
   expect report_of(bad) is none

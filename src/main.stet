@@ -12,7 +12,7 @@ import ./collector
 import ./expiry
 import ./fleet { Fleet, FleetFile }
 import ./network { BadFile, Network, RoutesFile }
-import ./state { database }
+import ./state { database, State }
 import ./talk
 
 data Options is cli.Cli {
@@ -22,6 +22,15 @@ data Options is cli.Cli {
   fleet: cli.File,         // the vehicles and their keys, in JSON
   data: cli.File,          // the folder that holds the recent positions
 }
+
+// Only a signed datagram records a position, and the only other changes are those in expiry.stet.
+claim never uses State.record except [collector.receive]
+
+claim never uses saved_state.Database.change except [
+  collector.save,
+  expiry.forget_before,
+  expiry.use_routes,
+]
 
 // The exit code is 2 for a bad option or file, 3 if the data is in use, 4 if it's damaged, and 1
 // for any other failure.

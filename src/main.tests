@@ -131,6 +131,18 @@ test "a datagram that its vehicle didn't sign gets no reply, and isn't saved" {
   })
 }
 
+test "one vehicle's tracker can't move another" {
+  with_server(() => {
+    time = now()
+    drive("KAA", time, [(2, 1200, 0), (1, 1600, 0)])
+    text = "KAA {time} 0 {town.longitude(town.at(1900))}"
+    expect send_datagram("KBB", town.signed_by("KBB", text)) == ""
+    expect ask("FLEET").lines()[2].ends_with("46     out        1.6")
+    expect send_datagram("KAA", town.signed_by("KAA", text)) == "OK {time} current"
+    expect ask("FLEET").lines()[2].ends_with("46     out        1.9")
+  })
+}
+
 test "a position that can't be saved isn't acknowledged" {
   with_server(() => {
     time = now()

@@ -209,6 +209,8 @@ fn State.correct_after(edit self, all: Network, vehicle: Str, allowed: [Size], d
 // Removes up to `limit` of the sightings from before a time, and returns whether that was all of
 // them. Locations stay, so that a position is known to be delayed however old it is.
 pub fn State.forget_before(edit self, time: Int, limit: Int) -> Bool {
+  claim identical(@locations, old @locations)
+
   var room = limit
   for vehicle in @locations.all().keys() {
     for key in @sightings.all().under(vehicle).before((vehicle, time)).limit(room).keys() {
@@ -225,6 +227,11 @@ pub fn State.forget_before(edit self, time: Int, limit: Int) -> Bool {
 // Places on the earlier routes mean nothing on these.
 pub fn State.adopt_routes(edit self, hash: Str) {
   require @sightings.size() == 0
+
+  // Each vehicle keeps the position that its tracker last sent.
+  claim every vehicle: Text {
+    @locations.row(vehicle)?.track.fix == (old @locations).row(vehicle)?.track.fix
+  }
 
   for (vehicle, known) in @locations.all().to_list() {
     @locations.put(vehicle, Location { track: Track.unplaced(known.track.fix), is_moving: false })

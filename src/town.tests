@@ -80,6 +80,8 @@ pub fn fleet_file() -> FleetFile {
   FleetFile { vehicles: vehicles + [VehicleEntry { id: "KEE", key: key_of("KEE"), routes: ["8"] }] }
 }
 
-pub fn signed(id: Str, message: Str) -> Text {
-  "{id} {message} {codec.hex(sha256.hmac_bytes(key_of(id), "{id} {message}"))}"
+pub fn signed(id: Str, message: Str) -> Text { signed_by(id, "{id} {message}") }
+
+pub fn signed_by(tracker: Str, text: Str) -> Text {
+  "{text} {codec.hex(sha256.hmac_bytes(key_of(tracker), text))}"
 }
