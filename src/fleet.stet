@@ -25,9 +25,20 @@ pub fn Fleet.new(file: FleetFile, all: Network) -> Fleet fails BadFile {
       }
   }
 
-  var vehicles = Map<Text, Vehicle>()
+  // No two vehicles share a key, or either one's tracker could move the other.
+  claim if succeeds {
+    every id, vehicle in result.vehicles {
+      every other_id, other in result.vehicles { id == other_id or vehicle.key != other.key }
+    }
+  }
+
+  var vehicles = Map<Text, Vehicle>(), holders = Map<Text, Text>()
   for VehicleEntry { id, key, routes: names } in file.vehicles {
     if vehicles.has(id) { fail BadFile { reason: "two vehicles are called {id}" } }
+    if holders.put(key, id) is some(other) {
+      fail BadFile { reason: "{other} and {id} have the same key" }
+    }
+
     var routes = List<Size>()
     if names.is_empty() { routes = List.filled_by(all.routes.size, at => Size(at)) }
     for name in names {

@@ -46,6 +46,13 @@ test "a vehicle works the routes that are listed for it, or else any" {
   expect fleet().authenticate(town.signed("KEE", "x"))?.routes == [town.route_8]
 }
 
+test "two vehicles with one key are refused, without naming the key" {
+  vehicles = ["KAA", "KBB"].map(id => VehicleEntry { id, key: "0123456789abcdef" })
+  expect Fleet(FleetFile { vehicles }, town.routes()) fails BadFile {
+    reason: "KAA and KBB have the same key",
+  }
+}
+
 test "a repeated vehicle or an unknown route is refused" {
   entry = VehicleEntry { id: "KAA", key: "0123456789abcdef" }
   expect Fleet(FleetFile { vehicles: [entry, entry] }, town.routes()) fails BadFile {
