@@ -4,3 +4,4 @@ limits src/main.stet
   may listen on $--dispatch, $--positions
   may read $--routes, $--fleet, $BACKUP_SENT
   may edit $--data
+  nobody may use saved_state.Tx.skip_proof

@@ -2,9 +2,10 @@
 import net
 import tasks
 import server/rules
+import server/saved_state
 import ./fleet { Fleet, Signed }
 import ./network { Network }
-import ./state { database, State }
+import ./state { database, Receipt, State }
 import ./track { Fix }
 
 const max_datagram_size = 256
@@ -56,6 +57,13 @@ pub fn receive(datagram: [u8], routes: Network, vehicles: Fleet) -> Text? {
 }
 
 fn save(signed: Signed, routes: Network) -> Text {
+  // A position is acknowledged only once the change that holds it is on disk.
+  claim if result.starts_with("OK") {
+    any saved_state.Database<State>.change<Receipt>(_, _) returned receipt {
+      receipt is :current | :late | :repeat
+    }
+  }
+
   report = signed.report() else return "ERR - malformed"
   point = routes.grid.project(report.lat, report.lon) else return "ERR {report.time} off_map"
   fix = Fix { time: report.time, point }

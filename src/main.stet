@@ -50,6 +50,10 @@ fn main() {
 
 // The listener ends at SIGTERM, and the collector with it.
 fn serve(options: Options, tokens: config.Tokens, routes: Network, vehicles: Fleet) {
+  // What's saved is read only to answer a query, on a connection that has signed in.
+  claim never uses saved_state.Store except [talk.answer, collector.save, expiry.expire_sightings]
+  claim never uses talk.answer except [talk.handle_connection]
+
   _serving = serving.begin()
   socket = net.listen_udp(options.positions.host, options.positions.port)
   has_listened = tasks.cancel_when(

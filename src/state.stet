@@ -58,7 +58,8 @@ pub State is saved_state.Stored {
       was is not some(earlier) or (now is some(later) and earlier.may_become(later))
     })
 
-    tx.guard_rule("only a newer position moves a vehicle", only_moves_on)
+    kept_moves_on = tx.keeps_rule("only a newer position moves a vehicle", only_moves_on)
+    proved require kept_moves_on
 
     legs_are_unbroken = after.sightings.all_changes(before.sightings, (key, _, row) => {
       row is none or after.has_unbroken_legs(key.0, key.1)
@@ -169,6 +170,9 @@ pub fn State.record(
   }
 
   claim @locations.differs_only_at(old @locations, vehicle)
+
+  // A position that's acknowledged is in the vehicle's trail.
+  claim if result is :current | :late | :repeat { @sightings.row((vehicle, fix.time)) is not none }
 
   // A time from the future would make every true position look delayed until then.
   if fix.time > now + max_clock_lead { return :future }

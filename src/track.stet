@@ -45,6 +45,9 @@ pub fn Track.unplaced(fix: Fix) -> Track { Track { fix, status: :unplaced, ancho
 
 // Where the vehicle is, or where it left its route.
 pub fn Track.last_place(self) -> Place? {
+  claim (result is none) == (@status is :unplaced)
+  claim if @status is :on_route(place) | :off_route(place, _) { result == place }
+
   match @status {
     :unplaced => none
     :on_route(place) | :off_route(place, _) => place
