@@ -175,12 +175,11 @@ fn put_in_order(edit runners: List<Runner>, line: Route, saved: State) {
 
   runners.sort_by(runner => (runner.direction, -runner.place.offset, arrival_time(saved, runner)))
   for next in 1..runners.size {
-    invariant is_in_order(line, saved, runners)
+    // Those before `next` are in their final order among themselves, and it's moved up to its turn.
     invariant is_settled(line, saved, runners, next, -1)
 
     var at = next
     while at > 0 and moves_up(line, saved, runners[at], runners[..at]) {
-      invariant 0 <= at <= next
       invariant is_in_order(line, saved, runners)
       invariant is_settled(line, saved, runners, next + 1, at)
       invariant every passed in at + 1..=next {

@@ -102,7 +102,6 @@ pub proof fn spans_add_up(line: Route, from: Int, via: Int, to: Int) {
     - (via - from).floor_div(line.length)
     - (to - via).floor_div(line.length)
   prove line.span(from, via) + line.span(via, to) == line.span(from, to) + laps * line.length
-  prove 0 <= laps <= 1
 }
 
 // A terminus belongs to the direction that begins there.

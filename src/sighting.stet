@@ -77,8 +77,6 @@ proof fn skipped_needs_another_lap(line: Route, leg: Leg, left: Int, stop: Size,
     entry = end - leg.metres
     route.spans_add_up(line, entry, left, entry)
     route.spans_add_up(line, entry, left, found.offset)
-    route.spans_add_up(line, entry, found.offset, end)
-    prove if 0 <= leg.metres < line.length { line.span(entry, end) == leg.metres }
   }
 }
 
