@@ -102,6 +102,14 @@ fn answer(query: Query, routes: Network, vehicles: Fleet) -> Text fails Refusal 
     }
   }
 
+  // The waits are for the route that was named, or else for all of them.
+  claim before waits.longest_first(all, _, only, _) {
+    query is :stops(name) and match only {
+      some(route) => name is some(wanted) and all.routes.get(route)?.name == wanted
+      none => name is none
+    }
+  }
+
   // What's printed is the board or the waits just as they were worked out.
   claim before listings.spacing(_, shown, _) {
     last board.entries returned found and found == shown
