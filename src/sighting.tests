@@ -2,21 +2,20 @@ import ./town
 import ./track { Fix }
 
 // Follows positions of (seconds, east, north), and returns the last one's sighting.
-fn last_of(fixes: [(Int, Int, Int)]) -> Sighting {
-  all = town.routes()
+fn last_of(fixes: [(Int, Int, Int)], all: Network = town.routes()) -> Sighting {
+  allowed = List.filled_by(all.routes.size, at => Size(at))
   var latest: Sighting? = none
   for (time, east, north) in fixes {
     previous = latest?.track
-    next = track.follow(all, [0, 1, 2], previous, Fix { time, point: town.at(east, north) })
+    next = track.follow(all, allowed, previous, Fix { time, point: town.at(east, north) })
     latest = Sighting(all, previous, next)
   }
 
   latest else panic("there's at least one position")
 }
 
-fn visits(fixes: [(Int, Int, Int)]) -> List<Text> {
-  all = town.routes()
-  last_of(fixes).visits.map(visit => {
+fn visits(fixes: [(Int, Int, Int)], all: Network = town.routes()) -> List<Text> {
+  last_of(fixes, all).visits.map(visit => {
     "{all.routes[visit.route].stops[visit.stop].name} {visit.outcome.name} {visit.time}"
   })
 }
@@ -120,4 +119,15 @@ test "slipping back to a stop that was just bypassed doesn't serve it" {
   expect visits(detour) == ["Market bypassed 120"]
   expect visits(detour + [(300, 990, 0)]) == []
   expect visits(detour + [(300, 990, 0), (360, 1500, 0)]) == []
+}
+
+test "a detour along the other direction's street isn't taken for a lap that serves its stops" {
+  all = town.one_way_streets()
+  detour: List<(Int, Int, Int)> = [(0, 400, 0), (60, 800, 0), (200, 1500, 300)]
+  expect last_of(detour, all).alert?.kind == :detour
+
+  // There was just time to go in to Town from there, and out again.
+  fixes = detour + [(650, 3000, 0)]
+  expect visits(fixes, all) == ["Market bypassed 200", "School bypassed 200"]
+  expect last_of(fixes, all).alert?.kind == :rejoined
 }

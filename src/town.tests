@@ -72,6 +72,17 @@ pub fn routes() -> Network {
   Network(routes_file()) catch e { panic("{e.reason}") }
 }
 
+// Another town, whose one route goes out along one street, and in along one that's 300 m north.
+pub fn one_way_streets() -> Network {
+  out: List<(Int, Int, Str)> = [(0, 0, "Town"), (1000, 0, "Market"), (2000, 0, "School")]
+  back: List<(Int, Int, Str)> = [(6000, 300, ""), (1000, 300, "Bank"), (0, 300, ""), (0, 0, "")]
+  far_end: List<(Int, Int, Str)> = [(6000, 0, "Terminus")]
+  directions = [direction("out", out + far_end), direction("in", far_end + back)]
+  Network(RoutesFile { routes: [RouteEntry { name: "1", directions }] }) catch e {
+    panic("{e.reason}")
+  }
+}
+
 fn key_of(id: Str) -> Text { "the secret key of {id}" }
 
 // KEE may work only route 8, and the others any route.
