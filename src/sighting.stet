@@ -57,29 +57,6 @@ spec fn is_skipped(line: Route, stop: Size, left: Int, came_back: Int) -> Bool {
     and 0 < line.span(left, found.offset) < line.span(left, came_back)
 }
 
-// Whether a leg runs for over 500 m up to `left`, and only then comes to the stop.
-spec fn Leg.passes_in_turn(self, line: Route, left: Int, stop: Size, end: Int) -> Bool {
-  run_up = line.span(end - @metres, left)
-  run_up > 500
-    and line.stops.get(stop) is some(found)
-    and run_up + line.span(left, found.offset) <= @metres
-}
-
-proof fn skipped_needs_another_lap(line: Route, leg: Leg, left: Int, stop: Size, end: Int) {
-  about leg.passes_in_turn(line, left, stop, end)
-  claim if is_skipped(line, stop, left, end - leg.metres)
-      and line.span(end - leg.metres, left) > 500
-      and line.span(line.stops[stop].offset, end) <= leg.metres {
-    leg.passes_in_turn(line, left, stop, end)
-  }
-
-  if line.stops.get(stop) is some(found) {
-    entry = end - leg.metres
-    route.spans_add_up(line, entry, left, entry)
-    route.spans_add_up(line, entry, left, found.offset)
-  }
-}
-
 // `previous` has to be the position just before this one, with no other between them.
 pub fn Sighting.new(all: Network, previous: Track?, now: Track) -> Sighting {
   // Nothing is served on the way into a detour, during one, on the way back, or across a silence.
@@ -126,18 +103,24 @@ pub fn Sighting.new(all: Network, previous: Track?, now: Track) -> Sighting {
     }
   }
 
-  // No stop is both bypassed and served on one pass. To be both, the vehicle has to have come
-  // back, and then driven on past the place where it left, so that it's on its next lap.
+  // No stop between where the vehicle left its route and where its leg begins is counted, even one
+  // that isn't marked as bypassed. If that's at most 500 m back, it only went round the block.
+  claim every visit in result.visits {
+    if visit.outcome is not :bypassed
+        and previous?.last_place() is some(left)
+        and left.route == visit.route
+        and now.status is :on_route(end)
+        and result.leg is some(leg) {
+      line = all.routes[end.route]
+      line.span(end.offset - leg.metres, left.offset) <= 500
+        or not is_skipped(line, visit.stop, left.offset, end.offset - leg.metres)
+    }
+  }
+
+  // No stop is both bypassed and served.
   claim every skipped in result.visits {
     every visit in result.visits {
-      if skipped.outcome is :bypassed
-          and visit.outcome is not :bypassed
-          and visit.stop == skipped.stop {
-        previous?.last_place() is some(left)
-          and now.status is :on_route(end)
-          and result.leg is some(leg)
-          and leg.passes_in_turn(all.routes[end.route], left.offset, visit.stop, end.offset)
-      }
+      if skipped.outcome is :bypassed and visit.stop == skipped.stop { visit.outcome is :bypassed }
     }
   }
 
