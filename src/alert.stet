@@ -8,7 +8,7 @@ import ./track { jitter, max_silence, Move, Place, Track }
 const terminus_zone = 300
 
 // Coming back this many metres behind where it left is a trip round the block, and skips nothing.
-const max_step_back = 500
+pub const max_step_back = 500
 
 // A shortcut is a detour that no position was sent from.
 pub type Kind = detour | rejoined | shortcut | turnaround | route_change

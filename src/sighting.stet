@@ -1,6 +1,6 @@
 // What's saved about each position: where it puts the vehicle, and what the vehicle did since the
 // position before it.
-import ./alert { Alert }
+import ./alert { Alert, max_step_back }
 import ./geo { distance, Point }
 import ./network { Network }
 import ./route { corridor, Route }
@@ -55,6 +55,20 @@ spec fn Leg.has_just_its_stops(self, line: Route, end: Place, visits: [Visit]) -
 spec fn is_skipped(line: Route, stop: Size, left: Int, came_back: Int) -> Bool {
   line.stops.get(stop) is some(found)
     and 0 < line.span(left, found.offset) < line.span(left, came_back)
+}
+
+// A leg that doesn't run on past where the vehicle left has none of the stops that it skipped.
+proof fn skipped_is_off_the_leg(line: Route, metres: Int, left: Int, stop: Size, end: Int) {
+  about is_skipped(line, stop, left, end - metres)
+  claim if is_skipped(line, stop, left, end - metres) and line.span(end - metres, left) >= metres {
+    line.span(line.stops[stop].offset, end) > metres
+  }
+
+  if line.stops.get(stop) is some(found) {
+    entry = end - metres
+    route.spans_add_up(line, entry, left, entry)
+    route.spans_add_up(line, entry, left, found.offset)
+  }
 }
 
 // `previous` has to be the position just before this one, with no other between them.
@@ -177,6 +191,9 @@ fn bypassed_stops(all: Network, skip: Alert, time: Int) -> List<Visit> {
 // Returns none unless both positions are on the line, and it leads from one to the other.
 fn find_leg(line: Route, before: Track, now: Track, place: Place) -> Leg? {
   claim if result is some(leg) { leg.joins(line, before, place) }
+  claim if result is some(leg) and before.last_place() is some(left) and left.route == place.route {
+    not (500 < line.span(place.offset - leg.metres, left.offset) < leg.metres)
+  }
 
   seconds = now.fix.time - before.fix.time
   if seconds > max_silence or is_jump(before.fix, now.fix) { return none }
@@ -192,10 +209,15 @@ fn find_leg(line: Route, before: Track, now: Track, place: Place) -> Leg? {
   }
 
   // It has just been placed, or it was on another pass of the line than it seemed to be.
-  Leg {
-    since,
-    metres: try starts.filter_map(start => move.metres_along(line, start, place.offset)).min(),
+  metres = try starts.filter_map(start => move.metres_along(line, start, place.offset)).min()
+
+  // A detour may touch the line far behind where it left. A way from there that comes round past
+  // that place would serve the very stops that the detour may have cut off.
+  if before.last_place() is some(left) and left.route == place.route {
+    if max_step_back < line.ahead(place.offset - metres, left.offset) < metres { return none }
   }
+
+  Leg { since, metres }
 }
 
 // When the vehicle was this far short of the leg's end, supposing that it kept a steady speed.

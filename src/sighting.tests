@@ -131,3 +131,12 @@ test "a detour along the other direction's street isn't taken for a lap that ser
   expect visits(fixes, all) == ["Market bypassed 200", "School bypassed 200"]
   expect last_of(fixes, all).alert?.kind == :rejoined
 }
+
+test "after a step back, the stops ahead are served only if it was at most 500 m" {
+  detour: List<(Int, Int, Int)> = [(0, 1100, 0), (60, 1600, 0), (120, 1400, -300)]
+  expect visits(detour + [(180, 1100, 0), (400, 2500, 0)]) == ["School served 322"]
+  expect visits(detour + [(180, 1099, 0), (400, 2500, 0)]) == ["School bypassed 180"]
+
+  // Here it's seen again before it passes where it left.
+  expect visits(detour + [(180, 500, 0), (400, 1600, 0)]) == ["Market served 280"]
+}
