@@ -140,3 +140,13 @@ test "after a step back, the stops ahead are served only if it was at most 500 m
   // Here it's seen again before it passes where it left.
   expect visits(detour + [(180, 500, 0), (400, 1600, 0)]) == ["Market served 280"]
 }
+
+test "a vehicle that comes back at a stop, facing the other way, doesn't serve the side it skipped" {
+  all = town.routes()
+  church_out = 5
+  detour: List<(Int, Int, Int)> = [(0, 3800, 0), (60, 4200, 0), (120, 4600, 400), (200, 5000, 0)]
+
+  // It waits for passengers, or else it drives in, with time enough to have gone by the terminus.
+  next = each((260, 5000, 0), (500, 4000, 0))
+  expect last_of(detour + [next], all).time_served(town.route_46, church_out) is none
+}
