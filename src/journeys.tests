@@ -149,3 +149,29 @@ test "a driver who wanders between routes is on one board, and serves only what 
   expect deliver(fixes).trail("KAA", 0) == saved.trail("KAA", 0)
   for visit in served(saved) { expect journey.bears_out(visit, 240) }
 }
+
+// The driver is going out, leaves the road, and is next seen on it near Church. There it stands for
+// a while, and then goes on or goes back. It may crawl, and its positions may be minutes apart.
+test "after a detour, a stop is served only on the side that the vehicle drives" (seed: u32) {
+  var rng = random.new(seed)
+  heading = 1 - 2 * rng.below(2)
+  var east = 5000 - heading * 50 * rng.below(4), time = 240
+  var fixes = [(0, 4100, 0), (60, 4400, 0), (150, 4700, 400), (time, east, 0)].map(
+    ((at, x, y)) => Fix { time: at, point: town.at(x, y) }
+  )
+
+  stands = rng.below(3)
+  for turn in 0..100 {
+    metres = if turn < stands { 0 } else { [20, 40, 70, 200, 500][rng.below(5)] }
+    east += heading * metres
+    time += 60 + rng.below(300)
+    fixes.push(Fix { time, point: town.at(east + rng.below(11) - 5) })
+    if heading * (east - 5000) > 200 { break }
+  }
+
+  stops = all.routes[town.route_46].stops
+  sides = Set.of(served(deliver(delayed(edit rng, fixes))).map(visit => visit.stop))
+    .keys()
+    .map(stop => "{stops[stop].name} {stops[stop].direction}")
+  if heading > 0 { expect sides == ["Church 0"] } else { expect not sides.has("Church 0") }
+}
