@@ -4,7 +4,7 @@ import ./alert { Alert, max_step_back }
 import ./geo { distance, Point }
 import ./network { Network }
 import ./route { corridor, Route }
-import ./track { is_jump, max_silence, Move, Place, Track }
+import ./track { is_jump, max_silence, min_move, Move, Place, Track }
 
 // How finely the line is sampled when looking for a way round a stop, in metres.
 const sample_step = 50
@@ -188,7 +188,8 @@ fn bypassed_stops(all: Network, skip: Alert, time: Int) -> List<Visit> {
   ).map(stop => Visit { route: skip.left.route, stop, outcome: :bypassed, time })
 }
 
-// Returns none unless both positions are on the line, and it leads from one to the other.
+// Returns none unless both positions are on the line, it leads from one to the other, and the
+// vehicle has shown which pass of it it's on.
 fn find_leg(line: Route, before: Track, now: Track, place: Place) -> Leg? {
   claim if result is some(leg) { leg.joins(line, before, place) }
   claim if result is some(leg) and before.last_place() is some(left) and left.route == place.route {
@@ -196,20 +197,23 @@ fn find_leg(line: Route, before: Track, now: Track, place: Place) -> Leg? {
   }
 
   seconds = now.fix.time - before.fix.time
-  if seconds > max_silence or is_jump(before.fix, now.fix) { return none }
+  if seconds > max_silence or is_jump(before.fix, now.fix) or now.is_guess { return none }
   starts = line.offsets_near(before.fix.point)
   if starts.is_empty() { return none }
 
   move = Move { straight_metres: distance(before.fix.point, now.fix.point), seconds }
   since = before.fix.time
+  shortest = starts.filter_map(start => move.metres_along(line, start, place.offset)).min()
   if before.status is :on_route(from) and from.route == place.route {
     if move.metres_along(line, from.offset, place.offset) is some(metres) {
-      return Leg { since, metres }
+      // A guess was wrong if the way from another pass is clearly shorter.
+      was_wrong = before.is_guess and shortest is some(other) and other + min_move <= metres
+      if not was_wrong { return Leg { since, metres } }
     }
   }
 
   // It has just been placed, or it was on another pass of the line than it seemed to be.
-  metres = try starts.filter_map(start => move.metres_along(line, start, place.offset)).min()
+  metres = try shortest
 
   // A detour may touch the line far behind where it left. A way from there that comes round past
   // that place would serve the very stops that the detour may have cut off.

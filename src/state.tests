@@ -117,3 +117,17 @@ test "a location that goes back in time, or moves without a new position, breaks
     track: Track { ..first.track, fix: second.track.fix },
   })
 }
+
+test "a vehicle that comes back at a stop serves it once it has shown its direction" {
+  var state = State {}
+  state.drive([(0, 4100, 0), (60, 4400, 0), (120, 4600, 400), (200, 5000, 0), (260, 5060, 0)])
+  expect state.stops(:served) == []
+  state.drive([(320, 5080, 0)])
+  expect state.stops(:served) == ["Church 260"]
+}
+
+test "a vehicle that comes back at a terminus serves it as it stands, since there's one way on" {
+  var state = State {}
+  state.drive([(0, 5100, 0), (60, 5400, 0), (120, 5600, 400), (200, 5940, 0), (260, 6000, 0)])
+  expect state.stops(:served) == ["Terminus 260", "Terminus 260"]
+}

@@ -17,7 +17,7 @@ const max_detour = 30 * 60
 pub const jitter = 120
 
 // A vehicle has to move this many metres to show which way it's going.
-const min_move = 80
+pub const min_move = 80
 
 const top_speed_kmh = 130
 
@@ -39,6 +39,10 @@ pub data Track {
 
   // How much further on it may really be, where the line passes the same spot again soon.
   doubt: Int = 0,
+
+  // Whether one position put it on a road that the line passes more than once, and it hasn't yet
+  // moved far enough to show which pass it's on. It keeps its place until then.
+  is_guess: Bool = false,
 }
 
 pub fn Track.unplaced(fix: Fix) -> Track { Track { fix, status: :unplaced, anchor: fix.point } }
@@ -95,7 +99,7 @@ pub fn follow(all: Network, allowed: [Size], previous: Track?, fix: Fix) -> Trac
 
   move = Move { straight_metres: distance(before.anchor, fix.point), seconds }
   if carry_on(all, before, move, fix) is some(next) { return next }
-  if find_place(all, allowed, before, move, fix) is some(place) { return placed(all, fix, place) }
+  if place_afresh(all, allowed, before, move, fix) is some(next) { return next }
 
   anchor = if move.straight_metres < min_move { before.anchor } else { fix.point }
   status: Status = match before.status {
@@ -107,9 +111,9 @@ pub fn follow(all: Network, allowed: [Size], previous: Track?, fix: Fix) -> Trac
   Track { fix, status, anchor }
 }
 
-fn placed(all: Network, fix: Fix, place: Place, doubt: Int = 0) -> Track {
+fn placed(all: Network, fix: Fix, place: Place) -> Track {
   anchor = all.routes[place.route].point_at(place.offset)
-  Track { fix, status: :on_route(place), anchor, doubt }
+  Track { fix, status: :on_route(place), anchor }
 }
 
 // The usual case, in which the vehicle stands or goes on along its route.
@@ -123,21 +127,29 @@ fn carry_on(all: Network, before: Track, move: Move, fix: Fix) -> Track? {
   // A doubt lasts until the vehicle is seen to move on.
   doubt = if least <= corridor { before.doubt } else { 0 }
   most = offsets.filter_map(to => move.metres_along(line, place.offset, to, doubt)).max() else least
-  next = Place { route: place.route, offset: line.ahead(0, place.offset + least) }
-  placed(all, fix, next, doubt: most - least)
+  is_guess = before.is_guess and offsets.size > 1 and least < min_move
+  gain = if is_guess { 0 } else { least }
+  next = Place { route: place.route, offset: line.ahead(0, place.offset + gain) }
+  Track { ..placed(all, fix, next), doubt: most - gain, is_guess }
 }
 
 // Places a vehicle that didn't simply carry on. Its own route is tried before any other.
-fn find_place(all: Network, allowed: [Size], before: Track, move: Move, fix: Fix) -> Place? {
+fn place_afresh(all: Network, allowed: [Size], before: Track, move: Move, fix: Fix) -> Track? {
   if before.last_place() is some(last) {
-    found = fit_move(all, [last.route], before.anchor, move, fix.point)
-      else rejoin(all.routes[last.route], last, fix.point)
+    if fit_move(all, [last.route], before.anchor, move, fix.point) is some(place) {
+      return placed(all, fix, place)
+    }
+
+    line = all.routes[last.route]
+    if rejoin(line, last, fix.point) is some(place) {
+      return Track { ..placed(all, fix, place), is_guess: line.offsets_near(fix.point).size > 1 }
+    }
 
     // One position on another route's road is more likely a detour than a change of route.
-    if found is not none or before.status is :on_route(_) { return found }
+    if before.status is :on_route(_) { return none }
   }
 
-  fit_move(all, allowed, before.anchor, move, fix.point)
+  placed(all, fix, try fit_move(all, allowed, before.anchor, move, fix.point))
 }
 
 // Finds the line that leads most directly from one point to the other. Routes that share a road
