@@ -84,3 +84,8 @@ test "after ten minutes of silence, the direction has to be settled again" {
   expect drive([(0, 200, 0), (60, 600, 0), (660, 1500, 0)])[2] == "46 out 1500"
   expect drive([(0, 200, 0), (60, 600, 0), (661, 1500, 0)])[2] == "?"
 }
+
+test "a vehicle that turns round in another route's road keeps its own route" {
+  expect drive([(0, 1200, 0), (60, 1600, 0), (180, 2000, 200), (300, 1300, 0), (360, 900, 0)])
+    == ["?", "46 out 1600", "off", "off", "46 in 5100"]
+}
