@@ -91,6 +91,17 @@ pub fn follow(all: Network, allowed: [Size], previous: Track?, fix: Fix) -> Trac
     all.routes[place.route].offsets_near(fix.point).size > 0
   }
 
+  // A vehicle changes route only from a detour, and never as it comes onto its own line or leaves
+  // it. So both positions are off that line, or else it's driving along it the wrong way.
+  claim if result.status is :on_route(place)
+      and previous is some(was)
+      and was.last_place() is some(last)
+      and all.routes.get(last.route) is some(own)
+      and place.route != last.route {
+    was.status is :off_route(_, _)
+      and (own.offsets_near(was.fix.point).size > 0) == (own.offsets_near(fix.point).size > 0)
+  }
+
   lost = Track.unplaced(fix)
   before = previous else return lost
   seconds = fix.time - before.fix.time
