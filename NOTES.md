@@ -24,7 +24,7 @@ None.
 - A stop that the vehicle could have cut off unseen, such as a terminus or one up a spur, is `unconfirmed`, and goes on waiting.
 - Each route and direction has its own wait at a shared stop.
 - On a road that its routes share, a vehicle keeps its route, or else takes its preferred one.
-- A vehicle changes route when two positions in a row fit only another route that it may work.
+- A vehicle changes route when two positions in a row fit only another route that it may work. Both are off its own line, or else they go along it the wrong way.
 - A delayed position corrects the stops, gaps and alerts, by placing up to 500 later positions again. The location takes up that correction only at the next new position.
 - An even gap is the time for a lap at the usual speed, divided by the vehicles on the route. Under a quarter of that is `bunched`, and over one and a half times it is a `long_gap`. A vehicle within 100 m of a terminus is never `bunched`.
 - The leader of a direction follows the last vehicle of the next.

@@ -179,6 +179,8 @@ pub fn Route.offsets_near(self, point: Point) -> List<Int> {
   offsets
 }
 
+pub fn Route.passes(self, point: Point) -> Bool { @offsets_near(point).size > 0 }
+
 fn Route.snap_to_stop(self, offset: Int) -> Int {
   nearest = @stops.min_by(stop => @apart(stop.offset, offset)) else return offset
   if @apart(nearest.offset, offset) <= stop_radius { @ahead(0, nearest.offset) } else { offset }

@@ -156,8 +156,13 @@ fn place_afresh(all: Network, allowed: [Size], before: Track, move: Move, fix: F
       return Track { ..placed(all, fix, place), is_guess: line.offsets_near(fix.point).size > 1 }
     }
 
-    // One position on another route's road is more likely a detour than a change of route.
+    // One position on another route's road is more likely a detour than a change of route. And a
+    // move that's only partly on its own line doesn't yet show that it has left that for good.
     if before.status is :on_route(_) { return none }
+    is_on_own = line.passes(fix.point)
+    if line.passes(before.fix.point) != is_on_own or line.passes(before.anchor) != is_on_own {
+      return none
+    }
   }
 
   placed(all, fix, try fit_move(all, allowed, before.anchor, move, fix.point))
@@ -166,11 +171,13 @@ fn place_afresh(all: Network, allowed: [Size], before: Track, move: Move, fix: F
 // Finds the line that leads most directly from one point to the other. Routes that share a road
 // differ by a few metres, so the first that's about as direct as the best wins.
 fn fit_move(all: Network, routes: [Size], from: Point, move: Move, to: Point) -> Place? {
+  claim if result is some(place) { routes.has(place.route) }
   claim if result is some(place) { all.routes[place.route].offsets_near(to).size > 0 }
 
   if move.straight_metres < min_move { return none }
   var fits = List<(Place, Int)>()
   for number in routes {
+    invariant every fit in fits { routes.has(fit.0.route) }
     invariant every fit in fits { all.routes[fit.0.route].offsets_near(to).size > 0 }
 
     line = all.routes[number]

@@ -1,8 +1,12 @@
+import ./network { RouteEntry }
 import ./town
 
 // Follows positions of (seconds, east, north), and says where the vehicle was at each.
-fn drive(fixes: [(Int, Int, Int)], allowed: [Size] = [0, 1, 2]) -> List<Text> {
-  all = town.routes()
+fn drive(
+  fixes: [(Int, Int, Int)],
+  allowed: [Size] = [0, 1, 2],
+  all: Network = town.routes(),
+) -> List<Text> {
   var latest: Track? = none, places = List<Text>()
   for (time, east, north) in fixes {
     next = follow(all, allowed, latest, Fix { time, point: town.at(east, north) })
@@ -88,4 +92,20 @@ test "after ten minutes of silence, the direction has to be settled again" {
 test "a vehicle that turns round in another route's road keeps its own route" {
   expect drive([(0, 1200, 0), (60, 1600, 0), (180, 2000, 200), (300, 1300, 0), (360, 900, 0)])
     == ["?", "46 out 1600", "off", "off", "46 in 5100"]
+}
+
+test "a vehicle that creeps back from another route's road keeps its own route too" {
+  start: List<(Int, Int, Int)> = [(0, 2900, 0), (60, 2500, 0), (120, 1500, 0), (300, 2000, 70)]
+  expect drive(start + [(330, 1990, 20), (360, 1800, 0), (420, 1400, 0)])[4..]
+    == ["off", "off", "46 in 4600"]
+}
+
+test "a vehicle that turns round on a ring takes the route that goes round the other way" {
+  var file = town.routes_file()
+  var directions = file.routes[town.ring].directions
+  directions[0].path.reverse()
+  file.routes.push(RouteEntry { name: "back", directions })
+  all = Network(file) catch e { panic("{e.reason}") }
+  fixes = [(0, 1200, -5000), (60, 1600, -5000), (120, 1300, -5000), (180, 900, -5000)]
+  expect drive(fixes, [town.ring, 3], all) == ["?", "ring round 1600", "off", "back round 7100"]
 }
