@@ -109,3 +109,9 @@ test "a vehicle that turns round on a ring takes the route that goes round the o
   fixes = [(0, 1200, -5000), (60, 1600, -5000), (120, 1300, -5000), (180, 900, -5000)]
   expect drive(fixes, [town.ring, 3], all) == ["?", "ring round 1600", "off", "back round 7100"]
 }
+
+test "one position ends a detour on a ring, even at the place where the ring begins, or past it" {
+  detour: List<(Int, Int, Int)> = [(0, 0, -6500), (60, 0, -6000), (120, -300, -5500)]
+  expect drive(detour + [(240, 0, -5000)])[3] == "ring round 0"
+  expect drive(detour + [(240, 500, -5000)])[3] == "ring round 500"
+}
