@@ -1,4 +1,5 @@
-import ./network { RouteEntry }
+import random
+import ./network { PathEntry, RouteEntry }
 import ./town
 
 // Follows positions of (seconds, east, north), and says where the vehicle was at each.
@@ -114,4 +115,41 @@ test "one position ends a detour on a ring, even at the place where the ring beg
   detour: List<(Int, Int, Int)> = [(0, 0, -6500), (60, 0, -6000), (120, -300, -5500)]
   expect drive(detour + [(240, 0, -5000)])[3] == "ring round 0"
   expect drive(detour + [(240, 500, -5000)])[3] == "ring round 500"
+}
+
+// The town, with its ring drawn from another of its corners.
+fn ring_from(corner: Size) -> Network {
+  var file = town.routes_file()
+  corners = file.routes[town.ring].directions[0].path[..4]
+  path = corners[corner..] + corners[..corner] + [PathEntry { ..corners[corner], stop: none }]
+
+  file.routes[town.ring].directions[0].path = path
+  Network(file) catch e { panic("{e.reason}") }
+}
+
+// The vehicle stands, drives on, slips back, jumps ahead and leaves the road at random.
+test "it makes no difference where a ring is drawn to begin" (seed: u32) {
+  var rng = random.new(seed)
+  corner: Size = 1 + rng.below(3)
+  (usual, turned) = (town.routes(), ring_from(corner))
+  line = usual.routes[town.ring]
+  var offset = 100 * rng.below(80), first: Track? = none, second: Track? = none
+  for minute in 0..30 {
+    offset += [0, -100, -300, 100, 300, 600, 1500][rng.below(7)]
+    on_line = line.point_at(offset)
+    point = if rng.below(4) == 0 {
+      town.at(on_line.east + 200, on_line.north + 200)
+    } else {
+      on_line
+    }
+
+    fix = Fix { time: 60 * minute, point }
+    (one, other) =
+      (follow(usual, [town.ring], first, fix), follow(turned, [town.ring], second, fix))
+    expect (one.status is :on_route(_)) == (other.status is :on_route(_))
+    expect one.last_place()?.offset
+      == other.last_place().map(place => line.ahead(0, place.offset + 2000 * corner))
+    first = one
+    second = other
+  }
 }
