@@ -111,6 +111,18 @@ pub fn Route.direction_at(self, offset: Int) -> Size {
     else panic("the directions cover the circuit")
 }
 
+// How far one offset is beyond another, which is negative if it's behind. Returns none unless it's
+// in the same direction, or at its end. A ring has no end, so there it's the shorter way round.
+pub fn Route.gain_in_direction(self, from: Int, to: Int) -> Int? {
+  if @directions.size == 1 {
+    return if @ahead(from, to) <= @length / 2 { @ahead(from, to) } else { -@ahead(to, from) }
+  }
+
+  direction = @directions[@direction_at(from)]
+  offset = direction.start + @ahead(direction.start, to)
+  if offset <= direction.end { offset - from } else { none }
+}
+
 pub fn Route.is_terminus(self, offset: Int) -> Bool {
   @directions.any(each => @apart(each.start, offset) <= terminus_radius)
 }

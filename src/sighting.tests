@@ -150,3 +150,8 @@ test "a vehicle that comes back at a stop, facing the other way, doesn't serve t
   next = each((260, 5000, 0), (500, 4000, 0))
   expect last_of(detour + [next], all).time_served(town.route_46, church_out) is none
 }
+
+test "a detour round the place where a ring begins bypasses the stop there" {
+  expect alert_of([(0, 0, -6500), (60, 0, -6000), (120, 300, -5500), (240, 500, -5000)])
+    == "rejoined at 7000 Depot"
+}

@@ -203,12 +203,9 @@ fn rejoin(line: Route, left: Place, point: Point) -> Place? {
     place.route == left.route and line.offsets_near(point).size > 0
   }
 
-  direction = line.directions[line.direction_at(left.offset)]
-  gains = line.offsets_near(point)
-    .map(offset => direction.start + line.ahead(direction.start, offset))
-    .filter(offset => offset <= direction.end)
-    .map(offset => offset - left.offset)
-  gain = try gains.min_by(each => each.abs())
+  gain = try line.offsets_near(point)
+    .filter_map(offset => line.gain_in_direction(left.offset, offset))
+    .min_by(each => each.abs())
   if not (-jitter <= gain <= line.length / 2) { return none }
   Place { route: left.route, offset: line.ahead(0, left.offset + max(gain, 0)) }
 }
