@@ -37,7 +37,7 @@ def write_files():
         ]
         directions = [{"name": "out", "path": path}, {"name": "in", "path": path[::-1]}]
         routes.append({"name": str(route), "usual_kmh": 18, "directions": directions})
-    ids = [f"K{route}-{number}" for route, number in VEHICLES] + ["parked"]
+    ids = [f"K{route}-{number}" for route, number in VEHICLES] + ["parked", "idle", "stray"]
     with open("routes.json", "w") as file:
         json.dump({"routes": routes}, file)
     with open("fleet.json", "w") as file:
@@ -104,6 +104,24 @@ def check_boards():
         assert all(row[5:7] == ["3.0", "even"] for row in rows), rows
 
 
+def time_late_positions(vehicle, began, where):
+    """Returns the seconds that 100 delayed positions take, each in front of 500 others."""
+    send_all([signed(vehicle, began + second, where(second)) for second in range(100, 600)])
+    start = time.monotonic()
+    send_all([signed(vehicle, began + second, where(second)) for second in reversed(range(100))])
+    return time.monotonic() - start
+
+
+def check_stray_backlog(began):
+    """A vehicle that's moving off its route is tried on every route. That mustn't cost much more
+    than for one that stands, or one tracker could keep the server from all the others."""
+    idle = time_late_positions("idle", began, lambda second: place(0, 200 + second % 40))
+    send_all([signed("stray", began - 120, place(0, 100)), signed("stray", began - 60, place(0, 400))])
+    stray = time_late_positions("stray", began, lambda second: place(0.5, 1000 + second % 2 * 100))
+    print(f"delayed positions: {idle:.2f} s standing, {stray:.2f} s off the route", flush=True)
+    assert stray < 8 * idle
+
+
 def timed(name, work):
     began = time.monotonic()
     result = work()
@@ -123,9 +141,10 @@ try:
 
     timed("every board", check_boards)
     assert len(timed("STOPS", lambda: ask("STOPS"))) == ROUTES * 2 * (LENGTH // 500 + 1)
-    assert len(timed("FLEET", lambda: ask("FLEET"))) == len(VEHICLES) + 1
+    assert len(timed("FLEET", lambda: ask("FLEET"))) == len(VEHICLES) + 3
     assert timed("ALERTS", lambda: ask("ALERTS")) == []
     last_visit = timed("HISTORY", lambda: ask("HISTORY K0-5"))[-1]
+    check_stray_backlog(now - 3600)
 
     server.kill()
     server.wait()
