@@ -16,6 +16,9 @@ const stop_radius = 30
 // Vehicles wait for passengers within this many metres of where a direction begins.
 const terminus_radius = 100
 
+// The side of the squares by which segments are looked up, in metres.
+const square_size = 500
+
 pub type Speed = Int where 1 <= it <= 120  // In kilometres an hour.
 
 // A direction as it's drawn in the routes file.
@@ -33,6 +36,9 @@ pub type Route {
   pub readonly segments: List<Segment>,
   pub readonly directions: List<Direction>,
   pub readonly stops: List<Stop>,
+
+  // For each square of the map, the segments that may pass a point in it, in their order.
+  squares: Map<(Int, Int), List<Size>>,
 } where length > 0
 
 pub type Flaw = no_directions | repeated_name(Text) | too_short(Text) | not_joined(Text)
@@ -67,7 +73,24 @@ pub fn Route.new(name: Str, usual_speed: Speed, drawings: [Drawing]) -> Route fa
     directions.push(Direction { name: drawing.name, start, end: length })
   }
 
-  Route { name, usual_speed, length, segments, directions, stops }
+  Route { name, usual_speed, length, squares: squares_of(segments), segments, directions, stops }
+}
+
+fn square_at(metres: Int) -> Int { metres.floor_div(square_size) }
+
+fn squares_of(segments: [Segment]) -> Map<(Int, Int), List<Size>> {
+  var squares = Map<(Int, Int), List<Size>>()
+  for at, Segment { from, to, .. } in segments {
+    (west, east) = (min(from.east, to.east) - corridor, max(from.east, to.east) + corridor)
+    (south, north) = (min(from.north, to.north) - corridor, max(from.north, to.north) + corridor)
+    for column in square_at(west)..=square_at(east) {
+      for row in square_at(south)..=square_at(north) {
+        squares.get_or_insert((column, row), []).push(at)
+      }
+    }
+  }
+
+  squares
 }
 
 fn check_drawings(drawings: [Drawing]) fails Flaw {
@@ -171,7 +194,9 @@ pub fn Route.stops_up_to(self, end: Int, metres: Int) -> List<Size> {
 // gives two. Returns none at all for a point that's off the route.
 pub fn Route.offsets_near(self, point: Point) -> List<Int> {
   var offsets = List<Int>()
-  for at, segment in @segments {
+  nearby = @squares.get((square_at(point.east), square_at(point.north))) else return offsets
+  for at in nearby {
+    segment = @segments[at]
     if not segment.may_pass(point) { continue }
 
     // Keep just the closest approach of each pass, which is beside a segment or outside a corner.
@@ -201,7 +226,7 @@ fn Route.snap_to_stop(self, offset: Int) -> Int {
 // The shorter way round between two offsets.
 pub fn Route.apart(self, a: Int, b: Int) -> Int { min(@ahead(a, b), @ahead(b, a)) }
 
-// A quick test, which rules out nearly every segment.
+// A quick test, which rules out most of a square's segments.
 fn Segment.may_pass(self, point: Point) -> Bool {
   min(@from.east, @to.east) - corridor <= point.east <= max(@from.east, @to.east) + corridor
     and min(@from.north, @to.north) - corridor

@@ -1,3 +1,4 @@
+import random
 import ./town { at }
 
 fn line(number: Size = town.route_46) -> Route { town.routes().routes[number] }
@@ -33,4 +34,18 @@ test "a noisy point is fitted close to where it came from" (
   exact = route.point_at(offset)
   found = route.offsets_near(at(exact.east + east, exact.north + north))
   expect found.any(each => route.apart(each, offset) <= 2 * 30 + stop_radius)
+}
+
+test "a point's square lists every segment that may pass it, in their order" (seed: u32) {
+  var rng = random.new(seed)
+  corners = List.filled_by(9, _ => at(rng.below(3000) - 1500, rng.below(3000) - 1500))
+  path = (corners + [at(2000), corners[0]]).map(point => Waypoint { point })
+  route = Route("zigzag", 20, [Drawing { name: "round", path }])
+  all = List.filled_by(route.segments.size, number => Size(number))
+  for corner in corners {
+    point = at(corner.east + rng.below(111) - 55, corner.north + rng.below(111) - 55)
+    listed = route.squares.get((square_at(point.east), square_at(point.north))) else []
+    expect listed.filter(number => route.segments[number].may_pass(point))
+      == all.filter(number => route.segments[number].may_pass(point))
+  }
 }
