@@ -1,5 +1,10 @@
+import random
+import ./board
+import ./listings
+import ./network { DirectionEntry, RouteEntry, RoutesFile }
 import ./sighting { Outcome }
 import ./town
+import ./waits
 
 const all = town.routes()
 
@@ -130,4 +135,62 @@ test "a vehicle that comes back at a terminus serves it as it stands, since ther
   var state = State {}
   state.drive([(0, 5100, 0), (60, 5400, 0), (120, 5600, 400), (200, 5940, 0), (260, 6000, 0)])
   expect state.stops(:served) == ["Terminus 260", "Terminus 260"]
+}
+
+// A route that zigzags, crosses itself and doubles back, with a stop at about every second corner.
+fn tangled_route(edit rng: random.Rng, name: Str) -> RouteEntry {
+  size = 100 + rng.below(1500)
+  var path: List<(Int, Int, Str)> = [(0, 0, "First"), (600, 0, "")]
+  for _ in 0..rng.below(8) {
+    path.push((rng.below(size), rng.below(size), if rng.below(2) == 0 { "Stage" } else { "" }))
+  }
+
+  directions: List<DirectionEntry> = if rng.below(2) == 0 {
+    [town.direction("round", path + [(rng.below(100), 0, "Last")])]
+  } else {
+    [town.direction("out", path), town.direction("in", path.reversed())]
+  }
+
+  RouteEntry { name, usual_kmh: 1 + rng.below(120), directions }
+}
+
+// The positions come in any order, and make little sense: they stand, creep, jump and stray.
+test "on tangled routes, no position breaks the store's rules or a listing" (seed: u32) {
+  var rng = random.new(seed)
+  file = RoutesFile { routes: [tangled_route(edit rng, "1"), tangled_route(edit rng, "2")] }
+  tangle = Network(file)
+  ids: List<Text> = ["KAA", "KBB", "KCC"]
+  var reports = List<(Text, Fix)>()
+  for id in ids {
+    var time = 0, offset = 0, line = tangle.routes[0]
+    for _ in 0..15 {
+      time += [0, 1, 30, 60, 120, 600][rng.below(6)]
+      offset += [0, 40, -130, 200, 500, 2000][rng.below(6)]
+      if rng.below(8) == 0 { line = tangle.routes[rng.below(2)] }
+      point = line.point_at(offset)
+      stray = [0, 0, 45, -300][rng.below(4)]
+      reports.push((id, Fix { time, point: town.at(point.east, point.north + stray) }))
+    }
+  }
+
+  if rng.below(2) == 0 { rng.shuffle(edit reports) }
+  var state = State {}
+  for (id, fix) in reports {
+    was = state.location(id)
+    receipt = state.record(tangle, id, [0, 1], fix, 9000)
+    expect (state.location(id) != was) == (receipt is :current)
+    expect state.trail(id, 0).all(each => state.has_unbroken_legs(id, each.track.fix.time))
+    boards = [0, 1].map(route => board.entries(tangle, state, ids, route, fix.time))
+    shown = boards.map(entries => listings.spacing(tangle, entries, fix.time)).join("")
+    expect shown.count("\n{id}") <= 1
+  }
+
+  for text in [
+    listings.fleet(tangle, state, ids, 0),
+    listings.history(tangle, state, "KAA", 9000),
+    listings.alerts(tangle, state, none, 9000),
+    listings.stops(tangle, waits.longest_first(tangle, state, none, 9000), 9000),
+  ] {
+    expect text.starts_with("OK {text.lines().size - 1}\n")
+  }
 }
