@@ -159,6 +159,9 @@ test "whatever fails, a position that was acknowledged is kept" {
     reply = simulate(() => report("KAA", time, 500))
     power_loss()
     start([])
+
+    // A new socket, since the network may still deliver a copy of the first reply to the old one.
+    scenarios.close("KAA {time}")
     again = report("KAA", time, 500)
     expect again == "OK repeat" or (again == "OK current" and not reply.starts_with("OK"))
   })
