@@ -56,11 +56,22 @@ pub fn receive(datagram: [u8], routes: Network, vehicles: Fleet) -> Text? {
   save(try vehicles.authenticate(datagram), routes)
 }
 
+spec fn acknowledges(reply: Str, time: Int, receipt: Receipt) -> Bool {
+  receipt is :current | :late | :repeat and reply == "OK {time} {receipt.name}"
+}
+
 fn save(signed: Signed, routes: Network) -> Text {
   // A position is acknowledged only once the change that holds it is on disk.
   claim if result.starts_with("OK") {
     any saved_state.Database<State>.change<Receipt>(_, _) returned receipt {
       receipt is :current | :late | :repeat
+    }
+  }
+
+  // That change recorded this position, and the tracker is told its time and what became of it.
+  claim if result.starts_with("OK") {
+    any State.record(vehicle: vehicle, fix: fix) returned receipt {
+      vehicle == signed.vehicle and acknowledges(result, fix.time, receipt)
     }
   }
 
