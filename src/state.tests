@@ -194,3 +194,13 @@ test "on tangled routes, no position breaks the store's rules or a listing" (see
     expect text.starts_with("OK {text.lines().size - 1}\n")
   }
 }
+
+test "a delayed position's correction reaches the location with the next one, even if it's backward" {
+  var state = State {}
+  state.drive([(0, 5200, 0), (60, 5700, 0), (240, 5400, 0), (150, 5600, 200)])
+  expect state.location("KAA")?.track.status is :on_route(place) and place.offset == 7800
+
+  // It hadn't been to the terminus after all, so it's shown where it left the route.
+  state.drive([(250, 5400, 0)])
+  expect state.location("KAA")?.track.status is :off_route(left, _) and left.offset == 6900
+}
