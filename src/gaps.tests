@@ -2,18 +2,11 @@
 import random
 import ./board
 import ./listings
-import ./network { Network, RouteEntry, RoutesFile }
+import ./network { Network }
 import ./route { Speed }
 import ./state { State }
 import ./town
 import ./track { Fix }
-
-fn straight_road(usual_kmh: Speed) -> Network {
-  stops: List<(Int, Int, Str)> = List.filled_by(7, km => (1000 * km, 0, "Stage"))
-  directions = [town.direction("out", stops), town.direction("in", stops.reversed())]
-  file = RoutesFile { routes: [RouteEntry { name: "1", usual_kmh, directions }] }
-  Network(file) catch e { panic("{e.reason}") }
-}
 
 // A position of (seconds, metres) for each minute.
 fn stands(metres: Int, from: Int, to: Int) -> List<(Int, Int)> {
@@ -22,7 +15,7 @@ fn stands(metres: Int, from: Int, to: Int) -> List<(Int, Int)> {
 
 // W's `gap_min` and `spacing` behind V, just after their last position.
 fn shown(v: [(Int, Int)], w: [(Int, Int)]) -> Text {
-  all = straight_road(20)
+  all = town.straight_road(20)
   var saved = State(), now = 0
   for (id, fixes) in [("V", v), ("W", w)] {
     for (time, metres) in fixes {
@@ -136,7 +129,7 @@ fn check_listing(all: Network, entries: [board.Entry], now: Int) {
 test "in stop-and-go traffic, every gap is the true time or else its limit" (seed: u32) {
   var rng = random.new(seed)
   usual_kmh: Speed = 10 + rng.below(50)
-  all = straight_road(usual_kmh)
+  all = town.straight_road(usual_kmh)
   ids: List<Text> = ["V", "W", "X"]
   start = 6000 * rng.below(2) + 3000 + 100 * rng.below(25)
   var buses = ids.map(id => Bus { id }), saved = State()

@@ -10,9 +10,9 @@ with scenarios
 
 const token = "0123456789abcdef0123456789abcdef"
 
-fn arguments(routes: Str) -> List<Text> {
+fn arguments(routes: Str, fleet: Str = "fleet.json") -> List<Text> {
   addresses = "--positions 127.0.0.1:8091 --dispatch 127.0.0.1:8090"
-  "{addresses} --routes {routes} --fleet fleet.json --data data".words().map(word => "{word}")
+  "{addresses} --routes {routes} --fleet {fleet} --data data".words().map(word => "{word}")
 }
 
 fn with_server(scenario: fn()) {
@@ -24,6 +24,8 @@ fn with_server(scenario: fn()) {
     files: [
       ("routes.json", json.encode(town.routes_file())),
       ("without-46.json", json.encode(without_46)),
+      ("straight.json", json.encode(town.straight_road_file())),
+      ("one-vehicle.json", json.encode(FleetFile { vehicles: town.fleet_file().vehicles[..1] })),
       ("empty.json", `{"routes": []}`),
       ("two-lines.json", json.encode(town.routes_file()).replace("Mill", `Old\nMill`)),
       ("fleet.json", json.encode(town.fleet_file())),
@@ -203,6 +205,38 @@ test "a delayed position doesn't move a vehicle back, even after a power cut, an
     expect report("KAA", time - 90, 1400) == "OK late"
     expect report("KAA", time - 50, 300) == "ERR too_fast"
     expect ask("FLEET").lines()[2].ends_with("46     out        1.6")
+  })
+}
+
+// The words of each row of a listing, from one column on.
+fn rows_of(command: Str, from_column: Size) -> List<Text> {
+  ask(command).lines()[2..].map(row => row.words().list()[from_column..].join(" "))
+}
+
+test "a delayed position doesn't move a vehicle back at a later one, even after a restart" {
+  restart_before = each(0, 250, 260)
+  with_server(() => {
+    straight = arguments("straight.json", "one-vehicle.json")
+    start(straight)
+    began = now() - 320
+    for (time, east, north, expected) in [
+      (0, 5200, 0, "unplaced - -"),
+      (60, 5700, 0, "on_route out 5.7"),
+      (240, 5400, 0, "on_route back 0.6"),
+      (150, 5600, 200, "on_route back 0.6"),
+      (250, 5400, 0, "on_route back 0.6"),
+      (260, 5400, 0, "on_route back 0.6"),
+      (320, 5000, 0, "on_route back 1.0"),
+    ] {
+      if time > 0 and time == restart_before { start(straight) }
+      expect report("KAA", began + time, east, north).starts_with("OK")
+      cells = rows_of("FLEET", 0)[0].words().list()
+      expect "{cells[1]} {cells[4]} {cells[5]}" == expected
+    }
+
+    expect rows_of("HISTORY KAA", 1)
+      == ["bypassed 1 out Km6", "bypassed 1 back Km6", "served 1 back Km5"]
+    expect rows_of("ALERTS", 2) == ["rejoined 1 out 5.7 2", "detour 1 out 5.7 0"]
   })
 }
 

@@ -87,6 +87,15 @@ test "delayed positions that show a turn leave one turnaround, and the location 
   expect state.alerts(none, 0, 9).map(found => found.1.track.fix.time) == [212]
 }
 
+test "a correction that's on another route doesn't take a vehicle off its own" {
+  var state = State {}
+  state.drive([(0, 1200, 0), (60, 1600, 0), (480, 1700, 0)])
+  state.drive([(180, 2000, 400), (240, 2000, 900), (360, 2000, 300), (490, 1700, 0)])
+  expect state.trail("KAA", 490)[0].track.last_place()?.route == town.route_8
+  expect state.location("KAA")?.track.status
+    == :on_route(track.Place { route: town.route_46, offset: 1700 })
+}
+
 test "a backlog that's sent newest first counts the same stops" {
   var state = State {}
   state.drive([(400, 2500, 0), (200, 1500, 0), (0, 500, 0)])
@@ -193,14 +202,4 @@ test "on tangled routes, no position breaks the store's rules or a listing" (see
   ] {
     expect text.starts_with("OK {text.lines().size - 1}\n")
   }
-}
-
-test "a delayed position's correction reaches the location with the next one, even if it's backward" {
-  var state = State {}
-  state.drive([(0, 5200, 0), (60, 5700, 0), (240, 5400, 0), (150, 5600, 200)])
-  expect state.location("KAA")?.track.status is :on_route(place) and place.offset == 7800
-
-  // It hadn't been to the terminus after all, so it's shown where it left the route.
-  state.drive([(250, 5400, 0)])
-  expect state.location("KAA")?.track.status is :off_route(left, _) and left.offset == 6900
 }

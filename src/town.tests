@@ -13,6 +13,7 @@ import sha256
 import ./fleet { FleetFile, VehicleEntry }
 import ./geo { Point }
 import ./network { DirectionEntry, Network, PathEntry, RouteEntry, RoutesFile }
+import ./route { Speed }
 
 pub const route_46: Size = 0
 pub const route_8: Size = 1
@@ -81,6 +82,18 @@ pub fn one_way_streets() -> Network {
   Network(RoutesFile { routes: [RouteEntry { name: "1", directions }] }) catch e {
     panic("{e.reason}")
   }
+}
+
+// A third, whose one route is a straight road, 6 km out and 6 km back, with a stop every kilometre.
+pub fn straight_road_file(usual_kmh: Speed = 20) -> RoutesFile {
+  names = ["Km0", "Km1", "Km2", "Km3", "Km4", "Km5", "Km6"]
+  stops: List<(Int, Int, Str)> = List.filled_by(7, km => (1000 * km, 0, names[km]))
+  directions = [direction("out", stops), direction("back", stops.reversed())]
+  RoutesFile { routes: [RouteEntry { name: "1", usual_kmh, directions }] }
+}
+
+pub fn straight_road(usual_kmh: Speed = 20) -> Network {
+  Network(straight_road_file(usual_kmh)) catch e { panic("{e.reason}") }
 }
 
 fn key_of(id: Str) -> Text { "the secret key of {id}" }
