@@ -1,9 +1,10 @@
 // Where a vehicle is shown once delayed positions have corrected its trail, on a straight road
 // that's 6 km out and 6 km back.
+import random
 import ./listings
 import ./state { State }
 import ./town
-import ./track { Fix }
+import ./track { Fix, Track }
 
 const road = town.straight_road()
 
@@ -65,4 +66,74 @@ test "a vehicle that's unplaced takes up any correction at the next position" {
   fixes: List<(Int, Int, Int)> = [(120, 2000, 0), (0, 1400, 0), (60, 1700, 0)]
   expect shown(fixes) == "unplaced - -"
   expect shown(fixes + [(180, 2000, 0)]) == "on_route out 2.0"
+}
+
+// ## Made-up positions
+
+// A vehicle that stands, drives either way, strays and jumps. A third of its positions are delayed.
+fn erratic_fixes(edit rng: random.Rng) -> List<Fix> {
+  var arrivals = List<(Int, Fix)>(), time = 0, east = 100 * rng.below(61)
+  for _ in 0..30 {
+    time += [10, 60, 60, 120, 240][rng.below(5)]
+    east = (east + [0, 0, 50, -50, 300, -300, 600, -600][rng.below(8)]).clamp(0, 6000)
+    fix = Fix { time, point: town.at(east, if rng.below(5) == 0 { 200 } else { 0 }) }
+    arrivals.push((time + if rng.below(3) == 0 { rng.below(600) } else { 0 }, fix))
+  }
+
+  arrivals.sorted_by(arrival => arrival.0).map(arrival => arrival.1)
+}
+
+// Where a new position should put a vehicle, in the words of NOTES.md.
+fn expected_after(last: Track, corrected: Track, fix: Fix) -> Track {
+  from = last.last_place() else return corrected
+  if corrected.last_place() is some(to) and (to.offset - from.offset + 12_000) % 12_000 <= 6000 {
+    return corrected
+  }
+
+  track.follow(road, [0], last, fix)
+}
+
+test "a correction is taken up just when it's no further back, and the trail always has it" (
+  seed: u32,
+) {
+  var rng = random.new(seed), saved = State()
+  for fix in erratic_fixes(edit rng) {
+    last = saved.location("V")?.track else Track.unplaced(Fix { ..fix, time: -1 })
+    if not saved.record(road, "V", [0], fix, fix.time).is_saved() { continue }
+
+    // The trail is just as if its positions had come in order.
+    var in_order: Track? = none
+    for each in saved.trail("V", 0) {
+      in_order = track.follow(road, [0], in_order, each.track.fix)
+      expect each.track == in_order
+    }
+
+    corrected = saved.trail("V", fix.time)[0].track
+    expect saved.location("V")?.track
+      == if fix.time < last.fix.time or last.rules_out(fix) {
+        last
+      } else {
+        expected_after(last, corrected, fix)
+      }
+  }
+}
+
+test "whatever was delayed, a vehicle that stands on its route never goes back" (seed: u32) {
+  var rng = random.new(seed), saved = State()
+  fixes = erratic_fixes(edit rng)
+  var on_time = List<Fix>(), delayed = List<Fix>()
+  for fix in fixes {
+    if on_time.all(each => each.time < fix.time) { on_time.push(fix) } else { delayed.push(fix) }
+  }
+
+  for fix in on_time { _ = saved.record(road, "V", [0], fix, fix.time) }
+  for fix in delayed {
+    last = saved.location("V")?.track else panic("it has reported")
+    :on_route(from) = last.status else return
+    again = Fix { ..last.fix, time: last.fix.time + 10 }
+    _ = saved.record(road, "V", [0], fix, again.time)
+    expect saved.record(road, "V", [0], again, again.time) is :current
+    expect saved.location("V")?.track.last_place() is some(to)
+      and (to.offset - from.offset + 12_000) % 12_000 <= 6000
+  }
 }

@@ -147,6 +147,16 @@ fn State.first_after(self, vehicle: Str, time: Int) -> Sighting? {
   @sightings.all().under(vehicle).after((vehicle, time)).limit(1).values().pop()
 }
 
+// Whether a vehicle is on the same route as it was, and level with that place or up to half a lap
+// ahead. On a detour, it counts as being where it left the route.
+spec fn is_no_further_back(all: Network, was: Track, now: Track) -> Bool {
+  was.last_place() is some(from)
+    and now.last_place() is some(to)
+    and to.route == from.route
+    and all.routes.get(from.route) is some(line)
+    and 2 * line.span(from.offset, to.offset) <= line.length
+}
+
 // Puts a position in its vehicle's trail. A delayed one goes behind the newer ones, and so leaves
 // the current location alone.
 pub fn State.record(
@@ -159,6 +169,20 @@ pub fn State.record(
 ) -> Receipt {
   // A delayed position leaves the location exactly as it was.
   claim if (old @locations).row(vehicle) is some(was) and fix.time <= was.track.fix.time {
+    @locations.row(vehicle) == was
+  }
+
+  // Nor does it take the vehicle back later. Whatever is in the trail, a vehicle that has a place
+  // goes onward, or else just where its location and the new position alone would put it.
+  claim if (old @locations).row(vehicle) is some(was) and was.track.status is not :unplaced {
+    @locations.row(vehicle) is some(next)
+      and (next == was
+        or is_no_further_back(all, was.track, next.track)
+        or next.track == track.follow(all, allowed, was.track, fix))
+  }
+
+  // A GPS fault doesn't move a vehicle that's on its route, even if its trail has it on a detour.
+  claim if (old @locations).row(vehicle) is some(was) and was.track.rules_out(fix) {
     @locations.row(vehicle) == was
   }
 
