@@ -1,13 +1,12 @@
 # Notes
 
 ## Open questions
-1. **May a delayed position's correction take a vehicle back?** The delayed position itself never changes the location. But the next new one is placed as if they had all come in order, which can be further back. A vehicle that seemed to have turned at the terminus goes from `in 0.6` to `detour` at `out 6.9`, without having moved, once a delayed position shows that it left the road first. The alternative is to place the location only from positions that came in order. Then nothing delayed could affect it, but the board could disagree with `STOPS` and `HISTORY` about a vehicle's route and direction.
-2. **What's the gap when a vehicle that has gone quiet is probably the one in front?** It keeps its lead only within a direction, and only if no third vehicle stands between the two. Otherwise it's listed behind. Once the other is past the terminus, or past where a ring begins, it's shown as `0.0 bunched` behind that one, though it came through minutes earlier. The alternative is to show such a gap as unknown, or to move a quiet vehicle on at the usual speed.
-3. **Should a tracker's pace be limited?** It isn't, apart from one position for each second. With a vehicle's key, someone can make up positions that take about 10 ms each on an 18 km route, and other trackers wait behind them. A limit would stop that, but would slow a real backlog too.
+1. **What's the gap when a vehicle that has gone quiet is probably the one in front?** It keeps its lead only within a direction, and only if no third vehicle stands between the two. Otherwise it's listed behind. Once the other is past the terminus, or past where a ring begins, it's shown as `0.0 bunched` behind that one, though it came through minutes earlier. The alternative is to show such a gap as unknown, or to move a quiet vehicle on at the usual speed.
+2. **Should a tracker's pace be limited?** It isn't, apart from one position for each second. With a vehicle's key, someone can make up positions that take about 10 ms each on an 18 km route, and other trackers wait behind them. A limit would stop that, but would slow a real backlog too.
 
 ## Rules that must always hold
 1. A vehicle appears on only one route and direction at a time.
-2. A delayed position never moves a vehicle's current location backward, even across a restart.
+2. A delayed position never moves a vehicle's location backward, at once or at any later position, even across a restart.
 3. A stop bypassed on a detour is never counted as served, even if the position that shows the detour arrives late. A detour counts only where a position shows it.
 4. Only a vehicle's own tracker can move it, and only a dispatcher can ask where it is.
 5. A position that was acknowledged isn't lost in a crash.
@@ -27,7 +26,10 @@
 - Each route and direction has its own wait at a shared stop.
 - On a road that its routes share, a vehicle keeps its route, or else takes its preferred one.
 - A vehicle changes route when two positions in a row fit only another route that it may work. Both are off its own line, or else they go along it the wrong way.
-- A delayed position corrects the stops, gaps and alerts, by placing up to 500 later positions again. The location takes up that correction only at the next new position, and may then go back.
+- A delayed position corrects the stops, gaps and alerts, by placing up to 500 later positions again.
+- At each new position, a vehicle's location takes up that correction only if it was `unplaced`, or if the corrected place is on the same route as its last location, and is level with that or up to half a lap ahead. A vehicle on a detour counts as being where it left its route. Otherwise it's placed from its last location and the new position alone.
+- A position that would take over 130 km/h never moves a vehicle that's shown on its route. If a correction has that vehicle off the route, the position still goes into its history, and the reply is `late`, not `too_fast`.
+- Gaps and turns at one spot are timed from the corrected history. While that disagrees with a vehicle's location, the gap behind the vehicle may be an estimate, and it counts as having come to its spot at its latest position.
 - An even gap is the time for a lap at the usual speed, divided by the vehicles on the route. Under a quarter of that is `bunched`, and over one and a half times it is a `long_gap`. A vehicle within 100 m of a terminus is never `bunched`.
 - The leader of a direction follows the last vehicle of the next.
 - A moving vehicle stays ahead of one that reached the same spot later, even if that one has since reported from further on in the same direction. It doesn't if a third vehicle on the route is between them and seems to be ahead of it, since no order then fits all three. Vehicles at one spot are in the order that they came.

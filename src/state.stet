@@ -1,5 +1,6 @@
 // The saved state. Each vehicle has a trail of sightings, in the order of their own times, which a
-// delayed position may correct. It also has one current location, which only a newer one changes.
+// delayed position may correct. It also has one current location, which only a newer one changes,
+// and which a correction never takes back. So the two may disagree for a while.
 import server/saved_state
 import server/store
 import ./network { Network }
@@ -208,14 +209,21 @@ pub fn State.record(
 
   seen = Sighting(all, previous, track.follow(all, allowed, previous, fix))
   @sightings.insert((vehicle, fix.time), seen)
-  if @location(vehicle) is some(known) and fix.time <= known.track.fix.time {
-    @correct_after(all, vehicle, allowed, seen.track)
-    return :late
+  @correct_after(all, vehicle, allowed, seen.track)
+
+  // A corrected trail may take a jump that the location rules out, and then runs ahead of it.
+  last = @location(vehicle)?.track
+  if last is some(known) and (fix.time <= known.fix.time or known.rules_out(fix)) { return :late }
+
+  shown = if last is some(known) and not known.takes_up(all, seen.track) {
+    Sighting(all, known, track.follow(all, allowed, known, fix))
+  } else {
+    seen
   }
 
   @locations.put(vehicle, Location {
-    track: seen.track,
-    is_moving: seen.leg is some(leg) and leg.metres > 0,
+    track: shown.track,
+    is_moving: shown.leg is some(leg) and leg.metres > 0,
   })
 
   :current

@@ -68,6 +68,15 @@ pub fn Track.rules_out(self, fix: Fix) -> Bool { @status is :on_route(_) and is_
 
 pub fn Track.is_fresh(self, now: Int) -> Bool { now - @fix.time <= max_silence }
 
+// Whether a vehicle that's shown here may be moved to where its corrected trail puts it. That has
+// to be on the same route, and level or up to half a lap ahead, unless it has no place yet.
+pub fn Track.takes_up(self, all: Network, corrected: Track) -> Bool {
+  from = @last_place() else return true
+  to = corrected.last_place() else return false
+  line = all.routes[from.route]
+  to.route == from.route and line.ahead(from.offset, to.offset) <= line.length / 2
+}
+
 fn metres_at(kmh: Int, seconds: Int) -> Int { kmh * seconds * 1000 / 3600 }
 
 // A vehicle's move between two positions.
