@@ -70,13 +70,6 @@ test "an older position doesn't lose a vehicle its lead, unless it was standing"
   expect board(saved, 240)[1] == "KAA 0 behind KBB bunched"
 }
 
-test "an older position does lose a vehicle its lead once the other is past the terminus" {
-  var saved = State()
-  drive(edit saved, "KAA", [(0, 5100, 0), (60, 5500, 0)])
-  drive(edit saved, "KBB", [(240, 5100, 0), (300, 5500, 0), (400, 6000, 0), (460, 5700, 0)])
-  expect board(saved, 460)[0] == "KAA 0 behind KBB bunched"
-}
-
 test "vehicles at a terminus queue in the order that they came, and aren't a bunch" {
   var saved = State()
   drive(edit saved, "KBB", [(0, 500, 0), (60, 0, 0), (300, 10, 0)])

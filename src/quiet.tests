@@ -1,0 +1,92 @@
+// The gap of a vehicle that has gone quiet, once the one behind it has passed its last known place.
+import ./board
+import ./listings
+import ./network { Network }
+import ./state { State }
+import ./town
+import ./track { Fix }
+
+const road = town.straight_road()
+
+// Positions of (seconds, metres) along the straight road, so many seconds later.
+fn along(places: [(Int, Int)], later: Int = 0) -> List<Fix> {
+  places.map(((time, metres)) => Fix { time: time + later, point: town.at(metres) })
+}
+
+// The board's rows without their ages and next stops, once V, W and X have sent these positions.
+fn rows(fixes: [List<Fix>], all: Network = road) -> List<Text> {
+  ids: List<Text> = ["V", "W", "X"]
+  var saved = State(), now = 0
+  for at, own in fixes {
+    for fix in own {
+      expect saved.record(all, ids[at], [0], fix, fix.time).is_saved()
+      now = max(now, fix.time)
+    }
+  }
+
+  listing = listings.spacing(all, board.entries(all, saved, ids, 0, now), now)
+  listing.lines()[2..].map(row => {
+    cells = row.words().list()
+    "{cells[..3].join(" ")} behind {cells[4..7].join(" ")}"
+  })
+}
+
+// V drives through 5500 at 60 and goes quiet. W comes through at 420, and turns at the terminus.
+const quiet: List<(Int, Int)> = [(0, 5100), (60, 5500)]
+const passing: List<(Int, Int)> = [(360, 5100), (420, 5500), (520, 6000), (580, 5700)]
+
+test "a quiet vehicle's gap is unknown once it's been passed, until it reports again" {
+  expect rows([along(quiet), along(passing)])
+    == ["V out 5.5 behind W - unknown", "W back 0.3 behind V ~33.6 long_gap"]
+  expect rows([along(quiet + [(150, 6000), (580, 3700)]), along(passing)])[1]
+    == "W back 0.3 behind V 6.2 even"
+}
+
+test "a gap is unknown only if the vehicle was passed over a minute after its position" {
+  expect rows([along(quiet), along(passing, -300)])[0] == "V out 5.5 behind W 0.0 bunched"
+  expect rows([along(quiet), along(passing, -299)])[0] == "V out 5.5 behind W - unknown"
+}
+
+test "a vehicle that was standing, or at a terminus, keeps its gap when it's passed" {
+  expect rows([along(quiet + [(120, 5500)]), along(passing)])[0] == "V out 5.5 behind W 0.0 bunched"
+  expect rows([along([(0, 5500), (60, 5900)]), along(passing)])[0]
+    == "V out 5.9 behind W 0.0 at_terminus"
+}
+
+test "a quiet vehicle's gap is unknown once it's been passed where a ring begins" {
+  corners = [(0, 0, "Depot"), (2500, 0, ""), (2500, 2500, ""), (0, 2500, ""), (0, 0, "")]
+  var file = town.straight_road_file()
+  file.routes[0].directions = [town.direction("round", corners)]
+  ring = Network(file)
+  v = [Fix { time: 0, point: town.at(0, 900) }, Fix { time: 60, point: town.at(0, 500) }]
+  w = v.map(fix => Fix { ..fix, time: fix.time + 240 }) + along([(460, 300)])
+  expect rows([v, w], ring)[0] == "V round 9.5 behind W - unknown"
+}
+
+test "a quiet vehicle that keeps its lead has an unknown gap if it follows the one that passed it" {
+  (v, w) = (along([(0, 900), (60, 1400)]), along([(180, 1200), (240, 1600)]))
+  expect rows([v, w]) == ["V out 1.4 behind W - unknown", "W out 1.6 behind V 2.5 bunched"]
+
+  // Here it follows another, which hasn't passed it.
+  expect rows([v, w, along([(180, 4400), (240, 4000)])])[0] == "V out 1.4 behind X ~19.8 long_gap"
+}
+
+test "a vehicle that's still at a quiet one's place hasn't passed it" {
+  w = along([(0, 1600), (60, 2000), (120, 2000), (300, 2000)])
+  expect rows([along([(60, 1600), (120, 2000)]), w])[1] == "V out 2.0 behind W 0.0 bunched"
+}
+
+test "a pass still counts once a delayed position has corrected the other vehicle's trail" {
+  w = along([(360, 5100), (420, 5600), (600, 5600), (510, 6000)])
+  expect rows([along(quiet), w]).has("V out 5.5 behind W - unknown")
+}
+
+test "a vehicle whose gap is unknown still counts towards the even gap" {
+  // With three vehicles, a gap is bunched under 3 minutes. With two it would be under 4.5.
+  x = along([(520, 4000), (580, 4400)])
+  expect rows([along(quiet), along(passing), x]) == [
+    "V out 5.5 behind W - unknown",
+    "X out 4.4 behind V ~3.3 even",
+    "W back 0.3 behind X ~30.3 long_gap",
+  ]
+}
