@@ -1,4 +1,5 @@
 // The gap of a vehicle that has gone quiet, once the one behind it has passed its last known place.
+import random
 import ./board
 import ./listings
 import ./network { Network }
@@ -89,4 +90,65 @@ test "a vehicle whose gap is unknown still counts towards the even gap" {
     "X out 4.4 behind V ~3.3 even",
     "W back 0.3 behind X ~30.3 long_gap",
   ]
+}
+
+// ## Evenly running vehicles
+
+const metres_per_second = 5
+
+// A vehicle, with where it was at time 0, and the times of the positions that have got through.
+data Bus { id: Text, start: Int, times: List<Int> = [] }
+
+// Whether two of its positions in a row show it drive on from an offset, later than a time.
+fn Bus.was_seen_to_pass(self, lap: Int, offset: Int, after: Int) -> Bool {
+  for at in 1..@times.size {
+    (from, to) = (@times[at - 1], @times[at])
+    passed = from + (offset - @start - metres_per_second * from).floor_mod(lap) / metres_per_second
+    if to - from <= 600 and after < passed < to { return true }
+  }
+
+  false
+}
+
+// Nine vehicles keep 280 seconds apart round a circuit of 12.6 km. Each reports every four
+// minutes, and loses one position in five. This visits the board as each position arrives.
+fn run_evenly(seed: u32, visit: fn([Bus], board.Entry)) {
+  var rng = random.new(seed), saved = State()
+  all = town.one_way_streets()
+  var buses = List.filled_by(9, at => Bus { id: "K{at}", start: 1400 * at })
+  ids = buses.map(bus => bus.id)
+
+  // Steps of 50 m keep a vehicle from being taken to be at a stop that it's only near.
+  phases = buses.map(_ => 10 * rng.below(24))
+  for time in 0..3600 by 10 {
+    for at, phase in phases {
+      if time % 240 != phase or rng.below(5) == 0 { continue }
+      point = all.routes[0].point_at(buses[at].start + metres_per_second * time)
+      expect saved.record(all, ids[at], [0], Fix { time, point }, time) is :current
+      buses[at].times.push(time)
+
+      // If the board had only two of them, they'd rightly be a bunch.
+      entries = board.entries(all, saved, ids, 0, time)
+      if entries.size <= 2 { continue }
+      for entry in entries { visit(buses, entry) }
+    }
+  }
+}
+
+test "vehicles that run evenly are never shown in a bunch, whichever positions are lost" (
+  seed: u32,
+) {
+  run_evenly(seed, (_, entry) => { expect entry.spacing is not :bunched })
+}
+
+test "a moving vehicle's gap is unknown just when the one it follows was seen to pass it" (
+  seed: u32,
+) {
+  run_evenly(seed, (buses, entry) => {
+    ahead = buses.first_where(bus => bus.id == entry.gap?.ahead) else return
+    (offset, time) = (entry.runner.place.offset, entry.runner.location.track.fix.time)
+    is_at_terminus = [0, 6000, 12_600].any(terminus => (offset - terminus).abs() <= 100)
+    expect (entry.spacing.name == "unknown")
+      == (not is_at_terminus and ahead.was_seen_to_pass(12_600, offset, time + 60))
+  })
 }
