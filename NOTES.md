@@ -1,8 +1,7 @@
 # Notes
 
 ## Open questions
-1. **What's the gap when a vehicle that has gone quiet is probably the one in front?** It keeps its lead only within a direction, and only if no third vehicle stands between the two. Otherwise it's listed behind. Once the other is past the terminus, or past where a ring begins, it's shown as `0.0 bunched` behind that one, though it came through minutes earlier. The alternative is to show such a gap as unknown, or to move a quiet vehicle on at the usual speed.
-2. **Should a tracker's pace be limited?** It isn't, apart from one position for each second. With a vehicle's key, someone can make up positions that take about 10 ms each on an 18 km route, and other trackers wait behind them. A limit would stop that, but would slow a real backlog too.
+1. **Should a tracker's pace be limited?** It isn't, apart from one position for each second. With a vehicle's key, someone can make up positions that take about 10 ms each on an 18 km route, and other trackers wait behind them. A limit would stop that, but would slow a real backlog too.
 
 ## Rules that must always hold
 1. A vehicle appears on only one route and direction at a time.
@@ -11,7 +10,8 @@
 4. Only a vehicle's own tracker can move it, and only a dispatcher can ask where it is.
 5. A position that was acknowledged isn't lost in a crash.
 6. No gap on a board is over its limit, which README.md gives, however long either vehicle has stood.
-7. A timed gap that's within its limit is shown exactly as it was timed.
+7. A timed gap that's within its limit is shown exactly as it was timed, unless it's `unknown`.
+8. A gap is `unknown` just when the vehicle was moving at its latest position and wasn't at a terminus, and the one that it follows was seen to pass its place more than 60 seconds after that position.
 
 ## Other rules
 - A position within 50 m of a route's line is on it, and one within 30 m of a stop, along the line, is at that stop.
@@ -32,6 +32,7 @@
 - Gaps and turns at one spot are timed from the corrected history. While that disagrees with a vehicle's location, the gap behind the vehicle may be an estimate, and it counts as having come to its spot at its latest position.
 - An even gap is the time for a lap at the usual speed, divided by the vehicles on the route. Under a quarter of that is `bunched`, and over one and a half times it is a `long_gap`. A vehicle within 100 m of a terminus is never `bunched`.
 - The leader of a direction follows the last vehicle of the next.
+- A vehicle whose gap is `unknown` still counts towards the even gap. One that's still at its place hasn't yet passed it. With only two on the route, a quiet one that keeps its lead follows the one that passed it, so that gap can be `unknown` too.
 - A moving vehicle stays ahead of one that reached the same spot later, even if that one has since reported from further on in the same direction. It doesn't if a third vehicle on the route is between them and seems to be ahead of it, since no order then fits all three. Vehicles at one spot are in the order that they came.
 - Positions are removed after four hours, but each vehicle's last location is kept. The data folder's files may hold a removed one for another day.
 - A vehicle whose `routes` is an empty list may work any route.

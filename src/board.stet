@@ -7,14 +7,17 @@ import ./track { jitter, Place }
 // The road between two vehicles is taken to be at most this many times as slow as usual.
 const max_slowdown = 4
 
+// A moving vehicle was with one that passed its place up to this many seconds after its position.
+const max_lag = 60
+
 // A vehicle that's on the board. If it's on a detour, `place` is where it left the route.
 pub data Runner { id: Text, place: Place, direction: Size, location: Location }
 
 // A gap is measured if both vehicles were seen to pass one spot, and that time is within its limit.
-// Otherwise it comes from their distance.
-pub data Gap { ahead: Text, seconds: Int, is_measured: Bool }
+// Otherwise it comes from their distance, or is unknown and has no `seconds`.
+pub data Gap { ahead: Text, seconds: Int?, is_measured: Bool }
 
-pub type Spacing = even | bunched | long_gap | at_terminus | detour | alone
+pub type Spacing = even | bunched | long_gap | unknown | at_terminus | detour | alone
 
 pub data Entry { runner: Runner, gap: Gap?, spacing: Spacing }
 
@@ -56,14 +59,19 @@ pub fn entries(all: Network, saved: State, ids: [Text], route: Size, now: Int) -
     (entry.gap is not none) == (entry.runner.is_on_route() and serving.size > 1)
   }
 
-  // No gap on the board is over its limit, and one that's within it is shown as it was timed.
+  // A gap is unknown just when the vehicle's place is out of date. No other is over its limit, and
+  // one that's within it is shown as it was timed.
   claim every entry in result {
     if entry.gap is some(gap) {
       is_gap_of(all.routes[route], saved, serving, entry.runner, gap)
     }
   }
 
-  // The spacing is judged from the gap that's shown.
+  // The spacing is judged from the gap that's shown, and is unknown just when that is.
+  claim every entry in result {
+    (entry.spacing is :unknown) == (entry.gap is some(gap) and gap.seconds is none)
+  }
+
   claim every entry in result {
     entry.spacing == judge(all.routes[route], entry.runner, entry.gap, serving.size)
   }
@@ -267,7 +275,8 @@ fn find_followed(serving: [Runner], at: Size) -> Size {
 }
 
 // A timed gap is kept exactly if it's within its limit, and is otherwise cut to that. One that
-// couldn't be timed is the drive at the usual speed. Only the first counts as measured.
+// couldn't be timed is the drive at the usual speed. Only the first counts as measured, and none is
+// negative or over its limit.
 spec fn is_as_timed(
   line: Route,
   saved: State,
@@ -276,14 +285,26 @@ spec fn is_as_timed(
   metres: Int,
   gap: Gap,
 ) -> Bool {
-  match time_gap(line, saved, ahead, runner, metres) {
-    some(timed) => if is_within_limit(line, ahead, runner, metres, timed) {
-      gap.is_measured and gap.seconds == timed
-    } else {
-      not gap.is_measured and not is_within_limit(line, ahead, runner, metres, gap.seconds + 1)
+  gap.seconds is some(seconds)
+    and seconds >= 0
+    and is_within_limit(line, ahead, runner, metres, seconds)
+    and match time_gap(line, saved, ahead, runner, metres) {
+      some(timed) => if is_within_limit(line, ahead, runner, metres, timed) {
+        gap.is_measured and seconds == timed
+      } else {
+        not gap.is_measured and not is_within_limit(line, ahead, runner, metres, seconds + 1)
+      }
+      none => not gap.is_measured and seconds == metres.abs() * 3600 / (line.usual_speed * 1000)
     }
-    none => not gap.is_measured and gap.seconds == metres.abs() * 3600 / (line.usual_speed * 1000)
-  }
+}
+
+// Whether a vehicle was moving, and not at a terminus, and the one ahead was seen to pass its place
+// over a minute later. It has then most likely driven on, and nothing says how far.
+spec fn is_out_of_date(line: Route, saved: State, ahead: Runner, runner: Runner) -> Bool {
+  runner.location.is_moving
+    and not line.is_terminus(runner.place.offset)
+    and lag(line, saved, ahead, runner) is some(seconds)
+    and seconds > 60
 }
 
 // Whether this is the gap from a vehicle to the one that it follows, of those that are `serving`.
@@ -296,10 +317,12 @@ spec fn is_gap_of(line: Route, saved: State, serving: [Runner], runner: Runner, 
       serving[at].id == runner.id
         and follows(serving, at, ahead_at)
         and gap.ahead == ahead.id
-        and gap.seconds >= 0
-        and is_within_limit(line, ahead, runner, metres, gap.seconds)
-        and Int.min_value() <= metres <= Int.max_value()
-        and is_as_timed(line, saved, ahead, runner, metres, gap)
+        and if is_out_of_date(line, saved, ahead, runner) {
+          gap.seconds is none
+        } else {
+          Int.min_value() <= metres <= Int.max_value()
+            and is_as_timed(line, saved, ahead, runner, metres, gap)
+        }
     }
   }
 }
@@ -338,6 +361,12 @@ fn gap_ahead(line: Route, saved: State, serving: [Runner], runner: Runner) -> Ga
   if serving.size == 1 { return none }
   ahead_at = find_followed(serving, at)
   ahead = serving[ahead_at]
+  if runner.location.is_moving
+      and not line.is_terminus(runner.place.offset)
+      and lag(line, saved, ahead, runner) is some(seconds)
+      and seconds > max_lag {
+    return Gap { ahead: ahead.id, seconds: none, is_measured: false }
+  }
 
   // The vehicle that's furthest round the circuit follows one that's on the next lap.
   is_next_lap = (ahead.direction, at) < (serving[at].direction, ahead_at)
@@ -369,11 +398,12 @@ fn time_gap(line: Route, saved: State, ahead: Runner, runner: Runner, metres: In
 fn limit_gap(line: Route, ahead: Runner, runner: Runner, metres: Int, timed: Int) -> Gap {
   // A gap that's within its limit is exactly as it was timed, and any other is cut to the limit.
   claim result.is_measured == is_within_limit(line, ahead, runner, metres, timed)
-  claim if result.is_measured {
-    result.seconds == timed
-  } else {
-    not is_within_limit(line, ahead, runner, metres, result.seconds + 1)
-  }
+  claim result.seconds is some(seconds)
+    and if result.is_measured {
+      seconds == timed
+    } else {
+      not is_within_limit(line, ahead, runner, metres, seconds + 1)
+    }
 
   newer_by = max(runner.location.track.fix.time - ahead.location.track.fix.time, 0)
   limit = line.usual_seconds(max_slowdown * metres.abs()) + newer_by
@@ -402,10 +432,32 @@ fn lead(line: Route, saved: State, beyond: Runner, behind: Runner) -> Int? {
   behind.location.track.fix.time - try passed
 }
 
+// How many seconds after a vehicle's latest position `other` was last seen to drive on from that
+// place. Unlike `lead`, this counts wherever `other` has gone since, and not while it's still
+// there.
+fn lag(line: Route, saved: State, other: Runner, runner: Runner) -> Int? {
+  since = runner.location.track.fix.time
+  var passed: Int? = none
+  saved.walk_back(other.id, each => {
+    if each.track.fix.time <= since { return false }
+    if each.leg is some(leg) and each.track.status is :on_route(end) {
+      metres = line.ahead(runner.place.offset, end.offset)
+      if end.route == runner.place.route and 0 < metres <= leg.metres {
+        passed = leg.time_at(metres, each.track.fix.time)
+      }
+    }
+
+    passed is none
+  })
+
+  (try passed) - since
+}
+
 // Compares a gap with the one that `count` vehicles would have if they were spread evenly.
 fn judge(line: Route, runner: Runner, gap: Gap?, count: Size) -> Spacing {
   if not runner.is_on_route() { return :detour }
-  seconds = gap?.seconds else return :alone
+  if gap is none { return :alone }
+  seconds = gap?.seconds else return :unknown
   lap_seconds = line.usual_seconds(line.length)
   if 2 * seconds * count > 3 * lap_seconds { return :long_gap }
 
@@ -423,13 +475,14 @@ pub proof fn close_is_never_a_long_gap(
   runner: Runner,
   metres: Size,
   gap: Gap,
+  seconds: Int,
   count: Size,
 ) {
-  require is_within_limit(line, ahead, runner, metres, gap.seconds)
+  require gap.seconds == seconds and is_within_limit(line, ahead, runner, metres, seconds)
   require ahead.location.track.fix.time >= runner.location.track.fix.time
   require 4 * metres * count <= line.length
   claim judge(line, runner, gap, count) is not :long_gap
 
-  prove gap.seconds * line.usual_speed * 1000 <= 4 * metres * 3600
-  prove gap.seconds * count * (line.usual_speed * 1000) <= line.length * 3600
+  prove seconds * line.usual_speed * 1000 <= 4 * metres * 3600
+  prove seconds * count * (line.usual_speed * 1000) <= line.length * 3600
 }

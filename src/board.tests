@@ -16,7 +16,8 @@ fn board(saved: State, now: Int, route: Size = town.route_46) -> List<Text> {
   entries(all, saved, ids, route, now).map(entry => {
     gap = entry.gap else return "{entry.runner.id} {entry.spacing.name}"
     about = if gap.is_measured { "" } else { "~" }
-    "{entry.runner.id} {about}{gap.seconds} behind {gap.ahead} {entry.spacing.name}"
+    time = if gap.seconds is some(seconds) { "{about}{seconds}" } else { "-" }
+    "{entry.runner.id} {time} behind {gap.ahead} {entry.spacing.name}"
   })
 }
 
@@ -65,9 +66,16 @@ test "an older position doesn't lose a vehicle its lead, unless it was standing"
   var saved = State()
   drive(edit saved, "KAA", [(0, 900, 0), (60, 1400, 0)])
   drive(edit saved, "KBB", [(180, 1200, 0), (240, 1600, 0)])
-  expect board(saved, 240) == ["KAA ~2412 behind KBB long_gap", "KBB 150 behind KAA bunched"]
+  expect board(saved, 240) == ["KAA - behind KBB unknown", "KBB 150 behind KAA bunched"]
   drive(edit saved, "KAA", [(120, 1400, 0)])
   expect board(saved, 240)[1] == "KAA 0 behind KBB bunched"
+}
+
+test "a vehicle that keeps its lead is over a lap behind the other, if it was only just passed" {
+  var saved = State()
+  drive(edit saved, "KAA", [(0, 900, 0), (60, 1400, 0)])
+  drive(edit saved, "KBB", [(90, 1200, 0), (150, 1600, 0)])
+  expect board(saved, 150) == ["KAA ~2412 behind KBB long_gap", "KBB 60 behind KAA bunched"]
 }
 
 test "vehicles at a terminus queue in the order that they came, and aren't a bunch" {

@@ -120,7 +120,8 @@ fn check_listing(all: Network, entries: [board.Entry], now: Int) {
     expect cells[0] == entry.runner.id and cells[4] == gap.ahead and cells[6] == entry.spacing.name
     expect cells[5].starts_with("~") != gap.is_measured
     expect cells[5].trim_prefix("~").replace(".", "").to_int() is some(tenths)
-      and (6 * tenths - gap.seconds).abs() <= 3
+      and gap.seconds is some(seconds)
+      and (6 * tenths - seconds).abs() <= 3
   }
 }
 

@@ -1,6 +1,6 @@
 // The tables that dispatchers read.
 import unicode
-import ./board { Entry }
+import ./board { Entry, Gap }
 import ./network { Network }
 import ./sighting { Visit }
 import ./state { State, window }
@@ -62,6 +62,11 @@ fn vehicle_cells(all: Network, id: Str, latest: Track?, now: Int) -> List<Text> 
   cells + place_cells(all, place)
 }
 
+fn gap_minutes(gap: Gap) -> Text {
+  seconds = gap.seconds else return "-"
+  "{if gap.is_measured { "" } else { "~" }}{minutes(seconds)}"
+}
+
 pub fn spacing(all: Network, entries: [Entry], now: Int) -> Text {
   rows = entries.map(entry => {
     runner = entry.runner
@@ -69,7 +74,7 @@ pub fn spacing(all: Network, entries: [Entry], now: Int) -> Text {
     cells.extend(place_cells(all, runner.place)[1..])
     cells.push(age(runner.location.track.fix.time, now))
     cells.append(match entry.gap {
-      some(gap) => [gap.ahead, "{if gap.is_measured { "" } else { "~" }}{minutes(gap.seconds)}"]
+      some(gap) => [gap.ahead, gap_minutes(gap)]
       none => ["-", "-"]
     })
 

@@ -148,7 +148,7 @@ test "a moving vehicle's gap is unknown just when the one it follows was seen to
     ahead = buses.first_where(bus => bus.id == entry.gap?.ahead) else return
     (offset, time) = (entry.runner.place.offset, entry.runner.location.track.fix.time)
     is_at_terminus = [0, 6000, 12_600].any(terminus => (offset - terminus).abs() <= 100)
-    expect (entry.spacing.name == "unknown")
+    expect (entry.spacing is :unknown)
       == (not is_at_terminus and ahead.was_seen_to_pass(12_600, offset, time + 60))
   })
 }
