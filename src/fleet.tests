@@ -53,6 +53,24 @@ test "two vehicles with one key are refused, without naming the key" {
   }
 }
 
+test "a key with a NUL anywhere is refused, without naming the key" {
+  key = each("0123456789abcdef\u{0}", "01234567\u{0}89abcdef", "\u{0}0123456789abcdef")
+  vehicles = [VehicleEntry { id: "KAA", key }]
+  expect Fleet(FleetFile { vehicles }, town.routes()) fails BadFile {
+    reason: "KAA has a NUL in its key",
+  }
+}
+
+test "a long key and its hash, which HMAC takes for one key, are refused" {
+  // This one was searched for, so that its hash is text with no NUL.
+  long = "k".repeat(64) + "00306534193"
+  hash = sha256.sha256(long)[..].utf8() else panic("it's text")
+  vehicles = [VehicleEntry { id: "KAA", key: long }, VehicleEntry { id: "KBB", key: hash }]
+  expect Fleet(FleetFile { vehicles }, town.routes()) fails BadFile {
+    reason: "KAA and KBB have the same key",
+  }
+}
+
 test "a repeated vehicle or an unknown route is refused" {
   entry = VehicleEntry { id: "KAA", key: "0123456789abcdef" }
   expect Fleet(FleetFile { vehicles: [entry, entry] }, town.routes()) fails BadFile {

@@ -18,6 +18,8 @@ fn arguments(routes: Str, fleet: Str = "fleet.json") -> List<Text> {
 fn with_server(scenario: fn()) {
   var without_46 = town.routes_file()
   _ = without_46.routes.remove(town.route_46)
+  var with_nul = town.fleet_file()
+  with_nul.vehicles[0].key = "{with_nul.vehicles[1].key}\u{0}"
   scenarios.run(
     main,
     settings: arguments("routes.json") + ["TOKENS=wanjiru:{token}"],
@@ -26,6 +28,7 @@ fn with_server(scenario: fn()) {
       ("without-46.json", json.encode(without_46)),
       ("straight.json", json.encode(town.straight_road_file())),
       ("one-vehicle.json", json.encode(FleetFile { vehicles: town.fleet_file().vehicles[..1] })),
+      ("nul-key.json", json.encode(with_nul)),
       ("empty.json", `{"routes": []}`),
       ("two-lines.json", json.encode(town.routes_file()).replace("Mill", `Old\nMill`)),
       ("fleet.json", json.encode(town.fleet_file())),
@@ -377,6 +380,15 @@ test "the server doesn't start with a bad routes file" {
   with_server(() => {
     ended = scenarios.run_command(arguments("empty.json").join(" "))
     expect ended.exit_code == 2 and ended.stderr.contains("there has to be a route")
+  })
+}
+
+test "the server doesn't start if one vehicle's key is another's with a NUL added" {
+  with_server(() => {
+    send_sigterm()
+    ended = scenarios.run_command(arguments("routes.json", "nul-key.json").join(" "))
+    expect ended.exit_code == 2
+    expect ended.stderr.contains("KAA has a NUL in its key") and not ended.stderr.contains("secret")
   })
 }
 
