@@ -25,12 +25,16 @@ pub fn Fleet.new(file: FleetFile, all: Network) -> Fleet fails BadFile {
       }
   }
 
-  // No two vehicles share a key, or either one's tracker could move the other.
+  // No two vehicles' keys sign alike, or either one's tracker could move the other.
   claim if succeeds {
     every id, vehicle in result.vehicles {
-      every other_id, other in result.vehicles { id == other_id or vehicle.key != other.key }
+      every other_id, other in result.vehicles {
+        id == other_id or sha256.hmac_of(vehicle.key, "") != sha256.hmac_of(other.key, "")
+      }
     }
   }
+
+  claim if any entry in file.vehicles { entry.key.has(0) } { fails }
 
   var vehicles = Map<Text, Vehicle>(), holders = Map<Text, Text>()
   for VehicleEntry { id, key, routes: names } in file.vehicles {
