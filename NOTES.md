@@ -36,4 +36,5 @@
 - A moving vehicle stays ahead of one that reached the same spot later, even if that one has since reported from further on in the same direction. It doesn't if a third vehicle on the route is between them and seems to be ahead of it, since no order then fits all three. Vehicles at one spot are in the order that they came.
 - Positions are removed after four hours, but each vehicle's last location is kept. The data folder's files may hold a removed one for another day.
 - A vehicle whose `routes` is an empty list may work any route.
+- A fleet is refused if any key has a NUL, or if two keys sign alike, as one of over 64 bytes and its hash do. The error names the vehicle, and not its key.
 - Starting with changed routes removes all history, and each vehicle is `unplaced` until it's seen to move again.

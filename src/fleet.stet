@@ -36,10 +36,17 @@ pub fn Fleet.new(file: FleetFile, all: Network) -> Fleet fails BadFile {
 
   claim if any entry in file.vehicles { entry.key.has(0) } { fails }
 
-  var vehicles = Map<Text, Vehicle>(), holders = Map<Text, Text>()
+  var vehicles = Map<Text, Vehicle>(), holders = Map<List<u8>, Text>()
   for VehicleEntry { id, key, routes: names } in file.vehicles {
+    invariant every holder, vehicle in vehicles {
+      holders.get(sha256.hmac_of(vehicle.key, "")) == holder
+    }
+
     if vehicles.has(id) { fail BadFile { reason: "two vehicles are called {id}" } }
-    if holders.put(key, id) is some(other) {
+    if key.has(0) { fail BadFile { reason: "{id} has a NUL in its key" } }
+
+    // HMAC pads a short key and hashes a long one, so keys are compared by what they sign.
+    if holders.put(copy sha256.hmac_bytes(key, "")[..], id) is some(other) {
       fail BadFile { reason: "{other} and {id} have the same key" }
     }
 
