@@ -1,8 +1,5 @@
 # Notes
 
-## Open questions
-1. **Should a tracker's pace be limited?** It isn't, apart from one position for each second. With a vehicle's key, someone can make up positions that take about 10 ms each on an 18 km route, and other trackers wait behind them. A limit would stop that, but would slow a real backlog too.
-
 ## Rules that must always hold
 1. A vehicle appears on only one route and direction at a time.
 2. A delayed position never moves a vehicle's location backward, at once or at any later position, even across a restart.
@@ -35,6 +32,7 @@
 - A vehicle whose gap is `unknown` still counts towards the even gap. One that's still at its place hasn't yet passed it. With only two on the route, a quiet one that keeps its lead follows the one that passed it, so that gap can be `unknown` too.
 - A moving vehicle stays ahead of one that reached the same spot later, even if that one has since reported from further on in the same direction. It doesn't if a third vehicle on the route is between them and seems to be ahead of it, since no order then fits all three. Vehicles at one spot are in the order that they came.
 - Positions are removed after four hours, but each vehicle's last location is kept. The data folder's files may hold a removed one for another day.
+- A tracker's pace isn't limited, apart from one position for each second, since a real backlog has to get through.
 - A vehicle whose `routes` is an empty list may work any route.
 - A fleet is refused if any key has a NUL, or if two keys sign alike, as one of over 64 bytes and its hash do. The error names the vehicle, and not its key.
 - Starting with changed routes removes all history, and each vehicle is `unplaced` until it's seen to move again.
