@@ -1,5 +1,9 @@
 # Notes
 
+## Open questions
+- Should a position that's `unplaced` count towards `stood_min`? It has no direction, so today it doesn't. A driver who waits at the stop with a tracker that's silent for over ten minutes therefore shows 0.0.
+- Do two directions "meet at a stop" if the routes file draws their stops a few metres apart? Today they do only at the very same point. Otherwise they're two stops, and a vehicle can be held at the one where it sets down.
+
 ## Rules that must always hold
 1. A vehicle appears on only one route and direction at a time.
 2. A delayed position never moves a vehicle's location backward, at once or at any later position, even across a restart.
@@ -9,6 +13,10 @@
 6. No gap on a board is over its limit, which README.md gives, however long either vehicle has stood.
 7. A timed gap that's within its limit is shown exactly as it was timed, unless it's `unknown`.
 8. A gap is `unknown` just when the vehicle was moving at its latest position and wasn't at a terminus, and the one that it follows was seen to pass its place more than 60 seconds after that position.
+9. A vehicle never has two open holds, even if dispatchers ask at once.
+10. A hold that has ended never reopens, even if the server's clock is put back.
+11. Advice never overshoots: a vehicle's gap plus its hold is at most the gap behind it less that hold.
+12. A hold or release that got `OK` survives a crash, and changes no vehicle's place or gap, and no stop's wait.
 
 ## Other rules
 - A position within 50 m of a route's line is on it, and one within 30 m of a stop, along the line, is at that stop.
@@ -31,8 +39,15 @@
 - The leader of a direction follows the last vehicle of the next.
 - A vehicle whose gap is `unknown` still counts towards the even gap. One that's still at its place hasn't yet passed it. With only two on the route, a quiet one that keeps its lead follows the one that passed it, so that gap can be `unknown` too.
 - A moving vehicle stays ahead of one that reached the same spot later, even if that one has since reported from further on in the same direction. It doesn't if a third vehicle on the route is between them and seems to be ahead of it, since no order then fits all three. Vehicles at one spot are in the order that they came.
-- Positions are removed after four hours, but each vehicle's last location is kept. The data folder's files may hold a removed one for another day.
+- A vehicle that stands between stops has the holding stop that a moving one would.
+- A hold's minutes are written in digits alone, so `2.0` and `+2` are `bad_minutes`.
+- A hold's stretch is the way forward from the vehicle's place to the stop, and is always under a lap.
+- A position counts towards `stood_min` if the vehicle's history has it on its route at that stop, in that direction.
+- A stop's outcome is in a hold's span if the time that `HISTORY` gives it is, counting both ends. A lapsed hold's span ends 30 minutes after it was given.
+- A hold ends by what the server learns first. A position that arrives after it was released or lapsed can correct `stood_min`, but not the state.
+- A lapse is saved before `HOLDS` shows it. If the disk refuses that, `HOLDS` still shows it, and it's saved later.
+- Positions and holds are removed after four hours, but each vehicle's last location is kept. The data folder's files may hold a removed one for another day.
 - A tracker's pace isn't limited, apart from one position for each second, since a real backlog has to get through.
 - A vehicle whose `routes` is an empty list may work any route.
 - A fleet is refused if any key has a NUL, or if two keys sign alike, as one of over 64 bytes and its hash do. The error names the vehicle, and not its key.
-- Starting with changed routes removes all history, and each vehicle is `unplaced` until it's seen to move again.
+- Starting with changed routes removes all history and all holds, and each vehicle is `unplaced` until it's seen to move again.
