@@ -1,5 +1,6 @@
 // The tables that dispatchers read.
 import unicode
+import ./advice { Advice }
 import ./board { Entry, Gap }
 import ./network { Network }
 import ./sighting { Visit }
@@ -87,6 +88,15 @@ pub fn spacing(all: Network, entries: [Entry], now: Int) -> Text {
     ["vehicle", "direction", "km", "age_min", "follows", "gap_min", "spacing", "next_stop"],
     rows,
   )
+}
+
+pub fn advice(all: Network, route: Size, advised: [Advice]) -> Text {
+  rows = advised.map(each => {
+    cells: List<Text> = [each.vehicle, "{each.minutes}"]
+    cells + stop_cells(all, route, each.stop)[1..]
+  })
+
+  listing(["vehicle", "hold_min", "direction", "stop"], rows)
 }
 
 pub fn stops(all: Network, longest_first: [Wait], now: Int) -> Text {

@@ -295,6 +295,21 @@ test "BOARD gives a route's vehicles in order, and the minutes between them" {
   })
 }
 
+test "ADVICE says whom to hold, where and for how long" {
+  with_server(() => {
+    time = now()
+    drive("KAA", time, [(4, 500, 0), (0, 1500, 0)])
+    drive("KBB", time, [(4, 800, 0), (0, 1800, 0)])
+    expect ask("ADVICE 46") == """
+      OK 2
+      vehicle  hold_min  direction  stop
+      KAA      3         out        School
+      """
+    expect ask("ADVICE ring") == "OK 1\nvehicle  hold_min  direction  stop"
+    expect ask("ADVICE 9") == "ERR unknown_route"
+  })
+}
+
 test "STOPS puts the longest wait first, and a bypassed stop goes on waiting" {
   with_server(() => {
     time = now()

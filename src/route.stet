@@ -152,6 +152,11 @@ pub fn Route.is_terminus(self, offset: Int) -> Bool {
 
 pub fn Route.usual_seconds(self, metres: Int) -> Int { metres * 3600 / (@usual_speed * 1000) }
 
+// Whether an offset is a stop's. A position that's near a stop has been fitted to just that offset.
+pub fn Route.is_at(self, stop: Size, offset: Int) -> Bool {
+  @ahead(offset, @stops[stop].offset) == 0
+}
+
 // The stop that a vehicle is at, or else comes to next. Returns none if the route has no stops.
 pub fn Route.next_stop(self, offset: Int) -> Stop? {
   @stops.min_by(stop => @ahead(offset, stop.offset))

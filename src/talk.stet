@@ -3,6 +3,7 @@ import net
 import server/auth_throttle
 import server/config
 import server/listener
+import ./advice
 import ./board
 import ./fleet { Fleet }
 import ./listings
@@ -21,6 +22,7 @@ type Query =
   | routes
   | fleet
   | board(route: Text)
+  | advice(route: Text)
   | stops(route: Text?)
   | history(vehicle: Text)
   | alerts(route: Text?)
@@ -32,6 +34,7 @@ fn parse_command(line: [u8]) -> Command? {
     ["ROUTES"] => :ask(:routes)
     ["FLEET"] => :ask(:fleet)
     ["BOARD", route] => :ask(:board(route))
+    ["ADVICE", route] => :ask(:advice(route))
     ["STOPS"] => :ask(:stops(none))
     ["STOPS", route] => :ask(:stops(route))
     ["HISTORY", vehicle] => :ask(:history(vehicle))
@@ -97,9 +100,11 @@ fn answer_commands(edit connection: listener.Connection, routes: Network, vehicl
 fn answer(query: Query, routes: Network, vehicles: Fleet) -> Text fails Refusal {
   // A board is drawn up from the whole fleet, for the route that was named.
   claim before board.entries(all, _, ids, route, _) {
-    query is :board(name) and all.routes.get(route)?.name == name and every id: Text {
-      ids.count(each => each == id) == if vehicles.has(id) { 1 } else { 0 }
-    }
+    query is :board(name) | :advice(name)
+      and all.routes.get(route)?.name == name
+      and every id: Text {
+        ids.count(each => each == id) == if vehicles.has(id) { 1 } else { 0 }
+      }
   }
 
   // The waits are for the route that was named, or else for all of them.
@@ -127,6 +132,11 @@ fn answer(query: Query, routes: Network, vehicles: Fleet) -> Text fails Refusal 
     :board(name) => {
       entries = board.entries(routes, saved, vehicles.ids(), find_route(routes, name), now)
       listings.spacing(routes, entries, now)
+    }
+    :advice(name) => {
+      route = find_route(routes, name)
+      entries = board.entries(routes, saved, vehicles.ids(), route, now)
+      listings.advice(routes, route, advice.for_board(routes.routes[route], entries, now))
     }
     :stops(name) => {
       found = waits.longest_first(routes, saved, route_filter(routes, name), now)

@@ -96,6 +96,15 @@ pub fn straight_road(usual_kmh: Speed = 20) -> Network {
   Network(straight_road_file(usual_kmh)) catch e { panic("{e.reason}") }
 }
 
+// The positions, as (seconds, metres) along the straight road, of a vehicle that has kept 20 km/h
+// for ten minutes, and is this far round the circuit at time 0.
+pub fn driving(offset: Int) -> List<(Int, Int)> {
+  List.filled_by(11, at => {
+    driven = (offset - (10 - at) * 1000 / 3).floor_mod(12_000)
+    (60 * (at - 10), min(driven, 12_000 - driven))
+  })
+}
+
 fn key_of(id: Str) -> Text { "the secret key of {id}" }
 
 // KEE may work only route 8, and the others any route.

@@ -1,0 +1,35 @@
+// Which vehicles to hold, where and for how long, so as to even out a route's gaps.
+import ./board { Entry }
+import ./hold
+import ./route { Route }
+
+// A vehicle whose latest position is over this many seconds old gets no advice.
+const max_age = 5 * 60
+
+pub data Advice { vehicle: Text, minutes: Int, stop: Size }
+
+// `entries` is the route's board, whose order the advice keeps.
+pub fn for_board(line: Route, entries: [Entry], now: Int) -> List<Advice> {
+  entries.filter_map(entry => for_vehicle(line, entries, entry, now))
+}
+
+fn for_vehicle(line: Route, entries: [Entry], entry: Entry, now: Int) -> Advice? {
+  runner = entry.runner
+  age = now - runner.location.track.fix.time
+  if age > max_age { return none }
+
+  own_gap = try entry.gap?.seconds
+  follower = try follower_of(entries, runner.id)
+  gap_behind = try follower.gap?.seconds
+
+  // A vehicle that has passed a quiet one shows too long a gap, which is no reason to hold anyone.
+  if follower_of(entries, follower.runner.id)?.gap?.seconds is none { return none }
+
+  stop = try hold.holding_stop(line, runner.place.offset, runner.location.is_moving, age)
+  minutes = min((gap_behind - own_gap) / 2 / 60, hold.limit(line, stop))
+  if minutes < 1 { none } else { Advice { vehicle: runner.id, minutes, stop } }
+}
+
+fn follower_of(entries: [Entry], id: Str) -> read Entry? {
+  entries.first_where(each => each.gap is some(gap) and gap.ahead == id)
+}

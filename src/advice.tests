@@ -1,0 +1,100 @@
+import ./board
+import ./listings
+import ./state { State }
+import ./town { driving }
+import ./track { Fix }
+
+const road = town.straight_road()
+
+// Records a vehicle's positions of (seconds, metres) along the straight road.
+fn report(edit saved: State, id: Str, places: [(Int, Int)]) {
+  for (time, metres) in places {
+    expect saved.record(road, id, [0], Fix { time, point: town.at(metres) }, time).is_saved()
+  }
+}
+
+fn state_of(vehicles: [(Str, List<(Int, Int)>)]) -> State {
+  var saved = State()
+  for (id, places) in vehicles { report(edit saved, id, places) }
+  saved
+}
+
+fn board_of(saved: State, now: Int = 0) -> List<Entry> {
+  board.entries(road, saved, ["U", "V", "W", "X", "Y"], 0, now)
+}
+
+fn rows(saved: State, now: Int = 0) -> List<Text> {
+  listing = listings.advice(road, 0, for_board(road.routes[0], board_of(saved, now), now))
+  listing.lines()[2..].map(row => row.words().list().join(" "))
+}
+
+fn bunch() -> State {
+  state_of([("U", driving(4500)), ("V", driving(4400)), ("W", driving(2400))])
+}
+
+test "a vehicle is held for half the difference of the gaps, up to its stop's limit" {
+  expect board_of(bunch()).map(entry => entry.gap?.seconds else -1) == [1782, 18, 360]
+  expect rows(bunch()) == ["V 2 out Km5", "W 3 out Km3"]
+}
+
+test "advice moves on to later stops as positions age, and ends after five minutes" {
+  expect rows(bunch(), 60) == ["V 2 back Km6", "W 3 out Km4"]
+  expect rows(bunch(), 300) == ["V 2 back Km5", "W 3 out Km5"]
+  expect rows(bunch(), 301) == []
+}
+
+test "advice is in the board's order, and is for up to ten minutes at a terminus" {
+  saved = state_of([("U", driving(7500)), ("V", driving(7400)), ("W", driving(5400))])
+  expect rows(saved) == ["W 10 back Km6", "V 2 back Km4"]
+}
+
+fn sparse(last_of_w: Int) -> State {
+  state_of([
+    ("U", [(-390, 2000), (-210, 3000), (-30, 4000)]),
+    ("V", [(-270, 2000), (-90, 3000)]),
+    ("W", [(-210, 1000), (last_of_w, 2000)]),
+  ])
+}
+
+test "a hold is rounded down from the gaps in seconds, and one under a minute is left out" {
+  expect rows(sparse(-30)) == ["V 1 out Km4", "W 3 out Km3"]
+
+  var saved = sparse(-31)
+  expect rows(saved) == ["W 3 out Km3"]
+  report(edit saved, "W", [(0, 2000)])
+  expect rows(saved) == ["V 1 out Km4", "W 3 out Km2"]
+}
+
+test "a vehicle gets no advice while its gap is unknown, or that of either of the next two" {
+  var saved = state_of([
+    ("X", driving(9100)),
+    ("U", driving(9000)),
+    ("V", [(-290, 5100), (-230, 5500)]),
+    ("W", [(-200, 5100), (-160, 5500), (-70, 6000), (0, 5700)]),
+  ])
+  expect board_of(saved).map(entry => "{entry.runner.id} {entry.gap?.seconds else -1}")
+    == ["V -1", "X 1512", "U 18", "W 486"]
+  expect rows(saved) == []
+
+  report(edit saved, "V", [(-140, 6000), (0, 5200)])
+  expect rows(saved) == ["U 3 back Km2", "W 3 back Km5"]
+}
+
+test "a vehicle still gets advice if only the third behind it has an unknown gap" {
+  saved = state_of([
+    ("Y", driving(9100)),
+    ("X", driving(9000)),
+    ("U", driving(8000)),
+    ("V", [(-290, 5100), (-230, 5500)]),
+    ("W", [(-200, 5100), (-160, 5500), (-70, 6000), (0, 5700)]),
+  ])
+  expect rows(saved) == ["X 1 back Km2"]
+}
+
+test "a vehicle that's alone or on a detour gets no advice, and has no part in another's" {
+  expect rows(state_of([("V", driving(4400))])) == []
+
+  var saved = bunch()
+  expect saved.record(road, "V", [0], Fix { time: 20, point: town.at(4500, 200) }, 20) is :current
+  expect rows(saved, 20) == ["W 3 out Km3"]
+}
