@@ -1,22 +1,27 @@
 // Which vehicles to hold, where and for how long, so as to even out a route's gaps.
 import ./board { Entry }
 import ./hold
+import ./hold_book { HoldBook }
 import ./route { Route }
 
 // A vehicle whose latest position is over this many seconds old gets no advice.
 const max_age = 5 * 60
 
+// Nor does one that was given a hold up to this many seconds ago.
+const rest = 10 * 60
+
 pub data Advice { vehicle: Text, minutes: Int, stop: Size }
 
 // `entries` is the route's board, whose order the advice keeps.
-pub fn for_board(line: Route, entries: [Entry], now: Int) -> List<Advice> {
-  entries.filter_map(entry => for_vehicle(line, entries, entry, now))
+pub fn for_board(line: Route, entries: [Entry], holds: HoldBook, now: Int) -> List<Advice> {
+  entries.filter_map(entry => for_vehicle(line, entries, entry, holds, now))
 }
 
-fn for_vehicle(line: Route, entries: [Entry], entry: Entry, now: Int) -> Advice? {
+fn for_vehicle(line: Route, entries: [Entry], entry: Entry, holds: HoldBook, now: Int) -> Advice? {
   runner = entry.runner
   age = now - runner.location.track.fix.time
   if age > max_age { return none }
+  if holds.is_held(runner.id, now) or holds.was_held_since(runner.id, now - rest) { return none }
 
   own_gap = try entry.gap?.seconds
   follower = try follower_of(entries, runner.id)

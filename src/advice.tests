@@ -24,8 +24,8 @@ fn board_of(saved: State, now: Int = 0) -> List<Entry> {
 }
 
 fn rows(saved: State, now: Int = 0) -> List<Text> {
-  listing = listings.advice(road, 0, for_board(road.routes[0], board_of(saved, now), now))
-  listing.lines()[2..].map(row => row.words().list().join(" "))
+  advised = for_board(road.routes[0], board_of(saved, now), saved.holds, now)
+  listings.advice(road, 0, advised).lines()[2..].map(row => row.words().list().join(" "))
 }
 
 fn bunch() -> State {
@@ -97,4 +97,27 @@ test "a vehicle that's alone or on a detour gets no advice, and has no part in a
   var saved = bunch()
   expect saved.record(road, "V", [0], Fix { time: 20, point: town.at(4500, 200) }, 20) is :current
   expect rows(saved, 20) == ["W 3 out Km3"]
+}
+
+// V stands 100 m behind U, and W is far behind them. They all report at this time.
+fn report_standing(edit saved: State, time: Int) {
+  for (id, metres) in [("U", 4100), ("V", 4000), ("W", 400)] {
+    report(edit saved, id, [(time, metres)])
+  }
+}
+
+test "a vehicle gets no advice while it's held, or for ten minutes after any hold was given" {
+  var saved = state_of([("U", driving(4100)), ("V", driving(4000)), ("W", driving(400))])
+  report_standing(edit saved, 60)
+  advised = rows(saved, 60)
+  expect advised == ["V 3 out Km4", "W 3 out Km1"]
+
+  _ = saved.give_hold(road, "V", 2, "d1", 60)
+  var released = copy saved
+  expect released.release_hold("V", 70)
+  report_standing(edit released, 600)
+  expect rows(released, 660) == ["W 3 out Km2"] and rows(released, 661)[0] == advised[0]
+
+  for time in [600, 1200, 1800] { report_standing(edit saved, time) }
+  expect rows(saved, 1860) == ["W 3 out Km2"] and rows(saved, 1861)[0] == advised[0]
 }

@@ -1,4 +1,4 @@
-// Removes the sightings that are too old, or that were placed on routes that have since changed.
+// Removes the sightings and holds that are too old, or whose routes have since changed.
 import tasks
 import server/rules
 import ./state { database, retention }

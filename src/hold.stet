@@ -1,8 +1,33 @@
-// Where a vehicle can be held, and for how long.
+// A hold, which has a vehicle wait at a stop: where it can be, for how long, and how it ends.
 import ./route { Route }
+import ./track { Place }
 
 // A driver needs this many seconds to take the call and pull in.
 const notice = 60
+
+// A hold that's over this many seconds old has lapsed.
+const lifetime = 30 * 60
+
+// Times are in seconds since 1970.
+pub data Hold {
+  number: Int,  // This counts up, and so puts those of one second in order.
+  vehicle: Text,
+  by: Text,
+  minutes: Int,
+  stop: Size,
+  given: Int,
+
+  // The place and the time of the vehicle's latest position when it was given.
+  from: Place,
+  since: Int,
+}
+
+pub type Ending = released(time: Int) | lapsed
+
+// Why a hold isn't given. The dispatcher is told the case's name.
+pub type Refusal = not_on_route | no_stop | already_held | bad_minutes
+
+pub fn Hold.has_lapsed(self, now: Int) -> Bool { now - @given > lifetime }
 
 // The stop at which a vehicle would be held, given where its latest position put it and how many
 // seconds old that is. Returns none if the route has no stops.

@@ -2,6 +2,7 @@
 import unicode
 import ./advice { Advice }
 import ./board { Entry, Gap }
+import ./hold { Ending, Hold }
 import ./network { Network }
 import ./sighting { Visit }
 import ./state { State, window }
@@ -97,6 +98,24 @@ pub fn advice(all: Network, route: Size, advised: [Advice]) -> Text {
   })
 
   listing(["vehicle", "hold_min", "direction", "stop"], rows)
+}
+
+pub fn holds(all: Network, shown: [(Hold, Ending?)], now: Int) -> Text {
+  rows = shown.map(((each, ending)) => {
+    var cells: List<Text> = [age(each.given, now), each.vehicle, each.by, "{each.minutes}"]
+    cells.push(hold_state(ending))
+    cells + stop_cells(all, each.from.route, each.stop)
+  })
+
+  listing(["age_min", "vehicle", "by", "hold_min", "state", "route", "direction", "stop"], rows)
+}
+
+fn hold_state(ending: Ending?) -> Text {
+  match ending {
+    none => "open"
+    some(:released(_)) => "released"
+    some(:lapsed) => "lapsed"
+  }
 }
 
 pub fn stops(all: Network, longest_first: [Wait], now: Int) -> Text {

@@ -23,11 +23,13 @@ data Options is cli.Cli {
   data: cli.File,          // the folder that holds the recent positions
 }
 
-// Only a signed datagram records a position, and the only other changes are those in expiry.stet.
+// Only a signed datagram records a position, and the only other changes are a dispatcher's orders
+// and those in expiry.stet.
 claim never uses State.record except [collector.receive]
 
 claim never uses saved_state.Database.change except [
   collector.save,
+  talk.carry_out,
   expiry.forget_before,
   expiry.use_routes,
 ]
@@ -50,9 +52,15 @@ fn main() {
 
 // The listener ends at SIGTERM, and the collector with it.
 fn serve(options: Options, tokens: config.Tokens, routes: Network, vehicles: Fleet) {
-  // What's saved is read only to answer a query, on a connection that has signed in.
-  claim never uses saved_state.Store except [talk.answer, collector.save, expiry.expire_sightings]
+  // What's saved is read only for a query or an order, on a connection that has signed in.
+  claim never uses saved_state.Store except [
+    talk.answer,
+    talk.carry_out,
+    collector.save,
+    expiry.expire_sightings,
+  ]
   claim never uses talk.answer except [talk.handle_connection]
+  claim never uses talk.carry_out except [talk.handle_connection]
 
   _serving = serving.begin()
   socket = net.listen_udp(options.positions.host, options.positions.port)

@@ -9,6 +9,7 @@ import ./town
 with scenarios
 
 const token = "0123456789abcdef0123456789abcdef"
+const other_token = "fedcba9876543210fedcba9876543210"
 
 fn arguments(routes: Str, fleet: Str = "fleet.json") -> List<Text> {
   addresses = "--positions 127.0.0.1:8091 --dispatch 127.0.0.1:8090"
@@ -22,12 +23,13 @@ fn with_server(scenario: fn()) {
   with_nul.vehicles[0].key = "{with_nul.vehicles[1].key}\u{0}"
   scenarios.run(
     main,
-    settings: arguments("routes.json") + ["TOKENS=wanjiru:{token}"],
+    settings: arguments("routes.json") + ["TOKENS=wanjiru:{token},otieno:{other_token}"],
     files: [
       ("routes.json", json.encode(town.routes_file())),
       ("without-46.json", json.encode(without_46)),
       ("straight.json", json.encode(town.straight_road_file())),
       ("one-vehicle.json", json.encode(FleetFile { vehicles: town.fleet_file().vehicles[..1] })),
+      ("four-vehicles.json", json.encode(FleetFile { vehicles: town.fleet_file().vehicles[..4] })),
       ("nul-key.json", json.encode(with_nul)),
       ("empty.json", `{"routes": []}`),
       ("two-lines.json", json.encode(town.routes_file()).replace("Mill", `Old\nMill`)),
@@ -59,8 +61,8 @@ fn send(connection: Str, line: Str) -> Text {
 }
 
 // Signs in on a new connection, and returns the reply to one command.
-fn ask(command: Str, connection: Str = "desk") -> Text {
-  expect send(connection, "LOGIN {token}") == "OK 0"
+fn ask(command: Str, connection: Str = "desk", login: Str = token) -> Text {
+  expect send(connection, "LOGIN {login}") == "OK 0"
   reply = send(connection, command)
   scenarios.close(connection)
   reply
@@ -412,5 +414,142 @@ test "a line break in a stop's name doesn't add a line to a listing" {
     start(arguments("two-lines.json"))
     reply = ask("STOPS ring")
     expect reply.starts_with("OK 5\n") and reply.lines().size == 6
+  })
+}
+
+// ## Holds
+
+fn start_straight() { start(arguments("straight.json", "four-vehicles.json")) }
+
+// Starts on the straight road, with KAA, KBB and KCC driving out at 4500, 4400 and 2400. Returns
+// the time of their latest positions.
+fn start_bunch() -> Int {
+  start_straight()
+  time = now() + 10
+  for (id, offset) in [("KAA", 4500), ("KBB", 4400), ("KCC", 2400)] {
+    for (seconds, east) in town.driving(offset) {
+      expect report(id, time + seconds, east) == "OK current"
+    }
+  }
+
+  set_clock(time)
+  time
+}
+
+// Moves the clock to the very start of a second.
+fn set_clock(time: Int) {
+  scenarios.move_clock(Moment.from_seconds(time) - Clock.now())
+}
+
+test "HOLD records a hold, which survives a power cut and changes nothing else" {
+  with_server(() => {
+    time = start_bunch()
+    others: List<Text> = ["BOARD 1", "STOPS", "FLEET"]
+    unheld = others.map(command => {
+      set_clock(time)
+      ask(command)
+    })
+
+    set_clock(time)
+    held = ask("HOLD KBB 2")
+    expect held == """
+      OK 2
+      age_min  vehicle  by       hold_min  state  route  direction  stop
+      0.0      KBB      wanjiru  2         open   1      out        Km5
+      """
+    expect rows_of("ADVICE 1", 0) == ["KCC 3 out Km3"]
+
+    power_loss()
+    start_straight()
+    for at, command in others + ["HOLDS"] {
+      set_clock(time)
+      expect ask(command) == (unheld + [held])[at]
+    }
+  })
+}
+
+test "an order gets the first error that applies, and the connection stays open" {
+  with_server(() => {
+    _ = start_bunch()
+    expect ask("HOLD KBB 2").starts_with("OK 2\n")
+    expect send("desk", "LOGIN {other_token}") == "OK 0"
+    for (line, reason) in [
+      ("HOLD KBB 9", "already_held"),
+      ("HOLD KBB soon", "already_held"),
+      ("HOLD KCC 4", "bad_minutes"),
+      ("HOLD KCC 0", "bad_minutes"),
+      ("HOLD KCC 1.5", "bad_minutes"),
+      ("HOLD KCC -1", "bad_minutes"),
+      ("HOLD KCC 18446744073709551617", "bad_minutes"),
+      ("HOLD KZZ 0", "unknown_vehicle"),
+      ("HOLD KDD 0", "not_on_route"),
+      ("RELEASE KZZ", "unknown_vehicle"),
+      ("RELEASE KCC", "not_held"),
+      ("HOLDS 9", "unknown_route"),
+    ] {
+      expect send("desk", line) == "ERR {reason}"
+    }
+
+    expect send("desk", "HOLDS 1").starts_with("OK 2\n")
+  })
+}
+
+test "any dispatcher can release a hold, and one that's left lapses after 30 minutes" {
+  with_server(() => {
+    time = start_bunch()
+    expect ask("HOLD KBB 2").starts_with("OK 2\n")
+    expect ask("RELEASE KBB", login: other_token) == "OK 0"
+    expect rows_of("ADVICE 1", 0) == ["KCC 3 out Km3"]
+    set_clock(time)
+    expect ask("HOLD KBB 1", login: other_token).starts_with("OK 2\n")
+
+    power_loss()
+    start_straight()
+    for (age, state) in [(1800, "open"), (1801, "lapsed")] {
+      set_clock(time + age)
+      expect rows_of("HOLDS", 1)
+        == ["KBB otieno 1 {state} 1 out Km5", "KBB wanjiru 2 released 1 out Km5"]
+    }
+
+    expect ask("RELEASE KBB") == "ERR not_held"
+  })
+}
+
+test "an order that can't be saved gets try_later, and isn't shown" {
+  with_server(() => {
+    _ = start_bunch()
+    expect ask("HOLD KBB 2").starts_with("OK 2\n")
+    set_disk_fault(:full)
+    expect send("stuck", "LOGIN {token}") == "OK 0"
+    expect send("stuck", "HOLD KCC 1") == "ERR try_later"
+    expect send("stuck", "RELEASE KBB") == "ERR try_later"
+    expect send("stuck", "HOLD KCC 4") == "ERR bad_minutes"
+    expect rows_of("HOLDS", 1) == ["KBB wanjiru 2 open 1 out Km5"]
+    set_disk_fault(:ok)
+    expect send("stuck", "RELEASE KBB") == "OK 0"
+  })
+}
+
+test "HOLDS has the last three hours' holds, for one route or all, until the routes change" {
+  with_server(() => {
+    time = now()
+    drive("KAA", time, [(2, 200, 0), (1, 600, 0)])
+    drive("KEE", time, [(2, 200, 0), (1, 600, 0)])
+    for (second, order) in [(1, "HOLD KEE 1"), (1, "RELEASE KEE"), (2, "HOLD KAA 1")] {
+      set_clock(time + second)
+      expect ask(order).starts_with("OK")
+    }
+
+    expect rows_of("HOLDS 8", 1) == ["KEE wanjiru 1 released 8 out School"]
+    expect rows_of("HOLDS ring", 1) == []
+    for (second, count) in [(1, 2), (2, 1), (3, 0), (1, 2)] {
+      set_clock(time + 3 * 3600 + second)
+      expect rows_of("HOLDS", 0).size == count
+    }
+
+    set_clock(time + 60)
+    expect ask("HOLD KEE 1").starts_with("OK")
+    start(arguments("without-46.json"))
+    expect rows_of("HOLDS", 0) == [] and ask("RELEASE KEE") == "ERR not_held"
   })
 }

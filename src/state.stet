@@ -3,6 +3,8 @@
 // and which a correction never takes back. So the two may disagree for a while.
 import server/saved_state
 import server/store
+import ./hold { Hold, Refusal }
+import ./hold_book { HoldBook }
 import ./network { Network }
 import ./sighting { Sighting }
 import ./track { Fix, Track }
@@ -10,7 +12,7 @@ import ./track { Fix, Track }
 // How far ahead of the server's a tracker's clock may be, in seconds.
 const max_clock_lead = 30
 
-// How long a sighting is kept, in seconds.
+// How long a sighting or a hold is kept, in seconds.
 pub const retention = 4 * 3600
 
 // How far back dispatchers can see. It's less than `retention` by more than any leg lasts, so a
@@ -42,6 +44,7 @@ SightingIndexes is store.Indexes<(Text, Int), Sighting> {
 pub type State {
   locations: store.Table<Text, Location> = store.Table(),
   sightings: store.Table<(Text, Int), Sighting, store.InMemory, SightingIndexes> = store.Table(),
+  pub readonly holds: HoldBook = HoldBook(),
 
   // Stands for the routes whose numbers and offsets the rows hold.
   pub readonly routes_hash: Text = "",
@@ -242,8 +245,40 @@ fn State.correct_after(edit self, all: Network, vehicle: Str, allowed: [Size], d
   }
 }
 
-// Removes up to `limit` of the sightings from before a time, and returns whether that was all of
-// them. Locations stay, so that a position is known to be delayed however old it is.
+// Holds a vehicle at its holding stop. `minutes` is none if they weren't a whole number.
+pub fn State.give_hold(
+  edit self,
+  all: Network,
+  vehicle: Str,
+  minutes: Int?,
+  by: Str,
+  now: Int,
+) -> Hold fails Refusal {
+  @holds.lapse(vehicle, now)
+  known = @location(vehicle) else fail :not_on_route
+  :on_route(from) = known.track.status else fail :not_on_route
+  if not known.track.is_fresh(now) { fail :not_on_route }
+
+  line = all.routes[from.route]
+  since = known.track.fix.time
+  stop = hold.holding_stop(line, from.offset, known.is_moving, now - since) else fail :no_stop
+  if @holds.is_held(vehicle, now) { fail :already_held }
+  whole = minutes else fail :bad_minutes
+  if not (1 <= whole <= hold.limit(line, stop)) { fail :bad_minutes }
+
+  number = @holds.next_number
+  added = Hold { number, vehicle, by, minutes: whole, stop, given: now, from, since }
+  @holds.add(added)
+  added
+}
+
+// Returns false if the vehicle has no open hold.
+pub fn State.release_hold(edit self, vehicle: Str, now: Int) -> Bool {
+  @holds.release(vehicle, now)
+}
+
+// Removes a batch of the sightings and holds from before a time, and returns whether that was all
+// of them. Locations stay, so that a position is known to be delayed however old it is.
 pub fn State.forget_before(edit self, time: Int, limit: Int) -> Bool {
   claim identical(@locations, old @locations)
 
@@ -257,12 +292,12 @@ pub fn State.forget_before(edit self, time: Int, limit: Int) -> Bool {
     if room == 0 { return false }
   }
 
-  true
+  @holds.forget_before(time, room)
 }
 
 // Places on the earlier routes mean nothing on these.
 pub fn State.adopt_routes(edit self, hash: Str) {
-  require @sightings.size() == 0
+  require @sightings.size() == 0, @holds.is_empty()
 
   // Each vehicle keeps the position that its tracker last sent.
   claim every vehicle: Text {

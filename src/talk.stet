@@ -3,12 +3,13 @@ import net
 import server/auth_throttle
 import server/config
 import server/listener
+import server/rules
 import ./advice
 import ./board
 import ./fleet { Fleet }
 import ./listings
 import ./network { Network }
-import ./state { database }
+import ./state { database, State, window }
 import ./waits
 
 const max_line_size = 512
@@ -16,7 +17,7 @@ const sign_in_timeout = 30s
 
 pub const options: listener.Options = listener.Options { idle_timeout: 30m, shutdown_timeout: 4s }
 
-type Command = ask(Query) | quit
+type Command = ask(Query) | order(vehicle: Text, order: Order) | quit
 
 type Query =
   | routes
@@ -26,6 +27,10 @@ type Query =
   | stops(route: Text?)
   | history(vehicle: Text)
   | alerts(route: Text?)
+  | holds(route: Text?)
+
+// The minutes are none if they aren't a whole number.
+type Order = hold(minutes: Int?) | release
 
 type Refusal = unknown_route | unknown_vehicle
 
@@ -40,6 +45,10 @@ fn parse_command(line: [u8]) -> Command? {
     ["HISTORY", vehicle] => :ask(:history(vehicle))
     ["ALERTS"] => :ask(:alerts(none))
     ["ALERTS", route] => :ask(:alerts(route))
+    ["HOLDS"] => :ask(:holds(none))
+    ["HOLDS", route] => :ask(:holds(route))
+    ["HOLD", vehicle, minutes] => :order(vehicle, :hold(minutes.parse_digits(10)))
+    ["RELEASE", vehicle] => :order(vehicle, :release)
     ["QUIT"] => :quit
     else => none
   }
@@ -55,18 +64,26 @@ pub fn handle_connection(
     auth_throttle.verify_token_text(_, _, tokens) returned :valid(_)
   }
 
-  if sign_in(edit connection, tokens) { answer_commands(edit connection, routes, vehicles) }
+  // An order is put down to the dispatcher whose token this connection gave.
+  claim before carry_out(_, _, by, _, _) {
+    any auth_throttle.verify_token_text(_, _, known) returned :valid(name) {
+      identical(known, tokens) and name == by
+    }
+  }
+
+  dispatcher = sign_in(edit connection, tokens) else return
+  answer_commands(edit connection, dispatcher, routes, vehicles)
 }
 
-// The first line has to be `LOGIN token`.
-fn sign_in(edit connection: listener.Connection, tokens: config.Tokens) -> Bool {
+// The first line has to be `LOGIN token`. Returns the dispatcher's name.
+fn sign_in(edit connection: listener.Connection, tokens: config.Tokens) -> Text? {
   connection.mark_idle()
   connection.idle_timeout = sign_in_timeout
   line = connection.read_line(max_line_size).utf8_lossy()
   connection.idle_timeout = options.idle_timeout
   ["LOGIN", token] = line.words().list()[..] else {
     connection.send("ERR login_first\n")
-    return false
+    return none
   }
 
   outcome = auth_throttle.verify_token_text(connection.socket, token, tokens)
@@ -76,10 +93,15 @@ fn sign_in(edit connection: listener.Connection, tokens: config.Tokens) -> Bool 
     :try_later => "ERR try_later\n"
   })
 
-  outcome is :valid(_)
+  if outcome is :valid(name) { name } else { none }
 }
 
-fn answer_commands(edit connection: listener.Connection, routes: Network, vehicles: Fleet) {
+fn answer_commands(
+  edit connection: listener.Connection,
+  dispatcher: Str,
+  routes: Network,
+  vehicles: Fleet,
+) {
   loop {
     connection.mark_idle()  // A shutdown doesn't wait for a connection that is between requests.
     line = connection.read_line(max_line_size)
@@ -90,6 +112,10 @@ fn answer_commands(edit connection: listener.Connection, routes: Network, vehicl
       :ask(query) => {
         reply = answer(query, routes, vehicles) catch refusal { "ERR {refusal.name}\n" }
         connection.send(reply)
+      }
+      :order(vehicle, order) => {
+        connection.flush()  // Earlier replies needn't wait for the disk.
+        connection.send(carry_out(order, vehicle, dispatcher, routes, vehicles))
       }
       :quit => return connection.send("OK 0\n")
     }
@@ -136,7 +162,11 @@ fn answer(query: Query, routes: Network, vehicles: Fleet) -> Text fails Refusal 
     :advice(name) => {
       route = find_route(routes, name)
       entries = board.entries(routes, saved, vehicles.ids(), route, now)
-      listings.advice(routes, route, advice.for_board(routes.routes[route], entries, now))
+      listings.advice(
+        routes,
+        route,
+        advice.for_board(routes.routes[route], entries, saved.holds, now),
+      )
     }
     :stops(name) => {
       found = waits.longest_first(routes, saved, route_filter(routes, name), now)
@@ -145,6 +175,46 @@ fn answer(query: Query, routes: Network, vehicles: Fleet) -> Text fails Refusal 
     :history(id) if vehicles.has(id) => listings.history(routes, saved, id, now)
     :history(_) => fail :unknown_vehicle
     :alerts(name) => listings.alerts(routes, saved, route_filter(routes, name), now)
+    :holds(name) => {
+      only = route_filter(routes, name)
+      var shown = saved.holds.given_since(now - window, now)
+      shown.retain(((each, _)) => only is none or only == each.from.route)
+      listings.holds(routes, shown, now)
+    }
+  }
+}
+
+// Returns the reply, once the change is on disk. An order is checked and made in one change, so
+// dispatchers who ask at once take turns.
+fn carry_out(order: Order, vehicle: Str, by: Str, routes: Network, vehicles: Fleet) -> Text {
+  if not vehicles.has(vehicle) { return "ERR unknown_vehicle\n" }
+  database.change(
+    rules.no_caller(),
+    (draft, tx) => apply(edit draft, order, vehicle, by, routes, tx.now.seconds()),
+  ) catch e {
+    Log.line("can't save a hold or a release: {e}")
+    "ERR try_later\n"
+  }
+}
+
+// A refusal doesn't fail the change, so a lapse that it came upon is saved all the same.
+fn apply(
+  edit draft: State,
+  order: Order,
+  vehicle: Str,
+  by: Str,
+  routes: Network,
+  now: Int,
+) -> Text {
+  match order {
+    :hold(minutes) => {
+      given = draft.give_hold(routes, vehicle, minutes, by, now) catch refusal {
+        return "ERR {refusal.name}\n"
+      }
+
+      listings.holds(routes, [(given, none)], now)
+    }
+    :release => if draft.release_hold(vehicle, now) { "OK 0\n" } else { "ERR not_held\n" }
   }
 }
 

@@ -1,0 +1,89 @@
+// The saved holds. A vehicle has room for one that's open, which is moved to another table as it
+// ends, and never comes back.
+import server/store
+import ./hold { Ending, Hold }
+
+data Ended { hold: Hold, ending: Ending }
+
+data EndedIndexes { vehicle: store.Index<(Text, Int)> }  // The vehicle, and when it was given.
+
+EndedIndexes is store.Indexes<(Int, Int), Ended> {
+  fn add_keys(edit self, _key: (Int, Int), row: Ended) {
+    @vehicle.add((row.hold.vehicle, row.hold.given))
+  }
+}
+
+// An open hold's key is its vehicle. An ended one's is when it was given, and its number.
+pub type HoldBook {
+  open: store.Table<Text, Hold> = store.Table(),
+  ended: store.Table<(Int, Int), Ended, store.InMemory, EndedIndexes> = store.Table(),
+  pub readonly next_number: Int = 0,
+}
+
+pub HoldBook is store.Tables
+
+pub fn HoldBook.new() -> HoldBook { HoldBook {} }
+
+pub fn HoldBook.is_held(self, vehicle: Str, now: Int) -> Bool {
+  @open.get(vehicle) is some(hold) and not hold.has_lapsed(now)
+}
+
+// Whether a vehicle was given any hold from a time on, whatever became of it.
+pub fn HoldBook.was_held_since(self, vehicle: Str, since: Int) -> Bool {
+  (@open.get(vehicle) is some(hold) and hold.given >= since)
+    or @ended.all_by(it => it.vehicle).under(vehicle).from((vehicle, since)).limit(1).count() > 0
+}
+
+// The holds that were given from a time on, the latest first. One with no ending is open.
+pub fn HoldBook.given_since(self, since: Int, now: Int) -> List<(Hold, Ending?)> {
+  var found = List<(Hold, Ending?)>()
+  for row in @ended.all().from(since).values() { found.push((row.hold, row.ending)) }
+  for hold in @open.all().values() {
+    if hold.given >= since {
+      found.push((hold, if hold.has_lapsed(now) { :lapsed } else { none }))
+    }
+  }
+
+  found.sort_by_int(((hold, _)) => -hold.number)
+  found
+}
+
+// Call `lapse` first, since a hold keeps its vehicle's room until its ending is saved.
+pub fn HoldBook.add(edit self, hold: Hold) {
+  require hold.number == @next_number
+
+  @open.insert(hold.vehicle, hold)
+  @next_number += 1
+}
+
+// Ends a vehicle's hold if it's too old.
+pub fn HoldBook.lapse(edit self, vehicle: Str, now: Int) {
+  if @open.get(vehicle) is some(hold) and hold.has_lapsed(now) { @end(vehicle, hold, :lapsed) }
+}
+
+// Returns false if the vehicle has no open hold.
+pub fn HoldBook.release(edit self, vehicle: Str, now: Int) -> Bool {
+  @lapse(vehicle, now)
+  hold = @open.get(vehicle) else return false
+  @end(vehicle, hold, :released(now))
+  true
+}
+
+fn HoldBook.end(edit self, vehicle: Str, hold: Hold, ending: Ending) {
+  @open.remove(vehicle)
+  @ended.insert((hold.given, hold.number), Ended { hold, ending })
+}
+
+// Removes the holds that were given before a time, but at most `limit` of those that have ended,
+// and returns whether that was all of them.
+pub fn HoldBook.forget_before(edit self, time: Int, limit: Int) -> Bool {
+  for (vehicle, hold) in @open.all().to_list() {
+    if hold.given < time { @open.remove(vehicle) }
+  }
+
+  keys = @ended.all().before(time).limit(limit).keys()
+  for key in keys { @ended.remove(key) }
+  keys.size < limit
+}
+
+pub fn HoldBook.is_empty(self) -> Bool { @open.size() == 0 and @ended.size() == 0 }
