@@ -1,5 +1,6 @@
 // A hold, which has a vehicle wait at a stop: where it can be, for how long, and how it ends.
 import ./route { Route }
+import ./sighting { Outcome, Sighting }
 import ./track { Place }
 
 // A driver needs this many seconds to take the call and pull in.
@@ -22,12 +23,52 @@ pub data Hold {
   since: Int,
 }
 
-pub type Ending = released(time: Int) | lapsed
+// A vehicle has moved on if a position, of that time, put it outside its hold's stretch.
+pub type Ending = released(time: Int) | lapsed | moved_on(time: Int)
 
 // Why a hold isn't given. The dispatcher is told the case's name.
 pub type Refusal = not_on_route | no_stop | already_held | bad_minutes
 
+// A hold with what its vehicle's history says of its span. It has no ending while it's open. None
+// of the rest is saved, so a delayed position corrects it.
+pub data Review { hold: Hold, ending: Ending?, outcome: Outcome?, stood_seconds: Int }
+
 pub fn Hold.has_lapsed(self, now: Int) -> Bool { now - @given > lifetime }
+
+// Whether a place is from where the vehicle was up to its stop. `line` is the hold's route.
+pub fn Hold.is_on_stretch(self, line: Route, place: Place) -> Bool {
+  place.route == @from.route
+    and line.ahead(@from.offset, place.offset) <= line.ahead(@from.offset, line.stops[@stop].offset)
+}
+
+// The last second of the hold's span, or the last that it can come to if it's open.
+pub fn Hold.until(self, ending: Ending?) -> Int {
+  match ending {
+    some(:released(time)) | some(:moved_on(time)) => time
+    some(:lapsed) | none => @given + lifetime
+  }
+}
+
+// `trail` has the vehicle's sightings that bear on the span, the oldest first.
+pub fn Hold.review(self, line: Route, ending: Ending?, trail: [Sighting]) -> Review {
+  until = @until(ending)
+  var outcome: Outcome? = none, arrived: Int? = none, stood_seconds = 0
+  for seen in trail {
+    for visit in seen.visits {
+      if visit.route == @from.route and visit.stop == @stop and @since <= visit.time <= until {
+        outcome = visit.outcome
+      }
+    }
+
+    time = seen.track.fix.time
+    :on_route(place) = seen.track.status else continue
+    if @since <= time <= until and place.route == @from.route and line.is_at(@stop, place.offset) {
+      if arrived is some(first) { stood_seconds = time - first } else { arrived = time }
+    }
+  }
+
+  Review { hold: self, ending, outcome, stood_seconds }
+}
 
 // The stop at which a vehicle would be held, given where its latest position put it and how many
 // seconds old that is. Returns none if the route has no stops.

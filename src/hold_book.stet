@@ -2,6 +2,8 @@
 // ends, and never comes back.
 import server/store
 import ./hold { Ending, Hold }
+import ./network { Network }
+import ./track { Track }
 
 data Ended { hold: Hold, ending: Ending }
 
@@ -67,6 +69,16 @@ pub fn HoldBook.release(edit self, vehicle: Str, now: Int) -> Bool {
   hold = @open.get(vehicle) else return false
   @end(vehicle, hold, :released(now))
   true
+}
+
+// Ends a vehicle's hold if its new location is on a route, and outside the hold's stretch.
+pub fn HoldBook.follow(edit self, all: Network, vehicle: Str, latest: Track, now: Int) {
+  @lapse(vehicle, now)
+  hold = @open.get(vehicle) else return
+  if latest.status is :on_route(place)
+      and not hold.is_on_stretch(all.routes[hold.from.route], place) {
+    @end(vehicle, hold, :moved_on(latest.fix.time))
+  }
 }
 
 fn HoldBook.end(edit self, vehicle: Str, hold: Hold, ending: Ending) {

@@ -2,7 +2,7 @@
 import unicode
 import ./advice { Advice }
 import ./board { Entry, Gap }
-import ./hold { Ending, Hold }
+import ./hold { Review }
 import ./network { Network }
 import ./sighting { Visit }
 import ./state { State, window }
@@ -100,21 +100,27 @@ pub fn advice(all: Network, route: Size, advised: [Advice]) -> Text {
   listing(["vehicle", "hold_min", "direction", "stop"], rows)
 }
 
-pub fn holds(all: Network, shown: [(Hold, Ending?)], now: Int) -> Text {
-  rows = shown.map(((each, ending)) => {
+pub fn holds(all: Network, reviews: [Review], now: Int) -> Text {
+  rows = reviews.map(review => {
+    each = review.hold
     var cells: List<Text> = [age(each.given, now), each.vehicle, each.by, "{each.minutes}"]
-    cells.push(hold_state(ending))
+    cells.push(minutes(review.stood_seconds))
+    cells.push(hold_state(review))
     cells + stop_cells(all, each.from.route, each.stop)
   })
 
-  listing(["age_min", "vehicle", "by", "hold_min", "state", "route", "direction", "stop"], rows)
+  listing(
+    ["age_min", "vehicle", "by", "hold_min", "stood_min", "state", "route", "direction", "stop"],
+    rows,
+  )
 }
 
-fn hold_state(ending: Ending?) -> Text {
-  match ending {
+fn hold_state(review: Review) -> Text {
+  match review.ending {
     none => "open"
     some(:released(_)) => "released"
     some(:lapsed) => "lapsed"
+    some(:moved_on(_)) => review.outcome?.name else "missed"
   }
 }
 

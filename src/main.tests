@@ -454,8 +454,8 @@ test "HOLD records a hold, which survives a power cut and changes nothing else" 
     held = ask("HOLD KBB 2")
     expect held == """
       OK 2
-      age_min  vehicle  by       hold_min  state  route  direction  stop
-      0.0      KBB      wanjiru  2         open   1      out        Km5
+      age_min  vehicle  by       hold_min  stood_min  state  route  direction  stop
+      0.0      KBB      wanjiru  2         0.0        open   1      out        Km5
       """
     expect rows_of("ADVICE 1", 0) == ["KCC 3 out Km3"]
 
@@ -508,7 +508,7 @@ test "any dispatcher can release a hold, and one that's left lapses after 30 min
     for (age, state) in [(1800, "open"), (1801, "lapsed")] {
       set_clock(time + age)
       expect rows_of("HOLDS", 1)
-        == ["KBB otieno 1 {state} 1 out Km5", "KBB wanjiru 2 released 1 out Km5"]
+        == ["KBB otieno 1 0.0 {state} 1 out Km5", "KBB wanjiru 2 0.0 released 1 out Km5"]
     }
 
     expect ask("RELEASE KBB") == "ERR not_held"
@@ -524,7 +524,7 @@ test "an order that can't be saved gets try_later, and isn't shown" {
     expect send("stuck", "HOLD KCC 1") == "ERR try_later"
     expect send("stuck", "RELEASE KBB") == "ERR try_later"
     expect send("stuck", "HOLD KCC 4") == "ERR bad_minutes"
-    expect rows_of("HOLDS", 1) == ["KBB wanjiru 2 open 1 out Km5"]
+    expect rows_of("HOLDS", 1) == ["KBB wanjiru 2 0.0 open 1 out Km5"]
     set_disk_fault(:ok)
     expect send("stuck", "RELEASE KBB") == "OK 0"
   })
@@ -540,7 +540,7 @@ test "HOLDS has the last three hours' holds, for one route or all, until the rou
       expect ask(order).starts_with("OK")
     }
 
-    expect rows_of("HOLDS 8", 1) == ["KEE wanjiru 1 released 8 out School"]
+    expect rows_of("HOLDS 8", 1) == ["KEE wanjiru 1 0.0 released 8 out School"]
     expect rows_of("HOLDS ring", 1) == []
     for (second, count) in [(1, 2), (2, 1), (3, 0), (1, 2)] {
       set_clock(time + 3 * 3600 + second)
@@ -551,5 +551,26 @@ test "HOLDS has the last three hours' holds, for one route or all, until the rou
     expect ask("HOLD KEE 1").starts_with("OK")
     start(arguments("without-46.json"))
     expect rows_of("HOLDS", 0) == [] and ask("RELEASE KEE") == "ERR not_held"
+  })
+}
+
+test "a position ends a hold, and a delayed one corrects it, across restarts" {
+  with_server(() => {
+    time = start_bunch()
+    expect ask("HOLD KBB 2").starts_with("OK 2\n")
+    set_clock(time + 290)
+    for (seconds, east, expected) in [
+      (110, 5000, "0.0 open"),
+      (230, 5000, "2.0 open"),
+      (290, 5300, "2.0 served"),
+      (260, 5000, "2.5 served"),
+    ] {
+      expect report("KBB", time + seconds, east).starts_with("OK")
+      power_loss()
+      start_straight()
+      expect rows_of("HOLDS", 4) == ["{expected} 1 out Km5"]
+    }
+
+    expect ask("RELEASE KBB") == "ERR not_held"
   })
 }

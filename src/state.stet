@@ -3,7 +3,7 @@
 // and which a correction never takes back. So the two may disagree for a while.
 import server/saved_state
 import server/store
-import ./hold { Hold, Refusal }
+import ./hold { Ending, Hold, Refusal, Review }
 import ./hold_book { HoldBook }
 import ./network { Network }
 import ./sighting { Sighting }
@@ -118,6 +118,26 @@ pub fn State.alerts(self, route: Size?, since: Int, limit: Size) -> List<(Text, 
   found
 }
 
+// The holds that dispatchers can see, on one route or on all of them, the latest given first.
+pub fn State.reviews(self, all: Network, route: Size?, now: Int) -> List<Review> {
+  var found = List<Review>()
+  for (each, ending) in @holds.given_since(now - window, now) {
+    if route is none or route == each.from.route { found.push(@review(all, each, ending)) }
+  }
+
+  found
+}
+
+pub fn State.review(self, all: Network, given: Hold, ending: Ending?) -> Review {
+  (vehicle, until) = (given.vehicle, given.until(ending))
+  var trail =
+    @sightings.all().under(vehicle).from((vehicle, given.since)).through((vehicle, until)).values()
+
+  // A visit is saved with the position after it, which may be beyond the span.
+  if @first_after(vehicle, until) is some(next) { trail.push(next) }
+  given.review(all.routes[given.from.route], ending, trail)
+}
+
 pub data Service { vehicle: Text, time: Int }
 
 // Whether one of that vehicle's saved sightings has this stop as served, at that time.
@@ -229,6 +249,7 @@ pub fn State.record(
     is_moving: shown.leg is some(leg) and leg.metres > 0,
   })
 
+  @holds.follow(all, vehicle, shown.track, now)
   :current
 }
 

@@ -9,7 +9,7 @@ import ./board
 import ./fleet { Fleet }
 import ./listings
 import ./network { Network }
-import ./state { database, State, window }
+import ./state { database, State }
 import ./waits
 
 const max_line_size = 512
@@ -176,10 +176,7 @@ fn answer(query: Query, routes: Network, vehicles: Fleet) -> Text fails Refusal 
     :history(_) => fail :unknown_vehicle
     :alerts(name) => listings.alerts(routes, saved, route_filter(routes, name), now)
     :holds(name) => {
-      only = route_filter(routes, name)
-      var shown = saved.holds.given_since(now - window, now)
-      shown.retain(((each, _)) => only is none or only == each.from.route)
-      listings.holds(routes, shown, now)
+      listings.holds(routes, saved.reviews(routes, route_filter(routes, name), now), now)
     }
   }
 }
@@ -212,7 +209,7 @@ fn apply(
         return "ERR {refusal.name}\n"
       }
 
-      listings.holds(routes, [(given, none)], now)
+      listings.holds(routes, [draft.review(routes, given, none)], now)
     }
     :release => if draft.release_hold(vehicle, now) { "OK 0\n" } else { "ERR not_held\n" }
   }
