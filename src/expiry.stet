@@ -1,4 +1,5 @@
-// Removes the sightings and holds that are too old, or whose routes have since changed.
+// Removes the sightings and holds that are too old, or whose routes have since changed, and
+// saves that holds have lapsed.
 import tasks
 import server/rules
 import ./state { database, retention }
@@ -9,9 +10,18 @@ const batch_size = 5000
 // Runs until it's canceled.
 pub fn expire_sightings() {
   while tasks.sleep(1m) is :woke {
+    save_lapses(Clock.now().seconds())
     forget_before(Clock.now().seconds() - retention) catch e {
       Log.line("can't remove old positions: {e}")
     }
+  }
+}
+
+// Until a lapse is saved, putting the clock back would reopen its hold.
+pub fn save_lapses(now: Int) {
+  if database.state().holds.overdue(now).is_empty() { return }
+  database.change(rules.no_caller(), (draft, _) => draft.lapse_holds(now)) catch e {
+    Log.line("can't save that holds have lapsed: {e}")
   }
 }
 

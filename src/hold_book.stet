@@ -63,6 +63,13 @@ pub fn HoldBook.lapse(edit self, vehicle: Str, now: Int) {
   if @open.get(vehicle) is some(hold) and hold.has_lapsed(now) { @end(vehicle, hold, :lapsed) }
 }
 
+// The vehicles whose holds have lapsed, but aren't yet saved as such.
+pub fn HoldBook.overdue(self, now: Int) -> List<Text> {
+  @open.all()
+    .to_list()
+    .filter_map(((vehicle, hold)) => if hold.has_lapsed(now) { vehicle } else { none })
+}
+
 // Returns false if the vehicle has no open hold.
 pub fn HoldBook.release(edit self, vehicle: Str, now: Int) -> Bool {
   @lapse(vehicle, now)

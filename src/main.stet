@@ -31,6 +31,7 @@ claim never uses saved_state.Database.change except [
   collector.save,
   talk.carry_out,
   expiry.forget_before,
+  expiry.save_lapses,
   expiry.use_routes,
 ]
 

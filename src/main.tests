@@ -436,9 +436,10 @@ fn start_bunch() -> Int {
   time
 }
 
-// Moves the clock to the very start of a second.
+// Moves the clock to the start of a second. It moves by whole milliseconds, and mustn't fall short.
 fn set_clock(time: Int) {
-  scenarios.move_clock(Moment.from_seconds(time) - Clock.now())
+  scenarios.move_clock(Moment.from_seconds(time) - Clock.now() + 1ms)
+  expect now() == time
 }
 
 test "HOLD records a hold, which survives a power cut and changes nothing else" {
@@ -572,5 +573,35 @@ test "a position ends a hold, and a delayed one corrects it, across restarts" {
     }
 
     expect ask("RELEASE KBB") == "ERR not_held"
+  })
+}
+
+test "a hold that has lapsed stays lapsed when the clock is put back" {
+  noticed_by = each("HOLDS", "RELEASE KBB", "HOLD KBB 1", "a position", "nobody")
+  with_server(() => {
+    time = start_bunch()
+    expect ask("HOLD KBB 2").starts_with("OK 2\n")
+    set_clock(time + 1801)
+    match noticed_by {
+      "a position" => expect report("KBB", time + 20, 4500) == "OK current"
+      "nobody" => scenarios.wait(61s)
+      else => _ = ask(noticed_by)
+    }
+
+    power_loss()
+    set_clock(time + 30)
+    start_straight()
+    expect rows_of("HOLDS", 5) == ["lapsed 1 out Km5"]
+    expect ask("RELEASE KBB") == "ERR not_held"
+  })
+}
+
+test "HOLDS still answers if a lapse can't be saved" {
+  with_server(() => {
+    time = start_bunch()
+    expect ask("HOLD KBB 2").starts_with("OK 2\n")
+    set_disk_fault(:full)
+    set_clock(time + 1801)
+    expect rows_of("HOLDS", 5) == ["lapsed 1 out Km5"]
   })
 }

@@ -298,6 +298,10 @@ pub fn State.release_hold(edit self, vehicle: Str, now: Int) -> Bool {
   @holds.release(vehicle, now)
 }
 
+pub fn State.lapse_holds(edit self, now: Int) {
+  for vehicle in @holds.overdue(now) { @holds.lapse(vehicle, now) }
+}
+
 // Removes a batch of the sightings and holds from before a time, and returns whether that was all
 // of them. Locations stay, so that a position is known to be delayed however old it is.
 pub fn State.forget_before(edit self, time: Int, limit: Int) -> Bool {

@@ -6,6 +6,7 @@ import server/listener
 import server/rules
 import ./advice
 import ./board
+import ./expiry
 import ./fleet { Fleet }
 import ./listings
 import ./network { Network }
@@ -150,8 +151,9 @@ fn answer(query: Query, routes: Network, vehicles: Fleet) -> Text fails Refusal 
     last waits.longest_first returned found and found == shown
   }
 
-  saved = database.state()
   now = Clock.now().seconds()
+  if query is :holds(_) { expiry.save_lapses(now) }
+  saved = database.state()
   match query {
     :routes => listings.routes(routes)
     :fleet => listings.fleet(routes, saved, vehicles.ids(), now)
