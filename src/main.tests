@@ -70,7 +70,11 @@ fn ask(command: Str, connection: Str = "desk", login: Str = token) -> Text {
 
 test "nothing is shown without a dispatcher's token" {
   with_server(() => {
-    refusals = [("ROUTES", "ERR login_first\n"), ("LOGIN guess", "ERR wrong_token\n")]
+    refusals = [
+      ("ROUTES", "ERR login_first\n"),
+      ("HOLD KAA 1", "ERR login_first\n"),
+      ("LOGIN guess", "ERR wrong_token\n"),
+    ]
     for (line, expected) in refusals {
       reply = write_bytes(line, "{line}\nROUTES\n", 1s)
       expect reply.bytes() == expected
@@ -603,5 +607,46 @@ test "HOLDS still answers if a lapse can't be saved" {
     set_disk_fault(:full)
     set_clock(time + 1801)
     expect rows_of("HOLDS", 5) == ["lapsed 1 out Km5"]
+  })
+}
+
+test "of dispatchers who hold or release a vehicle at once, just one is told OK" {
+  with_server(() => {
+    _ = start_bunch()
+    set_disk_fault(:slow(20ms))
+    logins = [token, other_token, token, other_token]
+    for (line, refusal) in [("HOLD KBB 2", "ERR already_held"), ("RELEASE KBB", "ERR not_held")] {
+      replies = tasks.map_index(4, at => ask(line, "desk {at}", logins[at]))
+      expect replies.count(reply => reply.starts_with("OK")) == 1
+      expect replies.count(reply => reply == refusal) == 3
+    }
+
+    expect rows_of("HOLDS", 5) == ["released 1 out Km5"]
+  })
+}
+
+test "whatever fails, an order that got OK is kept, and no vehicle has two open holds" {
+  with_server(() => {
+    time = now()
+    drive("KAA", time, [(1, 200, 0), (0, 600, 0)])
+    drive("KBB", time, [(1, 200, 0), (0, 600, 0)])
+    expect ask("HOLD KBB 1").starts_with("OK 2\n")
+    replies = simulate(
+      () => tasks.map(
+        [("a", "HOLD KAA 1", token), ("b", "HOLD KAA 2", other_token), ("c", "RELEASE KBB", token)],
+        ((connection, line, login)) => send(connection, "LOGIN {login}\n{line}"),
+      )
+    )
+    power_loss()
+    start([])
+
+    rows = rows_of("HOLDS", 1)
+    expect rows.count(row => row.starts_with("KAA")) <= 1
+    for at, row in ["KAA wanjiru 1 0.0 open", "KAA otieno 2 0.0 open"] {
+      if replies[at].contains("OK 2") { expect rows[0].starts_with(row) }
+    }
+
+    expect rows.count(row => row.starts_with("KBB")) == 1
+    if replies[2] == "OK 0\nOK 0" { expect rows[rows.size - 1].contains("released") }
   })
 }

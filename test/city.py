@@ -9,6 +9,7 @@ import os
 import socket
 import subprocess
 import time
+from concurrent.futures import ThreadPoolExecutor
 
 PORT = int(os.environ["PORT"])
 ROUNDS = int(os.environ.get("ROUNDS", 20))
@@ -104,6 +105,23 @@ def check_boards():
         assert all(row[5:7] == ["3.0", "even"] for row in rows), rows
 
 
+def check_holds(rounds):
+    """Holds and releases every vehicle so many times, from several desks at once, and holds it again."""
+
+    def give_orders(route):
+        ids = [f"K{route}-{number}" for number in range(PER_ROUTE)]
+        orders = "".join(f"HOLD {id} 1\nRELEASE {id}\n" * rounds + f"HOLD {id} 2\n" for id in ids)
+        with socket.create_connection(("127.0.0.1", PORT), timeout=60) as desk:
+            desk.sendall(f"LOGIN {TOKEN}\n{orders}QUIT\n".encode())
+            replies = desk.makefile().read()
+        assert replies.count("OK 2\n") == PER_ROUTE * (rounds + 1) and "ERR" not in replies
+
+    with ThreadPoolExecutor(10) as desks:
+        list(desks.map(give_orders, range(ROUTES)))
+    states = [row[5] for row in timed("HOLDS", lambda: ask("HOLDS"))]
+    assert (states.count("open"), len(states)) == (len(VEHICLES), len(VEHICLES) * (rounds + 1))
+
+
 def time_late_positions(vehicle, began, where):
     """Returns the seconds that 100 delayed positions take, each in front of 500 others."""
     send_all([signed(vehicle, began + second, where(second)) for second in range(100, 600)])
@@ -144,6 +162,9 @@ try:
     assert len(timed("FLEET", lambda: ask("FLEET"))) == len(VEHICLES) + 3
     assert timed("ALERTS", lambda: ask("ALERTS")) == []
     last_visit = timed("HISTORY", lambda: ask("HISTORY K0-5"))[-1]
+    assert timed("all advice", lambda: [ask(f"ADVICE {route}") for route in range(ROUTES)]) == [[]] * ROUTES
+    timed("holds", lambda: check_holds(ROUNDS // 10))
+    holds = [row[1:] for row in ask("HOLDS")]
     check_stray_backlog(now - 3600)
 
     server.kill()
@@ -151,6 +172,7 @@ try:
     server = timed("restart", start)
     check_boards()
     assert ask("HISTORY K0-5")[-1] == last_visit
+    assert [row[1:] for row in ask("HOLDS")] == holds
     server.terminate()
     assert server.wait(30) == 0
 finally:
