@@ -12,8 +12,30 @@ const rest = 10 * 60
 
 pub data Advice { vehicle: Text, minutes: Int, stop: Size }
 
+// Whether a vehicle's gap plus its hold is at most the gap behind it less that hold.
+spec fn leaves_room(entries: [Entry], vehicle: Str, minutes: Int) -> Bool {
+  any own in entries {
+    any behind in entries {
+      own.runner.id == vehicle
+        and own.gap?.seconds is some(own_gap)
+        and behind.gap is some(gap)
+        and gap.ahead == vehicle
+        and gap.seconds is some(gap_behind)
+        and own_gap + 60 * minutes <= gap_behind - 60 * minutes
+    }
+  }
+}
+
 // `entries` is the route's board, whose order the advice keeps.
 pub fn for_board(line: Route, entries: [Entry], holds: HoldBook, now: Int) -> List<Advice> {
+  // Advice never overshoots.
+  claim every each in result { leaves_room(entries, each.vehicle, each.minutes) }
+
+  // Nor is it for more minutes than HOLD would take at that stop, or for a vehicle that's held.
+  claim every each in result {
+    hold.is_allowed(line, each.stop, each.minutes) and not holds.is_held(each.vehicle, now)
+  }
+
   entries.filter_map(entry => for_vehicle(line, entries, entry, holds, now))
 }
 

@@ -89,6 +89,11 @@ fn first_stop_from(line: Route, offset: Int) -> Size? {
   })
 }
 
+pub spec fn is_allowed(line: Route, stop: Size, minutes: Int) -> Bool {
+  line.stops.get(stop) is some(found)
+    and 1 <= minutes <= if line.is_terminus(found.offset) { 10 } else { 3 }
+}
+
 // The most minutes for which a vehicle may be held at a stop.
 pub fn limit(line: Route, stop: Size) -> Int {
   if line.is_terminus(line.stops[stop].offset) { 10 } else { 3 }

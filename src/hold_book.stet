@@ -26,7 +26,28 @@ pub HoldBook is store.Tables
 
 pub fn HoldBook.new() -> HoldBook { HoldBook {} }
 
+// Whether a change opened only holds that had never been given, each in its own vehicle's room, and
+// in place of none that hasn't ended.
+pub fn HoldBook.opens_only_new_holds(self, before: HoldBook) -> Bool {
+  @next_number >= before.next_number and @open.all_changes(before.open, (vehicle, was, now) => {
+    now is not some(hold)
+      or (hold.vehicle == vehicle
+        and before.next_number <= hold.number < @next_number
+        and (was is not some(earlier) or @ended.has((earlier.given, earlier.number))))
+  })
+}
+
+// Whether a change left each hold that had ended as it was, unless it removed it.
+pub fn HoldBook.keeps_endings(self, before: HoldBook) -> Bool {
+  @ended.all_changes(before.ended, (_, was, now) => was is none or now is none)
+}
+
+// The vehicle's hold that has no saved ending, though it may have lapsed.
+pub spec fn HoldBook.unended(self, vehicle: Str) -> Hold? { @open.row(vehicle) }
+
 pub fn HoldBook.is_held(self, vehicle: Str, now: Int) -> Bool {
+  claim result == (@unended(vehicle) is some(hold) and now - hold.given <= 30 * 60)
+
   @open.get(vehicle) is some(hold) and not hold.has_lapsed(now)
 }
 
@@ -68,6 +89,16 @@ pub fn HoldBook.overdue(self, now: Int) -> List<Text> {
   @open.all()
     .to_list()
     .filter_map(((vehicle, hold)) => if hold.has_lapsed(now) { vehicle } else { none })
+}
+
+pub fn HoldBook.lapse_all(edit self, now: Int) {
+  for vehicle in @overdue(now) {
+    invariant every key: (Int, Int) {
+      if (old @ended).row(key) is some(was) { @ended.row(key) == was }
+    }
+
+    @lapse(vehicle, now)
+  }
 }
 
 // Returns false if the vehicle has no open hold.

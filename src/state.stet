@@ -70,6 +70,14 @@ pub State is saved_state.Stored {
     })
 
     tx.guard_rule("stops are counted only between consecutive positions", legs_are_unbroken)
+
+    opens_only_new = after.holds.opens_only_new_holds(before.holds)
+    kept_opens_only_new =
+      tx.keeps_rule("a hold opens once, and never beside another", opens_only_new)
+    proved require kept_opens_only_new
+
+    kept_endings = tx.keeps_rule("a hold ends once", after.holds.keeps_endings(before.holds))
+    proved require kept_endings
   }
 }
 
@@ -266,6 +274,11 @@ fn State.correct_after(edit self, all: Network, vehicle: Str, allowed: [Size], d
   }
 }
 
+// Whether every location and sighting is as it was. Places, gaps and waits come from those.
+pub spec fn State.has_positions_of(self, was: State) -> Bool {
+  identical(@locations, was.locations) and identical(@sightings, was.sightings)
+}
+
 // Holds a vehicle at its holding stop. `minutes` is none if they weren't a whole number.
 pub fn State.give_hold(
   edit self,
@@ -275,6 +288,17 @@ pub fn State.give_hold(
   by: Str,
   now: Int,
 ) -> Hold fails Refusal {
+  // The hold is saved as it was asked for, within its stop's limit, and only if none was open.
+  claim if succeeds {
+    @holds.unended(vehicle) == result
+      and result.vehicle == vehicle
+      and result.by == by
+      and result.given == now
+      and result.minutes == minutes
+      and hold.is_allowed(all.routes[result.from.route], result.stop, result.minutes)
+      and not (old @holds).is_held(vehicle, now)
+  }
+
   @holds.lapse(vehicle, now)
   known = @location(vehicle) else fail :not_on_route
   :on_route(from) = known.track.status else fail :not_on_route
@@ -295,12 +319,13 @@ pub fn State.give_hold(
 
 // Returns false if the vehicle has no open hold.
 pub fn State.release_hold(edit self, vehicle: Str, now: Int) -> Bool {
+  claim result == (old @holds).is_held(vehicle, now)
+  claim @holds.unended(vehicle) is none
+
   @holds.release(vehicle, now)
 }
 
-pub fn State.lapse_holds(edit self, now: Int) {
-  for vehicle in @holds.overdue(now) { @holds.lapse(vehicle, now) }
-}
+pub fn State.lapse_holds(edit self, now: Int) { @holds.lapse_all(now) }
 
 // Removes a batch of the sightings and holds from before a time, and returns whether that was all
 // of them. Locations stay, so that a position is known to be delayed however old it is.

@@ -142,9 +142,17 @@ fn answer(query: Query, routes: Network, vehicles: Fleet) -> Text fails Refusal 
     }
   }
 
-  // What's printed is the board or the waits just as they were worked out.
+  // What's printed is the board, its advice or the waits just as they were worked out.
   claim before listings.spacing(_, shown, _) {
     last board.entries returned found and found == shown
+  }
+
+  claim before advice.for_board(_, shown, _, _) {
+    last board.entries returned found and found == shown
+  }
+
+  claim before listings.advice(_, _, shown) {
+    last advice.for_board returned found and found == shown
   }
 
   claim before listings.stops(_, shown, _) {
@@ -205,6 +213,8 @@ fn apply(
   routes: Network,
   now: Int,
 ) -> Text {
+  claim draft.has_positions_of(old draft)
+
   match order {
     :hold(minutes) => {
       given = draft.give_hold(routes, vehicle, minutes, by, now) catch refusal {
