@@ -14,7 +14,7 @@
 7. A timed gap that's within its limit is shown exactly as it was timed, unless it's `unknown`.
 8. A gap is `unknown` just when the vehicle was moving at its latest position and wasn't at a terminus, and the one that it follows was seen to pass its place more than 60 seconds after that position.
 9. A vehicle never has two open holds, even if dispatchers ask at once.
-10. A hold that has ended never reopens, even if the server's clock is put back.
+10. A hold that has ended never reopens, even if the server's clock is put back once that's saved.
 11. Advice never overshoots: a vehicle's gap plus its hold is at most the gap behind it less that hold.
 12. A hold or release that got `OK` survives a crash, and changes no vehicle's place or gap, and no stop's wait.
 
@@ -45,7 +45,7 @@
 - A position counts towards `stood_min` if the vehicle's history has it on its route at that stop, in that direction.
 - A stop's outcome is in a hold's span if the time that `HISTORY` gives it is, counting both ends. A lapsed hold's span ends 30 minutes after it was given.
 - A hold ends by what the server learns first. A position that arrives after it was released or lapsed can correct `stood_min`, but not the state.
-- A lapse is saved before `HOLDS` shows it. If the disk refuses that, `HOLDS` still shows it, and it's saved later.
+- A lapse is saved before `HOLDS` shows it. If the disk refuses that, `HOLDS` still shows it, and it's saved later. Only if the clock is put back before then can that hold be seen open again.
 - Positions and holds are removed after four hours, but each vehicle's last location is kept. The data folder's files may hold a removed one for another day.
 - A tracker's pace isn't limited, apart from one position for each second, since a real backlog has to get through.
 - A vehicle whose `routes` is an empty list may work any route.
