@@ -1,13 +1,13 @@
 # Notes
 
 ## Open questions
-- Should a position that's `unplaced` count towards `stood_min`? It has no direction, so today it doesn't. A driver who waits at the stop with a tracker that's silent for over ten minutes therefore shows 0.0.
-- Do two directions "meet at a stop" if the routes file draws their stops a few metres apart? Today they do only at the very same point. Otherwise they're two stops, and a vehicle can be held at the one where it sets down.
+- Should a dispatcher be able to confirm a stop that was bypassed on a detour? The ticket has `CONFIRM` make any last row `served`, but rule 3 forbids that, so today it gives `no_call`. A `shortcut` counts as a detour.
+- Should a stop that an early turnaround bypassed be refused too? Rule 3 names only detours, so today it can be confirmed, unless the vehicle turned on a detour. The alert still counts it as bypassed.
 
 ## Rules that must always hold
 1. A vehicle appears on only one route and direction at a time.
 2. A delayed position never moves a vehicle's location backward, at once or at any later position, even across a restart.
-3. A stop bypassed on a detour is never counted as served, even if the position that shows the detour arrives late. A detour counts only where a position shows it.
+3. A stop bypassed on a detour is never counted as served, even if the position that shows the detour arrives late, or a dispatcher confirms the call. A detour counts only where a position shows it.
 4. Only a vehicle's own tracker can move it, and only a dispatcher can ask where it is.
 5. A position that was acknowledged isn't lost in a crash.
 6. No gap on a board is over its limit, which README.md gives, however long either vehicle has stood.
@@ -17,6 +17,8 @@
 10. A hold that has ended never reopens, even if the server's clock is put back once that's saved.
 11. Advice never overshoots: a vehicle's gap plus its hold is at most the gap behind it less that hold.
 12. A hold or release that got `OK` survives a crash, and changes no vehicle's place or gap, and no stop's wait.
+13. A confirmation that got `OK` survives a crash.
+14. A confirmation changes no vehicle's place or gap, no alert, and no other call.
 
 ## Other rules
 - A position within 50 m of a route's line is on it, and one within 30 m of a stop, along the line, is at that stop.
@@ -27,7 +29,7 @@
 - A detour bypasses every stop between the last position on the route and the first one back on it. An early turnaround bypasses the far end, both ways.
 - One position ends a detour if it's further on in the same direction, and otherwise the vehicle has to move 80 m along the line. If the line passes there more than once, as on a two-way road, it keeps that place and serves no stop until it has moved 80 m. A stop where it stood is then counted, on the side that it drives.
 - A position on the line over 500 m behind where the vehicle left it is still part of the detour, if the next one is beyond where it left.
-- A stop that the vehicle could have cut off unseen, such as a terminus or one up a spur, is `unconfirmed`, and goes on waiting.
+- A stop that the vehicle could have cut off unseen, such as a terminus or one up a spur, is `unconfirmed`, and goes on waiting unless a dispatcher confirms the call.
 - Each route and direction has its own wait at a shared stop.
 - On a road that its routes share, a vehicle keeps its route, or else takes its preferred one.
 - A vehicle changes route when two positions in a row fit only another route that it may work. Both are off its own line, or else they go along it the wrong way.
@@ -46,8 +48,14 @@
 - A stop's outcome is in a hold's span if the time that `HISTORY` gives it is, counting both ends. A lapsed hold's span ends 30 minutes after it was given.
 - A hold ends by what the server learns first. A position that arrives after it was released or lapsed can correct `stood_min`, but not the state.
 - A lapse is saved before `HOLDS` shows it. If the disk refuses that, `HOLDS` still shows it, and it's saved later. Only if the clock is put back before then can that hold be seen open again.
-- Positions and holds are removed after four hours, but each vehicle's last location is kept. The data folder's files may hold a removed one for another day.
+- `CONFIRM` looks only at the last row with that direction and stop, on any route. If that was bypassed on a detour, it gives `no_call`, and doesn't go back to an earlier lap.
+- A confirmation stays with its call, on its route, between the two positions that showed it. If delayed positions show several calls there, it's for the nearest in time, and the later of two that are as near.
+- If they show that the vehicle had already passed the stop, by up to half a lap, it's for that pass. It's never for a call after the two positions.
+- A confirmation counts for nothing while the history has no such call, or has it as bypassed on a detour. It counts again if more positions bring the call back.
+- Confirming a row that's `served` is saved too, so it stands if a delayed position puts that call in doubt.
+- `CONFIRM` with no stop is an unknown command.
+- Positions, holds and confirmations are removed after four hours, but each vehicle's last location is kept. The data folder's files may hold a removed one for another day.
 - A tracker's pace isn't limited, apart from one position for each second, since a real backlog has to get through.
 - A vehicle whose `routes` is an empty list may work any route.
 - A fleet is refused if any key has a NUL, or if two keys sign alike, as one of over 64 bytes and its hash do. The error names the vehicle, and not its key.
-- Starting with changed routes removes all history and all holds, and each vehicle is `unplaced` until it's seen to move again.
+- Starting with changed routes removes all history, holds and confirmations, and each vehicle is `unplaced` until it's seen to move again.
