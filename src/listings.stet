@@ -138,24 +138,17 @@ pub fn stops(all: Network, longest_first: [Wait], now: Int) -> Text {
 }
 
 pub fn history(all: Network, saved: State, id: Str, now: Int) -> Text {
-  trail = saved.trail(id, now - window)
-  var rows = List<List<Text>>()
-  for at, each in trail {
-    for visit in each.visits {
-      // A vehicle at a stop has a visit on each side of that position. Show only when it left.
-      is_continued = visit.time == each.track.fix.time
-        and trail.get(at + 1) is some(next)
-        and next.visits.any(later => is_same_call(visit, later))
-      if is_continued or visit.time < now - window { continue }
-      cells: List<Text> = [timestamp(visit.time), visit.outcome.name]
-      rows.push(cells + stop_cells(all, visit.route, visit.stop))
-    }
-  }
+  visits(all, saved.calls(id, now - window).map(call => call.visit))
+}
+
+pub fn visits(all: Network, shown: [Visit]) -> Text {
+  rows = shown.map(visit => {
+    cells: List<Text> = [timestamp(visit.time), visit.outcome.name]
+    cells + stop_cells(all, visit.route, visit.stop)
+  })
 
   listing(["time", "outcome", "route", "direction", "stop"], rows)
 }
-
-fn is_same_call(a: Visit, b: Visit) -> Bool { a == Visit { ..b, time: a.time } }
 
 pub fn alerts(all: Network, saved: State, route: Size?, now: Int) -> Text {
   rows = saved.alerts(route, now - window, max_alerts).map(((id, each)) => {

@@ -19,6 +19,9 @@ pub type Outcome = served | unconfirmed | bypassed
 // The time is an estimate.
 pub data Visit { route: Size, stop: Size, outcome: Outcome, time: Int }
 
+// A visit, with the time of the sighting that has it. No sighting has two visits to one stop.
+pub data Call { visit: Visit, seen_at: Int }
+
 pub data Sighting { track: Track, leg: Leg? = none, visits: List<Visit> = [], alert: Alert? = none }
 
 // A vehicle that has slipped back by up to 120 m is standing, and hasn't driven a lap.

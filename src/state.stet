@@ -6,7 +6,7 @@ import server/store
 import ./hold { Ending, Hold, Refusal, Review }
 import ./hold_book { HoldBook }
 import ./network { Network }
-import ./sighting { Sighting }
+import ./sighting { Call, Sighting, Visit }
 import ./track { Fix, Track }
 
 // How far ahead of the server's a tracker's clock may be, in seconds.
@@ -105,6 +105,26 @@ pub fn State.location(self, vehicle: Str) -> Location? { @locations.get(vehicle)
 pub fn State.trail(self, vehicle: Str, since: Int) -> List<Sighting> {
   @sightings.all().under(vehicle).from((vehicle, since)).values()
 }
+
+// A vehicle's calls from a time on, the oldest first. Each is a row of its HISTORY.
+pub fn State.calls(self, vehicle: Str, since: Int) -> List<Call> {
+  trail = @trail(vehicle, since)
+  var found = List<Call>()
+  for at, each in trail {
+    for visit in each.visits {
+      // A vehicle at a stop has a visit on each side of that position. Keep only when it left.
+      is_continued = visit.time == each.track.fix.time
+        and trail.get(at + 1) is some(next)
+        and next.visits.any(later => is_same_call(visit, later))
+      if is_continued or visit.time < since { continue }
+      found.push(Call { visit, seen_at: each.track.fix.time })
+    }
+  }
+
+  found
+}
+
+fn is_same_call(a: Visit, b: Visit) -> Bool { a == Visit { ..b, time: a.time } }
 
 // Visits a vehicle's sightings, the newest first, for as long as `visit` returns true.
 pub fn State.walk_back(self, vehicle: Str, visit: fn(Sighting) -> Bool) {
