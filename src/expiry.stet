@@ -1,5 +1,5 @@
-// Removes the sightings and holds that are too old, or whose routes have since changed, and
-// saves that holds have lapsed.
+// Removes the sightings, holds and confirmations that are too old, or whose routes have since
+// changed, and saves that holds have lapsed.
 import tasks
 import server/rules
 import ./state { database, retention }

@@ -28,6 +28,7 @@ fn with_server(scenario: fn()) {
       ("routes.json", json.encode(town.routes_file())),
       ("without-46.json", json.encode(without_46)),
       ("straight.json", json.encode(town.straight_road_file())),
+      ("far-end.json", json.encode(town.far_end_file())),
       ("one-vehicle.json", json.encode(FleetFile { vehicles: town.fleet_file().vehicles[..1] })),
       ("four-vehicles.json", json.encode(FleetFile { vehicles: town.fleet_file().vehicles[..4] })),
       ("nul-key.json", json.encode(with_nul)),
@@ -73,6 +74,7 @@ test "nothing is shown without a dispatcher's token" {
     refusals = [
       ("ROUTES", "ERR login_first\n"),
       ("HOLD KAA 1", "ERR login_first\n"),
+      ("CONFIRM KAA out Market", "ERR login_first\n"),
       ("LOGIN guess", "ERR wrong_token\n"),
     ]
     for (line, expected) in refusals {
@@ -648,5 +650,90 @@ test "whatever fails, an order that got OK is kept, and no vehicle has two open 
 
     expect rows.count(row => row.starts_with("KBB")) == 1
     if replies[2] == "OK 0\nOK 0" { expect rows[rows.size - 1].contains("released") }
+  })
+}
+
+// ## Confirmations
+
+fn start_far_end() { start(arguments("far-end.json", "four-vehicles.json")) }
+
+// Starts on route R, where KAA has turned at Far End between two positions. Returns the time of its
+// latest, which is 09:01.
+fn start_turn() -> Int {
+  time = now() + 60
+  start_far_end()
+  set_clock(time)
+  drive("KAA", time, [(6, 4600, 0), (3, 5600, 0), (0, 5400, 0)])
+  time
+}
+
+// The replies to these commands, each given at the same time.
+fn ask_at(time: Int, commands: [Str]) -> List<Text> {
+  commands.map(command => {
+    set_clock(time)
+    ask(command)
+  })
+}
+
+test "CONFIRM serves one call, gives the same reply again, and survives a power cut" {
+  with_server(() => {
+    time = start_turn()
+    others = ["BOARD R", "FLEET", "ALERTS"]
+    unconfirmed = ask_at(time, others)
+    for (line, login) in [
+      ("CONFIRM KAA back Far End", token),
+      ("CONFIRM KAA back Far End", other_token),
+      ("CONFIRM KAA back Far  End", other_token),
+    ] {
+      expect ask(line, login: login) == """
+        OK 2
+        time                  outcome  route  direction  stop
+        2027-03-01T08:59:12Z  served   R      back       Far End
+        """
+    }
+
+    for _ in 0..2 {
+      expect ask("HISTORY KAA") == """
+        OK 4
+        time                  outcome      route  direction  stop
+        2027-03-01T08:56:12Z  served       R      out        S5000
+        2027-03-01T08:59:12Z  unconfirmed  R      out        Far End
+        2027-03-01T08:59:12Z  served       R      back       Far End
+        """
+      expect ask_at(time, others) == unconfirmed
+      power_loss()
+      start_far_end()
+    }
+  })
+}
+
+test "a refused CONFIRM leaves the connection open, and neither it nor a served row changes a listing" {
+  with_server(() => {
+    time = start_turn()
+    before = ask_at(time, ["HISTORY KAA", "STOPS"])
+    expect send("open", "LOGIN {token}") == "OK 0"
+    expect send("open", "CONFIRM KZZ back Far End") == "ERR unknown_vehicle"
+    for call in [
+      "KAA back S5000", "KAA back Far", "KAA back far end", "KAA up Far End", "KBB back Far End",
+    ] {
+      expect send("open", "CONFIRM {call}") == "ERR no_call"
+    }
+
+    expect send("open", "CONFIRM KAA out S5000")
+      .ends_with("\n2027-03-01T08:56:12Z  served   R      out        S5000")
+    expect ask_at(time, ["HISTORY KAA", "STOPS"]) == before
+    expect send("open", "CONFIRM KAA back") == "ERR unknown_command"
+  })
+}
+
+test "starting with changed routes removes a confirmation, even if its positions are sent again" {
+  with_server(() => {
+    time = start_turn()
+    expect ask("CONFIRM KAA back Far End").starts_with("OK 2\n")
+    start_straight()
+    expect ask("CONFIRM KAA back Km6") == "ERR no_call"
+    for minutes in [6, 3, 0] { scenarios.close("KAA {time - 60 * minutes}") }
+    drive("KAA", time, [(6, 4600, 0), (3, 5600, 0), (0, 5400, 0)])
+    expect rows_of("HISTORY KAA", 1)[2] == "unconfirmed 1 back Km6"
   })
 }

@@ -157,6 +157,12 @@ pub fn Route.is_at(self, stop: Size, offset: Int) -> Bool {
   @ahead(offset, @stops[stop].offset) == 0
 }
 
+// Whether a stop has this direction and name. The name is compared word by word.
+pub fn Route.is_named(self, stop: Size, direction: Str, name: Str) -> Bool {
+  @directions[@stops[stop].direction].name == direction
+    and @stops[stop].name.words().list() == name.words().list()
+}
+
 // The stop that a vehicle is at, or else comes to next. Returns none if the route has no stops.
 pub fn Route.next_stop(self, offset: Int) -> Stop? {
   @stops.min_by(stop => @ahead(offset, stop.offset))

@@ -3,16 +3,17 @@
 // and which a correction never takes back. So the two may disagree for a while.
 import server/saved_state
 import server/store
+import ./confirmation { Confirmation, ConfirmationBook }
 import ./hold { Ending, Hold, Refusal, Review }
 import ./hold_book { HoldBook }
 import ./network { Network }
-import ./sighting { Call, Sighting, Visit }
+import ./sighting { Call, Outcome, Sighting, Visit }
 import ./track { Fix, Track }
 
 // How far ahead of the server's a tracker's clock may be, in seconds.
 const max_clock_lead = 30
 
-// How long a sighting or a hold is kept, in seconds.
+// How long a sighting, a hold or a confirmation is kept, in seconds.
 pub const retention = 4 * 3600
 
 // How far back dispatchers can see. It's less than `retention` by more than any leg lasts, so a
@@ -45,6 +46,7 @@ pub type State {
   locations: store.Table<Text, Location> = store.Table(),
   sightings: store.Table<(Text, Int), Sighting, store.InMemory, SightingIndexes> = store.Table(),
   pub readonly holds: HoldBook = HoldBook(),
+  confirmations: ConfirmationBook = ConfirmationBook(),
 
   // Stands for the routes whose numbers and offsets the rows hold.
   pub readonly routes_hash: Text = "",
@@ -117,7 +119,9 @@ pub fn State.calls(self, vehicle: Str, since: Int) -> List<Call> {
         and trail.get(at + 1) is some(next)
         and next.visits.any(later => is_same_call(visit, later))
       if is_continued or visit.time < since { continue }
-      found.push(Call { visit, seen_at: each.track.fix.time })
+      seen_at = each.track.fix.time
+      outcome = @outcome(vehicle, Call { visit, seen_at })
+      found.push(Call { visit: Visit { ..visit, outcome }, seen_at })
     }
   }
 
@@ -125,6 +129,31 @@ pub fn State.calls(self, vehicle: Str, since: Int) -> List<Call> {
 }
 
 fn is_same_call(a: Visit, b: Visit) -> Bool { a == Visit { ..b, time: a.time } }
+
+// The outcome that dispatchers are shown for a call in a vehicle's trail.
+fn State.outcome(self, vehicle: Str, call: Call) -> Outcome {
+  if call.visit.outcome is :served or @is_confirmed(vehicle, call) {
+    :served
+  } else {
+    call.visit.outcome
+  }
+}
+
+fn State.is_confirmed(self, vehicle: Str, call: Call) -> Bool {
+  @confirmations.near(vehicle, call).any(given => given.until == call.seen_at)
+    and @may_confirm(vehicle, call)
+}
+
+// Nobody's word serves a stop that was bypassed on a detour. Only a turn on the route isn't one.
+fn State.may_confirm(self, vehicle: Str, call: Call) -> Bool {
+  if call.visit.outcome is not :bypassed { return true }
+
+  // While a vehicle's place is a guess, it hasn't yet shown how its detour ended.
+  before = @last_before(vehicle, call.seen_at)?.track else return false
+  before.status is :on_route(_)
+    and not before.is_guess
+    and @sightings.get((vehicle, call.seen_at))?.alert?.kind == :turnaround
+}
 
 // Visits a vehicle's sightings, the newest first, for as long as `visit` returns true.
 pub fn State.walk_back(self, vehicle: Str, visit: fn(Sighting) -> Bool) {
@@ -347,8 +376,32 @@ pub fn State.release_hold(edit self, vehicle: Str, now: Int) -> Bool {
 
 pub fn State.lapse_holds(edit self, now: Int) { @holds.lapse_all(now) }
 
-// Removes a batch of the sightings and holds from before a time, and returns whether that was all
-// of them. Locations stay, so that a position is known to be delayed however old it is.
+// Makes the last row of a vehicle's HISTORY that has this direction and stop served, and returns
+// it. Returns none if there's no such row, or if it can't be confirmed.
+pub fn State.confirm(
+  edit self,
+  all: Network,
+  vehicle: Str,
+  direction: Str,
+  stop: Str,
+  now: Int,
+) -> Visit? {
+  call = try @calls(vehicle, now - window)
+    .last_where(each => all.routes[each.visit.route].is_named(each.visit.stop, direction, stop))
+  if not @may_confirm(vehicle, call) { return none }
+
+  // One that the positions show as served is saved too, since a delayed one may put it in doubt.
+  if not @is_confirmed(vehicle, call) {
+    since = @last_before(vehicle, call.seen_at)?.track.fix.time else call.visit.time
+    @confirmations.add(Confirmation(vehicle, call, since))
+  }
+
+  Visit { ..call.visit, outcome: :served }
+}
+
+// Removes a batch of the sightings, holds and confirmations from before a time, and returns whether
+// that was all of them. Locations stay, so that a position is known to be delayed however old it
+// is.
 pub fn State.forget_before(edit self, time: Int, limit: Int) -> Bool {
   claim identical(@locations, old @locations)
 
@@ -362,12 +415,13 @@ pub fn State.forget_before(edit self, time: Int, limit: Int) -> Bool {
     if room == 0 { return false }
   }
 
-  @holds.forget_before(time, room)
+  room -= @confirmations.forget_before(time, room)
+  room > 0 and @holds.forget_before(time, room)
 }
 
 // Places on the earlier routes mean nothing on these.
 pub fn State.adopt_routes(edit self, hash: Str) {
-  require @sightings.size() == 0, @holds.is_empty()
+  require @sightings.size() == 0, @holds.is_empty(), @confirmations.is_empty()
 
   // Each vehicle keeps the position that its tracker last sent.
   claim every vehicle: Text {

@@ -31,12 +31,13 @@ type Query =
   | holds(route: Text?)
 
 // The minutes are none if they aren't a whole number.
-type Order = hold(minutes: Int?) | release
+type Order = hold(minutes: Int?) | release | confirm(direction: Text, stop: Text)
 
 type Refusal = unknown_route | unknown_vehicle
 
 fn parse_command(line: [u8]) -> Command? {
-  match (try line.utf8()).words().list() {
+  words = (try line.utf8()).words().list()
+  match words {
     ["ROUTES"] => :ask(:routes)
     ["FLEET"] => :ask(:fleet)
     ["BOARD", route] => :ask(:board(route))
@@ -50,6 +51,8 @@ fn parse_command(line: [u8]) -> Command? {
     ["HOLDS", route] => :ask(:holds(route))
     ["HOLD", vehicle, minutes] => :order(vehicle, :hold(minutes.parse_digits(10)))
     ["RELEASE", vehicle] => :order(vehicle, :release)
+    ["CONFIRM", vehicle, direction, _, ..] =>
+      :order(vehicle, :confirm(direction, words[3..].join(" ")))
     ["QUIT"] => :quit
     else => none
   }
@@ -199,7 +202,7 @@ fn carry_out(order: Order, vehicle: Str, by: Str, routes: Network, vehicles: Fle
     rules.no_caller(),
     (draft, tx) => apply(edit draft, order, vehicle, by, routes, tx.now.seconds()),
   ) catch e {
-    Log.line("can't save a hold or a release: {e}")
+    Log.line("can't save a hold, a release or a confirmation: {e}")
     "ERR try_later\n"
   }
 }
@@ -224,6 +227,10 @@ fn apply(
       listings.holds(routes, [draft.review(routes, given, none)], now)
     }
     :release => if draft.release_hold(vehicle, now) { "OK 0\n" } else { "ERR not_held\n" }
+    :confirm(direction, stop) => {
+      visit = draft.confirm(routes, vehicle, direction, stop, now) else return "ERR no_call\n"
+      listings.visits(routes, [visit])
+    }
   }
 }
 

@@ -96,6 +96,18 @@ pub fn straight_road(usual_kmh: Speed = 20) -> Network {
   Network(straight_road_file(usual_kmh)) catch e { panic("{e.reason}") }
 }
 
+// The same road as route R, whose stops are S0, S1000 and so on to S5000, and then Far End.
+pub fn far_end_file() -> RoutesFile {
+  names = ["S0", "S1000", "S2000", "S3000", "S4000", "S5000", "Far End"]
+  stops: List<(Int, Int, Str)> = List.filled_by(7, km => (1000 * km, 0, names[km]))
+  directions = [direction("out", stops), direction("back", stops.reversed())]
+  RoutesFile { routes: [RouteEntry { name: "R", directions }] }
+}
+
+pub fn far_end_road() -> Network {
+  Network(far_end_file()) catch e { panic("{e.reason}") }
+}
+
 // The positions, as (seconds, metres) along the straight road, of a vehicle that has kept 20 km/h
 // for ten minutes, and is this far round the circuit at time 0.
 pub fn driving(offset: Int) -> List<(Int, Int)> {

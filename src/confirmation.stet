@@ -1,0 +1,56 @@
+// A dispatcher's word that a vehicle served a stop. It's saved apart from the vehicle's trail,
+// which stays as the positions have it.
+import server/store
+import ./sighting { Call }
+
+// The call's time as it was shown, and the times of the two positions that showed it.
+pub data Confirmation { vehicle: Text, route: Size, stop: Size, time: Int, since: Int, until: Int }
+
+pub fn Confirmation.new(vehicle: Str, call: Call, since: Int) -> Confirmation {
+  visit = call.visit
+  Confirmation {
+    vehicle,
+    route: visit.route,
+    stop: visit.stop,
+    time: visit.time,
+    since,
+    until: call.seen_at,
+  }
+}
+
+data ConfirmationIndexes { until: store.Index<Int> }
+
+ConfirmationIndexes is store.Indexes<(Text, Int, Int, Int, Int), Confirmation> {
+  fn add_keys(edit self, _key: (Text, Int, Int, Int, Int), row: Confirmation) {
+    @until.add(row.until)
+  }
+}
+
+// A row's key is its vehicle, route, stop, `until` and time.
+pub type ConfirmationBook {
+  rows: store.Table<(Text, Int, Int, Int, Int), Confirmation, store.InMemory, ConfirmationIndexes> =
+    store.Table(),
+}
+
+pub ConfirmationBook is store.Tables
+
+pub fn ConfirmationBook.new() -> ConfirmationBook { ConfirmationBook {} }
+
+pub fn ConfirmationBook.add(edit self, given: Confirmation) {
+  @rows.put((given.vehicle, given.route, given.stop, given.until, given.time), given)
+}
+
+// Those that may be for this call.
+pub fn ConfirmationBook.near(self, vehicle: Str, call: Call) -> List<Confirmation> {
+  (route, stop) = (call.visit.route, call.visit.stop)
+  @rows.all().under((vehicle, route, stop)).from((vehicle, route, stop, call.seen_at)).values()
+}
+
+// Removes up to `limit` of those whose positions are from before a time, and returns how many.
+pub fn ConfirmationBook.forget_before(edit self, time: Int, limit: Int) -> Size {
+  keys = @rows.all_by(it => it.until).before(time).limit(limit).keys()
+  for key in keys { @rows.remove(key) }
+  keys.size
+}
+
+pub fn ConfirmationBook.is_empty(self) -> Bool { @rows.size() == 0 }

@@ -1,0 +1,112 @@
+// Which call a dispatcher confirms, and what that changes.
+import ./listings
+import ./network { Network, RouteEntry, RoutesFile }
+import ./state { State }
+import ./town
+import ./track { Fix }
+
+const road = town.far_end_road()
+
+// V calls at Far End between two positions, which are (seconds, east, north).
+const turn: List<(Int, Int, Int)> = [(-360, 4600, 0), (-180, 5600, 0), (0, 5400, 0)]
+
+// Records positions in the order given.
+fn report(edit saved: State, fixes: [(Int, Int, Int)], all: Network = road, id: Str = "V") {
+  for (time, east, north) in fixes {
+    expect saved.record(all, id, [0], Fix { time, point: town.at(east, north) }, max(time, 0))
+      .is_saved()
+  }
+}
+
+fn driven(fixes: [(Int, Int, Int)], all: Network = road) -> State {
+  var saved = State()
+  report(edit saved, fixes, all)
+  saved
+}
+
+// The time and outcome of each row of V's HISTORY that has this direction and stop.
+fn calls_at(saved: State, direction: Str, stop: Str, all: Network = road) -> List<Text> {
+  saved.calls("V", -3 * 3600)
+    .filter(call => all.routes[0].is_named(call.visit.stop, direction, stop))
+    .map(call => "{call.visit.time} {call.visit.outcome.name}")
+}
+
+// V goes round the circuit from 4600, for 1000 m in every 180 seconds, and ends with the turn.
+fn lap_and_turn() -> List<(Int, Int, Int)> {
+  List.filled_by(15, at => {
+    offset = (4600 + 1000 * at) % 12_000
+    (180 * at - 2520, min(offset, 12_000 - offset), 0)
+  })
+}
+
+test "a confirmation is for the last call alone, and not for another lap's" {
+  var saved = driven(lap_and_turn()[..3])
+  expect saved.confirm(road, "V", "back", "Far End", -2160)?.time == -2268
+  report(edit saved, lap_and_turn()[3..])
+  expect calls_at(saved, "back", "Far End") == ["-2268 served", "-108 unconfirmed"]
+  expect saved.confirm(road, "V", "back", "Far End", 0)?.time == -108
+  expect calls_at(saved, "back", "Far End") == ["-2268 served", "-108 served"]
+  expect calls_at(saved, "out", "Far End") == ["-2268 unconfirmed", "-108 unconfirmed"]
+}
+
+test "a call can be confirmed for as long as HISTORY shows it" {
+  var saved = driven(turn)
+  expect saved.confirm(road, "V", "back", "Far End", 3 * 3600 - 107) is none
+  expect saved.confirm(road, "V", "back", "Far End", 3 * 3600 - 108)?.time == -108
+}
+
+test "a stop's name is compared word by word, and of two with one name the last called at is taken" {
+  var file = town.far_end_file()
+  file.routes[0].directions[0].path[5].stop = "Far End"
+  file.routes[0].directions[0].path[6].stop = " Far \t End"
+  all = Network(file)
+  var saved = driven(turn, all)
+  expect saved.confirm(all, "V", "out", "FarEnd", 0) is none
+  expect saved.confirm(all, "V", "out", "Far End", 0)?.time == -108
+}
+
+test "a stop that was bypassed on a detour can't be confirmed, and nor can the lap's before it" {
+  ending = each<List<(Int, Int, Int)>>(
+    [(-90, 5600, 200), (0, 5400, 0), (60, 5100, 0)],
+    // It turns on its detour, a long way from the terminus.
+    [(-90, 5300, 200), (0, 4400, 0), (60, 4100, 0)],
+    // It seems to have come back going out, until it moves.
+    [(-90, 5600, 200), (0, 5650, 0), (30, 5400, 0)],
+  )
+  var saved = driven(lap_and_turn()[..14] + ending)
+  before = calls_at(saved, "back", "Far End")
+  expect before.size == 2 and before[1].ends_with("bypassed")
+  expect saved.confirm(road, "V", "back", "Far End", 60) is none
+  expect calls_at(saved, "back", "Far End") == before
+}
+
+test "a stop that a shortcut bypassed can't be confirmed" {
+  all = town.routes()
+  var saved = driven([(-60, 2500, 0), (-30, 2800, 0), (0, 3200, 0)], all)
+  expect calls_at(saved, "out", "Estate", all) == ["-30 bypassed"]
+  expect saved.confirm(all, "V", "out", "Estate", 0) is none
+}
+
+test "a stop that an early turnaround bypassed can be confirmed, and its alert stays as it was" {
+  var saved = driven([(-220, 4600, 0), (-40, 5600, 0), (0, 5400, 0)])
+  alerts = listings.alerts(road, saved, none, 0)
+  expect alerts.contains("turnaround") and alerts.ends_with(" 2\n")
+  expect saved.confirm(road, "V", "back", "Far End", 0)?.time == -40
+  expect calls_at(saved, "back", "Far End") == ["-40 served"]
+  expect calls_at(saved, "out", "Far End") == ["-40 bypassed"]
+  expect listings.alerts(road, saved, none, 0) == alerts
+}
+
+test "old confirmations are removed with their positions, a batch at a time" {
+  var saved = driven(turn)
+  for direction in ["out", "back"] {
+    expect saved.confirm(road, "V", direction, "Far End", 0) is not none
+  }
+
+  expect saved.forget_before(-360, 9)
+  expect calls_at(saved, "back", "Far End") == ["-108 served"]
+  expect not saved.forget_before(1, 4) and saved.forget_before(1, 4)
+  report(edit saved, turn)
+  expect calls_at(saved, "out", "Far End") + calls_at(saved, "back", "Far End")
+    == ["-108 unconfirmed", "-108 unconfirmed"]
+}
