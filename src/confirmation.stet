@@ -18,11 +18,15 @@ pub fn Confirmation.new(vehicle: Str, call: Call, since: Int) -> Confirmation {
   }
 }
 
-data ConfirmationIndexes { until: store.Index<Int> }
+data ConfirmationIndexes {
+  until: store.Index<Int>,
+  stop: store.Index<(Int, Int, Int)>,  // The route, the stop, and `until`.
+}
 
 ConfirmationIndexes is store.Indexes<(Text, Int, Int, Int, Int), Confirmation> {
   fn add_keys(edit self, _key: (Text, Int, Int, Int, Int), row: Confirmation) {
     @until.add(row.until)
+    @stop.add((row.route, row.stop, row.until))
   }
 }
 
@@ -44,6 +48,13 @@ pub fn ConfirmationBook.add(edit self, given: Confirmation) {
 pub fn ConfirmationBook.near(self, vehicle: Str, call: Call) -> List<Confirmation> {
   (route, stop) = (call.visit.route, call.visit.stop)
   @rows.all().under((vehicle, route, stop)).from((vehicle, route, stop, call.seen_at)).values()
+}
+
+// Visits a stop's confirmations, the latest `until` first, for as long as `visit` returns true.
+pub fn ConfirmationBook.walk_back(self, route: Int, stop: Int, visit: fn(Confirmation) -> Bool) {
+  for row in @rows.all_by(it => it.stop).under((route, stop)).reversed() {
+    if not visit(row.value()) { return }
+  }
 }
 
 // Removes up to `limit` of those whose positions are from before a time, and returns how many.

@@ -1,9 +1,10 @@
 // Which call a dispatcher confirms, and what that changes.
 import ./listings
-import ./network { Network, RouteEntry, RoutesFile }
+import ./network { Network }
 import ./state { State }
 import ./town
 import ./track { Fix }
+import ./waits
 
 const road = town.far_end_road()
 
@@ -31,6 +32,13 @@ fn calls_at(saved: State, direction: Str, stop: Str, all: Network = road) -> Lis
     .map(call => "{call.visit.time} {call.visit.outcome.name}")
 }
 
+// The wait and the last vehicle that STOPS gives Far End in one direction.
+fn wait_at(saved: State, direction: Str, now: Int = 0) -> Text {
+  listing = listings.stops(road, waits.longest_first(road, saved, none, now), now)
+  rows = listing.lines().map(row => row.words().list().join(" "))
+  rows.filter_map(row => row.strip_suffix(" R {direction} Far End"))[0]
+}
+
 // V goes round the circuit from 4600, for 1000 m in every 180 seconds, and ends with the turn.
 fn lap_and_turn() -> List<(Int, Int, Int)> {
   List.filled_by(15, at => {
@@ -44,7 +52,9 @@ test "a confirmation is for the last call alone, and not for another lap's" {
   expect saved.confirm(road, "V", "back", "Far End", -2160)?.time == -2268
   report(edit saved, lap_and_turn()[3..])
   expect calls_at(saved, "back", "Far End") == ["-2268 served", "-108 unconfirmed"]
+  expect wait_at(saved, "back") == "37.8 V"
   expect saved.confirm(road, "V", "back", "Far End", 0)?.time == -108
+  expect wait_at(saved, "back") == "1.8 V" and wait_at(saved, "out") == "- -"
   expect calls_at(saved, "back", "Far End") == ["-2268 served", "-108 served"]
   expect calls_at(saved, "out", "Far End") == ["-2268 unconfirmed", "-108 unconfirmed"]
 }
@@ -53,6 +63,8 @@ test "a call can be confirmed for as long as HISTORY shows it" {
   var saved = driven(turn)
   expect saved.confirm(road, "V", "back", "Far End", 3 * 3600 - 107) is none
   expect saved.confirm(road, "V", "back", "Far End", 3 * 3600 - 108)?.time == -108
+  expect wait_at(saved, "back", 3 * 3600 - 108) == "180.0 V"
+  expect wait_at(saved, "back", 3 * 3600 - 107) == "- -"
 }
 
 test "a stop's name is compared word by word, and of two with one name the last called at is taken" {
@@ -77,7 +89,7 @@ test "a stop that was bypassed on a detour can't be confirmed, and nor can the l
   before = calls_at(saved, "back", "Far End")
   expect before.size == 2 and before[1].ends_with("bypassed")
   expect saved.confirm(road, "V", "back", "Far End", 60) is none
-  expect calls_at(saved, "back", "Far End") == before
+  expect calls_at(saved, "back", "Far End") == before and wait_at(saved, "back") == "- -"
 }
 
 test "a stop that a shortcut bypassed can't be confirmed" {
@@ -92,7 +104,7 @@ test "a stop that an early turnaround bypassed can be confirmed, and its alert s
   alerts = listings.alerts(road, saved, none, 0)
   expect alerts.contains("turnaround") and alerts.ends_with(" 2\n")
   expect saved.confirm(road, "V", "back", "Far End", 0)?.time == -40
-  expect calls_at(saved, "back", "Far End") == ["-40 served"]
+  expect calls_at(saved, "back", "Far End") == ["-40 served"] and wait_at(saved, "back") == "0.7 V"
   expect calls_at(saved, "out", "Far End") == ["-40 bypassed"]
   expect listings.alerts(road, saved, none, 0) == alerts
 }
@@ -109,4 +121,50 @@ test "old confirmations are removed with their positions, a batch at a time" {
   report(edit saved, turn)
   expect calls_at(saved, "out", "Far End") + calls_at(saved, "back", "Far End")
     == ["-108 unconfirmed", "-108 unconfirmed"]
+}
+
+// ## Waits and holds
+
+test "a later service of the stop still decides its wait" {
+  var saved = driven(turn)
+  report(edit saved, [(-150, 5500, 0), (-60, 6000, 0), (0, 5700, 0)], id: "W")
+  expect saved.confirm(road, "V", "back", "Far End", 0)?.time == -108
+  expect calls_at(saved, "back", "Far End") == ["-108 served"]
+  expect calls_at(saved, "out", "Far End") == ["-108 unconfirmed"]
+  expect wait_at(saved, "back") == "1.0 W"
+}
+
+test "of two confirmed calls the later decides the wait, whichever was reported or confirmed last" {
+  var saved = driven(turn)
+  report(edit saved, [(-200, 5600, 0), (-170, 5900, 0), (60, 4700, 0)], id: "W")
+  for id in each(["V", "W"], ["W", "V"]) {
+    expect saved.confirm(road, id, "back", "Far End", 60) is not none
+  }
+
+  expect wait_at(saved, "back", 60) == "2.8 V"
+}
+
+test "a confirmed call ties with another service just as a tracked one does" {
+  (other, expected) = each(("U", "1.8 V"), ("W", "1.8 W"))
+  var saved = driven(turn)
+  report(edit saved, [(-200, 5500, 0), (-108, 6000, 0)], id: other)
+  var tracked = copy saved
+  report(edit tracked, [(-108, 6000, 0)])
+  expect saved.confirm(road, "V", "back", "Far End", 0) is not none
+  expect wait_at(saved, "back") == expected and wait_at(tracked, "back") == expected
+}
+
+// V's hold, from its `stood_min` on.
+fn hold_row(saved: State, now: Int) -> Text {
+  listings.holds(road, saved.reviews(road, none, now), now).lines()[2].words().list()[4..].join(" ")
+}
+
+test "a hold is served once the call at its own stop is confirmed" {
+  var saved = driven([(-180, 4600, 0), (0, 5600, 0)])
+  _ = saved.give_hold(road, "V", 2, "d1", 0)
+  report(edit saved, [(180, 5400, 0)])
+  expect saved.confirm(road, "V", "out", "Far End", 180) is not none
+  expect hold_row(saved, 180) == "0.0 unconfirmed R back Far End"
+  expect saved.confirm(road, "V", "back", "Far End", 180) is not none
+  expect hold_row(saved, 180) == "0.0 served R back Far End"
 }

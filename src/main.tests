@@ -701,6 +701,9 @@ test "CONFIRM serves one call, gives the same reply again, and survives a power 
         2027-03-01T08:59:12Z  served       R      back       Far End
         """
       expect ask_at(time, others) == unconfirmed
+      set_clock(time)
+      expect rows_of("STOPS", 0).filter(row => row.ends_with("Far End"))
+        == ["- - R out Far End", "1.8 KAA R back Far End"]
       power_loss()
       start_far_end()
     }

@@ -154,6 +154,11 @@ pub fn Sighting.new(all: Network, previous: Track?, now: Track) -> Sighting {
   Sighting { track: now, leg, visits, alert: noticed }
 }
 
+pub fn Sighting.call_at(self, route: Int, stop: Int) -> Call? {
+  visit = try @visits.last_where(each => each.route == route and each.stop == stop)
+  Call { visit, seen_at: @track.fix.time }
+}
+
 pub spec fn Sighting.serves(self, route: Int, stop: Int, time: Int) -> Bool {
   any visit in @visits {
     visit.outcome is :served and visit.route == route and visit.stop == stop and visit.time == time

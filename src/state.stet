@@ -140,8 +140,13 @@ fn State.outcome(self, vehicle: Str, call: Call) -> Outcome {
 }
 
 fn State.is_confirmed(self, vehicle: Str, call: Call) -> Bool {
-  @confirmations.near(vehicle, call).any(given => given.until == call.seen_at)
-    and @may_confirm(vehicle, call)
+  @confirmations.near(vehicle, call).any(given => @confirmed_call(given) == call)
+}
+
+// The call that a confirmation makes served.
+fn State.confirmed_call(self, given: Confirmation) -> Call? {
+  call = try (try @sightings.get((given.vehicle, given.until))).call_at(given.route, given.stop)
+  if @may_confirm(given.vehicle, call) { call } else { none }
 }
 
 // Nobody's word serves a stop that was bypassed on a detour. Only a turn on the route isn't one.
@@ -192,6 +197,11 @@ pub fn State.review(self, all: Network, given: Hold, ending: Ending?) -> Review 
 
   // A visit is saved with the position after it, which may be beyond the span.
   if @first_after(vehicle, until) is some(next) { trail.push(next) }
+  for edit each in trail {
+    seen_at = each.track.fix.time
+    for edit visit in each.visits { visit.outcome = @outcome(vehicle, Call { visit, seen_at }) }
+  }
+
   given.review(all.routes[given.from.route], ending, trail)
 }
 
@@ -204,8 +214,27 @@ pub spec fn State.has_service(self, route: Int, stop: Int, service: Service) -> 
   }
 }
 
-// The last time that any vehicle served a stop, unless that was before `since`.
+// The last time that any vehicle served a stop, unless that was before `since`. Of two at one time,
+// it's the vehicle whose name comes last.
 pub fn State.last_service(self, route: Int, stop: Int, since: Int) -> Service? {
+  var last = @last_tracked_service(route, stop, since)
+  @confirmations.walk_back(route, stop, given => {
+    // A call is never later than its confirmation's `until`.
+    to_beat = last else Service { vehicle: "", time: since }
+    if given.until < to_beat.time { return false }
+    if @confirmed_call(given) is some(call)
+        and (call.visit.time, given.vehicle) > (to_beat.time, to_beat.vehicle) {
+      last = Service { vehicle: given.vehicle, time: call.visit.time }
+    }
+
+    true
+  })
+
+  last
+}
+
+// The same, from the positions alone.
+fn State.last_tracked_service(self, route: Int, stop: Int, since: Int) -> Service? {
   claim if result is some(service) { @has_service(route, stop, service) }
 
   for row in @sightings
