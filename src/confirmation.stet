@@ -1,20 +1,33 @@
 // A dispatcher's word that a vehicle served a stop. It's saved apart from the vehicle's trail,
-// which stays as the positions have it.
+// which stays as the positions have it, and its call is looked for there each time that it's read.
 import server/store
-import ./sighting { Call }
+import ./sighting { Call, Visit }
+import ./track { Place, Track }
 
-// The call's time as it was shown, and the times of the two positions that showed it.
-pub data Confirmation { vehicle: Text, route: Size, stop: Size, time: Int, since: Int, until: Int }
+pub data Confirmation {
+  vehicle: Text,
+  route: Size,
+  stop: Size,
+  time: Int,  // The call's, as it was shown.
 
-pub fn Confirmation.new(vehicle: Str, call: Call, since: Int) -> Confirmation {
-  visit = call.visit
+  // The times of the two positions that showed the call, and where the first put the vehicle.
+  since: Int,
+  until: Int,
+  from: Place? = none,
+}
+
+// `before` is the position before the one whose sighting has the call.
+pub fn Confirmation.new(vehicle: Str, call: Call, before: Track?) -> Confirmation {
+  Visit { route, stop, time, .. } = call.visit
+  since = before?.fix.time else time
   Confirmation {
     vehicle,
-    route: visit.route,
-    stop: visit.stop,
-    time: visit.time,
+    route,
+    stop,
+    time,
     since,
     until: call.seen_at,
+    from: before?.last_place(),
   }
 }
 

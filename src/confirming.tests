@@ -1,6 +1,6 @@
 // Which call a dispatcher confirms, and what that changes.
 import ./listings
-import ./network { Network }
+import ./network { Network, RouteEntry, RoutesFile }
 import ./state { State }
 import ./town
 import ./track { Fix }
@@ -27,7 +27,7 @@ fn driven(fixes: [(Int, Int, Int)], all: Network = road) -> State {
 
 // The time and outcome of each row of V's HISTORY that has this direction and stop.
 fn calls_at(saved: State, direction: Str, stop: Str, all: Network = road) -> List<Text> {
-  saved.calls("V", -3 * 3600)
+  saved.calls(all, "V", -3 * 3600)
     .filter(call => all.routes[0].is_named(call.visit.stop, direction, stop))
     .map(call => "{call.visit.time} {call.visit.outcome.name}")
 }
@@ -167,4 +167,124 @@ test "a hold is served once the call at its own stop is confirmed" {
   expect hold_row(saved, 180) == "0.0 unconfirmed R back Far End"
   expect saved.confirm(road, "V", "back", "Far End", 180) is not none
   expect hold_row(saved, 180) == "0.0 served R back Far End"
+}
+
+// ## Delayed positions
+
+// V's call at back Far End is confirmed after these positions.
+fn confirmed(fixes: [(Int, Int, Int)], all: Network = road) -> State {
+  var saved = driven(fixes, all)
+  expect saved.confirm(all, "V", "back", "Far End", 0) is not none
+  saved
+}
+
+test "a confirmation stands when a delayed position corrects the call's time" {
+  var saved = confirmed(turn)
+  report(edit saved, [(-160, 5800, 0)])
+  expect calls_at(saved, "out", "Far End") == ["-120 unconfirmed"]
+  expect calls_at(saved, "back", "Far End") == ["-120 served"]
+  expect wait_at(saved, "back") == "2.0 V" and wait_at(saved, "out") == "- -"
+
+  report(edit saved, [(-60, 5600, 0)])
+  expect calls_at(saved, "back", "Far End") == ["-126 served"] and wait_at(saved, "back") == "2.1 V"
+}
+
+test "a confirmation follows its call to before the positions that showed it, however long ago" {
+  standing = List.filled_by(6, at => (-1680 + 300 * at, 5800, 0))
+  var saved = confirmed([(-1980, 5000, 0)] + standing + [(0, 5400, 0)])
+  expect calls_at(saved, "back", "Far End") == ["-135 served"]
+
+  // It had turned before it stood.
+  report(edit saved, [(-1780, 5930, 0)])
+  expect calls_at(saved, "back", "Far End") == ["-1754 served"]
+  expect calls_at(saved, "out", "Far End") == ["-1754 unconfirmed"]
+  expect wait_at(saved, "back") == "29.2 V"
+}
+
+test "a confirmation waits while a backlog has taken its call out of the history" {
+  var saved = confirmed([(-300, 5700, 0), (-200, 5800, 0), (-100, 5600, 0)])
+  report(edit saved, [(-400, 5900, 0)])
+  expect calls_at(saved, "back", "Far End") == [] and wait_at(saved, "back") == "- -"
+  report(edit saved, [(-500, 5500, 0)])
+  expect calls_at(saved, "back", "Far End") == ["-375 served"]
+}
+
+test "a delayed position that shows a detour overrules a confirmation, which moves to no other lap" {
+  var saved = confirmed(lap_and_turn())
+  report(edit saved, [(-90, 5600, 200)])
+  expect calls_at(saved, "back", "Far End") == ["-2268 unconfirmed"]
+  expect wait_at(saved, "back") == "- -"
+
+  report(edit saved, [(-30, 5500, 0), (60, 5100, 0)])
+  expect calls_at(saved, "back", "Far End") == ["-2268 unconfirmed", "-30 bypassed"]
+  report(edit saved, lap_and_turn()[3..].map(((time, east, north)) => (time + 2160, east, north)))
+  expect calls_at(saved, "back", "Far End")
+    == ["-2268 unconfirmed", "-30 bypassed", "2052 unconfirmed"]
+  expect wait_at(saved, "back", 2160) == "- -"
+}
+
+test "a detour that's shown between the two positions takes back a confirmed call, and a hold's outcome" {
+  var saved = driven([(-180, 3600, 0), (0, 4600, 0)])
+  _ = saved.give_hold(road, "V", 2, "d1", 0)
+  report(edit saved, [(180, 5600, 0)])
+  expect saved.confirm(road, "V", "out", "S5000", 180)?.time == 72
+  report(edit saved, [(90, 5000, 200)])
+  expect calls_at(saved, "out", "S5000") == ["90 bypassed"]
+  expect hold_row(saved, 180) == "0.0 bypassed R out S5000"
+  expect saved.last_service(road, 0, 5, -3600) is none
+}
+
+test "a backlog's earlier lap isn't confirmed, even if the confirmed call has gone" {
+  var saved = confirmed(turn)
+  report(edit saved, lap_and_turn()[..12])
+  expect calls_at(saved, "back", "Far End") == ["-2268 unconfirmed", "-108 served"]
+  report(edit saved, [(-90, 5600, 200)])
+  expect calls_at(saved, "back", "Far End") == ["-2268 unconfirmed"]
+}
+
+test "confirming a served row keeps it served if a delayed position puts it in doubt" {
+  fixes: List<(Int, Int, Int)> = [(-90, 5600, 0), (-30, 5800, 0), (0, 6000, 0)]
+  expect calls_at(driven(fixes), "back", "Far End") == ["0 served"]
+  expect calls_at(driven(fixes + [(-10, 5000, 0)]), "back", "Far End") == ["-26 unconfirmed"]
+  var saved = confirmed(fixes)
+  report(edit saved, [(-10, 5000, 0)])
+  expect calls_at(saved, "back", "Far End") == ["-26 served"]
+}
+
+// A road that's 600 m each way, so that most of a lap fits between two positions.
+fn short_road() -> Network {
+  stops: List<(Int, Int, Str)> = [(0, 0, "S0"), (600, 0, "Far End")]
+  directions = [town.direction("out", stops), town.direction("back", stops.reversed())]
+  Network(RoutesFile { routes: [RouteEntry { name: "R", directions }] }) catch e {
+    panic("{e.reason}")
+  }
+}
+
+test "if delayed positions show two laps where one was seen, only the nearer call is confirmed" {
+  all = short_road()
+  var saved = confirmed([(-560, 200, 0), (-500, 400, 0), (0, 200, 0)], all)
+  expect calls_at(saved, "back", "Far End", all) == ["-333 served"]
+  report(edit saved, [(-100, 450, 0)], all)
+  var asked_again = copy saved
+  expect asked_again.confirm(all, "V", "back", "Far End", 0)?.time == -72
+
+  first_lap: List<(Int, Int, Int)> = [(-370, 250, 0), (-270, 100, 0), (-200, 250, 0)]
+  report(edit saved, first_lap, all)
+  expect calls_at(saved, "back", "Far End", all) == ["-452 served", "-72 unconfirmed"]
+  report(edit asked_again, first_lap, all)
+  expect calls_at(asked_again, "back", "Far End", all) == ["-452 served", "-72 served"]
+}
+
+test "on a short ring, a call that a detour takes back doesn't pass its confirmation to the last lap's" {
+  corners = [(0, 0, ""), (600, 0, ""), (600, 100, "Far End"), (0, 200, ""), (0, 0, "")]
+  all = Network(RoutesFile {
+    routes: [RouteEntry { name: "R", directions: [town.direction("back", corners)] }],
+  })
+
+  var saved = confirmed([(-700, 100, 0), (-660, 300, 0), (-500, 150, 175), (0, 300, 150)], all)
+  expect calls_at(saved, "back", "Far End", all).map(call => call.ends_with(" served"))
+    == [false, true]
+  earlier = calls_at(saved, "back", "Far End", all)[0]
+  report(edit saved, [(-100, 300, 400)], all)
+  expect calls_at(saved, "back", "Far End", all) == [earlier]
 }

@@ -138,7 +138,7 @@ pub fn stops(all: Network, longest_first: [Wait], now: Int) -> Text {
 }
 
 pub fn history(all: Network, saved: State, id: Str, now: Int) -> Text {
-  visits(all, saved.calls(id, now - window).map(call => call.visit))
+  visits(all, saved.calls(all, id, now - window).map(call => call.visit))
 }
 
 pub fn visits(all: Network, shown: [Visit]) -> Text {

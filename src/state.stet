@@ -7,6 +7,7 @@ import ./confirmation { Confirmation, ConfirmationBook }
 import ./hold { Ending, Hold, Refusal, Review }
 import ./hold_book { HoldBook }
 import ./network { Network }
+import ./route { Route }
 import ./sighting { Call, Outcome, Sighting, Visit }
 import ./track { Fix, Track }
 
@@ -109,7 +110,7 @@ pub fn State.trail(self, vehicle: Str, since: Int) -> List<Sighting> {
 }
 
 // A vehicle's calls from a time on, the oldest first. Each is a row of its HISTORY.
-pub fn State.calls(self, vehicle: Str, since: Int) -> List<Call> {
+pub fn State.calls(self, all: Network, vehicle: Str, since: Int) -> List<Call> {
   trail = @trail(vehicle, since)
   var found = List<Call>()
   for at, each in trail {
@@ -120,7 +121,7 @@ pub fn State.calls(self, vehicle: Str, since: Int) -> List<Call> {
         and next.visits.any(later => is_same_call(visit, later))
       if is_continued or visit.time < since { continue }
       seen_at = each.track.fix.time
-      outcome = @outcome(vehicle, Call { visit, seen_at })
+      outcome = @outcome(all, vehicle, Call { visit, seen_at })
       found.push(Call { visit: Visit { ..visit, outcome }, seen_at })
     }
   }
@@ -131,22 +132,52 @@ pub fn State.calls(self, vehicle: Str, since: Int) -> List<Call> {
 fn is_same_call(a: Visit, b: Visit) -> Bool { a == Visit { ..b, time: a.time } }
 
 // The outcome that dispatchers are shown for a call in a vehicle's trail.
-fn State.outcome(self, vehicle: Str, call: Call) -> Outcome {
-  if call.visit.outcome is :served or @is_confirmed(vehicle, call) {
-    :served
-  } else {
-    call.visit.outcome
-  }
+fn State.outcome(self, all: Network, vehicle: Str, call: Call) -> Outcome {
+  if call.visit.outcome is :served { return :served }
+  is_confirmed =
+    @confirmations.near(vehicle, call).any(given => @confirmed_call(all, given) == call)
+  if is_confirmed { :served } else { call.visit.outcome }
 }
 
-fn State.is_confirmed(self, vehicle: Str, call: Call) -> Bool {
-  @confirmations.near(vehicle, call).any(given => @confirmed_call(given) == call)
-}
-
-// The call that a confirmation makes served.
-fn State.confirmed_call(self, given: Confirmation) -> Call? {
-  call = try (try @sightings.get((given.vehicle, given.until))).call_at(given.route, given.stop)
+// The call that a confirmation makes served, wherever delayed positions have since put it.
+fn State.confirmed_call(self, all: Network, given: Confirmation) -> Call? {
+  call = try (@nearest_call(given) else @earlier_call(all.routes[given.route], given))
   if @may_confirm(given.vehicle, call) { call } else { none }
+}
+
+// The call between a confirmation's two positions. A short route may turn out to have had several.
+fn State.nearest_call(self, given: Confirmation) -> Call? {
+  vehicle = given.vehicle
+  @sightings.all()
+    .under(vehicle)
+    .after((vehicle, given.since))
+    .through((vehicle, given.until))
+    .values()
+    .filter_map(seen => seen.call_at(given.route, given.stop))
+    .min_by(call => ((call.visit.time - given.time).abs(), -call.seen_at))
+}
+
+// A vehicle is given the least progress that fits its positions, so a delayed one may show that it
+// had already passed the stop. This follows it back to that call. A correction of over half a lap
+// is one that takes it back, and the call before that is the last lap's.
+fn State.earlier_call(self, line: Route, given: Confirmation) -> Call? {
+  from = try given.from
+  if from.route != given.route { return none }
+  stop = line.stops[given.stop].offset
+  var metres_left = line.length / 2 - line.ahead(from.offset, stop)
+  for row in @sightings.all()
+      .under(given.vehicle)
+      .through((given.vehicle, given.since))
+      .reversed() {
+    seen = row.value()
+    place = try seen.track.last_place()
+    metres = line.ahead(stop, place.offset)
+    if place.route != given.route or metres > metres_left { return none }
+    if seen.call_at(given.route, given.stop) is some(call) { return call }
+    metres_left = metres
+  }
+
+  none
 }
 
 // Nobody's word serves a stop that was bypassed on a detour. Only a turn on the route isn't one.
@@ -199,7 +230,9 @@ pub fn State.review(self, all: Network, given: Hold, ending: Ending?) -> Review 
   if @first_after(vehicle, until) is some(next) { trail.push(next) }
   for edit each in trail {
     seen_at = each.track.fix.time
-    for edit visit in each.visits { visit.outcome = @outcome(vehicle, Call { visit, seen_at }) }
+    for edit visit in each.visits {
+      visit.outcome = @outcome(all, vehicle, Call { visit, seen_at })
+    }
   }
 
   given.review(all.routes[given.from.route], ending, trail)
@@ -216,13 +249,13 @@ pub spec fn State.has_service(self, route: Int, stop: Int, service: Service) -> 
 
 // The last time that any vehicle served a stop, unless that was before `since`. Of two at one time,
 // it's the vehicle whose name comes last.
-pub fn State.last_service(self, route: Int, stop: Int, since: Int) -> Service? {
+pub fn State.last_service(self, all: Network, route: Int, stop: Int, since: Int) -> Service? {
   var last = @last_tracked_service(route, stop, since)
   @confirmations.walk_back(route, stop, given => {
     // A call is never later than its confirmation's `until`.
     to_beat = last else Service { vehicle: "", time: since }
     if given.until < to_beat.time { return false }
-    if @confirmed_call(given) is some(call)
+    if @confirmed_call(all, given) is some(call)
         and (call.visit.time, given.vehicle) > (to_beat.time, to_beat.vehicle) {
       last = Service { vehicle: given.vehicle, time: call.visit.time }
     }
@@ -415,16 +448,12 @@ pub fn State.confirm(
   stop: Str,
   now: Int,
 ) -> Visit? {
-  call = try @calls(vehicle, now - window)
+  call = try @calls(all, vehicle, now - window)
     .last_where(each => all.routes[each.visit.route].is_named(each.visit.stop, direction, stop))
   if not @may_confirm(vehicle, call) { return none }
 
-  // One that the positions show as served is saved too, since a delayed one may put it in doubt.
-  if not @is_confirmed(vehicle, call) {
-    since = @last_before(vehicle, call.seen_at)?.track.fix.time else call.visit.time
-    @confirmations.add(Confirmation(vehicle, call, since))
-  }
-
+  // A row that's served already is saved too, since a delayed position may put it in doubt.
+  @confirmations.add(Confirmation(vehicle, call, @last_before(vehicle, call.seen_at)?.track))
   Visit { ..call.visit, outcome: :served }
 }
 

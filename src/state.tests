@@ -69,12 +69,12 @@ test "a stop's last service is the latest by its own time, and an unconfirmed vi
   var state = State {}
   state.drive([(2000, 500, 0), (2200, 1500, 0), (0, 500, 0), (400, 2500, 0), (720, 4500, 0)])
   (market, estate) = (1, 3)
-  expect state.last_service(town.route_46, market, 0)?.time == 2100
-  expect state.last_service(town.route_46, market, 2100)?.time == 2100
-  expect state.last_service(town.route_46, market, 2101) is none
-  expect state.last_service(town.route_8, market, 0) is none
+  expect state.last_service(all, town.route_46, market, 0)?.time == 2100
+  expect state.last_service(all, town.route_46, market, 2100)?.time == 2100
+  expect state.last_service(all, town.route_46, market, 2101) is none
+  expect state.last_service(all, town.route_8, market, 0) is none
   expect state.stops(:unconfirmed) == ["Estate 510"]
-  expect state.last_service(town.route_46, estate, 0) is none
+  expect state.last_service(all, town.route_46, estate, 0) is none
 }
 
 test "delayed positions that show a turn leave one turnaround, and the location as it was" {

@@ -42,7 +42,7 @@ pub fn longest_first(all: Network, saved: State, only: Size?, now: Int) -> List<
   for route, line in all.routes {
     if only is some(wanted) and wanted != route { continue }
     for stop in 0..line.stops.size {
-      waits.push(Wait { route, stop, last: saved.last_service(route, stop, now - window) })
+      waits.push(Wait { route, stop, last: saved.last_service(all, route, stop, now - window) })
     }
   }
 
