@@ -53,8 +53,10 @@ pub ConfirmationBook is store.Tables
 
 pub fn ConfirmationBook.new() -> ConfirmationBook { ConfirmationBook {} }
 
+// One that's saved already isn't written again, so a full disk can't refuse it.
 pub fn ConfirmationBook.add(edit self, given: Confirmation) {
-  @rows.put((given.vehicle, given.route, given.stop, given.until, given.time), given)
+  key = (given.vehicle, given.route, given.stop, given.until, given.time)
+  if not @rows.has(key) { @rows.insert(key, given) }
 }
 
 // Those that may be for this call.

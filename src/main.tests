@@ -740,3 +740,57 @@ test "starting with changed routes removes a confirmation, even if its positions
     expect rows_of("HISTORY KAA", 1)[2] == "unconfirmed 1 back Km6"
   })
 }
+
+test "a confirmation that can't be saved gets try_later, and isn't shown" {
+  with_server(() => {
+    _ = start_turn()
+    expect ask("CONFIRM KAA out Far End").starts_with("OK 2\n")
+    set_disk_fault(:full)
+    expect send("stuck", "LOGIN {token}") == "OK 0"
+    expect send("stuck", "CONFIRM KAA back Far End") == "ERR try_later"
+    expect send("stuck", "CONFIRM KAA back S0") == "ERR no_call"
+    expect send("stuck", "CONFIRM KAA out Far End").starts_with("OK 2\n")
+    expect rows_of("HISTORY KAA", 1)[2] == "unconfirmed R back Far End"
+    set_disk_fault(:ok)
+    expect send("stuck", "CONFIRM KAA back Far End").starts_with("OK 2\n")
+  })
+}
+
+test "dispatchers who confirm at once, as a delayed position arrives, leave one call served" {
+  with_server(() => {
+    time = start_turn()
+    set_disk_fault(:slow(20ms))
+    logins = [token, other_token, token, other_token]
+    _ = tasks.map_index(5, at => {
+      if at == 2 {
+        expect report("KAA", time - 160, 5800) == "OK late"
+      } else {
+        reply = ask("CONFIRM KAA back Far End", "desk {at}", logins[at % 4])
+        expect reply.ends_with("served   R      back       Far End")
+      }
+    })
+
+    expect rows_of("HISTORY KAA", 0)[1..] == [
+      "2027-03-01T08:59:00Z unconfirmed R out Far End",
+      "2027-03-01T08:59:00Z served R back Far End",
+    ]
+  })
+}
+
+test "whatever fails, a confirmation that got OK is kept, and no other call changes" {
+  with_server(() => {
+    time = now()
+    for id in ["KAA", "KBB"] { drive(id, time, [(6, 4600, 0), (3, 5600, 0), (0, 5400, 0)]) }
+    replies = simulate(
+      () => tasks.map(["KAA", "KBB"], id => send(id, "LOGIN {token}\nCONFIRM {id} in Terminus"))
+    )
+    power_loss()
+    start([])
+
+    for at, id in ["KAA", "KBB"] {
+      rows = rows_of("HISTORY {id}", 1)
+      expect rows.size == 3 and rows[..2] == ["served 46 out Church", "unconfirmed 46 out Terminus"]
+      if replies[at].contains("OK 2") { expect rows[2] == "served 46 in Terminus" }
+    }
+  })
+}

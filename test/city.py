@@ -38,7 +38,7 @@ def write_files():
         ]
         directions = [{"name": "out", "path": path}, {"name": "in", "path": path[::-1]}]
         routes.append({"name": str(route), "usual_kmh": 18, "directions": directions})
-    ids = [f"K{route}-{number}" for route, number in VEHICLES] + ["parked", "idle", "stray"]
+    ids = [f"K{route}-{number}" for route, number in VEHICLES] + ["parked", "idle", "stray", "quick"]
     with open("routes.json", "w") as file:
         json.dump({"routes": routes}, file)
     with open("fleet.json", "w") as file:
@@ -122,6 +122,34 @@ def check_holds(rounds):
     assert (states.count("open"), len(states)) == (len(VEHICLES), len(VEHICLES) * (rounds + 1))
 
 
+def check_confirmations():
+    """Confirms every vehicle's last call at every stop, from several desks at once."""
+
+    def confirm_calls(route):
+        ids = [f"K{route}-{number}" for number in range(PER_ROUTE)]
+        for id in ids:
+            last_rows = {" ".join(row[3:]): row for row in ask(f"HISTORY {id}")}
+            orders = "".join(f"CONFIRM {id} {call}\n" for call in last_rows)
+            with socket.create_connection(("127.0.0.1", PORT), timeout=60) as desk:
+                desk.sendall(f"LOGIN {TOKEN}\n{orders}QUIT\n".encode())
+                replies = desk.makefile().read().splitlines()[1:-1]
+            assert [line.split() for line in replies[2::3]] == [
+                [row[0], "served", *row[2:]] for row in last_rows.values()
+            ]
+
+    with ThreadPoolExecutor(10) as desks:
+        list(desks.map(confirm_calls, range(ROUTES)))
+
+
+def check_missed_call(now):
+    """A vehicle turns at the terminus between two positions, and a dispatcher confirms the call."""
+    turn = [(360, LENGTH - 1400), (180, LENGTH - 400), (0, LENGTH - 600)]
+    for age, metres in turn:
+        send_all([signed("quick", now - 1200 - age, place(0, metres))])
+    assert [row[1] for row in ask("HISTORY quick") if row[-1] == str(LENGTH)] == ["unconfirmed"] * 2
+    assert ask(f"CONFIRM quick in Stop {LENGTH}")[0][1] == "served"
+
+
 def time_late_positions(vehicle, began, where):
     """Returns the seconds that 100 delayed positions take, each in front of 500 others."""
     send_all([signed(vehicle, began + second, where(second)) for second in range(100, 600)])
@@ -159,11 +187,14 @@ try:
 
     timed("every board", check_boards)
     assert len(timed("STOPS", lambda: ask("STOPS"))) == ROUTES * 2 * (LENGTH // 500 + 1)
-    assert len(timed("FLEET", lambda: ask("FLEET"))) == len(VEHICLES) + 3
+    assert len(timed("FLEET", lambda: ask("FLEET"))) == len(VEHICLES) + 4
     assert timed("ALERTS", lambda: ask("ALERTS")) == []
     last_visit = timed("HISTORY", lambda: ask("HISTORY K0-5"))[-1]
     assert timed("all advice", lambda: [ask(f"ADVICE {route}") for route in range(ROUTES)]) == [[]] * ROUTES
     timed("holds", lambda: check_holds(ROUNDS // 10))
+    timed("confirmations", check_confirmations)
+    timed("STOPS with confirmations", lambda: ask("STOPS"))
+    check_missed_call(now)
     holds = [row[1:] for row in ask("HOLDS")]
     check_stray_backlog(now - 3600)
 
@@ -173,6 +204,7 @@ try:
     check_boards()
     assert ask("HISTORY K0-5")[-1] == last_visit
     assert [row[1:] for row in ask("HOLDS")] == holds
+    assert [row[1] for row in ask("HISTORY quick") if row[-1] == str(LENGTH)] == ["unconfirmed", "served"]
     server.terminate()
     assert server.wait(30) == 0
 finally:
