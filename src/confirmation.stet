@@ -53,6 +53,16 @@ pub ConfirmationBook is store.Tables
 
 pub fn ConfirmationBook.new() -> ConfirmationBook { ConfirmationBook {} }
 
+// Whether one is saved for a call of this vehicle's at this stop.
+pub spec fn ConfirmationBook.names(self, vehicle: Str, route: Int, stop: Int) -> Bool {
+  any key: (Text, Int, Int, Int, Int) {
+    @rows.row(key) is some(given)
+      and given.vehicle == vehicle
+      and given.route == route
+      and given.stop == stop
+  }
+}
+
 // One that's saved already isn't written again, so a full disk can't refuse it.
 pub fn ConfirmationBook.add(edit self, given: Confirmation) {
   key = (given.vehicle, given.route, given.stop, given.until, given.time)

@@ -26,6 +26,7 @@ data Options is cli.Cli {
 // Only a signed datagram records a position, and the only other changes are a dispatcher's orders
 // and those in expiry.stet.
 claim never uses State.record except [collector.receive]
+claim never uses State.confirm except [talk.carry_out]
 
 claim never uses saved_state.Database.change except [
   collector.save,

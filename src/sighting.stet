@@ -154,7 +154,15 @@ pub fn Sighting.new(all: Network, previous: Track?, now: Track) -> Sighting {
   Sighting { track: now, leg, visits, alert: noticed }
 }
 
+pub spec fn Sighting.has_call(self, call: Call) -> Bool {
+  @visits.has(call.visit) and call.seen_at == @track.fix.time
+}
+
 pub fn Sighting.call_at(self, route: Int, stop: Int) -> Call? {
+  claim if result is some(call) {
+    @has_call(call) and call.visit.route == route and call.visit.stop == stop
+  }
+
   visit = try @visits.last_where(each => each.route == route and each.stop == stop)
   Call { visit, seen_at: @track.fix.time }
 }

@@ -131,36 +131,62 @@ pub fn State.calls(self, all: Network, vehicle: Str, since: Int) -> List<Call> {
 
 fn is_same_call(a: Visit, b: Visit) -> Bool { a == Visit { ..b, time: a.time } }
 
+// Whether a stop was bypassed other than by a turnaround from a position on the route.
+spec fn State.is_cut_off(self, vehicle: Str, call: Call) -> Bool {
+  call.visit.outcome is :bypassed
+    and not (@sightings.row((vehicle, call.seen_at))?.alert?.kind == :turnaround
+      and @last_before(vehicle, call.seen_at)?.track.status is some(:on_route(_)))
+}
+
+// Whether one of a vehicle's saved sightings has this call, and it's at this stop.
+spec fn State.has_call(self, vehicle: Str, route: Int, stop: Int, call: Call) -> Bool {
+  call.visit.route == route and call.visit.stop == stop and any time: Int {
+    @sightings.row((vehicle, time)) is some(seen) and seen.has_call(call)
+  }
+}
+
 // The outcome that dispatchers are shown for a call in a vehicle's trail.
 fn State.outcome(self, all: Network, vehicle: Str, call: Call) -> Outcome {
-  if call.visit.outcome is :served { return :served }
-  is_confirmed =
-    @confirmations.near(vehicle, call).any(given => @confirmed_call(all, given) == call)
+  claim result == call.visit.outcome or (result is :served and not @is_cut_off(vehicle, call))
+
+  if call.visit.outcome is :served or not @may_confirm(vehicle, call) { return call.visit.outcome }
+  is_confirmed = @confirmations.near(vehicle, call).any(given => @find_call(all, given) == call)
   if is_confirmed { :served } else { call.visit.outcome }
 }
 
-// The call that a confirmation makes served, wherever delayed positions have since put it.
-fn State.confirmed_call(self, all: Network, given: Confirmation) -> Call? {
-  call = try (@nearest_call(given) else @earlier_call(all.routes[given.route], given))
-  if @may_confirm(given.vehicle, call) { call } else { none }
+// The call that a confirmation is for, wherever delayed positions have since put it. They may also
+// have shown that it can't be confirmed.
+fn State.find_call(self, all: Network, given: Confirmation) -> Call? {
+  @nearest_call(given) else @earlier_call(all.routes[given.route], given)
 }
 
 // The call between a confirmation's two positions. A short route may turn out to have had several.
 fn State.nearest_call(self, given: Confirmation) -> Call? {
+  claim if result is some(call) { @has_call(given.vehicle, given.route, given.stop, call) }
+
   vehicle = given.vehicle
-  @sightings.all()
-    .under(vehicle)
-    .after((vehicle, given.since))
-    .through((vehicle, given.until))
-    .values()
-    .filter_map(seen => seen.call_at(given.route, given.stop))
-    .min_by(call => ((call.visit.time - given.time).abs(), -call.seen_at))
+  var calls = List<Call>()
+  for row in @sightings.all()
+      .under(vehicle)
+      .after((vehicle, given.since))
+      .through((vehicle, given.until)) {
+    invariant every call in calls { @has_call(vehicle, given.route, given.stop, call) }
+
+    seen = row.value()
+    prove row.key().0 == vehicle
+    prove @sightings.row((vehicle, row.key().1)) is some(saved) and identical(saved, seen)
+    if seen.call_at(given.route, given.stop) is some(call) { calls.push(call) }
+  }
+
+  calls.min_by(call => ((call.visit.time - given.time).abs(), -call.seen_at))
 }
 
 // A vehicle is given the least progress that fits its positions, so a delayed one may show that it
 // had already passed the stop. This follows it back to that call. A correction of over half a lap
 // is one that takes it back, and the call before that is the last lap's.
 fn State.earlier_call(self, line: Route, given: Confirmation) -> Call? {
+  claim if result is some(call) { @has_call(given.vehicle, given.route, given.stop, call) }
+
   from = try given.from
   if from.route != given.route { return none }
   stop = line.stops[given.stop].offset
@@ -170,6 +196,9 @@ fn State.earlier_call(self, line: Route, given: Confirmation) -> Call? {
       .through((given.vehicle, given.since))
       .reversed() {
     seen = row.value()
+    prove @sightings.row(row.key()) is some(saved) and identical(saved, seen)
+    prove row.key().0 == given.vehicle
+    prove @sightings.row((given.vehicle, row.key().1)) is some(saved) and identical(saved, seen)
     place = try seen.track.last_place()
     metres = line.ahead(stop, place.offset)
     if place.route != given.route or metres > metres_left { return none }
@@ -240,8 +269,22 @@ pub fn State.review(self, all: Network, given: Hold, ending: Ending?) -> Review 
 
 pub data Service { vehicle: Text, time: Int }
 
-// Whether one of that vehicle's saved sightings has this stop as served, at that time.
 pub spec fn State.has_service(self, route: Int, stop: Int, service: Service) -> Bool {
+  @has_tracked_service(route, stop, service) or @has_confirmed_service(route, stop, service)
+}
+
+// Whether that vehicle has a confirmation for this stop, and a call there at that time which no
+// detour cut off.
+spec fn State.has_confirmed_service(self, route: Int, stop: Int, service: Service) -> Bool {
+  @confirmations.names(service.vehicle, route, stop) and any call: Call {
+    @has_call(service.vehicle, route, stop, call)
+      and call.visit.time == service.time
+      and not @is_cut_off(service.vehicle, call)
+  }
+}
+
+// Whether one of that vehicle's saved sightings has this stop as served, at that time.
+spec fn State.has_tracked_service(self, route: Int, stop: Int, service: Service) -> Bool {
   any time: Int {
     @sightings.row((service.vehicle, time)) is some(seen) and seen.serves(route, stop, service.time)
   }
@@ -250,12 +293,17 @@ pub spec fn State.has_service(self, route: Int, stop: Int, service: Service) -> 
 // The last time that any vehicle served a stop, unless that was before `since`. Of two at one time,
 // it's the vehicle whose name comes last.
 pub fn State.last_service(self, all: Network, route: Int, stop: Int, since: Int) -> Service? {
+  claim if result is some(service) { @has_service(route, stop, service) }
+
   var last = @last_tracked_service(route, stop, since)
   @confirmations.walk_back(route, stop, given => {
+    invariant if last is some(service) { @has_service(route, stop, service) }
+
     // A call is never later than its confirmation's `until`.
     to_beat = last else Service { vehicle: "", time: since }
     if given.until < to_beat.time { return false }
-    if @confirmed_call(all, given) is some(call)
+    if @find_call(all, given) is some(call)
+        and @may_confirm(given.vehicle, call)
         and (call.visit.time, given.vehicle) > (to_beat.time, to_beat.vehicle) {
       last = Service { vehicle: given.vehicle, time: call.visit.time }
     }
@@ -268,7 +316,7 @@ pub fn State.last_service(self, all: Network, route: Int, stop: Int, since: Int)
 
 // The same, from the positions alone.
 fn State.last_tracked_service(self, route: Int, stop: Int, since: Int) -> Service? {
-  claim if result is some(service) { @has_service(route, stop, service) }
+  claim if result is some(service) { @has_tracked_service(route, stop, service) }
 
   for row in @sightings
       .all_by(it => it.service)
@@ -448,6 +496,9 @@ pub fn State.confirm(
   stop: Str,
   now: Int,
 ) -> Visit? {
+  claim identical(self, State { ..old self, confirmations: @confirmations })
+  claim if result is none { identical(self, old self) }
+
   call = try @calls(all, vehicle, now - window)
     .last_where(each => all.routes[each.visit.route].is_named(each.visit.stop, direction, stop))
   if not @may_confirm(vehicle, call) { return none }

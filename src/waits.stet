@@ -11,7 +11,7 @@ spec fn has_wait(waits: [Wait], route: Int, stop: Int) -> Bool {
 
 // Lists the stops of one route, or of all of them, with the one that has waited longest first.
 pub fn longest_first(all: Network, saved: State, only: Size?, now: Int) -> List<Wait> {
-  // Only a served visit ends a wait, so a stop that was bypassed or is unconfirmed goes on waiting.
+  // Only a visit that's served or confirmed ends a wait, and never one that a detour bypassed.
   claim every wait in result {
     if wait.last is some(service) { saved.has_service(wait.route, wait.stop, service) }
   }
