@@ -198,7 +198,6 @@ fn State.earlier_call(self, line: Route, given: Confirmation) -> Call? {
     seen = row.value()
     prove @sightings.row(row.key()) is some(saved) and identical(saved, seen)
     prove row.key().0 == given.vehicle
-    prove @sightings.row((given.vehicle, row.key().1)) is some(saved) and identical(saved, seen)
     place = try seen.track.last_place()
     metres = line.ahead(stop, place.offset)
     if place.route != given.route or metres > metres_left { return none }
