@@ -17,7 +17,7 @@ Route R is the ticket's: 6 km `out` and 6 km `back` on one road, at a usual 20 k
 - **Input:** V at 4600 at -360, 5600 at -180, 5700 at -54, and 5400 at 0, in that order. This is a steady 20 km/h, by way of Far End.
 - **Right answer:** Out and back Far End are `unconfirmed`, and can be confirmed. NOTES.md says so of a terminus that could have been cut off unseen, and it's the case that the ticket is for.
 - **What it did:** `FLEET` has V on `back`, but `HISTORY` has only out S5000, and there's no alert. `CONFIRM V back Far End` gives `ERR no_call`.
-  - With the ticket's case 6 as the lap before, it gives `OK`, and makes that lap's call at -2268 `served`. `STOPS` shows `37.8 V R back Far End`, and it can't be taken back.
+  - If V drove the lap before as in the ticket's case 6, it gives `OK`, and makes that lap's call at -2268 `served`. `STOPS` shows `37.8 V R back Far End`, and it can't be taken back.
   - In case 7, add V at 5700 at 126. The hold is then `missed`, and can't be confirmed.
   - A stop up a spur goes the same way. With a 1,000 m spur at 3000, send 2600 at -500, 200 m up the spur at -392, 400 m up it at -140, and 3200 at -32. The stop at its end has no row.
   - So does a turn after a detour: 3600 at -720, 4600 at -540, 400 m beside 5100 at -360, 5600 at -180, and 4900 at 0. Far End is neither `bypassed` nor `unconfirmed`.
