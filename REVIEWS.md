@@ -47,3 +47,39 @@ Each of these is as README.md or NOTES.md says, but could hurt.
 - **A jam halves a gap.** Two vehicles 500 m apart at 2.5 km/h are 12 minutes apart. The board shows `~6.0`, and `ADVICE` works from that.
 - **With a terminus's two stops drawn 10 m apart,** 10 m of GPS error ended a five-minute hold there as `served`.
 - **One tracker can slow the rest.** A parked vehicle's 2,000 positions, sent newest first, took 3.8 seconds to save.
+
+## 2027-01-07, second review, at 71629ef
+I looked where the review above didn't, again with the built server on real sockets, and found three more bugs. Each loses rows of `HISTORY` without warning. The first happens in everyday driving. Route R, places and times are as above.
+
+I compared `BOARD`'s places and gaps with made-up fleets on six shapes of route, with positions 5 to 400 seconds apart. I drove 1,440 made-up detours, each sent in order and shuffled, and the two histories always agreed. I also tried a disk that refuses writes and then recovers, data folders from three older versions, a hold left to lapse across a restart, calls ageing out in real time, a vehicle removed from the fleet, misspelt keys in the routes file, a command cut off by a disconnection, and 100 vehicles that report every five seconds for four hours. Those showed no bug. I didn't try a clock change.
+
+### 6. The stop that a vehicle sets out from gets no row, if it reports as it pulls away
+- **Input:** V's first positions are 0 at -300, 0 at -90, 50 at -81, and 500 at 0. So it loads at the terminus, and leaves at a steady 20 km/h.
+- **Right answer:** Out S0 is `served` at -90, as it is without the position at 50. V reported from there twice, and nothing shows a detour.
+- **What it did:** `HISTORY` is empty, `STOPS` has `- - R out S0`, and `CONFIRM V out S0` gives `ERR no_call`.
+  - If the position at 50 comes late, it removes the `served` row, even one that was confirmed. A restart and a newer position don't bring it back.
+  - It happens again after any ten minutes of silence, as when the engine is off at a terminus. With 5500 at -1290, 6000 at -1200, -300 and -90, 5950 at -81, and 5500 at 0, back Far End has waited 20.0 minutes, and not 1.5.
+  - Its like follows a detour, where NOTES.md says that the stop is counted. Send 1200 at -500, 1500 at -440, 200 m beside 1700 at -380, 2000 at -300 and -120, 1940 at -105, and 1500 at 0. Back S2000 is `bypassed`, and is `served` without the position at 1940. This may be bug 5.
+- **How often:** Of 100 such departures, 16 with positions 60 seconds apart, 27 at 30 seconds, 83 at 10 seconds, and all at 5 seconds.
+
+### 7. After one gap in its positions, a vehicle that reports often can turn early with no alert
+- **Input:** V at 2200 at -960, and 2500 at -900. From -360 it reports every 8 seconds, 40 m apart: from 4000 out to 4600 at -240, and then back to 3400 at 0.
+- **Right answer:** `ALERTS` has `turnaround R out 4.6 4`, and S5000 and Far End are `bypassed` both ways. The positions show the turn itself, 1.4 km short of the terminus. It gives just that if V also reported from 3250 at -630, over six minutes before the turn.
+- **What it did:** `ALERTS` is empty. `HISTORY` goes from out S4000 straight to back S4000, and the four stops have no rows.
+- **How often:** With 5 m of GPS error, the alert was missing from 36 of 40 such turns with positions 3 seconds apart, 24 at 5 seconds, 15 at 8 seconds, and none at 15 seconds.
+
+### 8. One GPS fault during a detour loses the detour's end, and its bypassed stops
+- **Input:** V at 500 at -480, 800 at -420, 200 m beside 1100 at -330, 5,000 m beside 1100 at -320, 200 m beside 1900 at -180, 2400 at -60, and 2700 at 0. The fourth is the fault.
+- **Right answer:** Out S1000 and S2000 are `bypassed`, with a `rejoined` alert, as they are without the fault. NOTES.md says that a detour bypasses every stop between the last position on the route and the first one back on it, and README.md that a position which would take over 130 km/h gets `too_fast`.
+- **What it did:** It replied `current` to a move of 4.8 km in ten seconds. `HISTORY` is empty, and `ALERTS` has only the `detour`, with 0 stops bypassed. In a like case, a hold at a stop that V went round was `missed`, and not `bypassed`.
+
+### For the owner to decide
+Each of these follows from a ticket or a rule, or could fairly be wanted, but could hurt.
+- **A vehicle that goes at over twice the usual speed is reported for turning early.** With 3900 at -240, 5400 at -120 and 5100 at 0, which is a steady 45 km/h by way of Far End, there's a `turnaround`, and Far End is `bypassed`. Neither README.md nor NOTES.md gives that limit.
+- **A vehicle that queues 50 m short of a terminus can't be held there.** Standing at 5950, its `next_stop` is Far End, but `HOLD V 5` gives `bad_minutes`, and `HOLD V 3` holds it at back S5000.
+- **One position 35 m past any stop ends a hold there.** V then stood at the stop for over two minutes more, but the hold was `served` with a `stood_min` of 0.0.
+- **One parked vehicle can push every other alert out of `ALERTS`.** Standing about 48 m beside the line for 20 minutes, with 6 m of GPS error, it filled all 50 rows, and hid another vehicle's `turnaround`.
+- **A vehicle that has broken down at a stop hides its wait.** After two hours of positions from there, the stop's wait is 0.0.
+- **One GPS fault that lands on the line serves stops.** With 500 at -300, 830 at -240, 2900 at -180 and 1500 at -120, out and back S2000 are `served` before V has reached either, and there are two false `turnaround`s.
+- **A terminus at a right-angled corner is `served` unseen,** even from positions 1 km before and after it, though NOTES.md names a terminus as a stop that could be cut off.
+- **A stop whose name has a tab or a line break can't be confirmed by the name that's listed,** which has `�` in its place.
