@@ -1,8 +1,7 @@
 # Notes
 
 ## Open questions
-- Should a dispatcher be able to confirm a stop that was bypassed on a detour? The ticket has `CONFIRM` make any last row `served`, but rule 3 forbids that, so today it gives `no_call`. A `shortcut` counts as a detour.
-- Should a stop that an early turnaround bypassed be refused too? Rule 3 names only detours, so today it can be confirmed, unless the vehicle turned on a detour. The alert still counts it as bypassed.
+None.
 
 ## Rules that must always hold
 1. A vehicle appears on only one route and direction at a time.
