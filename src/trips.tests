@@ -1,0 +1,73 @@
+// Helpers for the tests that drive one vehicle, V, along a town's first route and read its
+// listings.
+import random
+import ./listings
+import ./network { Network }
+import ./state { State }
+import ./town
+import ./track { Fix }
+
+// Records positions of (seconds, east, north) in the order given. None is later than time 0.
+pub fn report(edit saved: State, all: Network, fixes: [(Int, Int, Int)]) {
+  for (time, east, north) in fixes {
+    expect saved.record(all, "V", [0], Fix { time, point: town.at(east, north) }, 0).is_saved()
+  }
+}
+
+pub fn driven(all: Network, fixes: [(Int, Int, Int)]) -> State {
+  var saved = State()
+  report(edit saved, all, fixes)
+  saved
+}
+
+// The words of each row of a listing, from one column on.
+fn rows(listing: Str, from_column: Size) -> List<Text> {
+  listing.lines()[2..].map(row => row.words().list()[from_column..].join(" "))
+}
+
+// Each is like "turnaround R out 4.6 4".
+pub fn alerts(all: Network, saved: State) -> List<Text> {
+  rows(listings.alerts(all, saved, none, 0), 2)
+}
+
+// Each is like "served out S0".
+pub fn outcomes(all: Network, saved: State) -> List<Text> {
+  rows(listings.history(all, saved, "V", 0), 1).map(row => row.replace(" {all.routes[0].name}", ""))
+}
+
+// ## Made-up trips
+
+// The same positions in order, newest first, shuffled, or with two in five of them delayed.
+pub fn in_any_order(
+  edit rng: random.Rng,
+  take fixes: List<(Int, Int, Int)>,
+) -> List<(Int, Int, Int)> {
+  match rng.below(4) {
+    0 => {}
+    1 => fixes.reverse()
+    2 => rng.shuffle(edit fixes)
+    else => {
+      arrivals = fixes.map(fix => (fix.0 + if rng.below(5) < 2 { rng.below(600) } else { 0 }, fix))
+      return arrivals.sorted().map(arrival => arrival.1)
+    }
+  }
+
+  fixes
+}
+
+// Where a vehicle really was at a position's time, in metres round its route and on past each lap.
+pub data Step { time: Int, metres: Int }
+
+// The positions that its tracker sends, with up to `error` metres of GPS error each way.
+pub fn positions(
+  edit rng: random.Rng,
+  all: Network,
+  steps: [Step],
+  error: Int,
+) -> List<(Int, Int, Int)> {
+  steps.map(step => {
+    point = all.routes[0].point_at(step.metres)
+    (east, north) = (rng.below(2 * error + 1) - error, rng.below(2 * error + 1) - error)
+    (step.time, point.east + east, point.north + north)
+  })
+}
