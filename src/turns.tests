@@ -1,6 +1,7 @@
 // Which drivers are reported for turning early.
+import random
 import ./town
-import ./trips { alerts, driven, outcomes }
+import ./trips { alerts, driven, outcomes, Step }
 
 const road = town.far_end_road()
 
@@ -21,5 +22,34 @@ test "a vehicle that reports often after a gap in its positions is reported for 
     "bypassed back Far End",
     "bypassed back S5000",
     "served back S4000",
+  ]
+}
+
+// It comes 3 km with gaps of up to ten minutes, and then reports steadily. It's seen to drive on
+// for 200 m or more, and turns between two stops, too far from Far End to have been there.
+test "a turn that the positions show is reported, whatever gaps came before it" (seed: u32) {
+  var rng = random.new(seed)
+  var steps = [(-5000, 500), (-4940, 800)].map(((time, metres)) => Step { time, metres })
+  var (time, metres) = (-4940, 800)
+  while metres < 3800 {
+    time += 200 + rng.below(401)
+    metres = min(metres + 500 + rng.below(1000), 3800)
+    steps.push(Step { time, metres })
+  }
+
+  (interval, speed, turn) = (1 + rng.below(20), 2 + rng.below(8), 4300 + rng.below(500))
+  while 2 * turn - metres > 3400 {
+    time += interval
+    metres += interval * speed
+    steps.push(Step { time, metres: min(metres, 2 * turn - metres) })
+  }
+
+  saved = driven(road, trips.in_any_order(edit rng, trips.positions(edit rng, road, steps, 10)))
+  expect alerts(road, saved).map(alert => alert.cut(' ').0) == ["turnaround"]
+  expect outcomes(road, saved).filter(row => row.starts_with("bypassed")) == [
+    "bypassed out S5000",
+    "bypassed out Far End",
+    "bypassed back Far End",
+    "bypassed back S5000",
   ]
 }
