@@ -1,8 +1,7 @@
 // Notices when a vehicle doesn't simply carry on along its route.
-import ./geo { distance }
 import ./network { Network }
 import ./route { Route }
-import ./track { jitter, max_silence, Move, Place, Track }
+import ./track { jitter, max_silence, Place, Track }
 
 // A detour that begins or ends within this many metres of a terminus doesn't make a turn early.
 const terminus_zone = 300
@@ -40,10 +39,11 @@ pub fn notice(all: Network, before: Track, now: Track, driven: Int) -> Alert? {
 
   if place.route != left.route { return Alert { kind: :route_change, left } }
   line = all.routes[place.route]
-  move = Move { straight_metres: distance(before.anchor, now.fix.point), seconds }
-  if was_on_route and move.metres_along(line, left.offset, place.offset, before.doubt) is not none {
-    return none
-  }
+  has_driven_on = ([0] + before.doubts).any(doubt => {
+    before.metres_on(line, left.offset + doubt, place.offset, now.fix) is not none
+  })
+
+  if was_on_route and has_driven_on { return none }
 
   entry = place.offset - driven
   skipped_metres = line.ahead(left.offset, entry)

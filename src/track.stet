@@ -3,6 +3,7 @@
 // One position can't give a direction, since most roads are driven both ways. So a vehicle is first
 // placed by two positions that move forward along a line. After that it's given the least progress
 // that explains each position, which never assumes that it has been somewhere that it may not have.
+import server/store
 import ./geo { distance, Point }
 import ./network { Network }
 import ./route { corridor, Route }
@@ -37,13 +38,31 @@ pub data Track {
   // Where its next move is measured from. This stays behind while it creeps or stands.
   anchor: Point,
 
-  // How much further on it may really be, where the line passes the same spot again soon.
-  doubt: Int = 0,
+  // How much further on it may really be, for each other pass of this spot that its positions fit.
+  doubts: List<Int> = [],
 
   // Whether one position put it on a road that the line passes more than once, and it hasn't yet
   // moved far enough to show which pass it's on. It keeps its place until then.
   is_guess: Bool = false,
 }
+
+pub Track is store.Row {
+  version = 2
+
+  fn upgrade(take old: TrackV1) -> Track {
+    Track {
+      fix: old.fix,
+      status: old.status,
+      anchor: old.anchor,
+      doubts: if old.doubt > 0 { [old.doubt] } else { [] },
+      is_guess: old.is_guess,
+    }
+  }
+}
+
+// A track as it was saved when it had only its furthest doubt.
+data TrackV1 { fix: Fix, status: Status, anchor: Point, doubt: Int = 0, is_guess: Bool = false }
+pub TrackV1 is store.Row
 
 pub fn Track.unplaced(fix: Fix) -> Track { Track { fix, status: :unplaced, anchor: fix.point } }
 
@@ -84,11 +103,17 @@ pub data Move { straight_metres: Int, seconds: Int }
 
 // Returns how far the vehicle drove if it kept to the line between these offsets, or none if that
 // isn't believable. It is if that way is fairly direct, or takes at most twice the usual speed.
-pub fn Move.metres_along(self, line: Route, from: Int, to: Int, doubt: Int = 0) -> Int? {
+pub fn Move.metres_along(self, line: Route, from: Int, to: Int) -> Int? {
   if line.ahead(to, from) <= jitter { return 0 }
   metres = line.ahead(from, to)
   reach = max(@straight_metres * 3 / 2 + jitter, metres_at(2 * line.usual_speed, @seconds))
-  if metres <= reach + doubt { metres } else { none }
+  if metres <= reach { metres } else { none }
+}
+
+// The same, for a vehicle that was really at `from`, and whose next position is `fix`.
+pub fn Track.metres_on(self, line: Route, from: Int, to: Int, fix: Fix) -> Int? {
+  straight_metres = distance(line.point_at(from), fix.point)
+  Move { straight_metres, seconds: fix.time - @fix.time }.metres_along(line, from, to)
 }
 
 // `allowed` has the routes that the vehicle may work, the preferred first.
@@ -118,7 +143,7 @@ pub fn follow(all: Network, allowed: [Size], previous: Track?, fix: Fix) -> Trac
   if before.last_place() is some(last) and not allowed.has(last.route) { return lost }
 
   move = Move { straight_metres: distance(before.anchor, fix.point), seconds }
-  if carry_on(all, before, move, fix) is some(next) { return next }
+  if carry_on(all, before, fix) is some(next) { return next }
   if place_afresh(all, allowed, before, move, fix) is some(next) { return next }
 
   anchor = if move.straight_metres < min_move { before.anchor } else { fix.point }
@@ -137,20 +162,29 @@ fn placed(all: Network, fix: Fix, place: Place) -> Track {
 }
 
 // The usual case, in which the vehicle stands or goes on along its route.
-fn carry_on(all: Network, before: Track, move: Move, fix: Fix) -> Track? {
+fn carry_on(all: Network, before: Track, fix: Fix) -> Track? {
   :on_route(place) = before.status else return none
   line = all.routes[place.route]
   offsets = line.offsets_near(fix.point)
-  least =
-    try offsets.filter_map(to => move.metres_along(line, place.offset, to, before.doubt)).min()
-
-  // A doubt lasts until the vehicle is seen to move on.
-  doubt = if least <= corridor { before.doubt } else { 0 }
-  most = offsets.filter_map(to => move.metres_along(line, place.offset, to, doubt)).max() else least
+  gains = offsets.filter_map(to => least_gain(line, before, place.offset, to, fix))
+  least = try gains.min()
   is_guess = before.is_guess and offsets.size > 1 and least < min_move
   gain = if is_guess { 0 } else { least }
   next = Place { route: place.route, offset: line.ahead(0, place.offset + gain) }
-  Track { ..placed(all, fix, next), doubt: most - gain, is_guess }
+  doubts = gains.filter(each => each > least).map(each => each - gain)
+  Track { ..placed(all, fix, next), doubts, is_guess }
+}
+
+// How far beyond its place, `from`, a vehicle has come if it's now on the pass at `to`. It may have
+// driven there from that place or from a doubt, which lasts until it's seen to go the other way.
+fn least_gain(line: Route, before: Track, from: Int, to: Int, fix: Fix) -> Int? {
+  before.metres_on(line, from, to, fix)
+    else before.doubts
+      .filter_map(doubt => {
+        if min_move <= line.ahead(to, from + doubt) <= jitter { return none }
+        doubt + try before.metres_on(line, from + doubt, to, fix)
+      })
+      .min()
 }
 
 // Places a vehicle that didn't simply carry on. Its own route is tried before any other.
