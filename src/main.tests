@@ -710,6 +710,24 @@ test "CONFIRM serves one call, gives the same reply again, and survives a power 
   })
 }
 
+test "a delayed position from the way back leaves a confirmed call served, even after a power cut" {
+  with_server(() => {
+    time = start_turn()
+    expect ask("CONFIRM KAA back Far End").starts_with("OK 2\n")
+    expect report("KAA", time - 54, 5700) == "OK late"
+    for _ in 0..2 {
+      expect rows_of("HISTORY KAA", 0)[1..] == [
+        "2027-03-01T08:59:12Z unconfirmed R out Far End",
+        "2027-03-01T08:59:12Z served R back Far End",
+      ]
+      set_clock(time)
+      expect rows_of("STOPS", 0).has("1.8 KAA R back Far End")
+      power_loss()
+      start_far_end()
+    }
+  })
+}
+
 test "a refused CONFIRM leaves the connection open, and neither it nor a served row changes a listing" {
   with_server(() => {
     time = start_turn()

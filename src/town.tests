@@ -108,6 +108,16 @@ pub fn far_end_road() -> Network {
   Network(far_end_file()) catch e { panic("{e.reason}") }
 }
 
+// Route P is that road with a 1,000 m spur at 3000, which both directions drive up and down.
+pub fn spur_road() -> Network {
+  spur: List<(Int, Int, Str)> = [(3000, 0, ""), (3000, 1000, "Tip"), (3000, 0, "")]
+  stops = [(0, 0, "Town")] + spur + [(6000, 0, "Far End")]
+  directions = [direction("out", stops), direction("back", stops.reversed())]
+  Network(RoutesFile { routes: [RouteEntry { name: "P", directions }] }) catch e {
+    panic("{e.reason}")
+  }
+}
+
 // The positions, as (seconds, metres) along the straight road, of a vehicle that has kept 20 km/h
 // for ten minutes, and is this far round the circuit at time 0.
 pub fn driving(offset: Int) -> List<(Int, Int)> {

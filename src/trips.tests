@@ -3,9 +3,10 @@
 import random
 import ./listings
 import ./network { Network }
-import ./state { State }
+import ./state { State, window }
 import ./town
 import ./track { Fix }
+import ./waits
 
 // Records positions of (seconds, east, north) in the order given. None is later than time 0.
 pub fn report(edit saved: State, all: Network, fixes: [(Int, Int, Int)]) {
@@ -33,6 +34,17 @@ pub fn alerts(all: Network, saved: State) -> List<Text> {
 // Each is like "served out S0".
 pub fn outcomes(all: Network, saved: State) -> List<Text> {
   rows(listings.history(all, saved, "V", 0), 1).map(row => row.replace(" {all.routes[0].name}", ""))
+}
+
+// Each is like "served out S0 -90".
+pub fn history(all: Network, saved: State) -> List<Text> {
+  calls = saved.calls(all, "V", -window)
+  List.filled_by(calls.size, at => "{outcomes(all, saved)[at]} {calls[at].visit.time}")
+}
+
+// Each is like "1.5 V R out S0".
+pub fn stops(all: Network, saved: State) -> List<Text> {
+  rows(listings.stops(all, waits.longest_first(all, saved, none, 0), 0), 0)
 }
 
 // ## Made-up trips
