@@ -1,6 +1,10 @@
 // HISTORY has a row for each stop, even where a position could be on either side of a turn.
+import random
+import ./network { Network }
+import ./sighting
+import ./state { State, window }
 import ./town
-import ./trips { alerts, driven, history, outcomes }
+import ./trips { alerts, driven, history, outcomes, Step }
 
 const road = town.far_end_road()
 const spur = town.spur_road()
@@ -53,4 +57,80 @@ test "so has a terminus just after a detour, which may have bypassed it" {
     "served back S5000",
   ]
   expect alerts(road, saved) == ["rejoined R out 4.6 1", "detour R out 4.6 0"]
+}
+
+// ## Made-up trips
+
+// The first two positions settle its direction.
+fn settled_trip(edit rng: random.Rng, all: Network, max_interval: Int) -> List<(Int, Int, Int)> {
+  steps = [Step { time: -4030, metres: 500 }]
+    + trips.steps_from(edit rng, Step { time: -4000, metres: 700 }, max_interval)
+  trips.positions(edit rng, all, steps, 10)
+}
+
+// Each row is for the stop after the last row's, and is no earlier.
+fn expect_no_stop_skipped(all: Network, saved: State) {
+  rows = saved.calls(all, "V", -window).map(call => call.visit)
+  for at in 1..rows.size {
+    expect rows[at].stop == (rows[at - 1].stop + 1) % all.routes[0].stops.size
+  }
+}
+
+test "a driver who keeps to the route has a row for each stop, and no alert" (seed: u32) {
+  var rng = random.new(seed)
+  all = trips.towns[rng.below(trips.towns.size)]
+  fixes = settled_trip(edit rng, all, [40, 90, 240, 600][rng.below(4)])
+  saved = driven(all, trips.in_any_order(edit rng, fixes))
+  expect saved.trail("V", -window) == driven(all, fixes).trail("V", -window)
+  expect alerts(all, saved) == []
+  expect not outcomes(all, saved).any(row => row.starts_with("bypassed"))
+  expect_no_stop_skipped(all, saved)
+}
+
+// It turns, cuts spurs and leaves the road. Wherever it comes back, it drives on for 2 km.
+test "a driver who doesn't has one too" (seed: u32) {
+  var rng = random.new(seed)
+  all = trips.towns[rng.below(2)]
+  var fixes = List<(Int, Int, Int)>(), step = Step { time: -9000, metres: 500 }
+  while step.time < -3000 {
+    goal = step.metres + 2000
+    while step.metres < goal {
+      fixes.append(trips.positions(edit rng, all, [step], 0))
+      metres = 100 * (1 + rng.below(4))
+      step = Step { time: step.time + metres / 5, metres: step.metres + metres }
+    }
+
+    if rng.below(2) == 0 { fixes.push((step.time, fixes[fixes.size - 1].1 + 100, -200)) }
+    step = Step { time: step.time + 120, metres: step.metres + 50 + 100 * rng.below(25) }
+  }
+
+  saved = driven(all, trips.in_any_order(edit rng, fixes))
+  expect_no_stop_skipped(all, saved)
+}
+
+test "positions that keep to the route never take away a confirmed call" (seed: u32) {
+  var rng = random.new(seed)
+  all = trips.towns[rng.below(2)]
+  fixes = settled_trip(edit rng, all, 90)
+  var on_time = copy fixes[..2], delayed = List<(Int, Int, Int)>()
+  for fix in fixes[2..] {
+    is_delayed = rng.below(5) < 2 and fix.0 - on_time[on_time.size - 1].0 < 200
+    if is_delayed { delayed.push(fix) } else { on_time.push(fix) }
+  }
+
+  var saved = State(), confirmed = List<sighting.Visit>()
+  for at, fix in on_time + delayed {
+    trips.report(edit saved, all, [fix])
+    stop = ["Far End", "Tip"][rng.below(2)]
+    if at < on_time.size and saved.confirm(all, "V", "back", stop, 0) is some(visit) {
+      confirmed.push_unique(visit)
+    }
+  }
+
+  rows = saved.calls(all, "V", -window).map(call => call.visit)
+  for visit in confirmed {
+    expect rows.any(row => {
+      row.stop == visit.stop and row.outcome is :served and (row.time - visit.time).abs() < 600
+    })
+  }
 }

@@ -97,6 +97,19 @@ pub fn Sighting.new(all: Network, previous: Track?, now: Track) -> Sighting {
       and leg.has_just_its_stops(all.routes[end.route], end, result.visits)
   }
 
+  // No stop is left out between two places on a route, where the second is up to half a lap on.
+  claim if previous?.status is some(:on_route(from))
+      and now.status is :on_route(end)
+      and from.route == end.route {
+    line = all.routes[end.route]
+    every at, stop in line.stops {
+      if 0 < line.span(from.offset, stop.offset) < line.span(from.offset, end.offset)
+          and 2 * line.span(from.offset, end.offset) <= line.length {
+        any visit in result.visits { visit.route == end.route and visit.stop == at }
+      }
+    }
+  }
+
   // A stop is served at a time between the two positions.
   claim every visit in result.visits {
     if visit.outcome is :served and previous is some(start) and start.fix.time <= now.fix.time {

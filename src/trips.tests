@@ -70,6 +70,27 @@ pub fn in_any_order(
 // Where a vehicle really was at a position's time, in metres round its route and on past each lap.
 pub data Step { time: Int, metres: Int }
 
+// Straight, with a spur each way, with a spur one way, and with a street for each direction.
+pub const towns: List<Network> =
+  [town.far_end_road(), town.spur_road(), town.routes(), town.one_way_streets()]
+
+// A vehicle keeps to its route from `start` until time 0, at up to 30 km/h, and sometimes stands.
+// Its positions are up to `max_interval` seconds apart.
+pub fn steps_from(edit rng: random.Rng, start: Step, max_interval: Int) -> List<Step> {
+  var steps = List<Step>(), step = start
+  speed = 3 + rng.below(6)
+  while step.time <= 0 {
+    steps.push(step)
+    seconds = 1 + rng.below(max_interval)
+    step = Step {
+      time: step.time + seconds,
+      metres: step.metres + if rng.below(6) == 0 { 0 } else { speed * seconds },
+    }
+  }
+
+  steps
+}
+
 // The positions that its tracker sends, with up to `error` metres of GPS error each way.
 pub fn positions(
   edit rng: random.Rng,
