@@ -18,12 +18,14 @@ None.
 12. A hold or release that got `OK` survives a crash, and changes no vehicle's place or gap, and no stop's wait.
 13. A confirmation that got `OK` survives a crash.
 14. A confirmation changes no vehicle's place or gap, no alert, and no other call.
+15. Once a vehicle's direction is settled, and while its positions are on its route and at most ten minutes apart, `HISTORY` skips no stop, in whatever order they arrive.
 
 ## Other rules
 - A position within 50 m of a route's line is on it, and one within 30 m of a stop, along the line, is at that stop.
 - A vehicle is `unplaced` until it has moved 80 m along a line, which settles its direction.
 - Slipping back by up to 120 m is taken for GPS error, and the vehicle keeps its place.
 - Where the line passes a spot more than once, a vehicle is shown on the nearest pass that its positions fit. It may really be on another, and driving on from there raises no alert. That ends once it has gone 80 m the wrong way for that pass, in however many steps.
+- If a later position fits only that other pass, the history is revised to have the vehicle there all along. So a newer position, too, can add a call, or correct its time or direction.
 - A vehicle that's silent for over ten minutes leaves the board, and no stop is counted across that silence.
 - A vehicle on a detour is shown where it left its route, and has no part in the gaps. After 30 minutes it leaves the board.
 - A detour bypasses every stop between the last position on the route and the first one back on it. An early turnaround bypasses the far end, both ways.

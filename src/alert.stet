@@ -39,11 +39,9 @@ pub fn notice(all: Network, before: Track, now: Track, driven: Int) -> Alert? {
 
   if place.route != left.route { return Alert { kind: :route_change, left } }
   line = all.routes[place.route]
-  has_driven_on = ([0] + before.doubts).any(doubt => {
-    before.metres_on(line, left.offset + doubt, place.offset, now.fix) is not none
-  })
-
-  if was_on_route and has_driven_on { return none }
+  if was_on_route and before.metres_on(line, left.offset, place.offset, now.fix) is not none {
+    return none
+  }
 
   entry = place.offset - driven
   skipped_metres = line.ahead(left.offset, entry)

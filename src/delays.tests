@@ -2,6 +2,7 @@
 // that's 6 km out and 6 km back.
 import random
 import ./listings
+import ./sighting { Sighting }
 import ./state { State }
 import ./town
 import ./track { Fix, Track }
@@ -105,7 +106,15 @@ test "a correction is taken up just when it's no further back, and the trail alw
     var in_order: Track? = none
     for each in saved.trail("V", 0) {
       in_order = track.follow(road, [0], in_order, each.track.fix)
-      expect each.track == in_order
+      expect each.followed() == in_order
+    }
+
+    // Each place is revised just as the next calls for, and each sighting is made of those places.
+    trail = saved.trail("V", 0)
+    for at, each in trail {
+      expect each.track == each.followed().in_hindsight(road, trail.get(at + 1)?.track)
+      expect Sighting { ..each, unrevised: none }
+        == Sighting(road, trail.get(at - 1)?.track, each.track)
     }
 
     corrected = saved.trail("V", fix.time)[0].track

@@ -22,7 +22,18 @@ pub data Visit { route: Size, stop: Size, outcome: Outcome, time: Int }
 // A visit, with the time of the sighting that has it. No sighting has two visits to one stop.
 pub data Call { visit: Visit, seen_at: Int }
 
-pub data Sighting { track: Track, leg: Leg? = none, visits: List<Visit> = [], alert: Alert? = none }
+pub data Sighting {
+  track: Track,
+  leg: Leg? = none,
+  visits: List<Visit> = [],
+  alert: Alert? = none,
+
+  // What `track` was before later positions revised it, if they have.
+  unrevised: Box<Track>? = none,
+}
+
+// The track that the positions up to this one give. The next one is followed from here.
+pub fn Sighting.followed(self) -> Track { @unrevised?.value else @track }
 
 // A vehicle that has slipped back by up to 120 m is standing, and hasn't driven a lap.
 spec fn metres_between(line: Route, start: Int, end: Int) -> Int {
@@ -167,6 +178,15 @@ pub fn Sighting.new(all: Network, previous: Track?, now: Track) -> Sighting {
   Sighting { track: now, leg, visits, alert: noticed }
 }
 
+// The sighting to save. `previous` and `followed` are as they were followed, and `next` is as it's
+// saved, so a revision is passed back from each position to the one before.
+pub fn Sighting.between(all: Network, previous: Track?, followed: Track, next: Track?) -> Sighting {
+  now = followed.in_hindsight(all, next)
+  var seen = Sighting(all, previous.map(before => before.in_hindsight(all, now)), now)
+  if now != followed { seen.unrevised = Box.of(followed) }
+  seen
+}
+
 pub spec fn Sighting.has_call(self, call: Call) -> Bool {
   @visits.has(call.visit) and call.seen_at == @track.fix.time
 }
@@ -234,7 +254,9 @@ fn find_leg(line: Route, before: Track, now: Track, place: Place) -> Leg? {
   since = before.fix.time
   shortest = starts.filter_map(start => move.metres_along(line, start, place.offset)).min()
   if before.status is :on_route(from) and from.route == place.route {
-    if move.metres_along(line, from.offset, place.offset) is some(metres) {
+    onward = move.metres_along(line, from.offset, place.offset)
+      else before.metres_on(line, from.offset, place.offset, now.fix)
+    if onward is some(metres) {
       // A guess was wrong if the way from another pass is clearly shorter.
       was_wrong = before.is_guess and shortest is some(other) and other + min_move <= metres
       if not was_wrong { return Leg { since, metres } }

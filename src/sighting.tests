@@ -6,9 +6,9 @@ fn last_of(fixes: [(Int, Int, Int)], all: Network = town.routes()) -> Sighting {
   allowed = List.filled_by(all.routes.size, at => Size(at))
   var latest: Sighting? = none
   for (time, east, north) in fixes {
-    previous = latest?.track
+    previous = latest?.followed()
     next = track.follow(all, allowed, previous, Fix { time, point: town.at(east, north) })
-    latest = Sighting(all, previous, next)
+    latest = Sighting.between(all, previous, next, none)
   }
 
   latest else panic("there's at least one position")

@@ -393,12 +393,13 @@ pub fn State.record(
   if fix.time < now - retention { return :too_old }
   if @sightings.has((vehicle, fix.time)) { return :repeat }
 
-  previous = @last_before(vehicle, fix.time)?.track
+  previous = @last_before(vehicle, fix.time)?.followed()
   if previous is some(before) and before.rules_out(fix) { return :too_fast }
 
-  seen = Sighting(all, previous, track.follow(all, allowed, previous, fix))
+  followed = track.follow(all, allowed, previous, fix)
+  seen = Sighting.between(all, previous, followed, @correct_after(all, vehicle, allowed, followed))
   @sightings.insert((vehicle, fix.time), seen)
-  @correct_after(all, vehicle, allowed, seen.track)
+  @revise_before(all, vehicle, seen.track)
 
   // A corrected trail may take a jump that the location rules out, and then runs ahead of it.
   last = @location(vehicle)?.track
@@ -421,14 +422,43 @@ pub fn State.record(
 
 // Follows a vehicle again from a delayed position, until that agrees with its trail. The position
 // may show that it left the route, or went up a spur, or was going the other way.
-fn State.correct_after(edit self, all: Network, vehicle: Str, allowed: [Size], delayed: Track) {
-  var previous = delayed
-  for done in 0..=max_corrections {
-    was = @first_after(vehicle, previous.fix.time)?.track else return
-    next = if done < max_corrections { track.follow(all, allowed, previous, was.fix) } else { was }
-    @sightings.put((vehicle, was.fix.time), Sighting(all, previous, next))
-    if next == was { return }
-    previous = next
+// Returns the track that the position after it then has, if there is one.
+fn State.correct_after(
+  edit self,
+  all: Network,
+  vehicle: Str,
+  allowed: [Size],
+  delayed: Track,
+) -> Track? {
+  var tracks: List<Track> = [delayed], later = @first_after(vehicle, delayed.fix.time)
+  while later?.followed() is some(was) {
+    is_in_reach = tracks.size <= max_corrections
+    tracks.push(if is_in_reach { track.follow(all, allowed, tracks.last(), was.fix) } else { was })
+    later = @first_after(vehicle, was.fix.time)
+    if tracks.last() == was { break }
+  }
+
+  var next = later?.track
+  for at in reverse 1..tracks.size {
+    seen = Sighting.between(all, tracks[at - 1], tracks[at], next)
+    next = seen.track
+    @sightings.put((vehicle, seen.track.fix.time), seen)
+  }
+
+  next
+}
+
+// Revises the sightings before a track that has just been saved, until they lead up to it. The
+// calls that this brings to light then lie between the positions that they were made between.
+fn State.revise_before(edit self, all: Network, vehicle: Str, saved: Track) {
+  var next = saved
+  while @last_before(vehicle, next.fix.time) is some(was) {
+    followed = was.followed()
+    if followed.in_hindsight(all, next) == was.track { return }
+    previous = @last_before(vehicle, followed.fix.time)?.followed()
+    seen = Sighting.between(all, previous, followed, copy next)
+    next = seen.track
+    @sightings.put((vehicle, followed.fix.time), seen)
   }
 }
 

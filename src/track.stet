@@ -3,6 +3,7 @@
 // One position can't give a direction, since most roads are driven both ways. So a vehicle is first
 // placed by two positions that move forward along a line. After that it's given the least progress
 // that explains each position, which never assumes that it has been somewhere that it may not have.
+// Later positions may show that it was further on, and `in_hindsight` then revises that place.
 import server/store
 import ./geo { distance, Point }
 import ./network { Network }
@@ -185,6 +186,23 @@ fn least_gain(line: Route, before: Track, from: Int, to: Int, fix: Fix) -> Int? 
         doubt + try before.metres_on(line, from + doubt, to, fix)
       })
       .min()
+}
+
+// Where the vehicle must have been at this position, given where it was at the next.
+pub fn Track.in_hindsight(self, all: Network, next: Track?) -> Track {
+  claim result.fix == @fix
+
+  later = next else return self
+  :on_route(from) = @status else return self
+  :on_route(to) = later.status else return self
+  if @doubts.is_empty() or from.route != to.route { return self }
+  line = all.routes[from.route]
+  if @metres_on(line, from.offset, to.offset, later.fix) is not none { return self }
+  doubt = @doubts
+      .filter(each => @metres_on(line, from.offset + each, to.offset, later.fix) is not none)
+      .min()
+    else return self
+  placed(all, @fix, Place { ..from, offset: line.ahead(0, from.offset + doubt) })
 }
 
 // Places a vehicle that didn't simply carry on. Its own route is tried before any other.

@@ -71,8 +71,12 @@ pub fn in_any_order(
 pub data Step { time: Int, metres: Int }
 
 // Straight, with a spur each way, with a spur one way, and with a street for each direction.
-pub const towns: List<Network> =
-  [town.far_end_road(), town.spur_road(), town.routes(), town.one_way_streets()]
+pub const towns: List<Network> = [
+  town.far_end_road(),
+  town.spur_road(),
+  town.routes(),
+  town.one_way_streets(),
+]
 
 // A vehicle keeps to its route from `start` until time 0, at up to 30 km/h, and sometimes stands.
 // Its positions are up to `max_interval` seconds apart.
