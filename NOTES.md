@@ -30,6 +30,7 @@ None.
 - A vehicle on a detour is shown where it left its route, and has no part in the gaps. After 30 minutes it leaves the board.
 - A detour bypasses every stop between the last position on the route and the first one back on it. An early turnaround bypasses the far end, both ways.
 - One position ends a detour if it's further on in the same direction, and otherwise the vehicle has to move 80 m along the line. If the line passes there more than once, as on a two-way road, it keeps that place and serves no stop until it has moved 80 m. A stop where it stood is then counted, on the side that it drives.
+- If it then turns out to have come back on another pass, the stops up to there are `bypassed` too, and can't be confirmed. Where it could as well have driven there, no alert is raised or counts them.
 - A position on the line over 500 m behind where the vehicle left it is still part of the detour, if the next one is beyond where it left.
 - A stop that the vehicle could have cut off unseen, such as a terminus or one up a spur, is `unconfirmed`, and goes on waiting unless a dispatcher confirms the call.
 - Each route and direction has its own wait at a shared stop.

@@ -59,6 +59,26 @@ test "so has a terminus just after a detour, which may have bypassed it" {
   expect alerts(road, saved) == ["rejoined R out 4.6 1", "detour R out 4.6 0"]
 }
 
+test "so has the side that a vehicle doesn't drive, of a stop where it comes back from a detour" {
+  start: List<(Int, Int, Int)> = [(-700, 4200, 0), (-640, 4500, 0), (-540, 4800, 400)]
+  saved =
+    driven(road, start + [(-460, 5000, 0), (-400, 5000, 0), each((0, 4500, 0), (-340, 4700, 0))])
+  expect outcomes(road, saved)
+    == ["bypassed out S5000", "bypassed out Far End", "bypassed back Far End", "served back S5000"]
+}
+
+test "a stop that a vehicle served before it went round the block has no second row" {
+  saved = driven(road, [
+    (-300, 4700, 0),
+    (-240, 5000, 0),
+    (-180, 5000, 200),
+    (-60, 5000, 0),
+    (0, 4700, 0),
+  ])
+  expect outcomes(road, saved).filter(row => row.ends_with("S5000"))
+    == ["served out S5000", "served back S5000"]
+}
+
 // ## Made-up trips
 
 // The first two positions settle its direction.
@@ -100,8 +120,11 @@ test "a driver who doesn't has one too" (seed: u32) {
       step = Step { time: step.time + metres / 5, metres: step.metres + metres }
     }
 
-    if rng.below(2) == 0 { fixes.push((step.time, fixes[fixes.size - 1].1 + 100, -200)) }
-    step = Step { time: step.time + 120, metres: step.metres + 50 + 100 * rng.below(25) }
+    if rng.below(2) == 0 {
+      fixes.push((step.time + 30, fixes[fixes.size - 1].1 + 100, -200))
+    }
+
+    step = Step { time: step.time + 120, metres: step.metres + 100 * rng.below(25) }
   }
 
   saved = driven(all, trips.in_any_order(edit rng, fixes))

@@ -129,18 +129,22 @@ pub fn Sighting.new(all: Network, previous: Track?, now: Track) -> Sighting {
   }
 
   // A bypassed stop lies beyond where the vehicle left its route, and short of where it came back.
+  // Or else it's just where one position had seemed to bring it back, and no leg has led from
+  // there.
   claim every visit in result.visits {
     if visit.outcome is :bypassed {
       previous?.last_place() is some(left)
         and now.status is :on_route(end)
         and visit.route == left.route
         and visit.route == end.route
-        and is_skipped(
+        and (is_skipped(
           all.routes[end.route],
           visit.stop,
           left.offset,
           end.offset - (result.leg?.metres else 0),
         )
+          or (previous?.is_uncounted == true
+            and all.routes[end.route].is_at(visit.stop, left.offset)))
     }
   }
 
@@ -171,9 +175,10 @@ pub fn Sighting.new(all: Network, previous: Track?, now: Track) -> Sighting {
 
   line = all.routes[place.route]
   leg = find_leg(line, before, now, place)
-  noticed = alert.notice(all, before, now, leg?.metres else 0)
-  var visits = List<Visit>()
-  if noticed is some(skip) { visits.append(bypassed_stops(all, skip, before.fix.time)) }
+  metres = leg?.metres else 0
+  noticed = alert.notice(all, before, now, metres)
+  skipped = noticed?.skipped_metres else skipped_quietly(line, before, now, place, metres)
+  var visits = bypassed_stops(line, before, skipped, metres)
   if leg is some(driven) { visits.append(visits_on(line, driven, place, now.fix.time)) }
   Sighting { track: now, leg, visits, alert: noticed }
 }
@@ -214,27 +219,30 @@ pub fn Sighting.time_served(self, route: Int, stop: Int) -> Int? {
   )?.time
 }
 
-// The vehicle was seen at both ends of what it skipped, so a stop at either end is left out.
-fn bypassed_stops(all: Network, skip: Alert, time: Int) -> List<Visit> {
-  claim every visit in result {
-    visit.outcome is :bypassed and visit.route == skip.left.route
+// The metres from a vehicle's last place to where its leg begins, when nothing was noticed. They're
+// those to the other pass, if its place was a guess that has turned out wrong.
+fn skipped_quietly(line: Route, before: Track, now: Track, place: Place, driven: Int) -> Int {
+  :on_route(from) = before.status else return 0
+  if from.route != place.route { return 0 }
+  metres = line.ahead(from.offset, place.offset)
+  is_onward = metres <= line.length / 2
+    or before.metres_on(line, from.offset, place.offset, now.fix) == metres
+  if is_onward { max(metres - driven, 0) } else { 0 }
+}
+
+// The stops in the metres that a vehicle skipped from its last place, before those that it drove.
+// It was seen at both ends, so a stop at either is left out, unless it would then have no visit at
+// all.
+fn bypassed_stops(line: Route, before: Track, skipped: Int, driven: Int) -> List<Visit> {
+  left = before.last_place() else return []
+  if skipped == 0 { return [] }
+  var stops = List<Size>()
+  if before.is_uncounted and skipped + driven < line.length {
+    stops = line.stops_up_to(left.offset, 0)
   }
 
-  claim if skip.skipped_metres < all.routes[skip.left.route].length {
-    every visit in result {
-      is_skipped(
-        all.routes[skip.left.route],
-        visit.stop,
-        skip.left.offset,
-        skip.left.offset + skip.skipped_metres,
-      )
-    }
-  }
-
-  all.routes[skip.left.route].stops_up_to(
-    skip.left.offset + skip.skipped_metres - 1,
-    skip.skipped_metres - 2,
-  ).map(stop => Visit { route: skip.left.route, stop, outcome: :bypassed, time })
+  stops.append(line.stops_up_to(left.offset + skipped - 1, skipped - 2))
+  stops.map(stop => Visit { route: left.route, stop, outcome: :bypassed, time: before.fix.time })
 }
 
 // Returns none unless both positions are on the line, it leads from one to the other, and the

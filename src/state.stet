@@ -451,12 +451,12 @@ fn State.correct_after(
 // Revises the sightings before a track that has just been saved, until they lead up to it. The
 // calls that this brings to light then lie between the positions that they were made between.
 fn State.revise_before(edit self, all: Network, vehicle: Str, saved: Track) {
-  var next = saved
-  while @last_before(vehicle, next.fix.time) is some(was) {
+  var next: Track? = saved, earlier = @last_before(vehicle, saved.fix.time)
+  while earlier is some(was) {
     followed = was.followed()
     if followed.in_hindsight(all, next) == was.track { return }
-    previous = @last_before(vehicle, followed.fix.time)?.followed()
-    seen = Sighting.between(all, previous, followed, copy next)
+    earlier = @last_before(vehicle, followed.fix.time)
+    seen = Sighting.between(all, earlier?.followed(), followed, next)
     next = seen.track
     @sightings.put((vehicle, followed.fix.time), seen)
   }

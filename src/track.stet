@@ -45,6 +45,9 @@ pub data Track {
   // Whether one position put it on a road that the line passes more than once, and it hasn't yet
   // moved far enough to show which pass it's on. It keeps its place until then.
   is_guess: Bool = false,
+
+  // Whether one position put it here, beyond where it left its route. A stop here has no visit yet.
+  is_uncounted: Bool = false,
 }
 
 pub Track is store.Row {
@@ -173,7 +176,12 @@ fn carry_on(all: Network, before: Track, fix: Fix) -> Track? {
   gain = if is_guess { 0 } else { least }
   next = Place { route: place.route, offset: line.ahead(0, place.offset + gain) }
   doubts = gains.filter(each => each > least).map(each => each - gain)
-  Track { ..placed(all, fix, next), doubts, is_guess }
+  Track {
+    ..placed(all, fix, next),
+    doubts,
+    is_guess,
+    is_uncounted: is_guess and before.is_uncounted,
+  }
 }
 
 // How far beyond its place, `from`, a vehicle has come if it's now on the pass at `to`. It may have
@@ -214,7 +222,8 @@ fn place_afresh(all: Network, allowed: [Size], before: Track, move: Move, fix: F
 
     line = all.routes[last.route]
     if rejoin(line, last, fix.point) is some(place) {
-      return Track { ..placed(all, fix, place), is_guess: line.offsets_near(fix.point).size > 1 }
+      is_guess = line.offsets_near(fix.point).size > 1
+      return Track { ..placed(all, fix, place), is_guess, is_uncounted: place != last }
     }
 
     // One position on another route's road is more likely a detour than a change of route. And a
