@@ -52,7 +52,7 @@ None.
 - A hold ends by what the server learns first. A position that arrives after it was released or lapsed can correct `stood_min`, but not the state.
 - A lapse is saved before `HOLDS` shows it. If the disk refuses that, `HOLDS` still shows it, and it's saved later. Only if the clock is put back before then can that hold be seen open again.
 - `CONFIRM` looks only at the last row with that direction and stop, on any route. If that was bypassed on a detour, it gives `no_call`, and doesn't go back to an earlier lap.
-- A confirmation stays with its call, on its route, between the two positions that showed it. If delayed positions show several calls there, it's for the nearest in time, and the later of two that are as near.
+- A confirmation stays with its call, on its route, between the two positions that showed it. Where a later position revised the second, that one counts as the second. If delayed positions show several calls there, it's for the nearest in time, and the later of two that are as near.
 - If they move the first of those positions on past the stop, by up to half a lap, it's for the call that the vehicle had just made there. It's never for a call after the two positions.
 - A confirmation counts for nothing while the history has no such call, or has it as bypassed on a detour. It counts again if more positions bring the call back.
 - Confirming a row that's `served` is saved too, so it stands if a delayed position puts that call in doubt.

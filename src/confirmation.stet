@@ -17,18 +17,10 @@ pub data Confirmation {
 }
 
 // `before` is the position before the one whose sighting has the call.
-pub fn Confirmation.new(vehicle: Str, call: Call, before: Track?) -> Confirmation {
+pub fn Confirmation.new(vehicle: Str, call: Call, before: Track?, until: Int) -> Confirmation {
   Visit { route, stop, time, .. } = call.visit
   since = before?.fix.time else time
-  Confirmation {
-    vehicle,
-    route,
-    stop,
-    time,
-    since,
-    until: call.seen_at,
-    from: before?.last_place(),
-  }
+  Confirmation { vehicle, route, stop, time, since, until, from: before?.last_place() }
 }
 
 data ConfirmationIndexes {

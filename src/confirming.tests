@@ -201,6 +201,13 @@ test "a confirmation follows its call to before the positions that showed it, ho
   expect wait_at(saved, "back") == "29.2 V"
 }
 
+test "a confirmation follows its call up to the position that showed on which side it was" {
+  var saved = confirmed([(-234, 5000, 0), (-115, 5500, 0), (-28, 5800, 0), (0, 5570, 0)])
+  expect calls_at(saved, "back", "Far End") == ["-52 served"]
+  report(edit saved, [(-39, 5890, 0)])
+  expect calls_at(saved, "back", "Far End") == ["-22 served"]
+}
+
 test "a confirmation waits while a backlog has taken its call out of the history" {
   var saved = confirmed([(-300, 5700, 0), (-200, 5800, 0), (-100, 5600, 0)])
   report(edit saved, [(-400, 5900, 0)])

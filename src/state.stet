@@ -533,8 +533,19 @@ pub fn State.confirm(
   if not @may_confirm(vehicle, call) { return none }
 
   // A row that's served already is saved too, since a delayed position may put it in doubt.
-  @confirmations.add(Confirmation(vehicle, call, @last_before(vehicle, call.seen_at)?.track))
+  before = @last_before(vehicle, call.seen_at)?.track
+  @confirmations.add(Confirmation(vehicle, call, before, @time_shown(vehicle, call)))
   Visit { ..call.visit, outcome: :served }
+}
+
+// The time of the position that showed a call. If its sighting was revised, that's a later one's,
+// and a delayed position may yet move the call up to there.
+fn State.time_shown(self, vehicle: Str, call: Call) -> Int {
+  for row in @sightings.all().under(vehicle).from((vehicle, call.seen_at)) {
+    if row.value().unrevised is none { return row.key().1 }
+  }
+
+  panic("nothing has revised the newest sighting")
 }
 
 // Removes a batch of the sightings, holds and confirmations from before a time, and returns whether
