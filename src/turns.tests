@@ -1,9 +1,11 @@
 // Which drivers are reported for turning early.
 import random
+import ./listings
 import ./town
-import ./trips { alerts, driven, outcomes, Step }
+import ./trips { alerts, driven, history, outcomes, Step }
 
 const road = town.far_end_road()
+const spur = town.spur_road()
 
 test "a vehicle that reports often after a gap in its positions is reported for turning early" {
   seconds = each(8, 4)
@@ -52,4 +54,30 @@ test "a turn that the positions show is reported, whatever gaps came before it" 
     "bypassed back Far End",
     "bypassed back S5000",
   ]
+}
+
+// ## A vehicle that has just been placed
+
+test "one whose first positions fit a call at the terminus isn't reported" {
+  saved = driven(road, [(-360, 5500, 0), (-216, 5700, 0), (-162, 5400, 0)])
+  expect alerts(road, saved) == []
+  expect history(road, saved) == ["unconfirmed out Far End -270", "unconfirmed back Far End -270"]
+}
+
+test "one whose first positions don't is" {
+  saved = driven(road, [(-360, 1500, 0), (-180, 2500, 0), (0, 1500, 0)])
+  expect alerts(road, saved) == ["turnaround R out 2.5 8"]
+}
+
+test "the limit is twice the usual speed" {
+  (seconds, expected) = each<(Int, List<Text>)>((72, []), (71, ["turnaround R out 5.7 2"]))
+  saved = driven(road, [(-30 - seconds, 5500, 0), (-30, 5700, 0), (0, 5400, 0)])
+  expect alerts(road, saved) == expected
+}
+
+test "one that's first heard on a spur may leave it either way" {
+  fixes = [(-240, 3000, 600), (-180, 3000, 300), (-120, 3000, 0), (-60, 2700, 0), (0, 2400, 0)]
+  saved = driven(spur, fixes)
+  expect alerts(spur, saved) == [] and history(spur, saved) == []
+  expect listings.fleet(spur, saved, ["V"], 0).words().list().last_items(2) == ["back", "5.6"]
 }
