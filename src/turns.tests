@@ -81,3 +81,13 @@ test "one that's first heard on a spur may leave it either way" {
   expect alerts(spur, saved) == [] and history(spur, saved) == []
   expect listings.fleet(spur, saved, ["V"], 0).words().list().last_items(2) == ["back", "5.6"]
 }
+
+test "a driver who keeps to the route is never reported, wherever it's first heard" (seed: u32) {
+  var rng = random.new(seed)
+  all = trips.towns[rng.below(trips.towns.size)]
+  start = Step { time: -1500, metres: rng.below(all.routes[0].length) }
+  steps = trips.steps_from(edit rng, start, [15, 90, 240, 600][rng.below(4)])
+  saved = driven(all, trips.in_any_order(edit rng, trips.positions(edit rng, all, steps, 10)))
+  expect alerts(all, saved) == []
+  expect not outcomes(all, saved).any(row => row.starts_with("bypassed"))
+}
