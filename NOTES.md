@@ -25,6 +25,7 @@ None.
 - A vehicle is `unplaced` until it has moved 80 m along a line, which settles its direction.
 - Slipping back by up to 120 m is taken for GPS error, and the vehicle keeps its place.
 - Where the line passes a spot more than once, a vehicle is shown on the nearest pass that its positions fit. It may really be on another, and driving on from there raises no alert. That ends once it has gone 80 m the wrong way for that pass, in however many steps.
+- That goes for a vehicle that has just been placed too, whether at its first positions, after a silence, after an early turn or on a new route. It's shown on the pass that its move fits most directly.
 - If a later position fits only that other pass, the history is revised to have the vehicle there all along. So a newer position, too, can add a call, or correct its time or direction.
 - A vehicle that's silent for over ten minutes leaves the board, and no stop is counted across that silence.
 - A vehicle on a detour is shown where it left its route, and has no part in the gaps. After 30 minutes it leaves the board.

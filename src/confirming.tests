@@ -100,7 +100,7 @@ test "a stop that a shortcut bypassed can't be confirmed" {
 }
 
 test "a stop that an early turnaround bypassed can be confirmed, and its alert stays as it was" {
-  var saved = driven([(-220, 4600, 0), (-40, 5600, 0), (0, 5400, 0)])
+  var saved = driven([(-130, 5100, 0), (-40, 5600, 0), (0, 5400, 0)])
   alerts = listings.alerts(road, saved, none, 0)
   expect alerts.contains("turnaround") and alerts.ends_with(" 2\n")
   expect saved.confirm(road, "V", "back", "Far End", 0)?.time == -40

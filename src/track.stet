@@ -217,7 +217,7 @@ pub fn Track.in_hindsight(self, all: Network, next: Track?) -> Track {
 fn place_afresh(all: Network, allowed: [Size], before: Track, move: Move, fix: Fix) -> Track? {
   if before.last_place() is some(last) {
     if fit_move(all, [last.route], before.anchor, move, fix.point) is some(place) {
-      return placed(all, fix, place)
+      return newly_placed(all, before, fix, place)
     }
 
     line = all.routes[last.route]
@@ -235,7 +235,19 @@ fn place_afresh(all: Network, allowed: [Size], before: Track, move: Move, fix: F
     }
   }
 
-  placed(all, fix, try fit_move(all, allowed, before.anchor, move, fix.point))
+  newly_placed(all, before, fix, try fit_move(all, allowed, before.anchor, move, fix.point))
+}
+
+// The most direct way gives a vehicle its place. Any other pass that the move fits is a doubt.
+fn newly_placed(all: Network, before: Track, fix: Fix, place: Place) -> Track {
+  line = all.routes[place.route]
+  starts = line.offsets_near(before.anchor) + line.offsets_near(before.fix.point)
+  others = line.offsets_near(fix.point).filter(end => {
+    end != place.offset
+      and starts.any(start => (before.metres_on(line, start, end, fix) else 0) > 0)
+  })
+
+  Track { ..placed(all, fix, place), doubts: others.map(end => line.ahead(place.offset, end)) }
 }
 
 // Finds the line that leads most directly from one point to the other. Routes that share a road
