@@ -1,6 +1,8 @@
 // A vehicle serves the stop that it sets out from, however often it reports as it pulls away.
+import random
+import ./state { window }
 import ./town
-import ./trips { alerts, driven, history, stops }
+import ./trips { alerts, driven, history, Step, stops }
 
 const road = town.far_end_road()
 
@@ -30,4 +32,47 @@ test "when it has come back from a detour at the stop" {
   saved = driven(road, detour + [(-120, 2000, 0), (-105, 1940, 0), (0, 1500, 0)])
   expect history(road, saved).filter(row => row.contains("back S2000"))
     == ["served back S2000 -120"]
+}
+
+// It stands at any stop until time -600, and then drives 1500 m or more.
+test "whichever way it came to the stop, and whatever order its positions arrive in" (seed: u32) {
+  var rng = random.new(seed)
+  all = trips.towns[rng.below(2)]
+  line = all.routes[0]
+  stop = rng.below(line.stops.size)
+  offset = line.stops[stop].offset
+
+  // It comes from 500 m before the stop, or from 500 m beyond it and so turns there.
+  side = 1 - 2 * rng.below(2)
+  coming = [(-1100, 800), (-1040, 500)].map(((time, metres)) => Step {
+    time,
+    metres: offset + side * metres,
+  })
+
+  var fixes = trips.positions(edit rng, all, coming, 10)
+  point = line.point_at(offset)
+  beside = (-930, point.east + 55 * side, point.north - 55)
+  match rng.below(5) {
+    0 => fixes.clear()
+    1 => fixes = [beside]
+    2 => fixes.push(beside)
+    3 => fixes = fixes.map(((time, east, north)) => (time - 600, east, north))
+    else => {}
+  }
+
+  var steps = List.filled_by(1 + rng.below(3), at => Step { time: -600 - 150 * at, metres: offset })
+  (speed, max_interval) = (3 + rng.below(6), [3, 10, 30, 100][rng.below(4)])
+  var time = -600
+  while speed * (time + 600) < 1500 {
+    time += 1 + rng.below(max_interval)
+    steps.push(Step { time, metres: offset + speed * (time + 600) })
+  }
+
+  fixes.append(trips.positions(edit rng, all, steps, 10))
+  saved = driven(all, trips.in_any_order(edit rng, fixes.sorted()))
+  last = saved.calls(all, "V", -window).last_where(call => call.visit.stop == stop)?.visit
+  expect last?.outcome == :served
+
+  // It's at the stop until it's 30 m out, and GPS error may make that up to 80 m.
+  expect last is some(visit) and -600 <= visit.time <= -600 + 80 / speed
 }
