@@ -19,10 +19,12 @@ None.
 13. A confirmation that got `OK` survives a crash.
 14. A confirmation changes no vehicle's place or gap, no alert, and no other call.
 15. Once a vehicle's direction is settled, and while its positions are on its route and at most ten minutes apart, `HISTORY` skips no stop, in whatever order they arrive.
+16. A vehicle that reports from a stop, and is seen to drive on from it along its route within ten minutes, has served it, however often it reports. Rule 3 comes first, so slipping back to a stop that a detour has just bypassed doesn't serve it.
 
 ## Other rules
 - A position within 50 m of a route's line is on it, and one within 30 m of a stop, along the line, is at that stop.
 - A vehicle is `unplaced` until it has moved 80 m along a line, which settles its direction.
+- If it has drawn away from a stop by the time that it shows its direction, its history has it on that way since it left the stop. The same goes for one that turns at a stop, whose alert then has the time of its first position away from there.
 - Slipping back by up to 120 m is taken for GPS error, and the vehicle keeps its place.
 - Where the line passes a spot more than once, a vehicle is shown on the nearest pass that its positions fit. It may really be on another, and driving on from there raises no alert. That ends once it has gone 80 m the wrong way for that pass, in however many steps.
 - That goes for a vehicle that has just been placed too, whether at its first positions, after a silence, after an early turn or on a new route. It's shown on the pass that its move fits most directly.

@@ -112,7 +112,7 @@ test "a correction is taken up just when it's no further back, and the trail alw
     // Each place is revised just as the next calls for, and each sighting is made of those places.
     trail = saved.trail("V", 0)
     for at, each in trail {
-      expect each.track == each.followed().in_hindsight(road, trail.get(at + 1)?.track)
+      expect each.track == sighting.in_hindsight(road, each.followed(), trail.get(at + 1)?.track)
       expect Sighting { ..each, unrevised: none }
         == Sighting(road, trail.get(at - 1)?.track, each.track)
     }

@@ -34,6 +34,12 @@ test "when it has come back from a detour at the stop" {
     == ["served back S2000 -120"]
 }
 
+test "when it has come out of a yard, and shows its direction only after the terminus" {
+  saved = driven(road, [(-930, 5055, -55), (-600, 5000, 0), (-508, 5726, 0), (-412, 5492, 0)])
+  expect history(road, saved)
+    == ["served out S5000 -600", "unconfirmed out Far End -474", "unconfirmed back Far End -474"]
+}
+
 // It stands at any stop until time -600, and then drives 1500 m or more.
 test "whichever way it came to the stop, and whatever order its positions arrive in" (seed: u32) {
   var rng = random.new(seed)
@@ -42,9 +48,10 @@ test "whichever way it came to the stop, and whatever order its positions arrive
   stop = rng.below(line.stops.size)
   offset = line.stops[stop].offset
 
-  // It comes from 500 m before the stop, or from 500 m beyond it and so turns there.
-  side = 1 - 2 * rng.below(2)
-  coming = [(-1100, 800), (-1040, 500)].map(((time, metres)) => Step {
+  // It comes from before the stop, or from beyond it and so turns there. To come to Tip from beyond
+  // is to drive the other direction's spur, whose own Tip is then the stop.
+  side = if line.stops[stop].name == "Tip" { -1 } else { 1 - 2 * rng.below(2) }
+  coming = [(-1240, 1500), (-1180, 1200), (-1040, 500)].map(((time, metres)) => Step {
     time,
     metres: offset + side * metres,
   })
@@ -73,6 +80,6 @@ test "whichever way it came to the stop, and whatever order its positions arrive
   last = saved.calls(all, "V", -window).last_where(call => call.visit.stop == stop)?.visit
   expect last?.outcome == :served
 
-  // It's at the stop until it's 30 m out, and GPS error may make that up to 80 m.
-  expect last is some(visit) and -600 <= visit.time <= -600 + 80 / speed
+  // Where the line doubles back, it seems to stand until it has slipped 120 m, plus GPS error.
+  expect last is some(visit) and -600 <= visit.time <= -600 + 140 / speed
 }

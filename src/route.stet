@@ -157,6 +157,10 @@ pub fn Route.is_at(self, stop: Size, offset: Int) -> Bool {
   @ahead(offset, @stops[stop].offset) == 0
 }
 
+pub fn Route.has_stop_at(self, offset: Int) -> Bool {
+  @stops.any(stop => @ahead(offset, stop.offset) == 0)
+}
+
 // Whether a stop has this direction and name. The name is compared word by word.
 pub fn Route.is_named(self, stop: Size, direction: Str, name: Str) -> Bool {
   @directions[@stops[stop].direction].name == direction

@@ -4,7 +4,7 @@ import ./alert { Alert, max_step_back }
 import ./geo { distance, Point }
 import ./network { Network }
 import ./route { corridor, Route }
-import ./track { is_jump, max_silence, min_move, Move, Place, Track }
+import ./track { Departure, Fix, is_jump, max_silence, min_move, Move, Place, Track }
 
 // How finely the line is sampled when looking for a way round a stop, in metres.
 const sample_step = 50
@@ -186,10 +186,41 @@ pub fn Sighting.new(all: Network, previous: Track?, now: Track) -> Sighting {
 // The sighting to save. `previous` and `followed` are as they were followed, and `next` is as it's
 // saved, so a revision is passed back from each position to the one before.
 pub fn Sighting.between(all: Network, previous: Track?, followed: Track, next: Track?) -> Sighting {
-  now = followed.in_hindsight(all, next)
-  var seen = Sighting(all, previous.map(before => before.in_hindsight(all, now)), now)
+  now = in_hindsight(all, followed, next)
+  var seen = Sighting(all, previous.map(before => in_hindsight(all, before, now)), now)
   if now != followed { seen.unrevised = Box.of(followed) }
   seen
+}
+
+// Where a vehicle must have been at one position, given where it was at the next.
+pub fn in_hindsight(all: Network, followed: Track, next: Track?) -> Track {
+  claim result.fix == followed.fix
+
+  later = next else return followed
+  place = followed.doubt_borne_out(all, later)
+    else pulling_away(all, followed, later)
+    else return followed
+  track.placed(all, followed.fix, place)
+}
+
+// A vehicle that had drawn away from a stop before it showed its direction was already on its way.
+// Placing it there gives the stop a leg that begins at it.
+fn pulling_away(all: Network, before: Track, now: Track) -> Place? {
+  Departure { place: stop, time } = try before.departure
+  :on_route(end) = now.status else return none
+  line = all.routes[end.route]
+  leg = try find_leg(line, before, now, end)
+  if before.status == :on_route(end.behind(line, leg.metres)) { return none }
+
+  // It was on a pass that it could reach from the stop, and of those the nearest to its new place.
+  left = Fix { time, point: all.routes[stop.route].point_at(stop.offset) }
+  (first, second) = (Move.between(left, before.fix), Move.between(before.fix, now.fix))
+  sides = line.offsets_near(left.point)
+  metres = line.offsets_near(before.fix.point)
+    .filter(via => sides.any(side => first.metres_along(line, side, via) is not none))
+    .filter_map(via => second.metres_along(line, via, end.offset))
+    .min()
+  end.behind(line, try metres)
 }
 
 pub spec fn Sighting.has_call(self, call: Call) -> Bool {
@@ -258,7 +289,7 @@ fn find_leg(line: Route, before: Track, now: Track, place: Place) -> Leg? {
   starts = line.offsets_near(before.fix.point)
   if starts.is_empty() { return none }
 
-  move = Move { straight_metres: distance(before.fix.point, now.fix.point), seconds }
+  move = Move.between(before.fix, now.fix)
   since = before.fix.time
   shortest = starts.filter_map(start => move.metres_along(line, start, place.offset)).min()
   if before.status is :on_route(from) and from.route == place.route {

@@ -454,7 +454,7 @@ fn State.revise_before(edit self, all: Network, vehicle: Str, saved: Track) {
   var next: Track? = saved, earlier = @last_before(vehicle, saved.fix.time)
   while earlier is some(was) {
     followed = was.followed()
-    if followed.in_hindsight(all, next) == was.track { return }
+    if sighting.in_hindsight(all, followed, next) == was.track { return }
     earlier = @last_before(vehicle, followed.fix.time)
     seen = Sighting.between(all, earlier?.followed(), followed, next)
     next = seen.track

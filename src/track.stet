@@ -3,7 +3,7 @@
 // One position can't give a direction, since most roads are driven both ways. So a vehicle is first
 // placed by two positions that move forward along a line. After that it's given the least progress
 // that explains each position, which never assumes that it has been somewhere that it may not have.
-// Later positions may show that it was further on, and `in_hindsight` then revises that place.
+// Later positions may show that it was further on, and `sighting.in_hindsight` revises that place.
 import server/store
 import ./geo { distance, Point }
 import ./network { Network }
@@ -29,7 +29,14 @@ pub data Fix { time: Int, point: Point }
 // The offset also gives the direction, so a place is on exactly one route and direction.
 pub data Place { route: Size, offset: Int }
 
+pub fn Place.behind(self, line: Route, metres: Int) -> Place {
+  Place { route: @route, offset: line.ahead(metres, @offset) }
+}
+
 pub type Status = unplaced | on_route(Place) | off_route(left: Place, since: Int)
+
+// A stop's place, and the time of a vehicle's last position there.
+pub data Departure { place: Place, time: Int }
 
 // What's known of a vehicle at one position.
 pub data Track {
@@ -48,6 +55,9 @@ pub data Track {
 
   // Whether one position put it here, beyond where it left its route. A stop here has no visit yet.
   is_uncounted: Bool = false,
+
+  // A stop that it has drawn away from, though not yet far enough to change its status.
+  departure: Departure? = none,
 }
 
 pub Track is store.Row {
@@ -105,6 +115,10 @@ fn metres_at(kmh: Int, seconds: Int) -> Int { kmh * seconds * 1000 / 3600 }
 // A vehicle's move between two positions.
 pub data Move { straight_metres: Int, seconds: Int }
 
+pub fn Move.between(from: Fix, to: Fix) -> Move {
+  Move { straight_metres: distance(from.point, to.point), seconds: to.time - from.time }
+}
+
 // Returns how far the vehicle drove if it kept to the line between these offsets, or none if that
 // isn't believable. It is if that way is fairly direct, or takes at most twice the usual speed.
 pub fn Move.metres_along(self, line: Route, from: Int, to: Int) -> Int? {
@@ -116,8 +130,7 @@ pub fn Move.metres_along(self, line: Route, from: Int, to: Int) -> Int? {
 
 // The same, for a vehicle that was really at `from`, and whose next position is `fix`.
 pub fn Track.metres_on(self, line: Route, from: Int, to: Int, fix: Fix) -> Int? {
-  straight_metres = distance(line.point_at(from), fix.point)
-  Move { straight_metres, seconds: fix.time - @fix.time }.metres_along(line, from, to)
+  Move.between(Fix { ..@fix, point: line.point_at(from) }, fix).metres_along(line, from, to)
 }
 
 // `allowed` has the routes that the vehicle may work, the preferred first.
@@ -147,9 +160,14 @@ pub fn follow(all: Network, allowed: [Size], previous: Track?, fix: Fix) -> Trac
   if before.last_place() is some(last) and not allowed.has(last.route) { return lost }
 
   move = Move { straight_metres: distance(before.anchor, fix.point), seconds }
-  if carry_on(all, before, fix) is some(next) { return next }
-  if place_afresh(all, allowed, before, move, fix) is some(next) { return next }
+  var next = carry_on(all, before, fix)
+    else place_afresh(all, allowed, before, move, fix)
+    else not_placed(before, move, fix)
+  if next.status == before.status { next.departure = find_departure(all, allowed, before, fix) }
+  next
+}
 
+fn not_placed(before: Track, move: Move, fix: Fix) -> Track {
   anchor = if move.straight_metres < min_move { before.anchor } else { fix.point }
   status: Status = match before.status {
     :on_route(place) => :off_route(place, fix.time)
@@ -160,7 +178,26 @@ pub fn follow(all: Network, allowed: [Size], previous: Track?, fix: Fix) -> Trac
   Track { fix, status, anchor }
 }
 
-fn placed(all: Network, fix: Fix, place: Place) -> Track {
+// A departure lasts for ten minutes, while the vehicle is on that line and isn't at that stop.
+fn find_departure(all: Network, allowed: [Size], before: Track, fix: Fix) -> Departure? {
+  var found = List<Departure>()
+  for number in allowed {
+    if before.status is :on_route(own) and own.route != number { continue }
+    for offset in all.routes[number].offsets_near(before.fix.point) {
+      if all.routes[number].has_stop_at(offset) {
+        found.push(Departure { place: Place { route: number, offset }, time: before.fix.time })
+      }
+    }
+  }
+
+  if before.departure is some(earlier) { found.push(earlier) }
+  found.first_where(each => {
+    offsets = all.routes[each.place.route].offsets_near(fix.point)
+    offsets.size > 0 and not offsets.has(each.place.offset) and fix.time - each.time <= max_silence
+  })
+}
+
+pub fn placed(all: Network, fix: Fix, place: Place) -> Track {
   anchor = all.routes[place.route].point_at(place.offset)
   Track { fix, status: :on_route(place), anchor }
 }
@@ -196,21 +233,16 @@ fn least_gain(line: Route, before: Track, from: Int, to: Int, fix: Fix) -> Int? 
       .min()
 }
 
-// Where the vehicle must have been at this position, given where it was at the next.
-pub fn Track.in_hindsight(self, all: Network, next: Track?) -> Track {
-  claim result.fix == @fix
-
-  later = next else return self
-  :on_route(from) = @status else return self
-  :on_route(to) = later.status else return self
-  if @doubts.is_empty() or from.route != to.route { return self }
+// The nearest doubt that leads to the next track, if the vehicle's own place doesn't.
+pub fn Track.doubt_borne_out(self, all: Network, next: Track) -> Place? {
+  :on_route(from) = @status else return none
+  :on_route(to) = next.status else return none
+  if @doubts.is_empty() or from.route != to.route { return none }
   line = all.routes[from.route]
-  if @metres_on(line, from.offset, to.offset, later.fix) is not none { return self }
-  doubt = @doubts
-      .filter(each => @metres_on(line, from.offset + each, to.offset, later.fix) is not none)
-      .min()
-    else return self
-  placed(all, @fix, Place { ..from, offset: line.ahead(0, from.offset + doubt) })
+  if @metres_on(line, from.offset, to.offset, next.fix) is not none { return none }
+  fits =
+    @doubts.filter(each => @metres_on(line, from.offset + each, to.offset, next.fix) is not none)
+  Place { ..from, offset: line.ahead(0, from.offset + try fits.min()) }
 }
 
 // Places a vehicle that didn't simply carry on. Its own route is tried before any other.
