@@ -27,6 +27,14 @@ pub fn notice(all: Network, before: Track, now: Track, driven: Int) -> Alert? {
       and line.span(end.offset - driven, alert.left.offset) > max_step_back
   }
 
+  // Between two places on one route, that's all that the vehicle isn't known to have driven.
+  claim if result is some(alert)
+      and before.status is :on_route(from)
+      and now.status is :on_route(end)
+      and from.route == end.route {
+    alert.skipped_metres == all.routes[end.route].span(from.offset, end.offset - driven)
+  }
+
   left = try before.last_place()
   seconds = now.fix.time - before.fix.time
   if seconds > max_silence { return none }

@@ -85,6 +85,30 @@ proof fn skipped_is_off_the_leg(line: Route, metres: Int, left: Int, stop: Size,
   }
 }
 
+// A stop between two places is on a leg that ends at the second, or else short of where that
+// begins.
+proof fn on_the_leg_or_short_of_it(line: Route, from: Int, stop: Int, end: Int, metres: Int) {
+  claim if 0 <= metres < line.span(stop, end) and line.span(from, stop) < line.span(from, end) {
+    line.span(from, stop) < line.span(from, end) - metres == line.span(from, end - metres)
+  }
+
+  route.spans_add_up(line, from, stop, end)
+  route.spans_add_up(line, from, end - metres, end)
+}
+
+// What was skipped and the leg after it, if they're under a lap, don't come round to where they
+// began.
+proof fn start_is_off_the_leg(line: Route, left: Int, stop: Int, end: Int, metres: Int) {
+  claim if line.span(left, stop) == 0
+      and metres >= 0
+      and 0 < line.span(left, end - metres) < line.length - metres {
+    line.span(stop, end) > metres
+  }
+
+  route.spans_add_up(line, left, stop, end)
+  route.spans_add_up(line, left, end - metres, end)
+}
+
 // `previous` has to be the position just before this one, with no other between them.
 pub fn Sighting.new(all: Network, previous: Track?, now: Track) -> Sighting {
   // Nothing is served on the way into a detour, during one, on the way back, or across a silence.
@@ -179,6 +203,34 @@ pub fn Sighting.new(all: Network, previous: Track?, now: Track) -> Sighting {
   noticed = alert.notice(all, before, now, metres)
   skipped = noticed?.skipped_metres else skipped_quietly(line, before, now, place, metres)
   var visits = bypassed_stops(line, before, skipped, metres)
+  spec left = before.last_place()?.offset else 0
+  prove metres >= 0
+  prove skipped == 0 or skipped == line.span(left, place.offset - metres) by {
+    route.spans_add_up(line, left, place.offset - metres, place.offset)
+  }
+
+  prove every stop in line.stops {
+    if metres < line.span(stop.offset, place.offset)
+        and line.span(left, stop.offset) < line.span(left, place.offset) {
+      line.span(left, stop.offset)
+        < line.span(left, place.offset) - metres
+        == line.span(left, place.offset - metres)
+    }
+  } by {
+    on_the_leg_or_short_of_it(line, left, stop.offset, place.offset, metres)
+  }
+
+  prove if skipped > 0 { line.span(place.offset - metres, left) >= metres } by {
+    route.spans_add_up(line, left, place.offset - metres, left)
+  }
+
+  prove every visit in visits {
+    line.span(line.stops[visit.stop].offset, place.offset) > metres
+  } by {
+    start_is_off_the_leg(line, left, line.stops[visit.stop].offset, place.offset, metres)
+    skipped_is_off_the_leg(line, metres, left, visit.stop, place.offset)
+  }
+
   if leg is some(driven) { visits.append(visits_on(line, driven, place, now.fix.time)) }
   Sighting { track: now, leg, visits, alert: noticed }
 }
@@ -253,6 +305,17 @@ pub fn Sighting.time_served(self, route: Int, stop: Int) -> Int? {
 // The metres from a vehicle's last place to where its leg begins, when nothing was noticed. They're
 // those to the other pass, if its place was a guess that has turned out wrong.
 fn skipped_quietly(line: Route, before: Track, now: Track, place: Place, driven: Int) -> Int {
+  claim result == 0
+    or (before.status is :on_route(from)
+      and from.route == place.route
+      and 0 < result == line.span(from.offset, place.offset) - driven)
+
+  claim if before.status is :on_route(from)
+      and from.route == place.route
+      and 2 * line.span(from.offset, place.offset) <= line.length {
+    result >= line.span(from.offset, place.offset) - driven
+  }
+
   :on_route(from) = before.status else return 0
   if from.route != place.route { return 0 }
   metres = line.ahead(from.offset, place.offset)
@@ -265,6 +328,27 @@ fn skipped_quietly(line: Route, before: Track, now: Track, place: Place, driven:
 // It was seen at both ends, so a stop at either is left out, unless it would then have no visit at
 // all.
 fn bypassed_stops(line: Route, before: Track, skipped: Int, driven: Int) -> List<Visit> {
+  require 0 <= skipped < line.length
+  claim every visit in result {
+    visit.outcome is :bypassed
+      and before.last_place() is some(left)
+      and visit.route == left.route
+      and skipped > 0
+      and line.stops.get(visit.stop) is some(stop)
+      and (0 < line.span(left.offset, stop.offset) < skipped
+        or (before.is_uncounted
+          and line.span(left.offset, stop.offset) == 0
+          and skipped + driven < line.length))
+  }
+
+  claim if before.last_place() is some(left) {
+    every at, stop in line.stops {
+      if 0 < line.span(left.offset, stop.offset) < skipped {
+        any visit in result { visit.route == left.route and visit.stop == at }
+      }
+    }
+  }
+
   left = before.last_place() else return []
   if skipped == 0 { return [] }
   var stops = List<Size>()
