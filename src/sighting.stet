@@ -93,7 +93,6 @@ proof fn on_the_leg_or_short_of_it(line: Route, from: Int, stop: Int, end: Int, 
   }
 
   route.spans_add_up(line, from, stop, end)
-  route.spans_add_up(line, from, end - metres, end)
 }
 
 // What was skipped and the leg after it, if they're under a lap, don't come round to where they
@@ -106,7 +105,6 @@ proof fn start_is_off_the_leg(line: Route, left: Int, stop: Int, end: Int, metre
   }
 
   route.spans_add_up(line, left, stop, end)
-  route.spans_add_up(line, left, end - metres, end)
 }
 
 // `previous` has to be the position just before this one, with no other between them.
