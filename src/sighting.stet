@@ -85,26 +85,28 @@ proof fn skipped_is_off_the_leg(line: Route, metres: Int, left: Int, stop: Size,
   }
 }
 
-// A stop between two places is on a leg that ends at the second, or else short of where that
-// begins.
-proof fn on_the_leg_or_short_of_it(line: Route, from: Int, stop: Int, end: Int, metres: Int) {
-  claim if 0 <= metres < line.span(stop, end) and line.span(from, stop) < line.span(from, end) {
-    line.span(from, stop) < line.span(from, end) - metres == line.span(from, end - metres)
+// The way from one place to another is the metres skipped, and then the leg that ends it. Each stop
+// is in one of those, and if they come to under a lap, no stop is in both.
+proof fn skip_and_leg_split_the_stops(line: Route, left: Int, end: Int, metres: Int) {
+  require metres >= 0
+
+  spec skipped = line.span(left, end - metres)
+  claim if metres < line.span(left, end) { skipped == line.span(left, end) - metres }
+  claim if skipped > 0 { line.span(end - metres, left) == line.length - skipped }
+  claim every stop in line.stops {
+    (beyond, short) = (line.span(left, stop.offset), line.span(stop.offset, end))
+    (if beyond < line.span(left, end) { beyond < skipped or short <= metres })
+      and if beyond < skipped and skipped + metres < line.length + beyond { short > metres }
   }
 
-  route.spans_add_up(line, from, stop, end)
-}
-
-// What was skipped and the leg after it, if they're under a lap, don't come round to where they
-// began.
-proof fn start_is_off_the_leg(line: Route, left: Int, stop: Int, end: Int, metres: Int) {
-  claim if line.span(left, stop) == 0
-      and metres >= 0
-      and 0 < line.span(left, end - metres) < line.length - metres {
-    line.span(stop, end) > metres
+  route.spans_add_up(line, left, end - metres, end)
+  route.spans_add_up(line, left, end - metres, left)
+  prove every stop in line.stops {
+    around = line.span(left, stop.offset) + line.span(stop.offset, end) - line.span(left, end)
+    around == 0 or around == line.length
+  } by {
+    route.spans_add_up(line, left, stop.offset, end)
   }
-
-  route.spans_add_up(line, left, stop, end)
 }
 
 // `previous` has to be the position just before this one, with no other between them.
@@ -201,34 +203,7 @@ pub fn Sighting.new(all: Network, previous: Track?, now: Track) -> Sighting {
   noticed = alert.notice(all, before, now, metres)
   skipped = noticed?.skipped_metres else skipped_quietly(line, before, now, place, metres)
   var visits = bypassed_stops(line, before, skipped, metres)
-  spec left = before.last_place()?.offset else 0
-  prove metres >= 0
-  prove skipped == 0 or skipped == line.span(left, place.offset - metres) by {
-    route.spans_add_up(line, left, place.offset - metres, place.offset)
-  }
-
-  prove every stop in line.stops {
-    if metres < line.span(stop.offset, place.offset)
-        and line.span(left, stop.offset) < line.span(left, place.offset) {
-      line.span(left, stop.offset)
-        < line.span(left, place.offset) - metres
-        == line.span(left, place.offset - metres)
-    }
-  } by {
-    on_the_leg_or_short_of_it(line, left, stop.offset, place.offset, metres)
-  }
-
-  prove if skipped > 0 { line.span(place.offset - metres, left) >= metres } by {
-    route.spans_add_up(line, left, place.offset - metres, left)
-  }
-
-  prove every visit in visits {
-    line.span(line.stops[visit.stop].offset, place.offset) > metres
-  } by {
-    start_is_off_the_leg(line, left, line.stops[visit.stop].offset, place.offset, metres)
-    skipped_is_off_the_leg(line, metres, left, visit.stop, place.offset)
-  }
-
+  proof skip_and_leg_split_the_stops(line, before.last_place()?.offset else 0, place.offset, metres)
   if leg is some(driven) { visits.append(visits_on(line, driven, place, now.fix.time)) }
   Sighting { track: now, leg, visits, alert: noticed }
 }
