@@ -393,13 +393,14 @@ pub fn State.record(
   if fix.time < now - retention { return :too_old }
   if @sightings.has((vehicle, fix.time)) { return :repeat }
 
-  previous = @last_before(vehicle, fix.time)?.followed()
+  earlier = @last_before(vehicle, fix.time)
+  previous = earlier?.followed()
   if previous is some(before) and before.rules_out(fix) { return :too_fast }
 
   followed = track.follow(all, allowed, previous, fix)
   seen = Sighting.between(all, previous, followed, @correct_after(all, vehicle, allowed, followed))
   @sightings.insert((vehicle, fix.time), seen)
-  @revise_before(all, vehicle, seen.track)
+  @revise_back(all, vehicle, earlier, seen.track)
 
   // A corrected trail may take a jump that the location rules out, and then runs ahead of it.
   last = @location(vehicle)?.track
@@ -448,10 +449,15 @@ fn State.correct_after(
   next
 }
 
-// Revises the sightings before a track that has just been saved, until they lead up to it. The
-// calls that this brings to light then lie between the positions that they were made between.
-fn State.revise_before(edit self, all: Network, vehicle: Str, saved: Track) {
-  var next: Track? = saved, earlier = @last_before(vehicle, saved.fix.time)
+// Revises a sighting to lead up to the next one's track, and so on back until one already does.
+// Each call that this brings to light lies between the positions that it was made between.
+fn State.revise_back(
+  edit self,
+  all: Network,
+  vehicle: Str,
+  take earlier: Sighting?,
+  take next: Track?,
+) {
   while earlier is some(was) {
     followed = was.followed()
     if sighting.in_hindsight(all, followed, next) == was.track { return }
