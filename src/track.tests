@@ -153,3 +153,12 @@ test "it makes no difference where a ring is drawn to begin" (seed: u32) {
     second = other
   }
 }
+
+test "a doubt that an earlier version saved is still followed" {
+  all = town.far_end_road()
+  fix = Fix { time: 0, point: town.at(5700) }
+  status: Status = :on_route(Place { route: 0, offset: 5700 })
+  upgraded = Track.upgrade(TrackV1 { fix, status, anchor: fix.point, doubt: 600 })
+  next = follow(all, [0], upgraded, Fix { time: 54, point: town.at(5400) })
+  expect upgraded.doubt_borne_out(all, next)?.offset == 6300
+}

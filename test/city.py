@@ -38,7 +38,7 @@ def write_files():
         ]
         directions = [{"name": "out", "path": path}, {"name": "in", "path": path[::-1]}]
         routes.append({"name": str(route), "usual_kmh": 18, "directions": directions})
-    ids = [f"K{route}-{number}" for route, number in VEHICLES] + ["parked", "idle", "stray", "quick"]
+    ids = [f"K{route}-{number}" for route, number in VEHICLES] + ["parked", "idle", "stray", "quick", "resting"]
     with open("routes.json", "w") as file:
         json.dump({"routes": routes}, file)
     with open("fleet.json", "w") as file:
@@ -150,6 +150,17 @@ def check_missed_call(now):
     assert ask(f"CONFIRM quick in Stop {LENGTH}")[0][1] == "served"
 
 
+def check_long_doubt(now):
+    """A vehicle stands just after the terminus for hours, and reports every second. Only when it drives
+    on does it show that it had turned, and then all those positions are revised at once."""
+    began, ended = now - 10_000, now - 1200
+    trip = [(began - 306, 1400), (began - 126, 400)] + [(when, 300) for when in range(began, ended)]
+    send_all([signed("resting", when, place(0, LENGTH - metres)) for when, metres in trip])
+    timed("a long revision", lambda: send_all([signed("resting", ended + 30, place(0, LENGTH - 600))]))
+    assert [row[1] for row in ask("HISTORY resting") if row[-1] == str(LENGTH)] == ["unconfirmed"] * 2
+    assert ask("ALERTS") == []
+
+
 def time_late_positions(vehicle, began, where):
     """Returns the seconds that 100 delayed positions take, each in front of 500 others."""
     send_all([signed(vehicle, began + second, where(second)) for second in range(100, 600)])
@@ -187,7 +198,7 @@ try:
 
     timed("every board", check_boards)
     assert len(timed("STOPS", lambda: ask("STOPS"))) == ROUTES * 2 * (LENGTH // 500 + 1)
-    assert len(timed("FLEET", lambda: ask("FLEET"))) == len(VEHICLES) + 4
+    assert len(timed("FLEET", lambda: ask("FLEET"))) == len(VEHICLES) + 5
     assert timed("ALERTS", lambda: ask("ALERTS")) == []
     last_visit = timed("HISTORY", lambda: ask("HISTORY K0-5"))[-1]
     assert timed("all advice", lambda: [ask(f"ADVICE {route}") for route in range(ROUTES)]) == [[]] * ROUTES
@@ -195,6 +206,7 @@ try:
     timed("confirmations", check_confirmations)
     timed("STOPS with confirmations", lambda: ask("STOPS"))
     check_missed_call(now)
+    check_long_doubt(now)
     holds = [row[1:] for row in ask("HOLDS")]
     check_stray_backlog(now - 3600)
 
