@@ -39,7 +39,7 @@ None.
 - Each route and direction has its own wait at a shared stop.
 - On a road that its routes share, a vehicle keeps its route, or else takes its preferred one.
 - A vehicle changes route when two positions in a row fit only another route that it may work. Both are off its own line, or else they go along it the wrong way.
-- A delayed position corrects the stops, gaps and alerts, by placing up to 500 later positions again.
+- A delayed position corrects the stops, gaps and alerts, by placing up to 500 later positions again. Revising earlier ones has no such limit.
 - At each new position, a vehicle's location takes up that correction only if it was `unplaced`, or if the corrected place is on the same route as its last location, and is level with that or up to half a lap ahead. A vehicle on a detour counts as being where it left its route. Otherwise it's placed from its last location and the new position alone.
 - A position that would take over 130 km/h never moves a vehicle that's shown on its route. If a correction has that vehicle off the route, the position still goes into its history, and the reply is `late`, not `too_fast`.
 - Gaps and turns at one spot are timed from the corrected history. While that disagrees with a vehicle's location, the gap behind the vehicle may be an estimate, and it counts as having come to its spot at its latest position.

@@ -221,6 +221,12 @@ pub fn Sighting.between(all: Network, previous: Track?, followed: Track, next: T
 pub fn in_hindsight(all: Network, followed: Track, next: Track?) -> Track {
   claim result.fix == followed.fix
 
+  // A revision puts a position only on the route that it was on, or on one whose line it fits.
+  claim result == followed
+    or (result.status is :on_route(place)
+      and (all.routes[place.route].offsets_near(followed.fix.point).size > 0
+        or (followed.status is :on_route(was) and was.route == place.route)))
+
   later = next else return followed
   place = followed.doubt_borne_out(all, later)
     else pulling_away(all, followed, later)
