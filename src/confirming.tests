@@ -162,7 +162,7 @@ fn hold_row(saved: State, now: Int) -> Text {
 test "a hold is served once the call at its own stop is confirmed" {
   var saved = driven([(-180, 4600, 0), (0, 5600, 0)])
   _ = saved.give_hold(road, "V", 2, "d1", 0)
-  report(edit saved, [(180, 5400, 0)])
+  report(edit saved, each([(180, 5400, 0)], [(126, 5700, 0), (180, 5400, 0)]))
   expect saved.confirm(road, "V", "out", "Far End", 180) is not none
   expect hold_row(saved, 180) == "0.0 unconfirmed R back Far End"
   expect saved.confirm(road, "V", "back", "Far End", 180) is not none

@@ -1,5 +1,6 @@
 // A vehicle serves the stop that it sets out from, however often it reports as it pulls away.
 import random
+import ./network { Network }
 import ./state { window }
 import ./town
 import ./trips { alerts, driven, history, Step, stops }
@@ -38,6 +39,17 @@ test "when it has come out of a yard, and shows its direction only after the ter
   saved = driven(road, [(-930, 5055, -55), (-600, 5000, 0), (-508, 5726, 0), (-412, 5492, 0)])
   expect history(road, saved)
     == ["served out S5000 -600", "unconfirmed out Far End -474", "unconfirmed back Far End -474"]
+}
+
+test "when it has come back from a detour at a stop that's 100 m from the terminus" {
+  var file = town.far_end_file()
+  file.routes[0].directions[0].path[5].lon = town.longitude(town.at(5900))
+  file.routes[0].directions[0].path[5].stop = "S5900"
+  all = Network(file)
+  detour = [(-300, 5000, 0), (-240, 5300, 0), (-150, 5600, 200)]
+  saved = driven(all, detour + [(-30, 5900, 0), (0, 6000, 0)])
+  expect history(all, saved)
+    == ["served out S5900 -30", "served out Far End 0", "served back Far End 0"]
 }
 
 // It stands at any stop until time -600, and then drives 1500 m or more.

@@ -359,8 +359,15 @@ fn find_leg(line: Route, before: Track, now: Track, place: Place) -> Leg? {
     onward = move.metres_along(line, from.offset, place.offset)
       else before.metres_on(line, from.offset, place.offset, now.fix)
     if onward is some(metres) {
-      // A guess was wrong if the way from another pass is clearly shorter.
-      was_wrong = before.is_guess and shortest is some(other) and other + min_move <= metres
+      // A guess was wrong if the way from another pass is clearly shorter. Near a turn, a short
+      // drive straight on looks like slipping back on that pass, which isn't a shorter way.
+      other = if shortest == 0 {
+        distance(before.anchor, now.fix.point)
+      } else {
+        shortest else metres
+      }
+
+      was_wrong = before.is_guess and other + min_move <= metres
       if not was_wrong { return Leg { since, metres } }
     }
   }
