@@ -304,7 +304,10 @@ fn fit_move(all: Network, routes: [Size], from: Point, move: Move, to: Point) ->
       }
     }
 
-    if ways.min_by(way => way.1) is some(way) { fits.push(way) }
+    if ways.min_by(way => way.1) is some(way) {
+      prove way.0.route == number and line.offsets_near(to).size > 0
+      fits.push(way)
+    }
   }
 
   best = try fits.map(fit => fit.1).min()
