@@ -99,8 +99,6 @@ proof fn skip_and_leg_split_the_stops(line: Route, left: Int, end: Int, metres: 
       and if beyond < skipped and skipped + metres < line.length + beyond { short > metres }
   }
 
-  route.spans_add_up(line, left, end - metres, end)
-  route.spans_add_up(line, left, end - metres, left)
   prove every stop in line.stops {
     around = line.span(left, stop.offset) + line.span(stop.offset, end) - line.span(left, end)
     around == 0 or around == line.length

@@ -291,7 +291,6 @@ fn fit_move(all: Network, routes: [Size], from: Point, move: Move, to: Point) ->
   if move.straight_metres < min_move { return none }
   var fits = List<(Place, Int)>()
   for number in routes {
-    invariant every fit in fits { routes.has(fit.0.route) }
     invariant every fit in fits { all.routes[fit.0.route].offsets_near(to).size > 0 }
 
     line = all.routes[number]
