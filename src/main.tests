@@ -29,8 +29,11 @@ fn with_server(scenario: fn()) {
       ("without-46.json", json.encode(without_46)),
       ("straight.json", json.encode(town.straight_road_file())),
       ("far-end.json", json.encode(town.far_end_file())),
-      ("one-vehicle.json", json.encode(FleetFile { vehicles: town.fleet_file().vehicles[..1] })),
-      ("four-vehicles.json", json.encode(FleetFile { vehicles: town.fleet_file().vehicles[..4] })),
+      ("two-roads.json", json.encode(town.two_roads_file())),
+      ("one-vehicle.json", json.encode(town.fleet_of(["KAA"]))),
+      ("four-vehicles.json", json.encode(town.fleet_of(["KAA", "KBB", "KCC", "KDD"]))),
+      ("v-and-w.json", json.encode(town.fleet_of(["V", "W"]))),
+      ("only-v.json", json.encode(town.fleet_of(["V"]))),
       ("nul-key.json", json.encode(with_nul)),
       ("empty.json", `{"routes": []}`),
       ("two-lines.json", json.encode(town.routes_file()).replace("Mill", `Old\nMill`)),
@@ -42,6 +45,12 @@ fn with_server(scenario: fn()) {
 
 // The server's time, in seconds since 1970.
 fn now() -> Int { Clock.now().seconds() }
+
+// Moves the clock to the start of a second. It moves by whole milliseconds, and mustn't fall short.
+fn set_clock(time: Int) {
+  scenarios.move_clock(Moment.from_seconds(time) - Clock.now() + 1ms)
+  expect now() == time
+}
 
 // Sends a datagram, and returns the reply, which is empty if there wasn't one.
 fn send_datagram(tracker: Str, text: Str) -> Text {
@@ -101,12 +110,27 @@ test "ROUTES lists each direction" {
 
 test "QUIT and a line that isn't a command both close the connection" {
   with_server(() => {
-    for (line, expected) in [("QUIT", "OK 0\n"), ("HELLO", "ERR unknown_command\n")] {
+    unknown = "ERR unknown_command\n"
+    for (line, expected) in [
+      ("QUIT", "OK 0\n"),
+      ("HELLO", unknown),
+      ("board R", unknown),
+      ("HOLD V", unknown),
+      ("BOARD R R", unknown),
+    ] {
       expect send(line, "LOGIN {token}") == "OK 0"
       reply = write_bytes(line, "{line}\nROUTES\n", 1s)
       expect reply.bytes() == expected
       expect reply.is_closed()
     }
+  })
+}
+
+test "a line of over 600 bytes closes the connection with no reply" {
+  with_server(() => {
+    expect send("desk", "LOGIN {token}") == "OK 0"
+    reply = write_bytes("desk", "BOARD {"R".repeat(600)}\n", 1s)
+    expect reply.bytes() == "" and reply.is_closed()
   })
 }
 
@@ -423,6 +447,112 @@ test "a line break in a stop's name doesn't add a line to a listing" {
   })
 }
 
+// ## Vehicles V and W on the straight road
+
+// Starts with V and W as the fleet, and returns the time that the test calls 0, which is 09:01.
+fn start_v_and_w(routes: Str = "far-end.json") -> Int {
+  zero = now() + 60
+  start(arguments(routes, "v-and-w.json"))
+  zero
+}
+
+// Reports positions of (seconds from `zero`, east, north), which all arrive at `zero`.
+fn report_at(zero: Int, vehicle: Str, positions: [(Int, Int, Int)]) {
+  for (seconds, east, north) in positions {
+    set_clock(zero)
+    expect report(vehicle, zero + seconds, east, north) == "OK current"
+  }
+}
+
+fn rows_at(time: Int, command: Str) -> List<Text> {
+  set_clock(time)
+  rows_of(command, 0)
+}
+
+test "a position may be up to 30 seconds ahead of the clock, and up to four hours behind it" {
+  with_server(() => {
+    zero = start_v_and_w()
+    for (seconds, reply) in [
+      (31, "ERR future"),
+      (30, "OK current"),
+      (-14_401, "ERR too_old"),
+      (-14_400, "OK late"),
+    ] {
+      set_clock(zero)
+      expect report("V", zero + seconds, 500) == reply
+    }
+
+    expect rows_at(zero, "FLEET")[0] == "V unplaced 0.0 - - -"
+  })
+}
+
+test "positions from before a crash are revised by those that come after it" {
+  with_server(() => {
+    zero = start_v_and_w()
+    report_at(zero, "V", [(-360, 4600, 0), (-180, 5600, 0), (-54, 5700, 0)])
+    report_at(zero, "W", [(-300, 0, 0), (-90, 0, 0), (-81, 50, 0)])
+    power_loss()
+    start(arguments("far-end.json", "v-and-w.json"))
+    report_at(zero, "V", [(0, 5400, 0)])
+    report_at(zero, "W", [(0, 500, 0)])
+    expect rows_at(zero, "HISTORY V") == [
+      "2027-03-01T08:56:12Z served R out S5000",
+      "2027-03-01T08:59:12Z unconfirmed R out Far End",
+      "2027-03-01T08:59:12Z unconfirmed R back Far End",
+    ]
+    expect rows_at(zero, "HISTORY W")
+      == ["2027-03-01T08:59:30Z served R back S0", "2027-03-01T08:59:30Z served R out S0"]
+    expect rows_at(zero, "ALERTS") == []
+  })
+}
+
+test "a gap is timed from the revised places of the vehicle ahead" {
+  with_server(() => {
+    zero = start_v_and_w()
+    report_at(zero, "V", [(-360, 4600, 0), (-180, 5600, 0), (-54, 5700, 0), (0, 5400, 0)])
+    report_at(zero, "W", [(-126, 5100, 0), (0, 5800, 0)])
+    expect rows_at(zero, "BOARD R")
+      == ["W out 5.8 0.0 V 2.4 bunched Far End", "V back 0.6 0.0 W ~33.6 long_gap S5000"]
+  })
+}
+
+test "ALERTS has the latest 50, and one route's alerts don't crowd out another's own list" {
+  with_server(() => {
+    zero = start_v_and_w("two-roads.json")
+    report_at(zero, "W", [(-900, 1500, 3000), (-840, 1800, 3000), (-780, 2000, 3200)])
+    report_at(zero, "V", [(-660, 2100, 0), (-600, 2400, 0)])
+    report_at(zero, "V", List.filled_by(51, at => (10 * at - 500, 2400, 100 * (1 - at % 2))))
+    alerts = rows_at(zero, "ALERTS")
+    expect alerts.size == 50
+    expect alerts[0] == "0.0 V detour R out 2.4 0" and alerts[49] == "8.2 V rejoined R out 2.4 0"
+    expect rows_at(zero, "ALERTS Q") == ["13.0 W detour Q out 1.8 0"]
+  })
+}
+
+test "a vehicle that's taken out of the fleet is unknown, but its calls still count in STOPS" {
+  with_server(() => {
+    zero = start_v_and_w()
+    report_at(zero, "W", [(-180, 2500, 0), (0, 3500, 0)])
+    start(arguments("far-end.json", "only-v.json"))
+    expect rows_at(zero, "FLEET") == ["V silent - - - -"] and rows_at(zero, "BOARD R") == []
+    for command in ["HISTORY W", "CONFIRM W out S3000"] {
+      expect ask(command) == "ERR unknown_vehicle"
+    }
+
+    expect rows_at(zero, "STOPS").has("1.5 W R out S3000")
+  })
+}
+
+test "a second server on the same data folder exits with 3, and the first carries on" {
+  with_server(() => {
+    zero = start_v_and_w()
+    other_ports = arguments("far-end.json", "v-and-w.json").join(" ").replace(":809", ":909")
+    expect scenarios.run_command(other_ports).exit_code == 3
+    report_at(zero, "V", [(0, 500, 0)])
+    expect rows_at(zero, "ROUTES") == ["R out 6.0 7", "R back 6.0 7"]
+  })
+}
+
 // ## Holds
 
 fn start_straight() { start(arguments("straight.json", "four-vehicles.json")) }
@@ -440,12 +570,6 @@ fn start_bunch() -> Int {
 
   set_clock(time)
   time
-}
-
-// Moves the clock to the start of a second. It moves by whole milliseconds, and mustn't fall short.
-fn set_clock(time: Int) {
-  scenarios.move_clock(Moment.from_seconds(time) - Clock.now() + 1ms)
-  expect now() == time
 }
 
 test "HOLD records a hold, which survives a power cut and changes nothing else" {

@@ -108,6 +108,18 @@ pub fn far_end_road() -> Network {
   Network(far_end_file()) catch e { panic("{e.reason}") }
 }
 
+// Route R, and route Q on a second such road that's 3 km north of it.
+pub fn two_roads_file() -> RoutesFile {
+  var file = far_end_file(), second = far_end_file().routes[0]
+  second.name = "Q"
+  for edit each in second.directions {
+    for edit point in each.path { point.lat = latitude(at(0, 3000)) }
+  }
+
+  file.routes.push(second)
+  file
+}
+
 // Route P is that road with a 1,000 m spur at 3000, which both directions drive up and down.
 pub fn spur_road() -> Network {
   spur: List<(Int, Int, Str)> = [(3000, 0, ""), (3000, 1000, "Tip"), (3000, 0, "")]
@@ -129,9 +141,14 @@ pub fn driving(offset: Int) -> List<(Int, Int)> {
 
 fn key_of(id: Str) -> Text { "the secret key of {id}" }
 
+// These vehicles may work any route.
+pub fn fleet_of(ids: [Str]) -> FleetFile {
+  FleetFile { vehicles: ids.map(id => VehicleEntry { id, key: key_of(id) }) }
+}
+
 // KEE may work only route 8, and the others any route.
 pub fn fleet_file() -> FleetFile {
-  vehicles = ["KAA", "KBB", "KCC", "KDD"].map(id => VehicleEntry { id, key: key_of(id) })
+  vehicles = fleet_of(["KAA", "KBB", "KCC", "KDD"]).vehicles
   FleetFile { vehicles: vehicles + [VehicleEntry { id: "KEE", key: key_of("KEE"), routes: ["8"] }] }
 }
 
