@@ -112,9 +112,9 @@ test "a correction is taken up just when it's no further back, and the trail alw
     // Each place is revised just as the next calls for, and each sighting is made of those places.
     trail = saved.trail("V", 0)
     for at, each in trail {
-      expect each.track == sighting.in_hindsight(road, each.followed(), trail.get(at + 1)?.track)
+      expect each.track == state.revise(road, each.followed(), trail.get(at + 1)?.track)
       expect Sighting { ..each, unrevised: none }
-        == Sighting(road, trail.get(at - 1)?.track, each.track)
+        == Sighting.from_tracks(road, trail.get(at - 1)?.track, each.track)
     }
 
     corrected = saved.trail("V", fix.time)[0].track

@@ -4,7 +4,7 @@ import ./alert { Alert, max_step_back }
 import ./geo { distance, Point }
 import ./network { Network }
 import ./route { corridor, Route }
-import ./track { Departure, Fix, is_jump, max_silence, min_move, Move, Place, Track }
+import ./track { is_jump, max_silence, min_move, Move, Place, Track }
 
 // How finely the line is sampled when looking for a way round a stop, in metres.
 const sample_step = 50
@@ -23,7 +23,7 @@ pub data Visit { route: Size, stop: Size, outcome: Outcome, time: Int }
 pub data Call { visit: Visit, seen_at: Int }
 
 pub data Sighting {
-  track: Track,
+  track: Track,  // As revised, which state/revision.stet explains.
   leg: Leg? = none,
   visits: List<Visit> = [],
   alert: Alert? = none,
@@ -107,8 +107,10 @@ proof fn skip_and_leg_split_the_stops(line: Route, left: Int, end: Int, metres: 
   }
 }
 
-// `previous` has to be the position just before this one, with no other between them.
-pub fn Sighting.new(all: Network, previous: Track?, now: Track) -> Sighting {
+// What a vehicle did between two tracks, taken just as they're given. `previous` has to be for the
+// position just before this one. What goes in a trail is `state.sighting_to_save`, which revises
+// both first.
+pub fn Sighting.from_tracks(all: Network, previous: Track?, now: Track) -> Sighting {
   // Nothing is served on the way into a detour, during one, on the way back, or across a silence.
   claim every visit in result.visits {
     if visit.outcome is :served {
@@ -206,52 +208,6 @@ pub fn Sighting.new(all: Network, previous: Track?, now: Track) -> Sighting {
   Sighting { track: now, leg, visits, alert: noticed }
 }
 
-// The sighting to save. `previous` and `followed` are as they were followed, and `next` is as it's
-// saved, so a revision is passed back from each position to the one before.
-pub fn Sighting.between(all: Network, previous: Track?, followed: Track, next: Track?) -> Sighting {
-  now = in_hindsight(all, followed, next)
-  var seen = Sighting(all, previous.map(before => in_hindsight(all, before, now)), now)
-  if now != followed { seen.unrevised = Box.of(followed) }
-  seen
-}
-
-// Where a vehicle must have been at one position, given where it was at the next.
-pub fn in_hindsight(all: Network, followed: Track, next: Track?) -> Track {
-  claim result.fix == followed.fix
-
-  // A revision puts a position only on the route that it was on, or on one whose line it fits.
-  claim result == followed
-    or (result.status is :on_route(place)
-      and (all.routes[place.route].offsets_near(followed.fix.point).size > 0
-        or (followed.status is :on_route(was) and was.route == place.route)))
-
-  later = next else return followed
-  place = followed.doubt_borne_out(all, later)
-    else pulling_away(all, followed, later)
-    else return followed
-  track.placed(all, followed.fix, place)
-}
-
-// A vehicle that had drawn away from a stop before it showed its direction was already on its way.
-// Placing it there gives the stop a leg that begins at it.
-fn pulling_away(all: Network, before: Track, now: Track) -> Place? {
-  Departure { place: stop, time } = try before.departure
-  :on_route(end) = now.status else return none
-  line = all.routes[end.route]
-  leg = try find_leg(line, before, now, end)
-  if before.status == :on_route(end.behind(line, leg.metres)) { return none }
-
-  // It was on a pass that it could reach from the stop, and of those the nearest to its new place.
-  left = Fix { time, point: all.routes[stop.route].point_at(stop.offset) }
-  (first, second) = (Move.between(left, before.fix), Move.between(before.fix, now.fix))
-  sides = line.offsets_near(left.point)
-  metres = line.offsets_near(before.fix.point)
-    .filter(via => sides.any(side => first.metres_along(line, side, via) is not none))
-    .filter_map(via => second.metres_along(line, via, end.offset))
-    .min()
-  end.behind(line, try metres)
-}
-
 pub spec fn Sighting.has_call(self, call: Call) -> Bool {
   @visits.has(call.visit) and call.seen_at == @track.fix.time
 }
@@ -339,7 +295,7 @@ fn bypassed_stops(line: Route, before: Track, skipped: Int, driven: Int) -> List
 
 // Returns none unless both positions are on the line, it leads from one to the other, and the
 // vehicle has shown which pass of it it's on.
-fn find_leg(line: Route, before: Track, now: Track, place: Place) -> Leg? {
+pub fn find_leg(line: Route, before: Track, now: Track, place: Place) -> Leg? {
   claim if result is some(leg) { leg.joins(line, before, place) }
   claim if result is some(leg) and before.last_place() is some(left) and left.route == place.route {
     not (500 < line.span(place.offset - leg.metres, left.offset) < leg.metres)

@@ -1,3 +1,4 @@
+import ./state
 import ./town
 import ./track { Fix }
 
@@ -8,7 +9,7 @@ fn last_of(fixes: [(Int, Int, Int)], all: Network = town.routes()) -> Sighting {
   for (time, east, north) in fixes {
     previous = latest?.followed()
     next = track.follow(all, allowed, previous, Fix { time, point: town.at(east, north) })
-    latest = Sighting.between(all, previous, next, none)
+    latest = state.sighting_to_save(all, previous, next, none)
   }
 
   latest else panic("there's at least one position")

@@ -1,6 +1,7 @@
-// The saved state. Each vehicle has a trail of sightings, in the order of their own times, which a
-// delayed position may correct. It also has one current location, which only a newer one changes,
-// and which a correction never takes back. So the two may disagree for a while.
+// The saved state. Each vehicle has a *trail* of sightings, in the order of their own times, and
+// one current *location*. state/revision.stet explains how a position changes each of them.
+part state/revision
+
 import server/saved_state
 import server/store
 import ./confirmation { Confirmation, ConfirmationBook }
@@ -9,7 +10,7 @@ import ./hold_book { HoldBook }
 import ./network { Network }
 import ./route { Route }
 import ./sighting { Call, Outcome, Sighting, Visit }
-import ./track { Fix, Track }
+import ./track { Departure, Fix, Move, Place, Track }
 
 // How far ahead of the server's a tracker's clock may be, in seconds.
 const max_clock_lead = 30
@@ -20,10 +21,6 @@ pub const retention = 4 * 3600
 // How far back dispatchers can see. It's less than `retention` by more than any leg lasts, so a
 // delayed position is never too old to correct what they're shown.
 pub const window = 3 * 3600
-
-// A delayed position has at most this many later ones placed again, so that one tracker can't hold
-// up the rest. It's usually two or three.
-const max_corrections = 500
 
 // What a vehicle's newest position showed when it arrived.
 pub data Location { track: Track, is_moving: Bool }
@@ -393,79 +390,16 @@ pub fn State.record(
   if fix.time < now - retention { return :too_old }
   if @sightings.has((vehicle, fix.time)) { return :repeat }
 
-  earlier = @last_before(vehicle, fix.time)
-  previous = earlier?.followed()
-  if previous is some(before) and before.rules_out(fix) { return :too_fast }
-
-  followed = track.follow(all, allowed, previous, fix)
-  seen = Sighting.between(all, previous, followed, @correct_after(all, vehicle, allowed, followed))
-  @sightings.insert((vehicle, fix.time), seen)
-  @revise_back(all, vehicle, earlier, seen.track)
+  revised = @add_to_trail(all, vehicle, allowed, fix) else return :too_fast
 
   // A corrected trail may take a jump that the location rules out, and then runs ahead of it.
-  last = @location(vehicle)?.track
-  if last is some(known) and (fix.time <= known.fix.time or known.rules_out(fix)) { return :late }
+  was_shown = @location(vehicle)?.track
+  if was_shown is some(was) and (fix.time <= was.fix.time or was.rules_out(fix)) { return :late }
 
-  shown = if last is some(known) and not known.takes_up(all, seen.track) {
-    Sighting(all, known, track.follow(all, allowed, known, fix))
-  } else {
-    seen
-  }
-
-  @locations.put(vehicle, Location {
-    track: shown.track,
-    is_moving: shown.leg is some(leg) and leg.metres > 0,
-  })
-
+  shown = next_location(all, allowed, was_shown, revised)
+  @locations.put(vehicle, shown)
   @holds.follow(all, vehicle, shown.track, now)
   :current
-}
-
-// Follows a vehicle again from a delayed position, until that agrees with its trail. The position
-// may show that it left the route, or went up a spur, or was going the other way.
-// Returns the track that the position after it then has, if there is one.
-fn State.correct_after(
-  edit self,
-  all: Network,
-  vehicle: Str,
-  allowed: [Size],
-  delayed: Track,
-) -> Track? {
-  var tracks: List<Track> = [delayed], later = @first_after(vehicle, delayed.fix.time)
-  while later?.followed() is some(was) {
-    is_in_reach = tracks.size <= max_corrections
-    tracks.push(if is_in_reach { track.follow(all, allowed, tracks.last(), was.fix) } else { was })
-    later = @first_after(vehicle, was.fix.time)
-    if tracks.last() == was { break }
-  }
-
-  var next = later?.track
-  for at in reverse 1..tracks.size {
-    seen = Sighting.between(all, tracks[at - 1], tracks[at], next)
-    next = seen.track
-    @sightings.put((vehicle, seen.track.fix.time), seen)
-  }
-
-  next
-}
-
-// Revises a sighting to lead up to the next one's track, and so on back until one already does.
-// Each call that this brings to light lies between the positions that it was made between.
-fn State.revise_back(
-  edit self,
-  all: Network,
-  vehicle: Str,
-  take earlier: Sighting?,
-  take next: Track?,
-) {
-  while earlier is some(was) {
-    followed = was.followed()
-    if sighting.in_hindsight(all, followed, next) == was.track { return }
-    earlier = @last_before(vehicle, followed.fix.time)
-    seen = Sighting.between(all, earlier?.followed(), followed, next)
-    next = seen.track
-    @sightings.put((vehicle, followed.fix.time), seen)
-  }
 }
 
 // Whether every location and sighting is as it was. Places, gaps and waits come from those.

@@ -3,7 +3,8 @@
 // One position can't give a direction, since most roads are driven both ways. So a vehicle is first
 // placed by two positions that move forward along a line. After that it's given the least progress
 // that explains each position, which never assumes that it has been somewhere that it may not have.
-// Later positions may show that it was further on, and `sighting.in_hindsight` revises that place.
+// Later positions may show that it was further on. So a track also keeps its doubts and its
+// departure, from which state/revision.stet revises that place.
 import server/store
 import ./geo { distance, Point }
 import ./network { Network }
@@ -100,15 +101,6 @@ pub fn is_jump(from: Fix, to: Fix) -> Bool {
 pub fn Track.rules_out(self, fix: Fix) -> Bool { @status is :on_route(_) and is_jump(@fix, fix) }
 
 pub fn Track.is_fresh(self, now: Int) -> Bool { now - @fix.time <= max_silence }
-
-// Whether a vehicle that's shown here may be moved to where its corrected trail puts it. That has
-// to be on the same route, and level or up to half a lap ahead, unless it has no place yet.
-pub fn Track.takes_up(self, all: Network, corrected: Track) -> Bool {
-  from = @last_place() else return true
-  to = corrected.last_place() else return false
-  line = all.routes[from.route]
-  to.route == from.route and line.ahead(from.offset, to.offset) <= line.length / 2
-}
 
 fn metres_at(kmh: Int, seconds: Int) -> Int { kmh * seconds * 1000 / 3600 }
 
@@ -231,18 +223,6 @@ fn least_gain(line: Route, before: Track, from: Int, to: Int, fix: Fix) -> Int? 
         doubt + try before.metres_on(line, from + doubt, to, fix)
       })
       .min()
-}
-
-// The nearest doubt that leads to the next track, if the vehicle's own place doesn't.
-pub fn Track.doubt_borne_out(self, all: Network, next: Track) -> Place? {
-  :on_route(from) = @status else return none
-  :on_route(to) = next.status else return none
-  if @doubts.is_empty() or from.route != to.route { return none }
-  line = all.routes[from.route]
-  if @metres_on(line, from.offset, to.offset, next.fix) is not none { return none }
-  fits =
-    @doubts.filter(each => @metres_on(line, from.offset + each, to.offset, next.fix) is not none)
-  Place { ..from, offset: line.ahead(0, from.offset + try fits.min()) }
 }
 
 // Places a vehicle that didn't simply carry on. Its own route is tried before any other.

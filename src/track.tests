@@ -1,5 +1,6 @@
 import random
 import ./network { PathEntry, RouteEntry }
+import ./state
 import ./town
 
 // Follows positions of (seconds, east, north), and says where the vehicle was at each.
@@ -160,5 +161,5 @@ test "a doubt that an earlier version saved is still followed" {
   status: Status = :on_route(Place { route: 0, offset: 5700 })
   upgraded = Track.upgrade(TrackV1 { fix, status, anchor: fix.point, doubt: 600 })
   next = follow(all, [0], upgraded, Fix { time: 54, point: town.at(5400) })
-  expect upgraded.doubt_borne_out(all, next)?.offset == 6300
+  expect state.revise(all, upgraded, next).last_place()?.offset == 6300
 }
