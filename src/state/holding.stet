@@ -1,0 +1,77 @@
+// Gives and ends holds, and reads what became of each from its vehicle's trail.
+part of state
+
+// Holds a vehicle at its holding stop. `minutes` is none if they weren't a whole number.
+pub fn State.give_hold(
+  edit self,
+  all: Network,
+  vehicle: Str,
+  minutes: Int?,
+  by: Str,
+  now: Int,
+) -> Hold fails Refusal {
+  // The hold is saved as it was asked for, within its stop's limit, and only if none was open.
+  claim if succeeds {
+    @holds.unended(vehicle) == result
+      and result.vehicle == vehicle
+      and result.by == by
+      and result.given == now
+      and result.minutes == minutes
+      and hold.is_allowed(all.routes[result.from.route], result.stop, result.minutes)
+      and not (old @holds).is_held(vehicle, now)
+  }
+
+  @holds.lapse(vehicle, now)
+  known = @location(vehicle) else fail :not_on_route
+  :on_route(from) = known.track.status else fail :not_on_route
+  if not known.track.is_fresh(now) { fail :not_on_route }
+
+  line = all.routes[from.route]
+  since = known.track.fix.time
+  stop = hold.holding_stop(line, from.offset, known.is_moving, now - since) else fail :no_stop
+  if @holds.is_held(vehicle, now) { fail :already_held }
+  whole = minutes else fail :bad_minutes
+  if not (1 <= whole <= hold.limit(line, stop)) { fail :bad_minutes }
+
+  number = @holds.next_number
+  added = Hold { number, vehicle, by, minutes: whole, stop, given: now, from, since }
+  @holds.add(added)
+  added
+}
+
+// Returns false if the vehicle has no open hold.
+pub fn State.release_hold(edit self, vehicle: Str, now: Int) -> Bool {
+  claim result == (old @holds).is_held(vehicle, now)
+  claim @holds.unended(vehicle) is none
+
+  @holds.release(vehicle, now)
+}
+
+pub fn State.lapse_holds(edit self, now: Int) { @holds.lapse_all(now) }
+
+// The holds that dispatchers can see, on one route or on all of them, the latest given first.
+pub fn State.reviews(self, all: Network, route: Size?, now: Int) -> List<Review> {
+  var found = List<Review>()
+  for (each, ending) in @holds.given_since(now - window, now) {
+    if route is none or route == each.from.route { found.push(@review(all, each, ending)) }
+  }
+
+  found
+}
+
+pub fn State.review(self, all: Network, given: Hold, ending: Ending?) -> Review {
+  (vehicle, until) = (given.vehicle, given.until(ending))
+  var trail =
+    @sightings.all().under(vehicle).from((vehicle, given.since)).through((vehicle, until)).values()
+
+  // A visit is saved with the position after it, which may be beyond the span.
+  if @first_after(vehicle, until) is some(next) { trail.push(next) }
+  for edit each in trail {
+    seen_at = each.track.fix.time
+    for edit visit in each.visits {
+      visit.outcome = @outcome(all, vehicle, Call { visit, seen_at })
+    }
+  }
+
+  given.review(all.routes[given.from.route], ending, trail)
+}
