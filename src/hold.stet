@@ -1,6 +1,6 @@
 // A hold, which has a vehicle wait at a stop: where it can be, for how long, and how it ends.
 import ./route { Route }
-import ./sighting { Outcome, Sighting }
+import ./sighting { Call, Outcome, Sighting }
 import ./track { Place }
 
 // A driver needs this many seconds to take the call and pull in.
@@ -49,25 +49,30 @@ pub fn Hold.until(self, ending: Ending?) -> Int {
   }
 }
 
-// `trail` has the vehicle's sightings that bear on the span, the oldest first.
-pub fn Hold.review(self, line: Route, ending: Ending?, trail: [Sighting]) -> Review {
-  until = @until(ending)
-  var outcome: Outcome? = none, arrived: Int? = none, stood_seconds = 0
-  for seen in trail {
-    for visit in seen.visits {
-      if visit.route == @from.route and visit.stop == @stop and @since <= visit.time <= until {
-        outcome = visit.outcome
-      }
-    }
-
-    time = seen.track.fix.time
-    :on_route(place) = seen.track.status else continue
-    if @since <= time <= until and place.route == @from.route and line.is_at(@stop, place.offset) {
-      if arrived is some(first) { stood_seconds = time - first } else { arrived = time }
+// The last call at the hold's stop in its span, which ends at `until`. `trail` has the vehicle's
+// sightings that bear on the span, the oldest first.
+pub fn Hold.last_call(self, trail: [Sighting], until: Int) -> Call? {
+  for _, seen in reverse trail {
+    if seen.call_at(@from.route, @stop) is some(call) and @since <= call.visit.time <= until {
+      return call
     }
   }
 
-  Review { hold: self, ending, outcome, stood_seconds }
+  none
+}
+
+// The time between the span's first and last positions at the stop. `line` is the hold's route.
+pub fn Hold.stood_seconds(self, line: Route, trail: [Sighting], until: Int) -> Int {
+  var arrived: Int? = none, seconds = 0
+  for seen in trail {
+    time = seen.track.fix.time
+    :on_route(place) = seen.track.status else continue
+    if @since <= time <= until and place.route == @from.route and line.is_at(@stop, place.offset) {
+      if arrived is some(first) { seconds = time - first } else { arrived = time }
+    }
+  }
+
+  seconds
 }
 
 // The stop at which a vehicle would be held, given where its latest position put it and how many

@@ -64,8 +64,9 @@ fn State.may_confirm(self, vehicle: Str, call: Call) -> Bool {
 
 // ## Finding a confirmation's call
 
-// The outcome that dispatchers are shown for a call in a vehicle's trail.
-fn State.outcome(self, all: Network, vehicle: Str, call: Call) -> Outcome {
+// The outcome that dispatchers are shown for a call in a vehicle's trail. A confirmation is laid
+// over a call only here.
+fn State.shown_outcome(self, all: Network, vehicle: Str, call: Call) -> Outcome {
   claim result == call.visit.outcome or (result is :served and not @is_cut_off(vehicle, call))
 
   if call.visit.outcome is :served or not @may_confirm(vehicle, call) { return call.visit.outcome }

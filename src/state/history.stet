@@ -13,7 +13,7 @@ pub fn State.calls(self, all: Network, vehicle: Str, since: Int) -> List<Call> {
         and next.visits.any(later => is_same_call(visit, later))
       if is_continued or visit.time < since { continue }
       seen_at = each.track.fix.time
-      outcome = @outcome(all, vehicle, Call { visit, seen_at })
+      outcome = @shown_outcome(all, vehicle, Call { visit, seen_at })
       found.push(Call { visit: Visit { ..visit, outcome }, seen_at })
     }
   }

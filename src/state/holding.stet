@@ -59,6 +59,7 @@ pub fn State.reviews(self, all: Network, route: Size?, now: Int) -> List<Review>
   found
 }
 
+// What a hold's vehicle did in its span, as HISTORY shows it.
 pub fn State.review(self, all: Network, given: Hold, ending: Ending?) -> Review {
   (vehicle, until) = (given.vehicle, given.until(ending))
   var trail =
@@ -66,12 +67,10 @@ pub fn State.review(self, all: Network, given: Hold, ending: Ending?) -> Review 
 
   // A visit is saved with the position after it, which may be beyond the span.
   if @first_after(vehicle, until) is some(next) { trail.push(next) }
-  for edit each in trail {
-    seen_at = each.track.fix.time
-    for edit visit in each.visits {
-      visit.outcome = @outcome(all, vehicle, Call { visit, seen_at })
-    }
+  Review {
+    hold: given,
+    ending,
+    outcome: given.last_call(trail, until).map(call => @shown_outcome(all, vehicle, call)),
+    stood_seconds: given.stood_seconds(all.routes[given.from.route], trail, until),
   }
-
-  given.review(all.routes[given.from.route], ending, trail)
 }
