@@ -1,9 +1,10 @@
 // What's saved about each position: where it puts the vehicle, and what the vehicle did since the
 // position before it.
-import ./alert { Alert, max_step_back }
+import ./alert { Alert }
 import ./geo { distance, Point }
 import ./network { Network }
 import ./route { corridor, Route }
+import ./skip { max_step_back }
 import ./track { is_jump, max_silence, min_move, Move, Place, Track }
 
 // How finely the line is sampled when looking for a way round a stop, in metres.
@@ -14,6 +15,7 @@ pub data Leg { since: Int, metres: Int }
 
 // A stop is unconfirmed if the vehicle may have come to it, but could as well have cut it off.
 // It's bypassed if it's between where a vehicle was last seen on its route, and where it came back.
+// So is one at a place where a single position had it come back, if no leg then leads from there.
 pub type Outcome = served | unconfirmed | bypassed
 
 // The time is an estimate.
@@ -195,17 +197,17 @@ pub fn Sighting.from_tracks(all: Network, previous: Track?, now: Track) -> Sight
 
   before = previous else return Sighting { track: now }
   :on_route(place) = now.status
-    else return Sighting { track: now, alert: alert.notice(all, before, now, 0) }
+    else return Sighting { track: now, alert: alert.notice(before, now, none) }
 
   line = all.routes[place.route]
   leg = find_leg(line, before, now, place)
   metres = leg?.metres else 0
-  noticed = alert.notice(all, before, now, metres)
-  skipped = noticed?.skipped_metres else skipped_quietly(line, before, now, place, metres)
-  var visits = bypassed_stops(line, before, skipped, metres)
+  skipped = skip.find(line, before, now.fix, place, metres)
+  var visits = skip.stops(line, before, skipped?.metres else 0, metres)
+    .map(stop => Visit { route: place.route, stop, outcome: :bypassed, time: before.fix.time })
   proof skip_and_leg_split_the_stops(line, before.last_place()?.offset else 0, place.offset, metres)
   if leg is some(driven) { visits.append(visits_on(line, driven, place, now.fix.time)) }
-  Sighting { track: now, leg, visits, alert: noticed }
+  Sighting { track: now, leg, visits, alert: alert.notice(before, now, skipped) }
 }
 
 pub spec fn Sighting.has_call(self, call: Call) -> Bool {
@@ -233,64 +235,6 @@ pub fn Sighting.time_served(self, route: Int, stop: Int) -> Int? {
   @visits.last_where(
     visit => visit.route == route and visit.stop == stop and visit.outcome is :served
   )?.time
-}
-
-// The metres from a vehicle's last place to where its leg begins, when nothing was noticed. They're
-// those to the other pass, if its place was a guess that has turned out wrong.
-fn skipped_quietly(line: Route, before: Track, now: Track, place: Place, driven: Int) -> Int {
-  claim result == 0
-    or (before.status is :on_route(from)
-      and from.route == place.route
-      and 0 < result == line.span(from.offset, place.offset) - driven)
-
-  claim if before.status is :on_route(from)
-      and from.route == place.route
-      and 2 * line.span(from.offset, place.offset) <= line.length {
-    result >= line.span(from.offset, place.offset) - driven
-  }
-
-  :on_route(from) = before.status else return 0
-  if from.route != place.route { return 0 }
-  metres = line.ahead(from.offset, place.offset)
-  is_onward = metres <= line.length / 2
-    or before.metres_on(line, from.offset, place.offset, now.fix) == metres
-  if is_onward { max(metres - driven, 0) } else { 0 }
-}
-
-// The stops in the metres that a vehicle skipped from its last place, before those that it drove.
-// It was seen at both ends, so a stop at either is left out, unless it would then have no visit at
-// all.
-fn bypassed_stops(line: Route, before: Track, skipped: Int, driven: Int) -> List<Visit> {
-  require 0 <= skipped < line.length
-  claim every visit in result {
-    visit.outcome is :bypassed
-      and before.last_place() is some(left)
-      and visit.route == left.route
-      and skipped > 0
-      and line.stops.get(visit.stop) is some(stop)
-      and (0 < line.span(left.offset, stop.offset) < skipped
-        or (before.is_uncounted
-          and line.span(left.offset, stop.offset) == 0
-          and skipped + driven < line.length))
-  }
-
-  claim if before.last_place() is some(left) {
-    every at, stop in line.stops {
-      if 0 < line.span(left.offset, stop.offset) < skipped {
-        any visit in result { visit.route == left.route and visit.stop == at }
-      }
-    }
-  }
-
-  left = before.last_place() else return []
-  if skipped == 0 { return [] }
-  var stops = List<Size>()
-  if before.is_uncounted and skipped + driven < line.length {
-    stops = line.stops_up_to(left.offset, 0)
-  }
-
-  stops.append(line.stops_up_to(left.offset + skipped - 1, skipped - 2))
-  stops.map(stop => Visit { route: left.route, stop, outcome: :bypassed, time: before.fix.time })
 }
 
 // Returns none unless both positions are on the line, it leads from one to the other, and the
