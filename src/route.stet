@@ -110,6 +110,9 @@ fn check_drawings(drawings: [Drawing]) fails Flaw {
 
 // ## Offsets
 
+// Brings an offset that has run on past the end of the circuit, or back past its start, onto it.
+pub fn Route.wrap(self, offset: Int) -> Int { offset.floor_mod(@length) }
+
 // How far a vehicle drives from one offset to another, going round the circuit if it has to.
 pub fn Route.ahead(self, from: Int, to: Int) -> Int { (to - from).floor_mod(@length) }
 
@@ -129,7 +132,7 @@ pub proof fn spans_add_up(line: Route, from: Int, via: Int, to: Int) {
 
 // A terminus belongs to the direction that begins there.
 pub fn Route.direction_at(self, offset: Int) -> Size {
-  on_circuit = @ahead(0, offset)
+  on_circuit = @wrap(offset)
   @directions.find_where(each => on_circuit < each.end)
     else panic("the directions cover the circuit")
 }
@@ -173,7 +176,7 @@ pub fn Route.next_stop(self, offset: Int) -> Stop? {
 }
 
 fn Route.segment_at(self, offset: Int) -> Segment {
-  on_circuit = @ahead(0, offset)
+  on_circuit = @wrap(offset)
   @segments[@segments.partition_point(segment => segment.start + segment.length <= on_circuit)]
 }
 
@@ -235,7 +238,7 @@ pub fn Route.passes(self, point: Point) -> Bool { @offsets_near(point).size > 0 
 
 fn Route.snap_to_stop(self, offset: Int) -> Int {
   nearest = @stops.min_by(stop => @apart(stop.offset, offset)) else return offset
-  if @apart(nearest.offset, offset) <= stop_radius { @ahead(0, nearest.offset) } else { offset }
+  if @apart(nearest.offset, offset) <= stop_radius { @wrap(nearest.offset) } else { offset }
 }
 
 // The shorter way round between two offsets.

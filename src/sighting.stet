@@ -255,7 +255,7 @@ pub fn find_leg(line: Route, before: Track, now: Track, place: Place) -> Leg? {
   shortest = starts.filter_map(start => move.metres_along(line, start, place.offset)).min()
   if before.status is :on_route(from) and from.route == place.route {
     onward = move.metres_along(line, from.offset, place.offset)
-      else before.metres_on(line, from.offset, place.offset, now.fix)
+      else before.metres_if_at(line, from.offset, place.offset, now.fix)
     if onward is some(metres) {
       // A guess was wrong if the way from another pass is clearly shorter. Near a turn, a short
       // drive straight on looks like slipping back on that pass, which isn't a shorter way.

@@ -45,7 +45,7 @@ pub fn find(line: Route, before: Track, fix: Fix, end: Place, driven: Int) -> Sk
   if left.route != end.route { return none }
   was_on_route = before.status is :on_route(_)
   could_drive = if was_on_route {
-    before.metres_on(line, left.offset, end.offset, fix)
+    before.metres_if_at(line, left.offset, end.offset, fix)
   } else {
     none
   }

@@ -31,7 +31,11 @@ pub data Fix { time: Int, point: Point }
 pub data Place { route: Size, offset: Int }
 
 pub fn Place.behind(self, line: Route, metres: Int) -> Place {
-  Place { route: @route, offset: line.ahead(metres, @offset) }
+  Place { route: @route, offset: line.wrap(@offset - metres) }
+}
+
+pub fn Place.beyond(self, line: Route, metres: Int) -> Place {
+  Place { route: @route, offset: line.wrap(@offset + metres) }
 }
 
 pub type Status = unplaced | on_route(Place) | off_route(left: Place, since: Int)
@@ -120,8 +124,9 @@ pub fn Move.metres_along(self, line: Route, from: Int, to: Int) -> Int? {
   if metres <= reach { metres } else { none }
 }
 
-// The same, for a vehicle that was really at `from`, and whose next position is `fix`.
-pub fn Track.metres_on(self, line: Route, from: Int, to: Int, fix: Fix) -> Int? {
+// How far the vehicle drove to its next position, `fix`, if it was really at the offset `from`. The
+// move is measured from that point of the line, and not from where its tracker put it.
+pub fn Track.metres_if_at(self, line: Route, from: Int, to: Int, fix: Fix) -> Int? {
   Move.between(Fix { ..@fix, point: line.point_at(from) }, fix).metres_along(line, from, to)
 }
 
@@ -203,7 +208,7 @@ fn carry_on(all: Network, before: Track, fix: Fix) -> Track? {
   least = try gains.min()
   is_guess = before.is_guess and offsets.size > 1 and least < min_move
   gain = if is_guess { 0 } else { least }
-  next = Place { route: place.route, offset: line.ahead(0, place.offset + gain) }
+  next = place.beyond(line, gain)
   doubts = gains.filter(each => each > least).map(each => each - gain)
   Track {
     ..placed(all, fix, next),
@@ -216,11 +221,11 @@ fn carry_on(all: Network, before: Track, fix: Fix) -> Track? {
 // How far beyond its place, `from`, a vehicle has come if it's now on the pass at `to`. It may have
 // driven there from that place or from a doubt, which lasts until it's seen to go the other way.
 fn least_gain(line: Route, before: Track, from: Int, to: Int, fix: Fix) -> Int? {
-  before.metres_on(line, from, to, fix)
+  before.metres_if_at(line, from, to, fix)
     else before.doubts
       .filter_map(doubt => {
         if min_move <= line.ahead(to, from + doubt) <= jitter { return none }
-        doubt + try before.metres_on(line, from + doubt, to, fix)
+        doubt + try before.metres_if_at(line, from + doubt, to, fix)
       })
       .min()
 }
@@ -256,7 +261,7 @@ fn newly_placed(all: Network, before: Track, fix: Fix, place: Place) -> Track {
   starts = line.offsets_near(before.anchor) + line.offsets_near(before.fix.point)
   others = line.offsets_near(fix.point).filter(end => {
     end != place.offset
-      and starts.any(start => (before.metres_on(line, start, end, fix) else 0) > 0)
+      and starts.any(start => (before.metres_if_at(line, start, end, fix) else 0) > 0)
   })
 
   Track { ..placed(all, fix, place), doubts: others.map(end => line.ahead(place.offset, end)) }
@@ -303,5 +308,5 @@ fn rejoin(line: Route, left: Place, point: Point) -> Place? {
     .filter_map(offset => line.gain_in_direction(left.offset, offset))
     .min_by(each => each.abs())
   if not (-jitter <= gain <= line.length / 2) { return none }
-  Place { route: left.route, offset: line.ahead(0, left.offset + max(gain, 0)) }
+  left.beyond(line, max(gain, 0))
 }

@@ -149,7 +149,7 @@ test "it makes no difference where a ring is drawn to begin" (seed: u32) {
       (follow(usual, [town.ring], first, fix), follow(turned, [town.ring], second, fix))
     expect (one.status is :on_route(_)) == (other.status is :on_route(_))
     expect one.last_place()?.offset
-      == other.last_place().map(place => line.ahead(0, place.offset + 2000 * corner))
+      == other.last_place().map(place => line.wrap(place.offset + 2000 * corner))
     first = one
     second = other
   }

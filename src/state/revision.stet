@@ -139,11 +139,11 @@ fn place_from_doubt(all: Network, followed: Track, next: Track) -> Place? {
   :on_route(to) = next.status else return none
   if followed.doubts.is_empty() or from.route != to.route { return none }
   line = all.routes[from.route]
-  if followed.metres_on(line, from.offset, to.offset, next.fix) is not none { return none }
+  if followed.metres_if_at(line, from.offset, to.offset, next.fix) is not none { return none }
   fits = followed.doubts.filter(
-    doubt => followed.metres_on(line, from.offset + doubt, to.offset, next.fix) is not none
+    doubt => followed.metres_if_at(line, from.offset + doubt, to.offset, next.fix) is not none
   )
-  Place { ..from, offset: line.ahead(0, from.offset + try fits.min()) }
+  from.beyond(line, try fits.min())
 }
 
 // A vehicle that had drawn away from a stop before it showed its direction was already on its way.
