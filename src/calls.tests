@@ -6,7 +6,7 @@ import ./state { State, window }
 import ./town
 import ./trips { alerts, driven, history, outcomes, Step }
 
-const road = town.far_end_road()
+const road = town.straight_road()
 const spur = town.spur_road()
 
 // A steady 20 km/h by way of Far End. The third position could as well be on the way out.

@@ -9,7 +9,7 @@ import ./town
 import ./track { Fix }
 import ./waits
 
-const road = town.far_end_road()
+const road = town.straight_road()
 const ids: List<Text> = ["V", "W"]
 
 // A vehicle that drives round the circuit at a steady speed.

@@ -6,7 +6,7 @@ import ./town
 import ./track { Fix }
 import ./waits
 
-const road = town.far_end_road()
+const road = town.straight_road()
 
 // V calls at Far End between two positions, which are (seconds, east, north).
 const turn: List<(Int, Int, Int)> = [(-360, 4600, 0), (-180, 5600, 0), (0, 5400, 0)]
@@ -68,7 +68,7 @@ test "a call can be confirmed for as long as HISTORY shows it" {
 }
 
 test "a stop's name is compared word by word, and of two with one name the last called at is taken" {
-  var file = town.far_end_file()
+  var file = town.straight_road_file()
   file.routes[0].directions[0].path[5].stop = "Far End"
   file.routes[0].directions[0].path[6].stop = " Far \t End"
   all = Network(file)

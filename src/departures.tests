@@ -5,7 +5,7 @@ import ./state { window }
 import ./town
 import ./trips { alerts, driven, history, Step, stops }
 
-const road = town.far_end_road()
+const road = town.straight_road()
 
 test "at its first departure" {
   loading = [(-300, 0, 0), (-90, 0, 0)]
@@ -42,7 +42,7 @@ test "when it has come out of a yard, and shows its direction only after the ter
 }
 
 test "when it has come back from a detour at a stop that's 100 m from the terminus" {
-  var file = town.far_end_file()
+  var file = town.straight_road_file()
   file.routes[0].directions[0].path[5].lon = town.longitude(town.at(5900))
   file.routes[0].directions[0].path[5].stop = "S5900"
   all = Network(file)

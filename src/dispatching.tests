@@ -28,7 +28,8 @@ fn PlainHold.covers(self, offset: Int) -> Bool {
 }
 
 fn stop_words(stop: Int) -> Text {
-  if stop < 6000 { "out Km{stop / 1000}" } else { "back Km{12 - stop / 1000}" }
+  if stop == 6000 { return "back Far End" }
+  if stop < 6000 { "out S{stop}" } else { "back S{12_000 - stop}" }
 }
 
 fn limit_at(stop: Int) -> Int {
@@ -87,7 +88,7 @@ fn plain_row(saved: State, hold: PlainHold) -> Text {
     hold.state
   }
 
-  "{hold.vehicle} d1 {hold.minutes} {(F64(stood) / 60.0).to_fixed(1)} {state} 1 {stop_words(hold.stop)}"
+  "{hold.vehicle} d1 {hold.minutes} {(F64(stood) / 60.0).to_fixed(1)} {state} R {stop_words(hold.stop)}"
 }
 
 fn words(listing: Str, from_column: Size = 0) -> List<Text> {

@@ -21,27 +21,27 @@ fn road_with(stops: [(Int, Int, Str)]) -> Network {
 }
 
 test "a vehicle is held at the stop that it's at only if it stands there" {
-  expect stop_for(2000, false, 500) == "out Km2 3"
-  expect stop_for(2000, true) == "out Km3 3"
-  expect stop_for(1900, false) == "out Km3 3"
+  expect stop_for(2000, false, 500) == "out S2000 3"
+  expect stop_for(2000, true) == "out S3000 3"
+  expect stop_for(1900, false) == "out S3000 3"
 }
 
 test "a vehicle is held at the first stop that it won't have passed a minute from now" {
   // It drives 500 m in 90 seconds, and 333.3 m in 60.
-  expect stop_for(2500, true, 30) == "out Km3 3"
-  expect stop_for(2501, true, 30) == "out Km4 3"
-  expect stop_for(2666, true) == "out Km3 3"
-  expect stop_for(2667, true) == "out Km4 3"
-  expect stop_for(11_900, true) == "out Km1 3"
+  expect stop_for(2500, true, 30) == "out S3000 3"
+  expect stop_for(2501, true, 30) == "out S4000 3"
+  expect stop_for(2666, true) == "out S3000 3"
+  expect stop_for(2667, true) == "out S4000 3"
+  expect stop_for(11_900, true) == "out S1000 3"
 }
 
 test "a position from the future doesn't put the holding stop behind the vehicle" {
-  expect stop_for(2400, true, -3600) == "out Km3 3"
+  expect stop_for(2400, true, -3600) == "out S3000 3"
 }
 
 test "where two directions meet, a vehicle is held in the one that begins there" {
-  expect [stop_for(5400, true), stop_for(6000, false)] == ["back Km6 10", "back Km6 10"]
-  expect [stop_for(11_400, true), stop_for(0, false)] == ["out Km0 10", "out Km0 10"]
+  expect [stop_for(5400, true), stop_for(6000, false)] == ["back Far End 10", "back Far End 10"]
+  expect [stop_for(11_400, true), stop_for(0, false)] == ["out S0 10", "out S0 10"]
 
   var file = town.straight_road_file()
   corners = [(0, 0, "First"), (2500, 0, ""), (0, 2500, ""), (0, 0, "Last")]

@@ -28,7 +28,7 @@ fn with_server(scenario: fn()) {
       ("routes.json", json.encode(town.routes_file())),
       ("without-46.json", json.encode(without_46)),
       ("straight.json", json.encode(town.straight_road_file())),
-      ("far-end.json", json.encode(town.far_end_file())),
+      ("slower.json", json.encode(town.straight_road_file(19))),
       ("two-roads.json", json.encode(town.two_roads_file())),
       ("one-vehicle.json", json.encode(town.fleet_of(["KAA"]))),
       ("four-vehicles.json", json.encode(town.fleet_of(["KAA", "KBB", "KCC", "KDD"]))),
@@ -270,8 +270,8 @@ test "a delayed position doesn't move a vehicle back at a later one, even after 
     }
 
     expect rows_of("HISTORY KAA", 1)
-      == ["bypassed 1 out Km6", "bypassed 1 back Km6", "served 1 back Km5"]
-    expect rows_of("ALERTS", 2) == ["rejoined 1 out 5.7 2", "detour 1 out 5.7 0"]
+      == ["bypassed R out Far End", "bypassed R back Far End", "served R back S5000"]
+    expect rows_of("ALERTS", 2) == ["rejoined R out 5.7 2", "detour R out 5.7 0"]
   })
 }
 
@@ -450,7 +450,7 @@ test "a line break in a stop's name doesn't add a line to a listing" {
 // ## Vehicles V and W on the straight road
 
 // Starts with V and W as the fleet, and returns the time that the test calls 0, which is 09:01.
-fn start_v_and_w(routes: Str = "far-end.json") -> Int {
+fn start_v_and_w(routes: Str = "straight.json") -> Int {
   zero = now() + 60
   start(arguments(routes, "v-and-w.json"))
   zero
@@ -492,7 +492,7 @@ test "positions from before a crash are revised by those that come after it" {
     report_at(zero, "V", [(-360, 4600, 0), (-180, 5600, 0), (-54, 5700, 0)])
     report_at(zero, "W", [(-300, 0, 0), (-90, 0, 0), (-81, 50, 0)])
     power_loss()
-    start(arguments("far-end.json", "v-and-w.json"))
+    start(arguments("straight.json", "v-and-w.json"))
     report_at(zero, "V", [(0, 5400, 0)])
     report_at(zero, "W", [(0, 500, 0)])
     expect rows_at(zero, "HISTORY V") == [
@@ -533,7 +533,7 @@ test "a vehicle that's taken out of the fleet is unknown, but its calls still co
   with_server(() => {
     zero = start_v_and_w()
     report_at(zero, "W", [(-180, 2500, 0), (0, 3500, 0)])
-    start(arguments("far-end.json", "only-v.json"))
+    start(arguments("straight.json", "only-v.json"))
     expect rows_at(zero, "FLEET") == ["V silent - - - -"] and rows_at(zero, "BOARD R") == []
     for command in ["HISTORY W", "CONFIRM W out S3000"] {
       expect ask(command) == "ERR unknown_vehicle"
@@ -546,7 +546,7 @@ test "a vehicle that's taken out of the fleet is unknown, but its calls still co
 test "a second server on the same data folder exits with 3, and the first carries on" {
   with_server(() => {
     zero = start_v_and_w()
-    other_ports = arguments("far-end.json", "v-and-w.json").join(" ").replace(":809", ":909")
+    other_ports = arguments("straight.json", "v-and-w.json").join(" ").replace(":809", ":909")
     expect scenarios.run_command(other_ports).exit_code == 3
     report_at(zero, "V", [(0, 500, 0)])
     expect rows_at(zero, "ROUTES") == ["R out 6.0 7", "R back 6.0 7"]
@@ -575,7 +575,7 @@ fn start_bunch() -> Int {
 test "HOLD records a hold, which survives a power cut and changes nothing else" {
   with_server(() => {
     time = start_bunch()
-    others: List<Text> = ["BOARD 1", "STOPS", "FLEET"]
+    others: List<Text> = ["BOARD R", "STOPS", "FLEET"]
     unheld = others.map(command => {
       set_clock(time)
       ask(command)
@@ -586,9 +586,9 @@ test "HOLD records a hold, which survives a power cut and changes nothing else" 
     expect held == """
       OK 2
       age_min  vehicle  by       hold_min  stood_min  state  route  direction  stop
-      0.0      KBB      wanjiru  2         0.0        open   1      out        Km5
+      0.0      KBB      wanjiru  2         0.0        open   R      out        S5000
       """
-    expect rows_of("ADVICE 1", 0) == ["KCC 3 out Km3"]
+    expect rows_of("ADVICE R", 0) == ["KCC 3 out S3000"]
 
     power_loss()
     start_straight()
@@ -621,7 +621,7 @@ test "an order gets the first error that applies, and the connection stays open"
       expect send("desk", line) == "ERR {reason}"
     }
 
-    expect send("desk", "HOLDS 1").starts_with("OK 2\n")
+    expect send("desk", "HOLDS R").starts_with("OK 2\n")
   })
 }
 
@@ -630,7 +630,7 @@ test "any dispatcher can release a hold, and one that's left lapses after 30 min
     time = start_bunch()
     expect ask("HOLD KBB 2").starts_with("OK 2\n")
     expect ask("RELEASE KBB", login: other_token) == "OK 0"
-    expect rows_of("ADVICE 1", 0) == ["KCC 3 out Km3"]
+    expect rows_of("ADVICE R", 0) == ["KCC 3 out S3000"]
     set_clock(time)
     expect ask("HOLD KBB 1", login: other_token).starts_with("OK 2\n")
 
@@ -639,7 +639,7 @@ test "any dispatcher can release a hold, and one that's left lapses after 30 min
     for (age, state) in [(1800, "open"), (1801, "lapsed")] {
       set_clock(time + age)
       expect rows_of("HOLDS", 1)
-        == ["KBB otieno 1 0.0 {state} 1 out Km5", "KBB wanjiru 2 0.0 released 1 out Km5"]
+        == ["KBB otieno 1 0.0 {state} R out S5000", "KBB wanjiru 2 0.0 released R out S5000"]
     }
 
     expect ask("RELEASE KBB") == "ERR not_held"
@@ -655,7 +655,7 @@ test "an order that can't be saved gets try_later, and isn't shown" {
     expect send("stuck", "HOLD KCC 1") == "ERR try_later"
     expect send("stuck", "RELEASE KBB") == "ERR try_later"
     expect send("stuck", "HOLD KCC 4") == "ERR bad_minutes"
-    expect rows_of("HOLDS", 1) == ["KBB wanjiru 2 0.0 open 1 out Km5"]
+    expect rows_of("HOLDS", 1) == ["KBB wanjiru 2 0.0 open R out S5000"]
     set_disk_fault(:ok)
     expect send("stuck", "RELEASE KBB") == "OK 0"
   })
@@ -699,7 +699,7 @@ test "a position ends a hold, and a delayed one corrects it, across restarts" {
       expect report("KBB", time + seconds, east).starts_with("OK")
       power_loss()
       start_straight()
-      expect rows_of("HOLDS", 4) == ["{expected} 1 out Km5"]
+      expect rows_of("HOLDS", 4) == ["{expected} R out S5000"]
     }
 
     expect ask("RELEASE KBB") == "ERR not_held"
@@ -721,7 +721,7 @@ test "a hold that has lapsed stays lapsed when the clock is put back" {
     power_loss()
     set_clock(time + 30)
     start_straight()
-    expect rows_of("HOLDS", 5) == ["lapsed 1 out Km5"]
+    expect rows_of("HOLDS", 5) == ["lapsed R out S5000"]
     expect ask("RELEASE KBB") == "ERR not_held"
   })
 }
@@ -732,7 +732,7 @@ test "HOLDS still answers if a lapse can't be saved" {
     expect ask("HOLD KBB 2").starts_with("OK 2\n")
     set_disk_fault(:full)
     set_clock(time + 1801)
-    expect rows_of("HOLDS", 5) == ["lapsed 1 out Km5"]
+    expect rows_of("HOLDS", 5) == ["lapsed R out S5000"]
   })
 }
 
@@ -747,7 +747,7 @@ test "of dispatchers who hold or release a vehicle at once, just one is told OK"
       expect replies.count(reply => reply == refusal) == 3
     }
 
-    expect rows_of("HOLDS", 5) == ["released 1 out Km5"]
+    expect rows_of("HOLDS", 5) == ["released R out S5000"]
   })
 }
 
@@ -779,13 +779,11 @@ test "whatever fails, an order that got OK is kept, and no vehicle has two open 
 
 // ## Confirmations
 
-fn start_far_end() { start(arguments("far-end.json", "four-vehicles.json")) }
-
 // Starts on route R, where KAA has turned at Far End between two positions. Returns the time of its
 // latest, which is 09:01.
 fn start_turn() -> Int {
   time = now() + 60
-  start_far_end()
+  start_straight()
   set_clock(time)
   drive("KAA", time, [(6, 4600, 0), (3, 5600, 0), (0, 5400, 0)])
   time
@@ -829,7 +827,7 @@ test "CONFIRM serves one call, gives the same reply again, and survives a power 
       expect rows_of("STOPS", 0).filter(row => row.ends_with("Far End"))
         == ["- - R out Far End", "1.8 KAA R back Far End"]
       power_loss()
-      start_far_end()
+      start_straight()
     }
   })
 }
@@ -847,7 +845,7 @@ test "a delayed position from the way back leaves a confirmed call served, even 
       set_clock(time)
       expect rows_of("STOPS", 0).has("1.8 KAA R back Far End")
       power_loss()
-      start_far_end()
+      start_straight()
     }
   })
 }
@@ -875,11 +873,11 @@ test "starting with changed routes removes a confirmation, even if its positions
   with_server(() => {
     time = start_turn()
     expect ask("CONFIRM KAA back Far End").starts_with("OK 2\n")
-    start_straight()
-    expect ask("CONFIRM KAA back Km6") == "ERR no_call"
+    start(arguments("slower.json", "four-vehicles.json"))
+    expect ask("CONFIRM KAA back Far End") == "ERR no_call"
     for minutes in [6, 3, 0] { scenarios.close("KAA {time - 60 * minutes}") }
     drive("KAA", time, [(6, 4600, 0), (3, 5600, 0), (0, 5400, 0)])
-    expect rows_of("HISTORY KAA", 1)[2] == "unconfirmed 1 back Km6"
+    expect rows_of("HISTORY KAA", 1)[2] == "unconfirmed R back Far End"
   })
 }
 

@@ -84,33 +84,22 @@ pub fn one_way_streets() -> Network {
   }
 }
 
-// A third, whose one route is a straight road, 6 km out and 6 km back, with a stop every kilometre.
+// A third, whose one route, R, is a straight road that's 6 km out and 6 km back. Its stops are S0,
+// S1000 and so on to S5000, and then Far End.
 pub fn straight_road_file(usual_kmh: Speed = 20) -> RoutesFile {
-  names = ["Km0", "Km1", "Km2", "Km3", "Km4", "Km5", "Km6"]
+  names = ["S0", "S1000", "S2000", "S3000", "S4000", "S5000", "Far End"]
   stops: List<(Int, Int, Str)> = List.filled_by(7, km => (1000 * km, 0, names[km]))
   directions = [direction("out", stops), direction("back", stops.reversed())]
-  RoutesFile { routes: [RouteEntry { name: "1", usual_kmh, directions }] }
+  RoutesFile { routes: [RouteEntry { name: "R", usual_kmh, directions }] }
 }
 
 pub fn straight_road(usual_kmh: Speed = 20) -> Network {
   Network(straight_road_file(usual_kmh)) catch e { panic("{e.reason}") }
 }
 
-// The same road as route R, whose stops are S0, S1000 and so on to S5000, and then Far End.
-pub fn far_end_file() -> RoutesFile {
-  names = ["S0", "S1000", "S2000", "S3000", "S4000", "S5000", "Far End"]
-  stops: List<(Int, Int, Str)> = List.filled_by(7, km => (1000 * km, 0, names[km]))
-  directions = [direction("out", stops), direction("back", stops.reversed())]
-  RoutesFile { routes: [RouteEntry { name: "R", directions }] }
-}
-
-pub fn far_end_road() -> Network {
-  Network(far_end_file()) catch e { panic("{e.reason}") }
-}
-
 // Route R, and route Q on a second such road that's 3 km north of it.
 pub fn two_roads_file() -> RoutesFile {
-  var file = far_end_file(), second = far_end_file().routes[0]
+  var file = straight_road_file(), second = straight_road_file().routes[0]
   second.name = "Q"
   for edit each in second.directions {
     for edit point in each.path { point.lat = latitude(at(0, 3000)) }

@@ -156,7 +156,7 @@ test "it makes no difference where a ring is drawn to begin" (seed: u32) {
 }
 
 test "a doubt that an earlier version saved is still followed" {
-  all = town.far_end_road()
+  all = town.straight_road()
   fix = Fix { time: 0, point: town.at(5700) }
   status: Status = :on_route(Place { route: 0, offset: 5700 })
   upgraded = Track.upgrade(TrackV1 { fix, status, anchor: fix.point, doubt: 600 })

@@ -72,7 +72,7 @@ pub data Step { time: Int, metres: Int }
 
 // Straight, with a spur each way, with a spur one way, and with a street for each direction.
 pub const towns: List<Network> = [
-  town.far_end_road(),
+  town.straight_road(),
   town.spur_road(),
   town.routes(),
   town.one_way_streets(),

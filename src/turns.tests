@@ -4,7 +4,7 @@ import ./listings
 import ./town
 import ./trips { alerts, driven, history, outcomes, Step }
 
-const road = town.far_end_road()
+const road = town.straight_road()
 const spur = town.spur_road()
 
 test "a vehicle that reports often after a gap in its positions is reported for turning early" {
