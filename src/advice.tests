@@ -1,21 +1,14 @@
 import ./board
 import ./listings
 import ./state { State }
-import ./town { driving }
-import ./track { Fix }
+import ./helpers/town { driving }
+import ./helpers/tracker { along, fix_at, report, send }
 
 const road = town.straight_road()
 
-// Records a vehicle's positions of (seconds, metres) along the straight road.
-fn report(edit saved: State, id: Str, places: [(Int, Int)]) {
-  for (time, metres) in places {
-    expect saved.record(road, id, [0], Fix { time, point: town.at(metres) }, time).is_saved()
-  }
-}
-
 fn state_of(vehicles: [(Str, List<(Int, Int)>)]) -> State {
   var saved = State()
-  for (id, places) in vehicles { report(edit saved, id, places) }
+  for (id, places) in vehicles { report(edit saved, road, id, along(places)) }
   saved
 }
 
@@ -61,7 +54,7 @@ test "a hold is rounded down from the gaps in seconds, and one under a minute is
 
   var saved = sparse(-31)
   expect rows(saved) == ["W 3 out S3000"]
-  report(edit saved, "W", [(0, 2000)])
+  report(edit saved, road, "W", along([(0, 2000)]))
   expect rows(saved) == ["V 1 out S4000", "W 3 out S2000"]
 }
 
@@ -76,7 +69,7 @@ test "a vehicle gets no advice while its gap is unknown, or that of either of th
     == ["V -1", "X 1512", "U 18", "W 486"]
   expect rows(saved) == []
 
-  report(edit saved, "V", [(-140, 6000), (0, 5200)])
+  report(edit saved, road, "V", along([(-140, 6000), (0, 5200)]))
   expect rows(saved) == ["U 3 back S2000", "W 3 back S5000"]
 }
 
@@ -95,14 +88,14 @@ test "a vehicle that's alone or on a detour gets no advice, and has no part in a
   expect rows(state_of([("V", driving(4400))])) == []
 
   var saved = bunch()
-  expect saved.record(road, "V", [0], Fix { time: 20, point: town.at(4500, 200) }, 20) is :current
+  expect send(edit saved, road, "V", fix_at((20, 4500, 200))) is :current
   expect rows(saved, 20) == ["W 3 out S3000"]
 }
 
 // V stands 100 m behind U, and W is far behind them. They all report at this time.
 fn report_standing(edit saved: State, time: Int) {
   for (id, metres) in [("U", 4100), ("V", 4000), ("W", 400)] {
-    report(edit saved, id, [(time, metres)])
+    report(edit saved, road, id, along([(time, metres)]))
   }
 }
 

@@ -3,8 +3,9 @@ import random
 import ./network { Network }
 import ./sighting
 import ./state { State, window }
-import ./town
-import ./trips { alerts, driven, history, outcomes, Step }
+import ./helpers/town
+import ./helpers/tracker { driven, report }
+import ./trips { alerts, history, outcomes, Step }
 
 const road = town.straight_road()
 const spur = town.spur_road()
@@ -143,7 +144,7 @@ test "positions that keep to the route never take away a confirmed call" (seed: 
 
   var saved = State(), confirmed = List<sighting.Visit>()
   for at, fix in on_time + delayed {
-    trips.report(edit saved, all, [fix])
+    report(edit saved, all, "V", [fix])
     stop = ["Far End", "Tip"][rng.below(2)]
     if at < on_time.size and saved.confirm(all, "V", "back", stop, 0) is some(visit) {
       confirmed.push_unique(visit)

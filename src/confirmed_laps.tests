@@ -5,7 +5,8 @@ import ./board
 import ./listings
 import ./sighting { Visit }
 import ./state { State }
-import ./town
+import ./helpers/town
+import ./helpers/tracker { send }
 import ./track { Fix }
 import ./waits
 
@@ -69,7 +70,7 @@ test "just the confirmed calls are served, on the laps that they were really mad
   var arrivals = List<(Int, Text, Fix)>(), confirmed = Set<(Text, Size, Int)>()
   for driver in drivers { arrivals.append(driver.arrivals(edit rng, stray_in)) }
   for (now, id, fix) in arrivals.sorted_by(arrival => arrival.0) {
-    expect saved.record(road, id, [0], fix, now) == tracked.record(road, id, [0], fix, now)
+    expect send(edit saved, road, id, fix, now: now) == send(edit tracked, road, id, fix, now: now)
     driver = drivers.first_where(each => each.id == id) else panic("it has a driver")
     if rng.below(5) == 0 {
       direction = ["out", "back"][rng.below(2)]

@@ -2,28 +2,14 @@
 import ./listings
 import ./network { Network, RouteEntry, RoutesFile }
 import ./state { State }
-import ./town
-import ./track { Fix }
+import ./helpers/town
+import ./helpers/tracker { driven, report }
 import ./waits
 
 const road = town.straight_road()
 
 // V calls at Far End between two positions, which are (seconds, east, north).
 const turn: List<(Int, Int, Int)> = [(-360, 4600, 0), (-180, 5600, 0), (0, 5400, 0)]
-
-// Records positions in the order given.
-fn report(edit saved: State, fixes: [(Int, Int, Int)], all: Network = road, id: Str = "V") {
-  for (time, east, north) in fixes {
-    expect saved.record(all, id, [0], Fix { time, point: town.at(east, north) }, max(time, 0))
-      .is_saved()
-  }
-}
-
-fn driven(fixes: [(Int, Int, Int)], all: Network = road) -> State {
-  var saved = State()
-  report(edit saved, fixes, all)
-  saved
-}
 
 // The time and outcome of each row of V's HISTORY that has this direction and stop.
 fn calls_at(saved: State, direction: Str, stop: Str, all: Network = road) -> List<Text> {
@@ -48,9 +34,9 @@ fn lap_and_turn() -> List<(Int, Int, Int)> {
 }
 
 test "a confirmation is for the last call alone, and not for another lap's" {
-  var saved = driven(lap_and_turn()[..3])
+  var saved = driven(road, lap_and_turn()[..3])
   expect saved.confirm(road, "V", "back", "Far End", -2160)?.time == -2268
-  report(edit saved, lap_and_turn()[3..])
+  report(edit saved, road, "V", lap_and_turn()[3..])
   expect calls_at(saved, "back", "Far End") == ["-2268 served", "-108 unconfirmed"]
   expect wait_at(saved, "back") == "37.8 V"
   expect saved.confirm(road, "V", "back", "Far End", 0)?.time == -108
@@ -60,7 +46,7 @@ test "a confirmation is for the last call alone, and not for another lap's" {
 }
 
 test "a call can be confirmed for as long as HISTORY shows it" {
-  var saved = driven(turn)
+  var saved = driven(road, turn)
   expect saved.confirm(road, "V", "back", "Far End", 3 * 3600 - 107) is none
   expect saved.confirm(road, "V", "back", "Far End", 3 * 3600 - 108)?.time == -108
   expect wait_at(saved, "back", 3 * 3600 - 108) == "180.0 V"
@@ -72,7 +58,7 @@ test "a stop's name is compared word by word, and of two with one name the last 
   file.routes[0].directions[0].path[5].stop = "Far End"
   file.routes[0].directions[0].path[6].stop = " Far \t End"
   all = Network(file)
-  var saved = driven(turn, all)
+  var saved = driven(all, turn)
   expect saved.confirm(all, "V", "out", "FarEnd", 0) is none
   expect saved.confirm(all, "V", "out", "Far End", 0)?.time == -108
 }
@@ -85,7 +71,7 @@ test "a stop that was bypassed on a detour can't be confirmed, and nor can the l
     // It seems to have come back going out, until it moves.
     [(-90, 5600, 200), (0, 5650, 0), (30, 5400, 0)],
   )
-  var saved = driven(lap_and_turn()[..14] + ending)
+  var saved = driven(road, lap_and_turn()[..14] + ending)
   before = calls_at(saved, "back", "Far End")
   expect before.size == 2 and before[1].ends_with("bypassed")
   expect saved.confirm(road, "V", "back", "Far End", 60) is none
@@ -94,13 +80,13 @@ test "a stop that was bypassed on a detour can't be confirmed, and nor can the l
 
 test "a stop that a shortcut bypassed can't be confirmed" {
   all = town.routes()
-  var saved = driven([(-60, 2500, 0), (-30, 2800, 0), (0, 3200, 0)], all)
+  var saved = driven(all, [(-60, 2500, 0), (-30, 2800, 0), (0, 3200, 0)])
   expect calls_at(saved, "out", "Estate", all) == ["-30 bypassed"]
   expect saved.confirm(all, "V", "out", "Estate", 0) is none
 }
 
 test "a stop that an early turnaround bypassed can be confirmed, and its alert stays as it was" {
-  var saved = driven([(-130, 5100, 0), (-40, 5600, 0), (0, 5400, 0)])
+  var saved = driven(road, [(-130, 5100, 0), (-40, 5600, 0), (0, 5400, 0)])
   alerts = listings.alerts(road, saved, none, 0)
   expect alerts.contains("turnaround") and alerts.ends_with(" 2\n")
   expect saved.confirm(road, "V", "back", "Far End", 0)?.time == -40
@@ -110,7 +96,7 @@ test "a stop that an early turnaround bypassed can be confirmed, and its alert s
 }
 
 test "old confirmations are removed with their positions, a batch at a time" {
-  var saved = driven(turn)
+  var saved = driven(road, turn)
   for direction in ["out", "back"] {
     expect saved.confirm(road, "V", direction, "Far End", 0) is not none
   }
@@ -118,7 +104,7 @@ test "old confirmations are removed with their positions, a batch at a time" {
   expect saved.forget_before(-360, 9)
   expect calls_at(saved, "back", "Far End") == ["-108 served"]
   expect not saved.forget_before(1, 4) and saved.forget_before(1, 4)
-  report(edit saved, turn)
+  report(edit saved, road, "V", turn)
   expect calls_at(saved, "out", "Far End") + calls_at(saved, "back", "Far End")
     == ["-108 unconfirmed", "-108 unconfirmed"]
 }
@@ -126,8 +112,8 @@ test "old confirmations are removed with their positions, a batch at a time" {
 // ## Waits and holds
 
 test "a later service of the stop still decides its wait" {
-  var saved = driven(turn)
-  report(edit saved, [(-150, 5500, 0), (-60, 6000, 0), (0, 5700, 0)], id: "W")
+  var saved = driven(road, turn)
+  report(edit saved, road, "W", [(-150, 5500, 0), (-60, 6000, 0), (0, 5700, 0)])
   expect saved.confirm(road, "V", "back", "Far End", 0)?.time == -108
   expect calls_at(saved, "back", "Far End") == ["-108 served"]
   expect calls_at(saved, "out", "Far End") == ["-108 unconfirmed"]
@@ -135,8 +121,8 @@ test "a later service of the stop still decides its wait" {
 }
 
 test "of two confirmed calls the later decides the wait, whichever was reported or confirmed last" {
-  var saved = driven(turn)
-  report(edit saved, [(-200, 5600, 0), (-170, 5900, 0), (60, 4700, 0)], id: "W")
+  var saved = driven(road, turn)
+  report(edit saved, road, "W", [(-200, 5600, 0), (-170, 5900, 0), (60, 4700, 0)])
   for id in each(["V", "W"], ["W", "V"]) {
     expect saved.confirm(road, id, "back", "Far End", 60) is not none
   }
@@ -146,10 +132,10 @@ test "of two confirmed calls the later decides the wait, whichever was reported 
 
 test "a confirmed call ties with another service just as a tracked one does" {
   (other, expected) = each(("U", "1.8 V"), ("W", "1.8 W"))
-  var saved = driven(turn)
-  report(edit saved, [(-200, 5500, 0), (-108, 6000, 0)], id: other)
+  var saved = driven(road, turn)
+  report(edit saved, road, other, [(-200, 5500, 0), (-108, 6000, 0)])
   var tracked = copy saved
-  report(edit tracked, [(-108, 6000, 0)])
+  report(edit tracked, road, "V", [(-108, 6000, 0)])
   expect saved.confirm(road, "V", "back", "Far End", 0) is not none
   expect wait_at(saved, "back") == expected and wait_at(tracked, "back") == expected
 }
@@ -160,9 +146,9 @@ fn hold_row(saved: State, now: Int) -> Text {
 }
 
 test "a hold is served once the call at its own stop is confirmed" {
-  var saved = driven([(-180, 4600, 0), (0, 5600, 0)])
+  var saved = driven(road, [(-180, 4600, 0), (0, 5600, 0)])
   _ = saved.give_hold(road, "V", 2, "d1", 0)
-  report(edit saved, each([(180, 5400, 0)], [(126, 5700, 0), (180, 5400, 0)]))
+  report(edit saved, road, "V", each([(180, 5400, 0)], [(126, 5700, 0), (180, 5400, 0)]))
   expect saved.confirm(road, "V", "out", "Far End", 180) is not none
   expect hold_row(saved, 180) == "0.0 unconfirmed R back Far End"
   expect saved.confirm(road, "V", "back", "Far End", 180) is not none
@@ -173,19 +159,19 @@ test "a hold is served once the call at its own stop is confirmed" {
 
 // V's call at back Far End is confirmed after these positions.
 fn confirmed(fixes: [(Int, Int, Int)], all: Network = road) -> State {
-  var saved = driven(fixes, all)
+  var saved = driven(all, fixes)
   expect saved.confirm(all, "V", "back", "Far End", 0) is not none
   saved
 }
 
 test "a confirmation stands when a delayed position corrects the call's time" {
   var saved = confirmed(turn)
-  report(edit saved, [(-160, 5800, 0)])
+  report(edit saved, road, "V", [(-160, 5800, 0)])
   expect calls_at(saved, "out", "Far End") == ["-120 unconfirmed"]
   expect calls_at(saved, "back", "Far End") == ["-120 served"]
   expect wait_at(saved, "back") == "2.0 V" and wait_at(saved, "out") == "- -"
 
-  report(edit saved, [(-60, 5600, 0)])
+  report(edit saved, road, "V", [(-60, 5600, 0)])
   expect calls_at(saved, "back", "Far End") == ["-126 served"] and wait_at(saved, "back") == "2.1 V"
 }
 
@@ -195,7 +181,7 @@ test "a confirmation follows its call to before the positions that showed it, ho
   expect calls_at(saved, "back", "Far End") == ["-135 served"]
 
   // It had turned before it stood.
-  report(edit saved, [(-1780, 5930, 0)])
+  report(edit saved, road, "V", [(-1780, 5930, 0)])
   expect calls_at(saved, "back", "Far End") == ["-1754 served"]
   expect calls_at(saved, "out", "Far End") == ["-1754 unconfirmed"]
   expect wait_at(saved, "back") == "29.2 V"
@@ -204,38 +190,43 @@ test "a confirmation follows its call to before the positions that showed it, ho
 test "a confirmation follows its call up to the position that showed on which side it was" {
   var saved = confirmed([(-234, 5000, 0), (-115, 5500, 0), (-28, 5800, 0), (0, 5570, 0)])
   expect calls_at(saved, "back", "Far End") == ["-52 served"]
-  report(edit saved, [(-39, 5890, 0)])
+  report(edit saved, road, "V", [(-39, 5890, 0)])
   expect calls_at(saved, "back", "Far End") == ["-22 served"]
 }
 
 test "a confirmation waits while a backlog has taken its call out of the history" {
   var saved = confirmed([(-300, 5700, 0), (-200, 5800, 0), (-100, 5600, 0)])
-  report(edit saved, [(-400, 5900, 0)])
+  report(edit saved, road, "V", [(-400, 5900, 0)])
   expect calls_at(saved, "back", "Far End") == [] and wait_at(saved, "back") == "- -"
-  report(edit saved, [(-500, 5500, 0)])
+  report(edit saved, road, "V", [(-500, 5500, 0)])
   expect calls_at(saved, "back", "Far End") == ["-375 served"]
 }
 
 test "a delayed position that shows a detour overrules a confirmation, which moves to no other lap" {
   var saved = confirmed(lap_and_turn())
-  report(edit saved, [(-90, 5600, 200)])
+  report(edit saved, road, "V", [(-90, 5600, 200)])
   expect calls_at(saved, "back", "Far End") == ["-2268 unconfirmed"]
   expect wait_at(saved, "back") == "- -"
 
-  report(edit saved, [(-30, 5500, 0), (60, 5100, 0)])
+  report(edit saved, road, "V", [(-30, 5500, 0), (60, 5100, 0)])
   expect calls_at(saved, "back", "Far End") == ["-2268 unconfirmed", "-30 bypassed"]
-  report(edit saved, lap_and_turn()[3..].map(((time, east, north)) => (time + 2160, east, north)))
+  report(
+    edit saved,
+    road,
+    "V",
+    lap_and_turn()[3..].map(((time, east, north)) => (time + 2160, east, north)),
+  )
   expect calls_at(saved, "back", "Far End")
     == ["-2268 unconfirmed", "-30 bypassed", "2052 unconfirmed"]
   expect wait_at(saved, "back", 2160) == "- -"
 }
 
 test "a detour that's shown between the two positions takes back a confirmed call, and a hold's outcome" {
-  var saved = driven([(-180, 3600, 0), (0, 4600, 0)])
+  var saved = driven(road, [(-180, 3600, 0), (0, 4600, 0)])
   _ = saved.give_hold(road, "V", 2, "d1", 0)
-  report(edit saved, [(180, 5600, 0)])
+  report(edit saved, road, "V", [(180, 5600, 0)])
   expect saved.confirm(road, "V", "out", "S5000", 180)?.time == 72
-  report(edit saved, [(90, 5000, 200)])
+  report(edit saved, road, "V", [(90, 5000, 200)])
   expect calls_at(saved, "out", "S5000") == ["90 bypassed"]
   expect hold_row(saved, 180) == "0.0 bypassed R out S5000"
   expect saved.last_service(road, 0, 5, -3600) is none
@@ -243,18 +234,18 @@ test "a detour that's shown between the two positions takes back a confirmed cal
 
 test "a backlog's earlier lap isn't confirmed, even if the confirmed call has gone" {
   var saved = confirmed(turn)
-  report(edit saved, lap_and_turn()[..12])
+  report(edit saved, road, "V", lap_and_turn()[..12])
   expect calls_at(saved, "back", "Far End") == ["-2268 unconfirmed", "-108 served"]
-  report(edit saved, [(-90, 5600, 200)])
+  report(edit saved, road, "V", [(-90, 5600, 200)])
   expect calls_at(saved, "back", "Far End") == ["-2268 unconfirmed"]
 }
 
 test "confirming a served row keeps it served if a delayed position puts it in doubt" {
   fixes: List<(Int, Int, Int)> = [(-90, 5600, 0), (-30, 5800, 0), (0, 6000, 0)]
-  expect calls_at(driven(fixes), "back", "Far End") == ["0 served"]
-  expect calls_at(driven(fixes + [(-10, 5000, 0)]), "back", "Far End") == ["-26 unconfirmed"]
+  expect calls_at(driven(road, fixes), "back", "Far End") == ["0 served"]
+  expect calls_at(driven(road, fixes + [(-10, 5000, 0)]), "back", "Far End") == ["-26 unconfirmed"]
   var saved = confirmed(fixes)
-  report(edit saved, [(-10, 5000, 0)])
+  report(edit saved, road, "V", [(-10, 5000, 0)])
   expect calls_at(saved, "back", "Far End") == ["-26 served"]
 }
 
@@ -271,14 +262,14 @@ test "if delayed positions show two laps where one was seen, only the nearer cal
   all = short_road()
   var saved = confirmed([(-560, 200, 0), (-500, 400, 0), (0, 200, 0)], all)
   expect calls_at(saved, "back", "Far End", all) == ["-333 served"]
-  report(edit saved, [(-100, 450, 0)], all)
+  report(edit saved, all, "V", [(-100, 450, 0)])
   var asked_again = copy saved
   expect asked_again.confirm(all, "V", "back", "Far End", 0)?.time == -72
 
   first_lap: List<(Int, Int, Int)> = [(-370, 250, 0), (-270, 100, 0), (-200, 250, 0)]
-  report(edit saved, first_lap, all)
+  report(edit saved, all, "V", first_lap)
   expect calls_at(saved, "back", "Far End", all) == ["-452 served", "-72 unconfirmed"]
-  report(edit asked_again, first_lap, all)
+  report(edit asked_again, all, "V", first_lap)
   expect calls_at(asked_again, "back", "Far End", all) == ["-452 served", "-72 served"]
 }
 
@@ -292,6 +283,6 @@ test "on a short ring, a call that a detour takes back doesn't pass its confirma
   expect calls_at(saved, "back", "Far End", all).map(call => call.ends_with(" served"))
     == [false, true]
   earlier = calls_at(saved, "back", "Far End", all)[0]
-  report(edit saved, [(-100, 300, 400)], all)
+  report(edit saved, all, "V", [(-100, 300, 400)])
   expect calls_at(saved, "back", "Far End", all) == [earlier]
 }

@@ -4,27 +4,20 @@ import random
 import ./listings
 import ./sighting { Sighting }
 import ./state { State }
-import ./town
+import ./helpers/town
+import ./helpers/tracker { driven, fix_at, report, send }
 import ./track { Fix, Track }
 
 const road = town.straight_road()
 
-// Records V's positions of (seconds, east, north), in the order given.
-fn drive(fixes: [(Int, Int, Int)]) -> State {
-  var saved = State()
-  for (time, east, north) in fixes {
-    _ = saved.record(road, "V", [0], Fix { time, point: town.at(east, north) }, 3600)
-  }
-
-  saved
-}
-
-// V's status, direction and kilometres after those positions.
-fn shown(fixes: [(Int, Int, Int)]) -> Text {
-  listing = listings.fleet(road, drive(fixes), ["V"], 0)
+// V's status, direction and kilometres.
+fn place_in(saved: State) -> Text {
+  listing = listings.fleet(road, saved, ["V"], 0)
   cells = listing.lines()[2].words().list()
   "{cells[1]} {cells[4]} {cells[5]}"
 }
+
+fn shown(fixes: [(Int, Int, Int)]) -> Text { place_in(driven(road, fixes)) }
 
 // It seems to have turned at the terminus, until a delayed position shows that it left the road.
 const turned_short: List<(Int, Int, Int)> = [
@@ -39,13 +32,17 @@ test "a vehicle whose correction is behind it begins a detour from where it was 
 }
 
 test "a vehicle whose correction is behind it is moving if it has left where it was shown" {
-  expect drive(turned_short + [(250, 5400, 0)]).location("V")?.is_moving == false
-  expect drive(turned_short + [(250, 5350, 0)]).location("V")?.is_moving == true
+  expect driven(road, turned_short + [(250, 5400, 0)]).location("V")?.is_moving == false
+  expect driven(road, turned_short + [(250, 5350, 0)]).location("V")?.is_moving == true
 }
 
 test "a correction doesn't let a GPS fault take a vehicle back" {
   jump = (250, 4900, 0)
-  expect shown(turned_short[..3] + [jump, (310, 5400, 0)]) == "on_route back 0.6"
+  var uncorrected = driven(road, turned_short[..3])
+  expect send(edit uncorrected, road, "V", fix_at(jump)) is :too_fast
+  report(edit uncorrected, road, "V", [(310, 5400, 0)])
+  expect place_in(uncorrected) == "on_route back 0.6"
+
   expect shown(turned_short + [jump]) == "on_route back 0.6"
   expect shown(turned_short + [jump, (310, 5400, 0)]) == "on_route back 0.6"
 }
@@ -100,7 +97,7 @@ test "a correction is taken up just when it's no further back, and the trail alw
   var rng = random.new(seed), saved = State()
   for fix in erratic_fixes(edit rng) {
     last = saved.location("V")?.track else Track.unplaced(Fix { ..fix, time: -1 })
-    if not saved.record(road, "V", [0], fix, fix.time).is_saved() { continue }
+    if not send(edit saved, road, "V", fix).is_saved() { continue }
 
     // The trail is just as if its positions had come in order.
     var in_order: Track? = none
@@ -135,13 +132,13 @@ test "whatever was delayed, a vehicle that stands on its route never goes back" 
     if on_time.all(each => each.time < fix.time) { on_time.push(fix) } else { delayed.push(fix) }
   }
 
-  for fix in on_time { _ = saved.record(road, "V", [0], fix, fix.time) }
+  for fix in on_time { _ = send(edit saved, road, "V", fix) }
   for fix in delayed {
     last = saved.location("V")?.track else panic("it has reported")
     :on_route(from) = last.status else return
     again = Fix { ..last.fix, time: last.fix.time + 10 }
-    _ = saved.record(road, "V", [0], fix, again.time)
-    expect saved.record(road, "V", [0], again, again.time) is :current
+    _ = send(edit saved, road, "V", fix, now: again.time)
+    expect send(edit saved, road, "V", again) is :current
     expect saved.location("V")?.track.last_place() is some(to)
       and (to.offset - from.offset + 12_000) % 12_000 <= 6000
   }

@@ -2,8 +2,9 @@
 import random
 import ./network { Network }
 import ./state { window }
-import ./town
-import ./trips { alerts, driven, history, Step, stops }
+import ./helpers/town
+import ./helpers/tracker { driven }
+import ./trips { alerts, history, Step, stops }
 
 const road = town.straight_road()
 

@@ -4,7 +4,8 @@ import ./advice
 import ./board
 import ./listings
 import ./state { State }
-import ./town
+import ./helpers/town
+import ./helpers/tracker { send }
 import ./track { Fix }
 import ./waits
 
@@ -159,8 +160,8 @@ test "ADVICE and HOLDS match a plain model, and holds change no other listing" (
     }
 
     if arrival is some((id, fix)) {
-      receipt = saved.record(road, id, [0], fix, now)
-      expect unheld.record(road, id, [0], fix, now) == receipt
+      receipt = send(edit saved, road, id, fix, now: now)
+      expect send(edit unheld, road, id, fix, now: now) == receipt
       if receipt is :current
           and saved.location(id)?.track.status is some(:on_route(place))
           and holds.last_where(each => each.vehicle == id) is some(last)

@@ -1,4 +1,4 @@
-import ./town
+import ./helpers/town
 
 fn fleet() -> Fleet {
   Fleet(town.fleet_file(), town.routes()) catch e { panic("{e.reason}") }

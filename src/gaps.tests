@@ -5,7 +5,8 @@ import ./listings
 import ./network { Network }
 import ./route { Speed }
 import ./state { State }
-import ./town
+import ./helpers/town
+import ./helpers/tracker { send }
 import ./track { Fix }
 
 // A position of (seconds, metres) for each minute.
@@ -19,7 +20,7 @@ fn shown(v: [(Int, Int)], w: [(Int, Int)]) -> Text {
   var saved = State(), now = 0
   for (id, fixes) in [("V", v), ("W", w)] {
     for (time, metres) in fixes {
-      expect saved.record(all, id, [0], Fix { time, point: town.at(metres) }, time) is :current
+      expect send(edit saved, all, id, Fix { time, point: town.at(metres) }) is :current
       now = max(now, time)
     }
   }
@@ -150,7 +151,7 @@ test "in stop-and-go traffic, every gap is the true time or else its limit" (see
 
       buses[at].move_to(metres)
       fix = Fix { time: 60 * minute, point: town.at(min(metres % lap, lap - metres % lap)) }
-      expect saved.record(all, ids[at], [0], fix, fix.time) is :current
+      expect send(edit saved, all, ids[at], fix) is :current
       if minute <= 1 { continue }
 
       entries = board.entries(all, saved, ids, 0, fix.time)

@@ -1,5 +1,5 @@
 import ./network { Network }
-import ./town
+import ./helpers/town
 
 const road = town.straight_road()
 

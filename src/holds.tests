@@ -3,24 +3,13 @@ import ./hold { Review }
 import ./listings
 import ./network { Network }
 import ./state { State }
-import ./town
-import ./track { Fix }
+import ./helpers/town
+import ./helpers/tracker { along, driven, fix_at, report, send }
 
 const road = town.straight_road()
 
-// Records V's positions of (seconds, east, north), each as it's taken.
-fn report(edit saved: State, fixes: [(Int, Int, Int)], all: Network = road) {
-  for (time, east, north) in fixes {
-    expect saved.record(all, "V", [0], Fix { time, point: town.at(east, north) }, time).is_saved()
-  }
-}
-
 // V is driving, and is this far round the circuit at time 0.
-fn driving(offset: Int, all: Network = road) -> State {
-  var saved = State()
-  report(edit saved, town.driving(offset).map(((time, east)) => (time, east, 0)), all)
-  saved
-}
+fn driving(offset: Int, all: Network = road) -> State { driven(all, along(town.driving(offset))) }
 
 // V is driving out at 4400, and at time 0 is held at 5000.
 fn held() -> State {
@@ -39,9 +28,9 @@ test "a vehicle that's silent, unplaced or on a detour can't be held" {
   var saved = driving(4400)
   expect saved.give_hold(road, "V", 1, "d1", 601) fails :not_on_route
   expect saved.give_hold(road, "V", 1, "d1", 600).stop == 10
-  report(edit saved, [(60, 4600, 200)])
+  report(edit saved, road, "V", [(60, 4600, 200)])
   expect saved.give_hold(road, "V", 1, "d1", 600) fails :not_on_route
-  report(edit saved, [(700, 5000, 0)])
+  report(edit saved, road, "V", [(700, 5000, 0)])
   expect saved.give_hold(road, "V", 1, "d1", 700) fails :not_on_route
 }
 
@@ -64,7 +53,7 @@ test "a vehicle can be held for ten minutes at a terminus" {
 
 test "a vehicle can be held again once its hold has lapsed" {
   var saved = held()
-  report(edit saved, [(600, 4500, 0), (1200, 4600, 0), (1800, 4700, 0)])
+  report(edit saved, road, "V", [(600, 4500, 0), (1200, 4600, 0), (1800, 4700, 0)])
   expect saved.give_hold(road, "V", 1, "d2", 1800) fails :already_held
   _ = saved.give_hold(road, "V", 1, "d2", 1801)
   expect states(saved, 1801) == ["0.0 open", "0.0 lapsed"]
@@ -89,7 +78,7 @@ fn course(take saved: State, fixes: [(Int, Int, Int)]) -> List<Text> {
   var seen = List<Text>(), now = 0
   for fix in fixes {
     now = max(now, fix.0)
-    report(edit saved, [fix])
+    report(edit saved, road, "V", [fix])
     seen.push(states(saved, now)[0])
   }
 
@@ -133,7 +122,7 @@ test "a hold's stretch includes both ends, and may run on round the circuit" {
 
 test "a vehicle that stands at its stop has stood from its latest position before the hold" {
   var saved = driving(5000)
-  report(edit saved, [(60, 5000, 0)])
+  report(edit saved, road, "V", [(60, 5000, 0)])
   _ = saved.give_hold(road, "V", 1, "d1", 100)
   expect course(saved, [(180, 5000, 0), (240, 5300, 0)]) == ["2.0 open", "2.0 served"]
 }
@@ -149,7 +138,7 @@ test "a delayed position doesn't end a hold, wherever it was" {
 
 test "a span ends at the release, and a position that arrives later can only correct it" {
   var saved = held()
-  report(edit saved, [(110, 5000, 0)])
+  report(edit saved, road, "V", [(110, 5000, 0)])
   expect saved.release_hold("V", 200)
   expect course(saved, [(230, 5000, 0), (200, 5000, 0), (290, 5300, 0)])
     == ["0.0 released", "1.5 released", "1.5 released"]
@@ -157,10 +146,10 @@ test "a span ends at the release, and a position that arrives later can only cor
 
 test "a span ends at the lapse, and a backlog that arrives after that leaves the hold lapsed" {
   var saved = held()
-  report(edit saved, [(600, 5000, 0), (1200, 5000, 0)])
+  report(edit saved, road, "V", [(600, 5000, 0), (1200, 5000, 0)])
   expect course(copy saved, [(1800, 5000, 0), (1860, 5000, 0), (1920, 5300, 0)])
     == ["20.0 open", "20.0 lapsed", "20.0 lapsed"]
-  expect saved.record(road, "V", [0], Fix { time: 1260, point: town.at(5300) }, 1801) is :current
+  expect send(edit saved, road, "V", fix_at((1260, 5300, 0)), now: 1801) is :current
   expect states(saved, 1801) == ["10.0 lapsed"]
 }
 
@@ -169,8 +158,7 @@ test "a hold is missed if its vehicle changes route, whatever it serves there" {
   var saved = State()
   for at, point in [(200, 0), (600, 0), (2000, 400), (2000, 900)] {
     if at == 2 { _ = saved.give_hold(all, "V", 1, "d1", 120) }
-    fix = Fix { time: 120 * at, point: town.at(point.0, point.1) }
-    expect saved.record(all, "V", [0, 1], fix, fix.time) is :current
+    expect send(edit saved, all, "V", fix_at((120 * at, point.0, point.1))) is :current
   }
 
   expect saved.reviews(all, town.route_46, 360)[0]

@@ -4,11 +4,11 @@ import random
 import ./board
 import ./sighting { Visit }
 import ./state { State }
-import ./town
+import ./helpers/town
+import ./helpers/tracker { send }
 import ./track { Fix }
 
 const all = town.routes()
-const allowed = [town.route_46, town.route_8, town.ring]
 
 // A vehicle goes from corner to corner at a steady speed, on streets that run east or north.
 data Journey { corners: List<(Int, Int)>, metres_per_second: Int }
@@ -70,11 +70,12 @@ fn deliver(fixes: [Fix]) -> State {
   var saved = State(), newest = -1
   for fix in fixes {
     location = saved.location("KAA")?.track
-    expect saved.record(all, "KAA", allowed, fix, max(newest, fix.time)).is_saved()
+    expect send(edit saved, all, "KAA", fix, now: max(newest, fix.time)).is_saved()
     if fix.time <= newest { expect saved.location("KAA")?.track == location }
     newest = max(newest, fix.time)
     expect saved.location("KAA")?.track.fix.time == newest
-    expect allowed.sum(route => board.entries(all, saved, ["KAA"], route, newest).size) <= 1
+    routes = [town.route_46, town.route_8, town.ring]
+    expect routes.sum(route => board.entries(all, saved, ["KAA"], route, newest).size) <= 1
   }
 
   saved

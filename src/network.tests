@@ -1,4 +1,4 @@
-import ./town
+import ./helpers/town
 
 fn refusal(directions: List<DirectionEntry>, name: Str = "new") -> Text {
   var file = town.routes_file()

@@ -4,25 +4,19 @@ import ./board
 import ./listings
 import ./network { Network }
 import ./state { State }
-import ./town
+import ./helpers/town
+import ./helpers/tracker { along, report, send, Position }
 import ./track { Fix }
 
 const road = town.straight_road()
 
-// Positions of (seconds, metres) along the straight road, so many seconds later.
-fn along(places: [(Int, Int)], later: Int = 0) -> List<Fix> {
-  places.map(((time, metres)) => Fix { time: time + later, point: town.at(metres) })
-}
-
 // The board's rows without their ages and next stops, once V, W and X have sent these positions.
-fn rows(fixes: [List<Fix>], all: Network = road) -> List<Text> {
+fn rows(positions: [List<Position>], all: Network = road) -> List<Text> {
   ids: List<Text> = ["V", "W", "X"]
   var saved = State(), now = 0
-  for at, own in fixes {
-    for fix in own {
-      expect saved.record(all, ids[at], [0], fix, fix.time).is_saved()
-      now = max(now, fix.time)
-    }
+  for at, own in positions {
+    report(edit saved, all, ids[at], own)
+    for (time, _, _) in own { now = max(now, time) }
   }
 
   listing = listings.spacing(all, board.entries(all, saved, ids, 0, now), now)
@@ -36,6 +30,10 @@ fn rows(fixes: [List<Fix>], all: Network = road) -> List<Text> {
 const quiet: List<(Int, Int)> = [(0, 5100), (60, 5500)]
 const passing: List<(Int, Int)> = [(360, 5100), (420, 5500), (520, 6000), (580, 5700)]
 
+fn passing_sooner(seconds: Int) -> List<Position> {
+  along(passing.map(((time, metres)) => (time - seconds, metres)))
+}
+
 test "a quiet vehicle's gap is unknown once it's been passed, until it reports again" {
   expect rows([along(quiet), along(passing)])
     == ["V out 5.5 behind W - unknown", "W back 0.3 behind V ~33.6 long_gap"]
@@ -44,8 +42,8 @@ test "a quiet vehicle's gap is unknown once it's been passed, until it reports a
 }
 
 test "a gap is unknown only if the vehicle was passed over a minute after its position" {
-  expect rows([along(quiet), along(passing, -300)])[0] == "V out 5.5 behind W 0.0 bunched"
-  expect rows([along(quiet), along(passing, -299)])[0] == "V out 5.5 behind W - unknown"
+  expect rows([along(quiet), passing_sooner(300)])[0] == "V out 5.5 behind W 0.0 bunched"
+  expect rows([along(quiet), passing_sooner(299)])[0] == "V out 5.5 behind W - unknown"
 }
 
 test "a vehicle that was standing, or at a terminus, keeps its gap when it's passed" {
@@ -59,8 +57,8 @@ test "a quiet vehicle's gap is unknown once it's been passed where a ring begins
   var file = town.straight_road_file()
   file.routes[0].directions = [town.direction("round", corners)]
   ring = Network(file)
-  v = [Fix { time: 0, point: town.at(0, 900) }, Fix { time: 60, point: town.at(0, 500) }]
-  w = v.map(fix => Fix { ..fix, time: fix.time + 240 }) + along([(460, 300)])
+  v: List<Position> = [(0, 0, 900), (60, 0, 500)]
+  w: List<Position> = [(240, 0, 900), (300, 0, 500), (460, 300, 0)]
   expect rows([v, w], ring)[0] == "V round 9.5 behind W - unknown"
 }
 
@@ -124,7 +122,7 @@ fn run_evenly(seed: u32, visit: fn([Bus], board.Entry)) {
     for at, phase in phases {
       if time % 240 != phase or rng.below(5) == 0 { continue }
       point = all.routes[0].point_at(buses[at].start + metres_per_second * time)
-      expect saved.record(all, ids[at], [0], Fix { time, point }, time) is :current
+      expect send(edit saved, all, ids[at], Fix { time, point }) is :current
       buses[at].times.push(time)
 
       // If the board had only two of them, they'd rightly be a bunch.

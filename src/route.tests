@@ -1,5 +1,5 @@
 import random
-import ./town { at }
+import ./helpers/town { at }
 
 fn line(number: Size = town.route_46) -> Route { town.routes().routes[number] }
 

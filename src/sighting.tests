@@ -1,5 +1,5 @@
 import ./state
-import ./town
+import ./helpers/town
 import ./track { Fix }
 
 // Follows positions of (seconds, east, north), and returns the last one's sighting.

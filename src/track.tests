@@ -1,7 +1,7 @@
 import random
 import ./network { PathEntry, RouteEntry }
 import ./state
-import ./town
+import ./helpers/town
 
 // Follows positions of (seconds, east, north), and says where the vehicle was at each.
 fn drive(

@@ -4,22 +4,8 @@ import random
 import ./listings
 import ./network { Network }
 import ./state { State, window }
-import ./town
-import ./track { Fix }
+import ./helpers/town
 import ./waits
-
-// Records positions of (seconds, east, north) in the order given. None is later than time 0.
-pub fn report(edit saved: State, all: Network, fixes: [(Int, Int, Int)]) {
-  for (time, east, north) in fixes {
-    expect saved.record(all, "V", [0], Fix { time, point: town.at(east, north) }, 0).is_saved()
-  }
-}
-
-pub fn driven(all: Network, fixes: [(Int, Int, Int)]) -> State {
-  var saved = State()
-  report(edit saved, all, fixes)
-  saved
-}
 
 // The words of each row of a listing, from one column on.
 fn rows(listing: Str, from_column: Size) -> List<Text> {

@@ -1,8 +1,9 @@
 // Which drivers are reported for turning early.
 import random
 import ./listings
-import ./town
-import ./trips { alerts, driven, history, outcomes, Step }
+import ./helpers/town
+import ./helpers/tracker { driven }
+import ./trips { alerts, history, outcomes, Step }
 
 const road = town.straight_road()
 const spur = town.spur_road()

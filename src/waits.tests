@@ -1,14 +1,11 @@
 import random
-import ./town
-import ./track { Fix }
+import ./helpers/town
+import ./helpers/tracker { report, Position }
 
 test "each route and direction has its own wait at a shared stop" {
   all = town.routes()
   var saved = State()
-  for (time, east) in [(0, 500), (120, 1500)] {
-    expect saved.record(all, "KAA", [0, 1], Fix { time, point: town.at(east) }, time).is_saved()
-  }
-
+  report(edit saved, all, "KAA", [(0, 500, 0), (120, 1500, 0)])
   var at_market = List<Text>()
   for wait in longest_first(all, saved, none, 120) {
     line = all.routes[wait.route]
@@ -38,20 +35,20 @@ test "each stop has waited since its latest served visit in the last three hours
   var rng = random.new(seed)
   all = town.routes()
   ids: List<Text> = ["KAA", "KBB"]
-  var reports = List<(Text, Fix)>()
+  var reports = List<(Text, Position)>()
   for id in ids {
     var east = 100 * rng.below(60), heading = 1
     for minute in 0..25 {
       if rng.below(8) == 0 { heading = -heading }
       east = (east + heading * 100 * rng.below(7)).clamp(0, 6000)
       north = if rng.below(6) == 0 { -300 } else { 0 }
-      reports.push((id, Fix { time: 60 * minute, point: town.at(east, north) }))
+      reports.push((id, (60 * minute, east, north)))
     }
   }
 
   rng.shuffle(edit reports)
   var saved = State()
-  for (id, fix) in reports { expect saved.record(all, id, [0, 1], fix, 1500).is_saved() }
+  for (id, position) in reports { report(edit saved, all, id, [position]) }
 
   since = 30 * rng.below(40)
   waits = longest_first(all, saved, none, since + 3 * 3600)

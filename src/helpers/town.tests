@@ -10,10 +10,10 @@
 // south.
 import codec
 import sha256
-import ./fleet { FleetFile, VehicleEntry }
-import ./geo { Point }
-import ./network { DirectionEntry, Network, PathEntry, RouteEntry, RoutesFile }
-import ./route { Speed }
+import ../fleet { FleetFile, VehicleEntry }
+import ../geo { Point }
+import ../network { DirectionEntry, Network, PathEntry, RouteEntry, RoutesFile }
+import ../route { Speed }
 
 pub const route_46: Size = 0
 pub const route_8: Size = 1
