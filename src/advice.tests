@@ -1,6 +1,7 @@
 import ./board
 import ./listings
 import ./state { State }
+import ./helpers/desk
 import ./helpers/town { driving }
 import ./helpers/tracker { along, fix_at, report, send }
 
@@ -16,9 +17,9 @@ fn board_of(saved: State, now: Int = 0) -> List<Entry> {
   board.entries(road, saved, ["U", "V", "W", "X", "Y"], 0, now)
 }
 
-fn rows(saved: State, now: Int = 0) -> List<Text> {
+fn advice_rows(saved: State, now: Int = 0) -> List<Text> {
   advised = for_board(road.routes[0], board_of(saved, now), saved.holds, now)
-  listings.advice(road, 0, advised).lines()[2..].map(row => row.words().list().join(" "))
+  desk.rows(listings.advice(road, 0, advised))
 }
 
 fn bunch() -> State {
@@ -27,18 +28,18 @@ fn bunch() -> State {
 
 test "a vehicle is held for half the difference of the gaps, up to its stop's limit" {
   expect board_of(bunch()).map(entry => entry.gap?.seconds else -1) == [1782, 18, 360]
-  expect rows(bunch()) == ["V 2 out S5000", "W 3 out S3000"]
+  expect advice_rows(bunch()) == ["V 2 out S5000", "W 3 out S3000"]
 }
 
 test "advice moves on to later stops as positions age, and ends after five minutes" {
-  expect rows(bunch(), 60) == ["V 2 back Far End", "W 3 out S4000"]
-  expect rows(bunch(), 300) == ["V 2 back S5000", "W 3 out S5000"]
-  expect rows(bunch(), 301) == []
+  expect advice_rows(bunch(), 60) == ["V 2 back Far End", "W 3 out S4000"]
+  expect advice_rows(bunch(), 300) == ["V 2 back S5000", "W 3 out S5000"]
+  expect advice_rows(bunch(), 301) == []
 }
 
 test "advice is in the board's order, and is for up to ten minutes at a terminus" {
   saved = state_of([("U", driving(7500)), ("V", driving(7400)), ("W", driving(5400))])
-  expect rows(saved) == ["W 10 back Far End", "V 2 back S4000"]
+  expect advice_rows(saved) == ["W 10 back Far End", "V 2 back S4000"]
 }
 
 fn sparse(last_of_w: Int) -> State {
@@ -50,12 +51,12 @@ fn sparse(last_of_w: Int) -> State {
 }
 
 test "a hold is rounded down from the gaps in seconds, and one under a minute is left out" {
-  expect rows(sparse(-30)) == ["V 1 out S4000", "W 3 out S3000"]
+  expect advice_rows(sparse(-30)) == ["V 1 out S4000", "W 3 out S3000"]
 
   var saved = sparse(-31)
-  expect rows(saved) == ["W 3 out S3000"]
+  expect advice_rows(saved) == ["W 3 out S3000"]
   report(edit saved, road, "W", along([(0, 2000)]))
-  expect rows(saved) == ["V 1 out S4000", "W 3 out S2000"]
+  expect advice_rows(saved) == ["V 1 out S4000", "W 3 out S2000"]
 }
 
 test "a vehicle gets no advice while its gap is unknown, or that of either of the next two" {
@@ -67,10 +68,10 @@ test "a vehicle gets no advice while its gap is unknown, or that of either of th
   ])
   expect board_of(saved).map(entry => "{entry.runner.id} {entry.gap?.seconds else -1}")
     == ["V -1", "X 1512", "U 18", "W 486"]
-  expect rows(saved) == []
+  expect advice_rows(saved) == []
 
   report(edit saved, road, "V", along([(-140, 6000), (0, 5200)]))
-  expect rows(saved) == ["U 3 back S2000", "W 3 back S5000"]
+  expect advice_rows(saved) == ["U 3 back S2000", "W 3 back S5000"]
 }
 
 test "a vehicle still gets advice if only the third behind it has an unknown gap" {
@@ -81,15 +82,15 @@ test "a vehicle still gets advice if only the third behind it has an unknown gap
     ("V", [(-290, 5100), (-230, 5500)]),
     ("W", [(-200, 5100), (-160, 5500), (-70, 6000), (0, 5700)]),
   ])
-  expect rows(saved) == ["X 1 back S2000"]
+  expect advice_rows(saved) == ["X 1 back S2000"]
 }
 
 test "a vehicle that's alone or on a detour gets no advice, and has no part in another's" {
-  expect rows(state_of([("V", driving(4400))])) == []
+  expect advice_rows(state_of([("V", driving(4400))])) == []
 
   var saved = bunch()
   expect send(edit saved, road, "V", fix_at((20, 4500, 200))) is :current
-  expect rows(saved, 20) == ["W 3 out S3000"]
+  expect advice_rows(saved, 20) == ["W 3 out S3000"]
 }
 
 // V stands 100 m behind U, and W is far behind them. They all report at this time.
@@ -102,15 +103,16 @@ fn report_standing(edit saved: State, time: Int) {
 test "a vehicle gets no advice while it's held, or for ten minutes after any hold was given" {
   var saved = state_of([("U", driving(4100)), ("V", driving(4000)), ("W", driving(400))])
   report_standing(edit saved, 60)
-  advised = rows(saved, 60)
+  advised = advice_rows(saved, 60)
   expect advised == ["V 3 out S4000", "W 3 out S1000"]
 
   _ = saved.give_hold(road, "V", 2, "d1", 60)
   var released = copy saved
   expect released.release_hold("V", 70)
   report_standing(edit released, 600)
-  expect rows(released, 660) == ["W 3 out S2000"] and rows(released, 661)[0] == advised[0]
+  expect advice_rows(released, 660) == ["W 3 out S2000"]
+    and advice_rows(released, 661)[0] == advised[0]
 
   for time in [600, 1200, 1800] { report_standing(edit saved, time) }
-  expect rows(saved, 1860) == ["W 3 out S2000"] and rows(saved, 1861)[0] == advised[0]
+  expect advice_rows(saved, 1860) == ["W 3 out S2000"] and advice_rows(saved, 1861)[0] == advised[0]
 }

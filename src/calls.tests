@@ -3,9 +3,10 @@ import random
 import ./network { Network }
 import ./sighting
 import ./state { State, window }
+import ./helpers/desk { alerts, history, outcomes }
 import ./helpers/town
 import ./helpers/tracker { driven, report }
-import ./trips { alerts, history, outcomes, Step }
+import ./trips { Step }
 
 const road = town.straight_road()
 const spur = town.spur_road()

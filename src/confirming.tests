@@ -2,9 +2,9 @@
 import ./listings
 import ./network { Network, RouteEntry, RoutesFile }
 import ./state { State }
+import ./helpers/desk
 import ./helpers/town
 import ./helpers/tracker { driven, report }
-import ./waits
 
 const road = town.straight_road()
 
@@ -20,9 +20,8 @@ fn calls_at(saved: State, direction: Str, stop: Str, all: Network = road) -> Lis
 
 // The wait and the last vehicle that STOPS gives Far End in one direction.
 fn wait_at(saved: State, direction: Str, now: Int = 0) -> Text {
-  listing = listings.stops(road, waits.longest_first(road, saved, none, now), now)
-  rows = listing.lines().map(row => row.words().list().join(" "))
-  rows.filter_map(row => row.strip_suffix(" R {direction} Far End"))[0]
+  desk.stops(road, saved, now)
+    .filter_map(row => row.strip_suffix(" R {direction} Far End").map(wait => "{wait}"))[0]
 }
 
 // V goes round the circuit from 4600, for 1000 m in every 180 seconds, and ends with the turn.
@@ -142,7 +141,7 @@ test "a confirmed call ties with another service just as a tracked one does" {
 
 // V's hold, from its `stood_min` on.
 fn hold_row(saved: State, now: Int) -> Text {
-  listings.holds(road, saved.reviews(road, none, now), now).lines()[2].words().list()[4..].join(" ")
+  desk.rows(desk.holds_listing(road, saved, now), 4)[0]
 }
 
 test "a hold is served once the call at its own stop is confirmed" {

@@ -4,6 +4,7 @@ import random
 import ./listings
 import ./sighting { Sighting }
 import ./state { State }
+import ./helpers/desk
 import ./helpers/town
 import ./helpers/tracker { driven, fix_at, report, send }
 import ./track { Fix, Track }
@@ -12,8 +13,7 @@ const road = town.straight_road()
 
 // V's status, direction and kilometres.
 fn place_in(saved: State) -> Text {
-  listing = listings.fleet(road, saved, ["V"], 0)
-  cells = listing.lines()[2].words().list()
+  cells = desk.cells(listings.fleet(road, saved, ["V"], 0))[0]
   "{cells[1]} {cells[4]} {cells[5]}"
 }
 

@@ -2,9 +2,10 @@
 import random
 import ./network { Network }
 import ./state { window }
+import ./helpers/desk { alerts, history, stops }
 import ./helpers/town
 import ./helpers/tracker { driven }
-import ./trips { alerts, history, Step, stops }
+import ./trips { Step }
 
 const road = town.straight_road()
 

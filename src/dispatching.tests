@@ -4,6 +4,7 @@ import ./advice
 import ./board
 import ./listings
 import ./state { State }
+import ./helpers/desk { rows }
 import ./helpers/town
 import ./helpers/tracker { send }
 import ./track { Fix }
@@ -39,7 +40,7 @@ fn limit_at(stop: Int) -> Int {
 
 // The vehicle's offset and its holding stop, if FLEET has it on its route.
 fn place_and_stop(saved: State, id: Str, now: Int) -> (Int, Int)? {
-  if not words(listings.fleet(road, saved, [id], now))[0].contains("on_route") { return none }
+  if not rows(listings.fleet(road, saved, [id], now))[0].contains("on_route") { return none }
   known = try saved.location(id)
   offset = try known.track.last_place()?.offset
   if not known.is_moving and offset % 1000 == 0 { return (offset, offset) }
@@ -90,10 +91,6 @@ fn plain_row(saved: State, hold: PlainHold) -> Text {
   }
 
   "{hold.vehicle} d1 {hold.minutes} {(F64(stood) / 60.0).to_fixed(1)} {state} R {stop_words(hold.stop)}"
-}
-
-fn words(listing: Str, from_column: Size = 0) -> List<Text> {
-  listing.lines()[2..].map(row => row.words().list()[from_column..].join(" "))
 }
 
 // Gives the same order to the state and the model, and expects the same answer.
@@ -172,8 +169,8 @@ test "ADVICE and HOLDS match a plain model, and holds change no other listing" (
 
     entries = board.entries(road, saved, ids, 0, now)
     advised = advice.for_board(road.routes[0], entries, saved.holds, now)
-    expect words(listings.advice(road, 0, advised)) == plain_advice(saved, holds, now)
-    expect words(listings.holds(road, saved.reviews(road, none, now), now), 1)
+    expect rows(listings.advice(road, 0, advised)) == plain_advice(saved, holds, now)
+    expect rows(desk.holds_listing(road, saved, now), 1)
       == holds.reversed()
         .filter(each => now - each.given <= 3 * 3600)
         .map(each => plain_row(saved, each))

@@ -5,6 +5,7 @@ import ./listings
 import ./network { Network }
 import ./route { Speed }
 import ./state { State }
+import ./helpers/desk
 import ./helpers/town
 import ./helpers/tracker { send }
 import ./track { Fix }
@@ -26,8 +27,7 @@ fn shown(v: [(Int, Int)], w: [(Int, Int)]) -> Text {
   }
 
   listing = listings.spacing(all, board.entries(all, saved, ["V", "W"], 0, now), now)
-  row = listing.lines().first_where(line => line.starts_with("W")) else panic("W isn't shown")
-  cells = row.words().list()
+  cells = desk.cells(listing).first_where(row => row[0] == "W") else panic("W isn't shown")
   expect cells[4] == "V"
   "{cells[5]} {cells[6]}"
 }
@@ -112,11 +112,10 @@ fn true_gap(ahead: Bus, follower: Bus, usual_kmh: Speed) -> board.Gap {
 
 // The listing has the entries in their order, each with its gap to the nearest tenth of a minute.
 fn check_listing(all: Network, entries: [board.Entry], now: Int) {
-  listing = listings.spacing(all, entries, now)
-  rows = listing.lines()[2..]
+  rows = desk.cells(listings.spacing(all, entries, now))
   expect rows.size == entries.size
   for at, entry in entries {
-    cells = rows[at].words().list()
+    cells = rows[at]
     gap = entry.gap else panic("no vehicle is alone or on a detour")
     expect cells[0] == entry.runner.id and cells[4] == gap.ahead and cells[6] == entry.spacing.name
     expect cells[5].starts_with("~") != gap.is_measured

@@ -1,8 +1,8 @@
 // What becomes of a hold on the straight road.
 import ./hold { Review }
-import ./listings
 import ./network { Network }
 import ./state { State }
+import ./helpers/desk
 import ./helpers/town
 import ./helpers/tracker { along, driven, fix_at, report, send }
 
@@ -20,8 +20,7 @@ fn held() -> State {
 
 // Each hold's `stood_min` and state, the latest first.
 fn states(saved: State, now: Int) -> List<Text> {
-  listing = listings.holds(road, saved.reviews(road, none, now), now)
-  listing.lines()[2..].map(row => row.words().list()[4..6].join(" "))
+  desk.cells(desk.holds_listing(road, saved, now)).map(row => row[4..6].join(" "))
 }
 
 test "a vehicle that's silent, unplaced or on a detour can't be held" {

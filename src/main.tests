@@ -4,6 +4,7 @@ import server/scenarios {
   checkpoint, power_loss, send_sigterm, set_disk_fault, start, udp_connect_to, write_bytes,
 }
 import tasks
+import ./helpers/desk
 import ./helpers/town
 
 with scenarios
@@ -244,9 +245,7 @@ test "a delayed position doesn't move a vehicle back, even after a power cut, an
 }
 
 // The words of each row of a listing, from one column on.
-fn rows_of(command: Str, from_column: Size) -> List<Text> {
-  ask(command).lines()[2..].map(row => row.words().list()[from_column..].join(" "))
-}
+fn rows_of(command: Str, from_column: Size) -> List<Text> { desk.rows(ask(command), from_column) }
 
 test "a delayed position doesn't move a vehicle back at a later one, even after a restart" {
   restart_before = each(0, 250, 260)
@@ -265,7 +264,7 @@ test "a delayed position doesn't move a vehicle back at a later one, even after 
     ] {
       if time > 0 and time == restart_before { start(straight) }
       expect report("KAA", began + time, east, north).starts_with("OK")
-      cells = rows_of("FLEET", 0)[0].words().list()
+      cells = desk.cells(ask("FLEET"))[0]
       expect "{cells[1]} {cells[4]} {cells[5]}" == expected
     }
 
@@ -418,7 +417,7 @@ test "whatever fails, trackers and a dispatcher that act at once leave the same 
 
     drive("KAA", time + 24, [(0, 1600, 0)])
     drive("KBB", time + 24, [(0, 1900, 0)])
-    rows = ask("BOARD 46").lines()[2..].map(row => row.words().map(word => "{word}"))
+    rows = desk.cells(ask("BOARD 46"))
     expect rows.map(row => "{row[0]} {row[2]} {row[5]}") == ["KBB 1.9 ~38.7", "KAA 1.6 1.2"]
   })
 }

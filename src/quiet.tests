@@ -4,6 +4,7 @@ import ./board
 import ./listings
 import ./network { Network }
 import ./state { State }
+import ./helpers/desk
 import ./helpers/town
 import ./helpers/tracker { along, report, send, Position }
 import ./track { Fix }
@@ -11,7 +12,7 @@ import ./track { Fix }
 const road = town.straight_road()
 
 // The board's rows without their ages and next stops, once V, W and X have sent these positions.
-fn rows(positions: [List<Position>], all: Network = road) -> List<Text> {
+fn board_rows(positions: [List<Position>], all: Network = road) -> List<Text> {
   ids: List<Text> = ["V", "W", "X"]
   var saved = State(), now = 0
   for at, own in positions {
@@ -20,10 +21,7 @@ fn rows(positions: [List<Position>], all: Network = road) -> List<Text> {
   }
 
   listing = listings.spacing(all, board.entries(all, saved, ids, 0, now), now)
-  listing.lines()[2..].map(row => {
-    cells = row.words().list()
-    "{cells[..3].join(" ")} behind {cells[4..7].join(" ")}"
-  })
+  desk.cells(listing).map(row => "{row[..3].join(" ")} behind {row[4..7].join(" ")}")
 }
 
 // V drives through 5500 at 60 and goes quiet. W comes through at 420, and turns at the terminus.
@@ -35,20 +33,21 @@ fn passing_sooner(seconds: Int) -> List<Position> {
 }
 
 test "a quiet vehicle's gap is unknown once it's been passed, until it reports again" {
-  expect rows([along(quiet), along(passing)])
+  expect board_rows([along(quiet), along(passing)])
     == ["V out 5.5 behind W - unknown", "W back 0.3 behind V ~33.6 long_gap"]
-  expect rows([along(quiet + [(150, 6000), (580, 3700)]), along(passing)])[1]
+  expect board_rows([along(quiet + [(150, 6000), (580, 3700)]), along(passing)])[1]
     == "W back 0.3 behind V 6.2 even"
 }
 
 test "a gap is unknown only if the vehicle was passed over a minute after its position" {
-  expect rows([along(quiet), passing_sooner(300)])[0] == "V out 5.5 behind W 0.0 bunched"
-  expect rows([along(quiet), passing_sooner(299)])[0] == "V out 5.5 behind W - unknown"
+  expect board_rows([along(quiet), passing_sooner(300)])[0] == "V out 5.5 behind W 0.0 bunched"
+  expect board_rows([along(quiet), passing_sooner(299)])[0] == "V out 5.5 behind W - unknown"
 }
 
 test "a vehicle that was standing, or at a terminus, keeps its gap when it's passed" {
-  expect rows([along(quiet + [(120, 5500)]), along(passing)])[0] == "V out 5.5 behind W 0.0 bunched"
-  expect rows([along([(0, 5500), (60, 5900)]), along(passing)])[0]
+  expect board_rows([along(quiet + [(120, 5500)]), along(passing)])[0]
+    == "V out 5.5 behind W 0.0 bunched"
+  expect board_rows([along([(0, 5500), (60, 5900)]), along(passing)])[0]
     == "V out 5.9 behind W 0.0 at_terminus"
 }
 
@@ -59,31 +58,32 @@ test "a quiet vehicle's gap is unknown once it's been passed where a ring begins
   ring = Network(file)
   v: List<Position> = [(0, 0, 900), (60, 0, 500)]
   w: List<Position> = [(240, 0, 900), (300, 0, 500), (460, 300, 0)]
-  expect rows([v, w], ring)[0] == "V round 9.5 behind W - unknown"
+  expect board_rows([v, w], ring)[0] == "V round 9.5 behind W - unknown"
 }
 
 test "a quiet vehicle that keeps its lead has an unknown gap if it follows the one that passed it" {
   (v, w) = (along([(0, 900), (60, 1400)]), along([(180, 1200), (240, 1600)]))
-  expect rows([v, w]) == ["V out 1.4 behind W - unknown", "W out 1.6 behind V 2.5 bunched"]
+  expect board_rows([v, w]) == ["V out 1.4 behind W - unknown", "W out 1.6 behind V 2.5 bunched"]
 
   // Here it follows another, which hasn't passed it.
-  expect rows([v, w, along([(180, 4400), (240, 4000)])])[0] == "V out 1.4 behind X ~19.8 long_gap"
+  expect board_rows([v, w, along([(180, 4400), (240, 4000)])])[0]
+    == "V out 1.4 behind X ~19.8 long_gap"
 }
 
 test "a vehicle that's still at a quiet one's place hasn't passed it" {
   w = along([(0, 1600), (60, 2000), (120, 2000), (300, 2000)])
-  expect rows([along([(60, 1600), (120, 2000)]), w])[1] == "V out 2.0 behind W 0.0 bunched"
+  expect board_rows([along([(60, 1600), (120, 2000)]), w])[1] == "V out 2.0 behind W 0.0 bunched"
 }
 
 test "a pass still counts once a delayed position has corrected the other vehicle's trail" {
   w = along([(360, 5100), (420, 5600), (600, 5600), (510, 6000)])
-  expect rows([along(quiet), w]).has("V out 5.5 behind W - unknown")
+  expect board_rows([along(quiet), w]).has("V out 5.5 behind W - unknown")
 }
 
 test "a vehicle whose gap is unknown still counts towards the even gap" {
   // With three vehicles, a gap is bunched under 3 minutes. With two it would be under 4.5.
   x = along([(520, 4000), (580, 4400)])
-  expect rows([along(quiet), along(passing), x]) == [
+  expect board_rows([along(quiet), along(passing), x]) == [
     "V out 5.5 behind W - unknown",
     "X out 4.4 behind V ~3.3 even",
     "W back 0.3 behind X ~30.3 long_gap",

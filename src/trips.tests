@@ -1,45 +1,11 @@
-// Helpers for the tests that drive one vehicle, V, along a town's first route and read its
-// listings.
+// Makes up trips along a town's first route, for the tests that take a seed.
 import random
-import ./listings
 import ./network { Network }
-import ./state { State, window }
 import ./helpers/town
-import ./waits
-
-// The words of each row of a listing, from one column on.
-fn rows(listing: Str, from_column: Size) -> List<Text> {
-  listing.lines()[2..].map(row => row.words().list()[from_column..].join(" "))
-}
-
-// Each is like "turnaround R out 4.6 4".
-pub fn alerts(all: Network, saved: State) -> List<Text> {
-  rows(listings.alerts(all, saved, none, 0), 2)
-}
-
-// Each is like "served out S0".
-pub fn outcomes(all: Network, saved: State) -> List<Text> {
-  rows(listings.history(all, saved, "V", 0), 1).map(row => row.replace(" {all.routes[0].name}", ""))
-}
-
-// Each is like "served out S0 -90".
-pub fn history(all: Network, saved: State) -> List<Text> {
-  calls = saved.calls(all, "V", -window)
-  List.filled_by(calls.size, at => "{outcomes(all, saved)[at]} {calls[at].visit.time}")
-}
-
-// Each is like "1.5 V R out S0".
-pub fn stops(all: Network, saved: State) -> List<Text> {
-  rows(listings.stops(all, waits.longest_first(all, saved, none, 0), 0), 0)
-}
-
-// ## Made-up trips
+import ./helpers/tracker { Position }
 
 // The same positions in order, newest first, shuffled, or with two in five of them delayed.
-pub fn in_any_order(
-  edit rng: random.Rng,
-  take fixes: List<(Int, Int, Int)>,
-) -> List<(Int, Int, Int)> {
+pub fn in_any_order(edit rng: random.Rng, take fixes: List<Position>) -> List<Position> {
   match rng.below(4) {
     0 => {}
     1 => fixes.reverse()
@@ -82,12 +48,7 @@ pub fn steps_from(edit rng: random.Rng, start: Step, max_interval: Int) -> List<
 }
 
 // The positions that its tracker sends, with up to `error` metres of GPS error each way.
-pub fn positions(
-  edit rng: random.Rng,
-  all: Network,
-  steps: [Step],
-  error: Int,
-) -> List<(Int, Int, Int)> {
+pub fn positions(edit rng: random.Rng, all: Network, steps: [Step], error: Int) -> List<Position> {
   steps.map(step => {
     point = all.routes[0].point_at(step.metres)
     (east, north) = (rng.below(2 * error + 1) - error, rng.below(2 * error + 1) - error)

@@ -1,9 +1,10 @@
 // Which drivers are reported for turning early.
 import random
 import ./listings
+import ./helpers/desk { alerts, history, outcomes }
 import ./helpers/town
 import ./helpers/tracker { driven }
-import ./trips { alerts, history, outcomes, Step }
+import ./trips { Step }
 
 const road = town.straight_road()
 const spur = town.spur_road()
@@ -80,7 +81,7 @@ test "one that's first heard on a spur may leave it either way" {
   fixes = [(-240, 3000, 600), (-180, 3000, 300), (-120, 3000, 0), (-60, 2700, 0), (0, 2400, 0)]
   saved = driven(spur, fixes)
   expect alerts(spur, saved) == [] and history(spur, saved) == []
-  expect listings.fleet(spur, saved, ["V"], 0).words().list().last_items(2) == ["back", "5.6"]
+  expect desk.rows(listings.fleet(spur, saved, ["V"], 0), 4) == ["back 5.6"]
 }
 
 test "a driver who keeps to the route is never reported, wherever it's first heard" (seed: u32) {
