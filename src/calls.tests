@@ -11,11 +11,8 @@ import ./trips { Step }
 const road = town.straight_road()
 const spur = town.spur_road()
 
-// A steady 20 km/h by way of Far End. The third position could as well be on the way out.
-const turn: List<(Int, Int, Int)> = [(-360, 4600, 0), (-180, 5600, 0), (-54, 5700, 0), (0, 5400, 0)]
-
 test "a terminus has its rows when the first position after it seemed to be short of it" {
-  var saved = driven(road, turn)
+  var saved = driven(road, town.doubtful_turn)
   expect history(road, saved)
     == ["served out S5000 -288", "unconfirmed out Far End -108", "unconfirmed back Far End -108"]
   expect alerts(road, saved) == []
@@ -23,12 +20,7 @@ test "a terminus has its rows when the first position after it seemed to be shor
 }
 
 test "confirming that call leaves the lap before it alone" {
-  lap = List.filled_by(12, at => {
-    offset = (4600 + 1000 * at) % 12_000
-    (180 * at - 2520, min(offset, 12_000 - offset), 0)
-  })
-
-  var saved = driven(road, lap + turn)
+  var saved = driven(road, town.lap_before_turn() + town.doubtful_turn)
   expect saved.confirm(road, "V", "back", "Far End", 0)?.time == -108
   expect history(road, saved).filter(row => row.contains("Far End")) == [
     "unconfirmed out Far End -2268",
@@ -95,6 +87,7 @@ fn expect_no_stop_skipped(all: Network, saved: State) {
   rows = saved.calls(all, "V", -window).map(call => call.visit)
   for at in 1..rows.size {
     expect rows[at].stop == (rows[at - 1].stop + 1) % all.routes[0].stops.size
+    expect rows[at].time >= rows[at - 1].time
   }
 }
 

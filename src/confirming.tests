@@ -3,13 +3,10 @@ import ./listings
 import ./network { Network, RouteEntry, RoutesFile }
 import ./state { State }
 import ./helpers/desk
-import ./helpers/town
-import ./helpers/tracker { driven, report }
+import ./helpers/town { unseen_turn }
+import ./helpers/tracker { driven, Position, report }
 
 const road = town.straight_road()
-
-// V calls at Far End between two positions, which are (seconds, east, north).
-const turn: List<(Int, Int, Int)> = [(-360, 4600, 0), (-180, 5600, 0), (0, 5400, 0)]
 
 // The time and outcome of each row of V's HISTORY that has this direction and stop.
 fn calls_at(saved: State, direction: Str, stop: Str, all: Network = road) -> List<Text> {
@@ -24,13 +21,7 @@ fn wait_at(saved: State, direction: Str, now: Int = 0) -> Text {
     .filter_map(row => row.strip_suffix(" R {direction} Far End").map(wait => "{wait}"))[0]
 }
 
-// V goes round the circuit from 4600, for 1000 m in every 180 seconds, and ends with the turn.
-fn lap_and_turn() -> List<(Int, Int, Int)> {
-  List.filled_by(15, at => {
-    offset = (4600 + 1000 * at) % 12_000
-    (180 * at - 2520, min(offset, 12_000 - offset), 0)
-  })
-}
+fn lap_and_turn() -> List<Position> { town.lap_before_turn() + unseen_turn }
 
 test "a confirmation is for the last call alone, and not for another lap's" {
   var saved = driven(road, lap_and_turn()[..3])
@@ -45,7 +36,7 @@ test "a confirmation is for the last call alone, and not for another lap's" {
 }
 
 test "a call can be confirmed for as long as HISTORY shows it" {
-  var saved = driven(road, turn)
+  var saved = driven(road, unseen_turn)
   expect saved.confirm(road, "V", "back", "Far End", 3 * 3600 - 107) is none
   expect saved.confirm(road, "V", "back", "Far End", 3 * 3600 - 108)?.time == -108
   expect wait_at(saved, "back", 3 * 3600 - 108) == "180.0 V"
@@ -57,13 +48,13 @@ test "a stop's name is compared word by word, and of two with one name the last 
   file.routes[0].directions[0].path[5].stop = "Far End"
   file.routes[0].directions[0].path[6].stop = " Far \t End"
   all = Network(file)
-  var saved = driven(all, turn)
+  var saved = driven(all, unseen_turn)
   expect saved.confirm(all, "V", "out", "FarEnd", 0) is none
   expect saved.confirm(all, "V", "out", "Far End", 0)?.time == -108
 }
 
 test "a stop that was bypassed on a detour can't be confirmed, and nor can the lap's before it" {
-  ending = each<List<(Int, Int, Int)>>(
+  ending = each<List<Position>>(
     [(-90, 5600, 200), (0, 5400, 0), (60, 5100, 0)],
     // It turns on its detour, a long way from the terminus.
     [(-90, 5300, 200), (0, 4400, 0), (60, 4100, 0)],
@@ -95,7 +86,7 @@ test "a stop that an early turnaround bypassed can be confirmed, and its alert s
 }
 
 test "old confirmations are removed with their positions, a batch at a time" {
-  var saved = driven(road, turn)
+  var saved = driven(road, unseen_turn)
   for direction in ["out", "back"] {
     expect saved.confirm(road, "V", direction, "Far End", 0) is not none
   }
@@ -103,7 +94,7 @@ test "old confirmations are removed with their positions, a batch at a time" {
   expect saved.forget_before(-360, 9)
   expect calls_at(saved, "back", "Far End") == ["-108 served"]
   expect not saved.forget_before(1, 4) and saved.forget_before(1, 4)
-  report(edit saved, road, "V", turn)
+  report(edit saved, road, "V", unseen_turn)
   expect calls_at(saved, "out", "Far End") + calls_at(saved, "back", "Far End")
     == ["-108 unconfirmed", "-108 unconfirmed"]
 }
@@ -111,7 +102,7 @@ test "old confirmations are removed with their positions, a batch at a time" {
 // ## Waits and holds
 
 test "a later service of the stop still decides its wait" {
-  var saved = driven(road, turn)
+  var saved = driven(road, unseen_turn)
   report(edit saved, road, "W", [(-150, 5500, 0), (-60, 6000, 0), (0, 5700, 0)])
   expect saved.confirm(road, "V", "back", "Far End", 0)?.time == -108
   expect calls_at(saved, "back", "Far End") == ["-108 served"]
@@ -120,7 +111,7 @@ test "a later service of the stop still decides its wait" {
 }
 
 test "of two confirmed calls the later decides the wait, whichever was reported or confirmed last" {
-  var saved = driven(road, turn)
+  var saved = driven(road, unseen_turn)
   report(edit saved, road, "W", [(-200, 5600, 0), (-170, 5900, 0), (60, 4700, 0)])
   for id in each(["V", "W"], ["W", "V"]) {
     expect saved.confirm(road, id, "back", "Far End", 60) is not none
@@ -131,7 +122,7 @@ test "of two confirmed calls the later decides the wait, whichever was reported 
 
 test "a confirmed call ties with another service just as a tracked one does" {
   (other, expected) = each(("U", "1.8 V"), ("W", "1.8 W"))
-  var saved = driven(road, turn)
+  var saved = driven(road, unseen_turn)
   report(edit saved, road, other, [(-200, 5500, 0), (-108, 6000, 0)])
   var tracked = copy saved
   report(edit tracked, road, "V", [(-108, 6000, 0)])
@@ -157,14 +148,14 @@ test "a hold is served once the call at its own stop is confirmed" {
 // ## Delayed positions
 
 // V's call at back Far End is confirmed after these positions.
-fn confirmed(fixes: [(Int, Int, Int)], all: Network = road) -> State {
+fn confirmed(fixes: [Position], all: Network = road) -> State {
   var saved = driven(all, fixes)
   expect saved.confirm(all, "V", "back", "Far End", 0) is not none
   saved
 }
 
 test "a confirmation stands when a delayed position corrects the call's time" {
-  var saved = confirmed(turn)
+  var saved = confirmed(unseen_turn)
   report(edit saved, road, "V", [(-160, 5800, 0)])
   expect calls_at(saved, "out", "Far End") == ["-120 unconfirmed"]
   expect calls_at(saved, "back", "Far End") == ["-120 served"]
@@ -232,7 +223,7 @@ test "a detour that's shown between the two positions takes back a confirmed cal
 }
 
 test "a backlog's earlier lap isn't confirmed, even if the confirmed call has gone" {
-  var saved = confirmed(turn)
+  var saved = confirmed(unseen_turn)
   report(edit saved, road, "V", lap_and_turn()[..12])
   expect calls_at(saved, "back", "Far End") == ["-2268 unconfirmed", "-108 served"]
   report(edit saved, road, "V", [(-90, 5600, 200)])
@@ -240,7 +231,7 @@ test "a backlog's earlier lap isn't confirmed, even if the confirmed call has go
 }
 
 test "confirming a served row keeps it served if a delayed position puts it in doubt" {
-  fixes: List<(Int, Int, Int)> = [(-90, 5600, 0), (-30, 5800, 0), (0, 6000, 0)]
+  fixes: List<Position> = [(-90, 5600, 0), (-30, 5800, 0), (0, 6000, 0)]
   expect calls_at(driven(road, fixes), "back", "Far End") == ["0 served"]
   expect calls_at(driven(road, fixes + [(-10, 5000, 0)]), "back", "Far End") == ["-26 unconfirmed"]
   var saved = confirmed(fixes)
@@ -265,7 +256,7 @@ test "if delayed positions show two laps where one was seen, only the nearer cal
   var asked_again = copy saved
   expect asked_again.confirm(all, "V", "back", "Far End", 0)?.time == -72
 
-  first_lap: List<(Int, Int, Int)> = [(-370, 250, 0), (-270, 100, 0), (-200, 250, 0)]
+  first_lap: List<Position> = [(-370, 250, 0), (-270, 100, 0), (-200, 250, 0)]
   report(edit saved, all, "V", first_lap)
   expect calls_at(saved, "back", "Far End", all) == ["-452 served", "-72 unconfirmed"]
   report(edit asked_again, all, "V", first_lap)

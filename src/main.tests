@@ -488,11 +488,11 @@ test "a position may be up to 30 seconds ahead of the clock, and up to four hour
 test "positions from before a crash are revised by those that come after it" {
   with_server(() => {
     zero = start_v_and_w()
-    report_at(zero, "V", [(-360, 4600, 0), (-180, 5600, 0), (-54, 5700, 0)])
+    report_at(zero, "V", town.doubtful_turn[..3])
     report_at(zero, "W", [(-300, 0, 0), (-90, 0, 0), (-81, 50, 0)])
     power_loss()
     start(arguments("straight.json", "v-and-w.json"))
-    report_at(zero, "V", [(0, 5400, 0)])
+    report_at(zero, "V", town.doubtful_turn[3..])
     report_at(zero, "W", [(0, 500, 0)])
     expect rows_at(zero, "HISTORY V") == [
       "2027-03-01T08:56:12Z served R out S5000",
@@ -508,7 +508,7 @@ test "positions from before a crash are revised by those that come after it" {
 test "a gap is timed from the revised places of the vehicle ahead" {
   with_server(() => {
     zero = start_v_and_w()
-    report_at(zero, "V", [(-360, 4600, 0), (-180, 5600, 0), (-54, 5700, 0), (0, 5400, 0)])
+    report_at(zero, "V", town.doubtful_turn)
     report_at(zero, "W", [(-126, 5100, 0), (0, 5800, 0)])
     expect rows_at(zero, "BOARD R")
       == ["W out 5.8 0.0 V 2.4 bunched Far End", "V back 0.6 0.0 W ~33.6 long_gap S5000"]

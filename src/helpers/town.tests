@@ -128,6 +128,26 @@ pub fn driving(offset: Int) -> List<(Int, Int)> {
   })
 }
 
+// A steady 20 km/h by way of Far End, whose call at -108 falls between two positions. Each is
+// (seconds, east, north).
+pub const unseen_turn: List<(Int, Int, Int)> = [(-360, 4600, 0), (-180, 5600, 0), (0, 5400, 0)]
+
+// The same drive with one more position after the call, which could as well be on the way out.
+pub const doubtful_turn: List<(Int, Int, Int)> = [
+  (-360, 4600, 0),
+  (-180, 5600, 0),
+  (-54, 5700, 0),
+  (0, 5400, 0),
+]
+
+// The lap that leads up to either turn, from 4600, at 1000 m in every 180 seconds.
+pub fn lap_before_turn() -> List<(Int, Int, Int)> {
+  List.filled_by(12, at => {
+    offset = (4600 + 1000 * at) % 12_000
+    (180 * at - 2520, min(offset, 12_000 - offset), 0)
+  })
+}
+
 fn key_of(id: Str) -> Text { "the secret key of {id}" }
 
 // These vehicles may work any route.
