@@ -1,9 +1,9 @@
 import ./board
-import ./listings
-import ./state { State }
 import ./helpers/desk
 import ./helpers/town { driving }
 import ./helpers/tracker { along, fix_at, report, send }
+import ./listings
+import ./state { State }
 
 const road = town.straight_road()
 

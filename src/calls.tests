@@ -1,12 +1,12 @@
 // HISTORY has a row for each stop, even where a position could be on either side of a turn.
 import random
+import ./helpers/desk { alerts, history, outcomes }
+import ./helpers/made_up { Step }
+import ./helpers/town
+import ./helpers/tracker { driven, report }
 import ./network { Network }
 import ./sighting
 import ./state { State, window }
-import ./helpers/desk { alerts, history, outcomes }
-import ./helpers/town
-import ./helpers/tracker { driven, report }
-import ./trips { Step }
 
 const road = town.straight_road()
 const spur = town.spur_road()
@@ -78,8 +78,8 @@ test "a stop that a vehicle served before it went round the block has no second 
 // The first two positions settle its direction.
 fn settled_trip(edit rng: random.Rng, all: Network, max_interval: Int) -> List<(Int, Int, Int)> {
   steps = [Step { time: -4030, metres: 500 }]
-    + trips.steps_from(edit rng, Step { time: -4000, metres: 700 }, max_interval)
-  trips.positions(edit rng, all, steps, 10)
+    + made_up.steps_from(edit rng, Step { time: -4000, metres: 700 }, max_interval)
+  made_up.positions(edit rng, all, steps, 10)
 }
 
 // Each row is for the stop after the last row's, and is no earlier.
@@ -93,9 +93,9 @@ fn expect_no_stop_skipped(all: Network, saved: State) {
 
 test "a driver who keeps to the route has a row for each stop, and no alert" (seed: u32) {
   var rng = random.new(seed)
-  all = trips.towns[rng.below(trips.towns.size)]
+  all = made_up.towns[rng.below(made_up.towns.size)]
   fixes = settled_trip(edit rng, all, [40, 90, 240, 600][rng.below(4)])
-  saved = driven(all, trips.in_any_order(edit rng, fixes))
+  saved = driven(all, made_up.in_any_order(edit rng, fixes))
   expect saved.trail("V", -window) == driven(all, fixes).trail("V", -window)
   expect alerts(all, saved) == []
   expect not outcomes(all, saved).any(row => row.starts_with("bypassed"))
@@ -105,12 +105,12 @@ test "a driver who keeps to the route has a row for each stop, and no alert" (se
 // It turns, cuts spurs and leaves the road. Wherever it comes back, it drives on for 2 km.
 test "a driver who doesn't has one too" (seed: u32) {
   var rng = random.new(seed)
-  all = trips.towns[rng.below(2)]
+  all = made_up.towns[rng.below(2)]
   var fixes = List<(Int, Int, Int)>(), step = Step { time: -9000, metres: 500 }
   while step.time < -3000 {
     goal = step.metres + 2000
     while step.metres < goal {
-      fixes.append(trips.positions(edit rng, all, [step], 0))
+      fixes.append(made_up.positions(edit rng, all, [step], 0))
       metres = 100 * (1 + rng.below(4))
       step = Step { time: step.time + metres / 5, metres: step.metres + metres }
     }
@@ -122,13 +122,13 @@ test "a driver who doesn't has one too" (seed: u32) {
     step = Step { time: step.time + 120, metres: step.metres + 100 * rng.below(25) }
   }
 
-  saved = driven(all, trips.in_any_order(edit rng, fixes))
+  saved = driven(all, made_up.in_any_order(edit rng, fixes))
   expect_no_stop_skipped(all, saved)
 }
 
 test "positions that keep to the route never take away a confirmed call" (seed: u32) {
   var rng = random.new(seed)
-  all = trips.towns[rng.below(2)]
+  all = made_up.towns[rng.below(2)]
   fixes = settled_trip(edit rng, all, 90)
   var on_time = copy fixes[..2], delayed = List<(Int, Int, Int)>()
   for fix in fixes[2..] {

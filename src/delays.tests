@@ -1,12 +1,12 @@
 // Where a vehicle is shown once delayed positions have corrected its trail, on a straight road
 // that's 6 km out and 6 km back.
 import random
-import ./listings
-import ./sighting { Sighting }
-import ./state { State }
 import ./helpers/desk
 import ./helpers/town
 import ./helpers/tracker { driven, fix_at, report, send }
+import ./listings
+import ./sighting { Sighting }
+import ./state { State }
 import ./track { Fix, Track }
 
 const road = town.straight_road()

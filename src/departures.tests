@@ -1,11 +1,11 @@
 // A vehicle serves the stop that it sets out from, however often it reports as it pulls away.
 import random
-import ./network { Network }
-import ./state { window }
 import ./helpers/desk { alerts, history, stops }
+import ./helpers/made_up { Step }
 import ./helpers/town
 import ./helpers/tracker { driven }
-import ./trips { Step }
+import ./network { Network }
+import ./state { window }
 
 const road = town.straight_road()
 
@@ -57,7 +57,7 @@ test "when it has come back from a detour at a stop that's 100 m from the termin
 // It stands at any stop until time -600, and then drives 1500 m or more.
 test "whichever way it came to the stop, and whatever order its positions arrive in" (seed: u32) {
   var rng = random.new(seed)
-  all = trips.towns[rng.below(2)]
+  all = made_up.towns[rng.below(2)]
   line = all.routes[0]
   stop = rng.below(line.stops.size)
   offset = line.stops[stop].offset
@@ -70,7 +70,7 @@ test "whichever way it came to the stop, and whatever order its positions arrive
     metres: offset + side * metres,
   })
 
-  var fixes = trips.positions(edit rng, all, coming, 10)
+  var fixes = made_up.positions(edit rng, all, coming, 10)
   point = line.point_at(offset)
   beside = (-930, point.east + 55 * side, point.north - 55)
   match rng.below(5) {
@@ -89,8 +89,8 @@ test "whichever way it came to the stop, and whatever order its positions arrive
     steps.push(Step { time, metres: offset + speed * (time + 600) })
   }
 
-  fixes.append(trips.positions(edit rng, all, steps, 10))
-  saved = driven(all, trips.in_any_order(edit rng, fixes.sorted()))
+  fixes.append(made_up.positions(edit rng, all, steps, 10))
+  saved = driven(all, made_up.in_any_order(edit rng, fixes.sorted()))
   last = saved.calls(all, "V", -window).last_where(call => call.visit.stop == stop)?.visit
   expect last?.outcome == :served
 

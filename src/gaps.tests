@@ -1,13 +1,13 @@
 // The gaps between vehicles that stand or crawl, on a straight road that's 6 km out and 6 km back.
 import random
 import ./board
+import ./helpers/desk
+import ./helpers/town
+import ./helpers/tracker { send }
 import ./listings
 import ./network { Network }
 import ./route { Speed }
 import ./state { State }
-import ./helpers/desk
-import ./helpers/town
-import ./helpers/tracker { send }
 import ./track { Fix }
 
 // A position of (seconds, metres) for each minute.

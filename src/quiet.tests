@@ -1,12 +1,12 @@
 // The gap of a vehicle that has gone quiet, once the one behind it has passed its last known place.
 import random
 import ./board
-import ./listings
-import ./network { Network }
-import ./state { State }
 import ./helpers/desk
 import ./helpers/town
 import ./helpers/tracker { along, report, send, Position }
+import ./listings
+import ./network { Network }
+import ./state { State }
 import ./track { Fix }
 
 const road = town.straight_road()

@@ -1,5 +1,5 @@
-import ./state
 import ./helpers/town
+import ./state
 import ./track { Fix }
 
 // Follows positions of (seconds, east, north), and returns the last one's sighting.

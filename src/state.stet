@@ -2,7 +2,7 @@
 // one current *location*. This file has the tables, their rules and the plain lookups, and each
 // part in state/ has one job that's done with them.
 part state/recording, state/revision, state/history, state/confirming, state/last_service
-part state/holding, state/forgetting
+part state/hold_lifecycle, state/forgetting
 
 import server/saved_state
 import server/store

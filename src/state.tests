@@ -1,10 +1,10 @@
 import random
 import ./board
+import ./helpers/town
+import ./helpers/tracker { report, send }
 import ./listings
 import ./network { DirectionEntry, RouteEntry, RoutesFile }
 import ./sighting { Outcome }
-import ./helpers/town
-import ./helpers/tracker { report, send }
 import ./waits
 
 const all = town.routes()

@@ -1,7 +1,7 @@
 import random
+import ./helpers/town
 import ./network { PathEntry, RouteEntry }
 import ./state
-import ./helpers/town
 
 // Follows positions of (seconds, east, north), and says where the vehicle was at each.
 fn drive(

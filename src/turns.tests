@@ -1,10 +1,10 @@
 // Which drivers are reported for turning early.
 import random
-import ./listings
 import ./helpers/desk { alerts, history, outcomes }
+import ./helpers/made_up { Step }
 import ./helpers/town
 import ./helpers/tracker { driven }
-import ./trips { Step }
+import ./listings
 
 const road = town.straight_road()
 const spur = town.spur_road()
@@ -48,7 +48,7 @@ test "a turn that the positions show is reported, whatever gaps came before it" 
     steps.push(Step { time, metres: min(metres, 2 * turn - metres) })
   }
 
-  saved = driven(road, trips.in_any_order(edit rng, trips.positions(edit rng, road, steps, 10)))
+  saved = driven(road, made_up.in_any_order(edit rng, made_up.positions(edit rng, road, steps, 10)))
   expect alerts(road, saved).map(alert => alert.cut(' ').0) == ["turnaround"]
   expect outcomes(road, saved).filter(row => row.starts_with("bypassed")) == [
     "bypassed out S5000",
@@ -86,10 +86,10 @@ test "one that's first heard on a spur may leave it either way" {
 
 test "a driver who keeps to the route is never reported, wherever it's first heard" (seed: u32) {
   var rng = random.new(seed)
-  all = trips.towns[rng.below(trips.towns.size)]
+  all = made_up.towns[rng.below(made_up.towns.size)]
   start = Step { time: -1500, metres: rng.below(all.routes[0].length) }
-  steps = trips.steps_from(edit rng, start, [15, 90, 240, 600][rng.below(4)])
-  saved = driven(all, trips.in_any_order(edit rng, trips.positions(edit rng, all, steps, 10)))
+  steps = made_up.steps_from(edit rng, start, [15, 90, 240, 600][rng.below(4)])
+  saved = driven(all, made_up.in_any_order(edit rng, made_up.positions(edit rng, all, steps, 10)))
   expect alerts(all, saved) == []
   expect not outcomes(all, saved).any(row => row.starts_with("bypassed"))
 }

@@ -1,10 +1,9 @@
 // Which call a dispatcher confirms, and what that changes.
-import ./listings
-import ./network { Network, RouteEntry, RoutesFile }
-import ./state { State }
-import ./helpers/desk
-import ./helpers/town { unseen_turn }
-import ./helpers/tracker { driven, Position, report }
+import ../helpers/desk
+import ../helpers/town { unseen_turn }
+import ../helpers/tracker { driven, Position, report }
+import ../listings
+import ../network { Network, RouteEntry, RoutesFile }
 
 const road = town.straight_road()
 

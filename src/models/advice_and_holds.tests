@@ -1,14 +1,15 @@
-// Made-up shifts on the straight road, against a plain model that's written from the ticket.
+// Made-up shifts on the straight road, against a plain model of the rules under "Holds" in
+// README.md and NOTES.md.
 import random
-import ./advice
-import ./board
-import ./listings
-import ./state { State }
-import ./helpers/desk { rows }
-import ./helpers/town
-import ./helpers/tracker { send }
-import ./track { Fix }
-import ./waits
+import ../advice
+import ../board
+import ../helpers/desk { rows }
+import ../helpers/town
+import ../helpers/tracker { send }
+import ../listings
+import ../state { State }
+import ../track { Fix }
+import ../waits
 
 const road = town.straight_road()
 const ids: List<Text> = ["U", "V", "W", "X"]

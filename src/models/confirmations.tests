@@ -1,14 +1,14 @@
 // Made-up journeys with delayed positions, in which dispatchers confirm calls as they go. Each is
 // compared with the same journey without the confirmations.
 import random
-import ./board
-import ./listings
-import ./sighting { Visit }
-import ./state { State }
-import ./helpers/town
-import ./helpers/tracker { send }
-import ./track { Fix }
-import ./waits
+import ../board
+import ../helpers/town
+import ../helpers/tracker { send }
+import ../listings
+import ../sighting { Visit }
+import ../state { State }
+import ../track { Fix }
+import ../waits
 
 const road = town.straight_road()
 const ids: List<Text> = ["V", "W"]

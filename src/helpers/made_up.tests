@@ -1,8 +1,8 @@
 // Makes up trips along a town's first route, for the tests that take a seed.
 import random
-import ./network { Network }
-import ./helpers/town
-import ./helpers/tracker { Position }
+import ../network { Network }
+import ./town
+import ./tracker { Position }
 
 // The same positions in order, newest first, shuffled, or with two in five of them delayed.
 pub fn in_any_order(edit rng: random.Rng, take fixes: List<Position>) -> List<Position> {

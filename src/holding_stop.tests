@@ -1,5 +1,7 @@
-import ./network { Network }
+// Where a vehicle would be held, and for how many minutes at most.
 import ./helpers/town
+import ./hold { holding_stop, limit }
+import ./network { Network }
 
 const road = town.straight_road()
 

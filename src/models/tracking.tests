@@ -1,12 +1,12 @@
 // Drives made-up journeys whose truth is known, and compares it with what the server makes of their
 // sparse, noisy, repeated and delayed positions. The driving uses none of the server's geometry.
 import random
-import ./board
-import ./sighting { Visit }
-import ./state { State }
-import ./helpers/town
-import ./helpers/tracker { send }
-import ./track { Fix }
+import ../board
+import ../helpers/town
+import ../helpers/tracker { send }
+import ../sighting { Visit }
+import ../state { State }
+import ../track { Fix }
 
 const all = town.routes()
 

@@ -1,10 +1,9 @@
-// What becomes of a hold on the straight road.
-import ./hold { Review }
-import ./network { Network }
-import ./state { State }
-import ./helpers/desk
-import ./helpers/town
-import ./helpers/tracker { along, driven, fix_at, report, send }
+// When a hold is given or refused, and what becomes of it, on the straight road.
+import ../helpers/desk
+import ../helpers/town
+import ../helpers/tracker { along, driven, fix_at, report, send }
+import ../hold { Review }
+import ../network { Network }
 
 const road = town.straight_road()
 
