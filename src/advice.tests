@@ -108,7 +108,7 @@ test "a vehicle gets no advice while it's held, or for ten minutes after any hol
 
   _ = saved.give_hold(road, "V", 2, "d1", 60)
   var released = copy saved
-  expect released.release_hold("V", 70)
+  expect released.release_hold("V", 70) succeeds
   report_standing(edit released, 600)
   expect advice_rows(released, 660) == ["W 3 out S2000"]
     and advice_rows(released, 661)[0] == advised[0]

@@ -16,12 +16,12 @@ test "a terminus has its rows when the first position after it seemed to be shor
   expect history(road, saved)
     == ["served out S5000 -288", "unconfirmed out Far End -108", "unconfirmed back Far End -108"]
   expect alerts(road, saved) == []
-  expect saved.confirm(road, "V", "back", "Far End", 0)?.time == -108
+  expect saved.confirm(road, "V", "back", "Far End", 0).time == -108
 }
 
 test "confirming that call leaves the lap before it alone" {
   var saved = driven(road, town.lap_before_turn() + town.doubtful_turn)
-  expect saved.confirm(road, "V", "back", "Far End", 0)?.time == -108
+  expect saved.confirm(road, "V", "back", "Far End", 0).time == -108
   expect history(road, saved).filter(row => row.contains("Far End")) == [
     "unconfirmed out Far End -2268",
     "unconfirmed back Far End -2268",
@@ -140,9 +140,9 @@ test "positions that keep to the route never take away a confirmed call" (seed: 
   for at, fix in on_time + delayed {
     report(edit saved, all, "V", [fix])
     stop = ["Far End", "Tip"][rng.below(2)]
-    if at < on_time.size and saved.confirm(all, "V", "back", stop, 0) is some(visit) {
-      confirmed.push_unique(visit)
-    }
+    if at >= on_time.size { continue }
+    visit = saved.confirm(all, "V", "back", stop, 0) catch _ { continue }
+    confirmed.push_unique(visit)
   }
 
   rows = saved.calls(all, "V", -window).map(call => call.visit)

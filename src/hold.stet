@@ -26,9 +26,6 @@ pub data Hold {
 // A vehicle has moved on if a position, of that time, put it outside its hold's stretch.
 pub type Ending = released(time: Int) | lapsed | moved_on(time: Int)
 
-// Why a hold isn't given. The dispatcher is told the case's name.
-pub type Refusal = not_on_route | no_stop | already_held | bad_minutes
-
 // A hold with what its vehicle's history says of its span. It has no ending while it's open. None
 // of the rest is saved, so a delayed position corrects it.
 pub data Review { hold: Hold, ending: Ending?, outcome: Outcome?, stood_seconds: Int }

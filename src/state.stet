@@ -7,9 +7,10 @@ part state/hold_lifecycle, state/forgetting
 import server/saved_state
 import server/store
 import ./confirmation { Confirmation, ConfirmationBook }
-import ./hold { Ending, Hold, Refusal, Review }
+import ./hold { Ending, Hold, Review }
 import ./hold_book { HoldBook }
 import ./network { Network }
+import ./refusal { Refusal }
 import ./route { Route }
 import ./sighting { Call, Outcome, Sighting, Visit }
 import ./track { Departure, Fix, Move, Place, Track }

@@ -10,6 +10,7 @@ import ./expiry
 import ./fleet { Fleet }
 import ./listings
 import ./network { Network }
+import ./refusal { Refusal }
 import ./state { database, State }
 import ./waits
 
@@ -32,8 +33,6 @@ type Query =
 
 // The minutes are none if they aren't a whole number.
 type Order = hold(minutes: Int?) | release | confirm(direction: Text, stop: Text)
-
-type Refusal = unknown_route | unknown_vehicle
 
 fn parse_command(line: [u8]) -> Command? {
   words = (try line.utf8()).words().list()
@@ -114,7 +113,7 @@ fn answer_commands(
     command = parse_command(line) else return connection.send("ERR unknown_command\n")
     match command {
       :ask(query) => {
-        reply = answer(query, routes, vehicles) catch refusal { "ERR {refusal.name}\n" }
+        reply = answer(query, routes, vehicles) catch refusal { refusal.reply() }
         connection.send(reply)
       }
       :order(vehicle, order) => {
@@ -197,39 +196,34 @@ fn answer(query: Query, routes: Network, vehicles: Fleet) -> Text fails Refusal 
 // Returns the reply, once the change is on disk. An order is checked and made in one change, so
 // dispatchers who ask at once take turns.
 fn carry_out(order: Order, vehicle: Str, by: Str, routes: Network, vehicles: Fleet) -> Text {
-  if not vehicles.has(vehicle) { return "ERR unknown_vehicle\n" }
-  database.change(
-    rules.no_caller(),
-    (draft, tx) => apply(edit draft, order, vehicle, by, routes, tx.now.seconds()),
-  ) catch e {
+  if not vehicles.has(vehicle) { return Refusal.unknown_vehicle.reply() }
+
+  // A refusal doesn't fail the change, so a lapse that it came upon is saved all the same.
+  database.change(rules.no_caller(), (draft, tx) => {
+    apply(edit draft, order, vehicle, by, routes, tx.now.seconds()) catch refusal {
+      refusal.reply()
+    }
+  }) catch e {
     Log.line("can't save a hold, a release or a confirmation: {e}")
-    "ERR try_later\n"
+    Refusal.try_later.reply()
   }
 }
 
-// A refusal doesn't fail the change, so a lapse that it came upon is saved all the same.
-fn apply(
-  edit draft: State,
-  order: Order,
-  vehicle: Str,
-  by: Str,
-  routes: Network,
-  now: Int,
-) -> Text {
+fn apply(edit draft: State, order: Order, vehicle: Str, by: Str, routes: Network, now: Int) -> Text
+    fails Refusal {
   claim draft.has_positions_of(old draft)
 
   match order {
     :hold(minutes) => {
-      given = draft.give_hold(routes, vehicle, minutes, by, now) catch refusal {
-        return "ERR {refusal.name}\n"
-      }
-
+      given = draft.give_hold(routes, vehicle, minutes, by, now)
       listings.holds(routes, [draft.review(routes, given, none)], now)
     }
-    :release => if draft.release_hold(vehicle, now) { "OK 0\n" } else { "ERR not_held\n" }
+    :release => {
+      draft.release_hold(vehicle, now)
+      "OK 0\n"
+    }
     :confirm(direction, stop) => {
-      visit = draft.confirm(routes, vehicle, direction, stop, now) else return "ERR no_call\n"
-      listings.visits(routes, [visit])
+      listings.visits(routes, [draft.confirm(routes, vehicle, direction, stop, now)])
     }
   }
 }

@@ -115,6 +115,14 @@ fn order_hold(edit saved: State, edit holds: List<PlainHold>, id: Str, minutes: 
   expect expected == "ok"
 }
 
+fn order_release(edit saved: State, edit holds: List<PlainHold>, id: Str, now: Int) {
+  if end_hold(edit holds, id, "released", now) {
+    expect saved.release_hold(id, now) succeeds
+  } else {
+    expect saved.release_hold(id, now) fails :not_held
+  }
+}
+
 // Returns whether the vehicle had an open hold.
 fn end_hold(edit holds: List<PlainHold>, id: Str, state: Str, until: Int) -> Bool {
   at = holds.find_where(each => each.vehicle == id and each.state == "open") else return false
@@ -146,7 +154,7 @@ test "ADVICE and HOLDS match a plain model, and holds change no other listing" (
     var arrival: (Text, Fix)? = none
     match rng.below(12) {
       0 | 1 | 2 => order_hold(edit saved, edit holds, ids[at], rng.below(5), now)
-      3 => expect saved.release_hold(ids[at], now) == end_hold(edit holds, ids[at], "released", now)
+      3 => order_release(edit saved, edit holds, ids[at], now)
       4 => arrival = delayed.pop()
       else => {
         offsets[at] += [0, 0, 250, 250, 500, 750][rng.below(6)]

@@ -75,7 +75,8 @@ test "just the confirmed calls are served, on the laps that they were really mad
     if rng.below(5) == 0 {
       direction = ["out", "back"][rng.below(2)]
       stop = ["S0", "S3000", "Far End"][rng.below(3)]
-      if saved.confirm(road, id, direction, stop, now) is some(visit) {
+      made: Visit? = saved.confirm(road, id, direction, stop, now) catch _ { none }
+      if made is some(visit) {
         expect history(saved, id).last_where(each => each.stop == visit.stop) == visit
         confirmed.add((id, visit.stop, driver.lap_of(visit)))
       }

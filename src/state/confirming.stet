@@ -19,7 +19,7 @@ spec fn State.has_call(self, vehicle: Str, route: Int, stop: Int, call: Call) ->
 // ## Confirming a call
 
 // Makes the last row of a vehicle's HISTORY that has this direction and stop served, and returns
-// it. Returns none if there's no such row, or if it can't be confirmed.
+// it. Refuses if there's no such row, or if it can't be confirmed.
 pub fn State.confirm(
   edit self,
   all: Network,
@@ -27,13 +27,14 @@ pub fn State.confirm(
   direction: Str,
   stop: Str,
   now: Int,
-) -> Visit? {
+) -> Visit fails Refusal {
   claim identical(self, State { ..old self, confirmations: @confirmations })
-  claim if result is none { identical(self, old self) }
+  claim if fails { identical(self, old self) }
 
-  call = try @calls(all, vehicle, now - window)
-    .last_where(each => all.routes[each.visit.route].is_named(each.visit.stop, direction, stop))
-  if not @may_confirm(vehicle, call) { return none }
+  call = @calls(all, vehicle, now - window)
+      .last_where(each => all.routes[each.visit.route].is_named(each.visit.stop, direction, stop))
+    else fail :no_call
+  if not @may_confirm(vehicle, call) { fail :no_call }
 
   // A row that's served already is saved too, since a delayed position may put it in doubt.
   before = @last_before(vehicle, call.seen_at)?.track

@@ -24,11 +24,11 @@ fn lap_and_turn() -> List<Position> { town.lap_before_turn() + unseen_turn }
 
 test "a confirmation is for the last call alone, and not for another lap's" {
   var saved = driven(road, lap_and_turn()[..3])
-  expect saved.confirm(road, "V", "back", "Far End", -2160)?.time == -2268
+  expect saved.confirm(road, "V", "back", "Far End", -2160).time == -2268
   report(edit saved, road, "V", lap_and_turn()[3..])
   expect calls_at(saved, "back", "Far End") == ["-2268 served", "-108 unconfirmed"]
   expect wait_at(saved, "back") == "37.8 V"
-  expect saved.confirm(road, "V", "back", "Far End", 0)?.time == -108
+  expect saved.confirm(road, "V", "back", "Far End", 0).time == -108
   expect wait_at(saved, "back") == "1.8 V" and wait_at(saved, "out") == "- -"
   expect calls_at(saved, "back", "Far End") == ["-2268 served", "-108 served"]
   expect calls_at(saved, "out", "Far End") == ["-2268 unconfirmed", "-108 unconfirmed"]
@@ -36,8 +36,8 @@ test "a confirmation is for the last call alone, and not for another lap's" {
 
 test "a call can be confirmed for as long as HISTORY shows it" {
   var saved = driven(road, unseen_turn)
-  expect saved.confirm(road, "V", "back", "Far End", 3 * 3600 - 107) is none
-  expect saved.confirm(road, "V", "back", "Far End", 3 * 3600 - 108)?.time == -108
+  expect saved.confirm(road, "V", "back", "Far End", 3 * 3600 - 107) fails :no_call
+  expect saved.confirm(road, "V", "back", "Far End", 3 * 3600 - 108).time == -108
   expect wait_at(saved, "back", 3 * 3600 - 108) == "180.0 V"
   expect wait_at(saved, "back", 3 * 3600 - 107) == "- -"
 }
@@ -48,8 +48,8 @@ test "a stop's name is compared word by word, and of two with one name the last 
   file.routes[0].directions[0].path[6].stop = " Far \t End"
   all = Network(file)
   var saved = driven(all, unseen_turn)
-  expect saved.confirm(all, "V", "out", "FarEnd", 0) is none
-  expect saved.confirm(all, "V", "out", "Far End", 0)?.time == -108
+  expect saved.confirm(all, "V", "out", "FarEnd", 0) fails :no_call
+  expect saved.confirm(all, "V", "out", "Far End", 0).time == -108
 }
 
 test "a stop that was bypassed on a detour can't be confirmed, and nor can the lap's before it" {
@@ -63,7 +63,7 @@ test "a stop that was bypassed on a detour can't be confirmed, and nor can the l
   var saved = driven(road, lap_and_turn()[..14] + ending)
   before = calls_at(saved, "back", "Far End")
   expect before.size == 2 and before[1].ends_with("bypassed")
-  expect saved.confirm(road, "V", "back", "Far End", 60) is none
+  expect saved.confirm(road, "V", "back", "Far End", 60) fails :no_call
   expect calls_at(saved, "back", "Far End") == before and wait_at(saved, "back") == "- -"
 }
 
@@ -71,14 +71,14 @@ test "a stop that a shortcut bypassed can't be confirmed" {
   all = town.routes()
   var saved = driven(all, [(-60, 2500, 0), (-30, 2800, 0), (0, 3200, 0)])
   expect calls_at(saved, "out", "Estate", all) == ["-30 bypassed"]
-  expect saved.confirm(all, "V", "out", "Estate", 0) is none
+  expect saved.confirm(all, "V", "out", "Estate", 0) fails :no_call
 }
 
 test "a stop that an early turnaround bypassed can be confirmed, and its alert stays as it was" {
   var saved = driven(road, [(-130, 5100, 0), (-40, 5600, 0), (0, 5400, 0)])
   alerts = listings.alerts(road, saved, none, 0)
   expect alerts.contains("turnaround") and alerts.ends_with(" 2\n")
-  expect saved.confirm(road, "V", "back", "Far End", 0)?.time == -40
+  expect saved.confirm(road, "V", "back", "Far End", 0).time == -40
   expect calls_at(saved, "back", "Far End") == ["-40 served"] and wait_at(saved, "back") == "0.7 V"
   expect calls_at(saved, "out", "Far End") == ["-40 bypassed"]
   expect listings.alerts(road, saved, none, 0) == alerts
@@ -87,7 +87,7 @@ test "a stop that an early turnaround bypassed can be confirmed, and its alert s
 test "old confirmations are removed with their positions, a batch at a time" {
   var saved = driven(road, unseen_turn)
   for direction in ["out", "back"] {
-    expect saved.confirm(road, "V", direction, "Far End", 0) is not none
+    expect saved.confirm(road, "V", direction, "Far End", 0) succeeds
   }
 
   expect saved.forget_before(-360, 9)
@@ -103,7 +103,7 @@ test "old confirmations are removed with their positions, a batch at a time" {
 test "a later service of the stop still decides its wait" {
   var saved = driven(road, unseen_turn)
   report(edit saved, road, "W", [(-150, 5500, 0), (-60, 6000, 0), (0, 5700, 0)])
-  expect saved.confirm(road, "V", "back", "Far End", 0)?.time == -108
+  expect saved.confirm(road, "V", "back", "Far End", 0).time == -108
   expect calls_at(saved, "back", "Far End") == ["-108 served"]
   expect calls_at(saved, "out", "Far End") == ["-108 unconfirmed"]
   expect wait_at(saved, "back") == "1.0 W"
@@ -113,7 +113,7 @@ test "of two confirmed calls the later decides the wait, whichever was reported 
   var saved = driven(road, unseen_turn)
   report(edit saved, road, "W", [(-200, 5600, 0), (-170, 5900, 0), (60, 4700, 0)])
   for id in each(["V", "W"], ["W", "V"]) {
-    expect saved.confirm(road, id, "back", "Far End", 60) is not none
+    expect saved.confirm(road, id, "back", "Far End", 60) succeeds
   }
 
   expect wait_at(saved, "back", 60) == "2.8 V"
@@ -125,7 +125,7 @@ test "a confirmed call ties with another service just as a tracked one does" {
   report(edit saved, road, other, [(-200, 5500, 0), (-108, 6000, 0)])
   var tracked = copy saved
   report(edit tracked, road, "V", [(-108, 6000, 0)])
-  expect saved.confirm(road, "V", "back", "Far End", 0) is not none
+  expect saved.confirm(road, "V", "back", "Far End", 0) succeeds
   expect wait_at(saved, "back") == expected and wait_at(tracked, "back") == expected
 }
 
@@ -138,9 +138,9 @@ test "a hold is served once the call at its own stop is confirmed" {
   var saved = driven(road, [(-180, 4600, 0), (0, 5600, 0)])
   _ = saved.give_hold(road, "V", 2, "d1", 0)
   report(edit saved, road, "V", each([(180, 5400, 0)], [(126, 5700, 0), (180, 5400, 0)]))
-  expect saved.confirm(road, "V", "out", "Far End", 180) is not none
+  expect saved.confirm(road, "V", "out", "Far End", 180) succeeds
   expect hold_row(saved, 180) == "0.0 unconfirmed R back Far End"
-  expect saved.confirm(road, "V", "back", "Far End", 180) is not none
+  expect saved.confirm(road, "V", "back", "Far End", 180) succeeds
   expect hold_row(saved, 180) == "0.0 served R back Far End"
 }
 
@@ -149,7 +149,7 @@ test "a hold is served once the call at its own stop is confirmed" {
 // V's call at back Far End is confirmed after these positions.
 fn confirmed(fixes: [Position], all: Network = road) -> State {
   var saved = driven(all, fixes)
-  expect saved.confirm(all, "V", "back", "Far End", 0) is not none
+  expect saved.confirm(all, "V", "back", "Far End", 0) succeeds
   saved
 }
 
@@ -214,7 +214,7 @@ test "a detour that's shown between the two positions takes back a confirmed cal
   var saved = driven(road, [(-180, 3600, 0), (0, 4600, 0)])
   _ = saved.give_hold(road, "V", 2, "d1", 0)
   report(edit saved, road, "V", [(180, 5600, 0)])
-  expect saved.confirm(road, "V", "out", "S5000", 180)?.time == 72
+  expect saved.confirm(road, "V", "out", "S5000", 180).time == 72
   report(edit saved, road, "V", [(90, 5000, 200)])
   expect calls_at(saved, "out", "S5000") == ["90 bypassed"]
   expect hold_row(saved, 180) == "0.0 bypassed R out S5000"
@@ -253,7 +253,7 @@ test "if delayed positions show two laps where one was seen, only the nearer cal
   expect calls_at(saved, "back", "Far End", all) == ["-333 served"]
   report(edit saved, all, "V", [(-100, 450, 0)])
   var asked_again = copy saved
-  expect asked_again.confirm(all, "V", "back", "Far End", 0)?.time == -72
+  expect asked_again.confirm(all, "V", "back", "Far End", 0).time == -72
 
   first_lap: List<Position> = [(-370, 250, 0), (-270, 100, 0), (-200, 250, 0)]
   report(edit saved, all, "V", first_lap)

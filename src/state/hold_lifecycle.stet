@@ -39,12 +39,11 @@ pub fn State.give_hold(
   added
 }
 
-// Returns false if the vehicle has no open hold.
-pub fn State.release_hold(edit self, vehicle: Str, now: Int) -> Bool {
-  claim result == (old @holds).is_held(vehicle, now)
+pub fn State.release_hold(edit self, vehicle: Str, now: Int) fails Refusal {
+  claim succeeds == (old @holds).is_held(vehicle, now)
   claim @holds.unended(vehicle) is none
 
-  @holds.release(vehicle, now)
+  if not @holds.release(vehicle, now) { fail :not_held }
 }
 
 pub fn State.lapse_holds(edit self, now: Int) { @holds.lapse_all(now) }

@@ -60,7 +60,7 @@ test "a vehicle can be held again once its hold has lapsed" {
 test "old holds are removed a batch at a time, whether or not their endings were saved" {
   var saved = held()
   for time in [0, 0, 1] {
-    expect saved.release_hold("V", time)
+    expect saved.release_hold("V", time) succeeds
     _ = saved.give_hold(road, "V", 1, "d1", time)
   }
 
@@ -137,7 +137,7 @@ test "a delayed position doesn't end a hold, wherever it was" {
 test "a span ends at the release, and a position that arrives later can only correct it" {
   var saved = held()
   report(edit saved, road, "V", [(110, 5000, 0)])
-  expect saved.release_hold("V", 200)
+  expect saved.release_hold("V", 200) succeeds
   expect course(saved, [(230, 5000, 0), (200, 5000, 0), (290, 5300, 0)])
     == ["0.0 released", "1.5 released", "1.5 released"]
 }
