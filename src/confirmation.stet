@@ -75,7 +75,7 @@ pub fn ConfirmationBook.walk_back(self, route: Int, stop: Int, visit: fn(Confirm
 }
 
 // Removes up to `limit` of those whose positions are from before a time, and returns how many.
-pub fn ConfirmationBook.forget_before(edit self, time: Int, limit: Int) -> Size {
+pub fn ConfirmationBook.forget_before(edit self, time: Int, limit: Int) -> Int {
   keys = @rows.all_by(it => it.until).before(time).limit(limit).keys()
   for key in keys { @rows.remove(key) }
   keys.size

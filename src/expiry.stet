@@ -7,8 +7,8 @@ import ./state { database, retention }
 // Positions wait while a batch is removed.
 const batch_size = 5000
 
-// Runs until it's canceled.
-pub fn expire_sightings() {
+// Saves lapses and removes what's too old, until it's canceled.
+pub fn sweep_every_minute() {
   while tasks.sleep(1m) is :woke {
     save_lapses(Clock.now().seconds())
     forget_before(Clock.now().seconds() - retention) catch e {
@@ -35,8 +35,8 @@ pub fn use_routes(hash: Str) {
 
 fn forget_before(time: Int) {
   loop {
-    is_done =
+    removed =
       database.change(rules.no_caller(), (draft, _) => draft.forget_before(time, batch_size))
-    if is_done { return }
+    if removed < batch_size { return }
   }
 }

@@ -124,16 +124,19 @@ fn HoldBook.end(edit self, vehicle: Str, hold: Hold, ending: Ending) {
   @ended.insert((hold.given, hold.number), Ended { hold, ending })
 }
 
-// Removes the holds that were given before a time, but at most `limit` of those that have ended,
-// and returns whether that was all of them.
-pub fn HoldBook.forget_before(edit self, time: Int, limit: Int) -> Bool {
+// Removes up to `limit` of those that were given before a time, and returns how many.
+pub fn HoldBook.forget_before(edit self, time: Int, limit: Int) -> Int {
+  var removed = 0
   for (vehicle, hold) in @open.all().to_list() {
-    if hold.given < time { @open.remove(vehicle) }
+    if hold.given < time and removed < limit {
+      @open.remove(vehicle)
+      removed += 1
+    }
   }
 
-  keys = @ended.all().before(time).limit(limit).keys()
+  keys = @ended.all().before(time).limit(limit - removed).keys()
   for key in keys { @ended.remove(key) }
-  keys.size < limit
+  removed + keys.size
 }
 
 pub fn HoldBook.is_empty(self) -> Bool { @open.size() == 0 and @ended.size() == 0 }

@@ -59,7 +59,7 @@ fn serve(options: Options, tokens: config.Tokens, routes: Network, vehicles: Fle
     talk.answer,
     talk.carry_out,
     collector.save,
-    expiry.expire_sightings,
+    expiry.sweep_every_minute,
   ]
   claim never uses talk.answer except [talk.handle_connection]
   claim never uses talk.carry_out except [talk.handle_connection]
@@ -74,7 +74,7 @@ fn serve(options: Options, tokens: config.Tokens, routes: Network, vehicles: Fle
       port => Console.line("listening on {options.dispatch.line_with_port(port)}"),
       connection => talk.handle_connection(edit connection, tokens, routes, vehicles),
       talk.send_goodbye,
-      background: expiry.expire_sightings,
+      background: expiry.sweep_every_minute,
     ),
     () => collector.collect(socket, routes, vehicles),
   )

@@ -118,8 +118,8 @@ test "a correction that never agrees with the trail ends, and leaves its legs un
 test "old sightings are removed a batch at a time" {
   var state = State {}
   report(edit state, all, "KAA", [(0, 200, 0), (60, 500, 0), (120, 800, 0), (180, 1100, 0)])
-  expect not state.forget_before(180, 2)
-  expect state.forget_before(180, 2)
+  expect state.forget_before(180, 2) == 2
+  expect state.forget_before(180, 2) == 1
   expect state.trail("KAA", 0).map(each => each.track.fix.time) == [180]
 }
 

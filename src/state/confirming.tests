@@ -90,9 +90,9 @@ test "old confirmations are removed with their positions, a batch at a time" {
     expect saved.confirm(road, "V", direction, "Far End", 0) succeeds
   }
 
-  expect saved.forget_before(-360, 9)
+  expect saved.forget_before(-360, 9) == 0
   expect calls_at(saved, "back", "Far End") == ["-108 served"]
-  expect not saved.forget_before(1, 4) and saved.forget_before(1, 4)
+  expect saved.forget_before(1, 4) == 4 and saved.forget_before(1, 4) == 1
   report(edit saved, road, "V", unseen_turn)
   expect calls_at(saved, "out", "Far End") + calls_at(saved, "back", "Far End")
     == ["-108 unconfirmed", "-108 unconfirmed"]

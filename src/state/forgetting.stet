@@ -1,24 +1,27 @@
 // Removes what's too old, or was for other routes. expiry.stet says when.
 part of state
 
-// Removes a batch of the sightings, holds and confirmations from before a time, and returns whether
-// that was all of them. Locations stay, so that a position is known to be delayed however old it
-// is.
-pub fn State.forget_before(edit self, time: Int, limit: Int) -> Bool {
+// Removes up to `limit` of the sightings, confirmations and holds from before a time, and returns
+// how many. Locations stay, so that a position is known to be delayed however old it is.
+pub fn State.forget_before(edit self, time: Int, limit: Int) -> Int {
   claim identical(@locations, old @locations)
 
-  var room = limit
+  var removed = 0
   for vehicle in @locations.all().keys() {
-    for key in @sightings.all().under(vehicle).before((vehicle, time)).limit(room).keys() {
+    for key in @sightings.all()
+        .under(vehicle)
+        .before((vehicle, time))
+        .limit(limit - removed)
+        .keys() {
       @sightings.remove(key)
-      room -= 1
+      removed += 1
     }
 
-    if room == 0 { return false }
+    if removed == limit { return removed }
   }
 
-  room -= @confirmations.forget_before(time, room)
-  room > 0 and @holds.forget_before(time, room)
+  removed += @confirmations.forget_before(time, limit - removed)
+  removed + @holds.forget_before(time, limit - removed)
 }
 
 // Places on the earlier routes mean nothing on these.

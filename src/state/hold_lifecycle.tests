@@ -64,9 +64,9 @@ test "old holds are removed a batch at a time, whether or not their endings were
     _ = saved.give_hold(road, "V", 1, "d1", time)
   }
 
-  expect not saved.forget_before(1, 12) and saved.forget_before(1, 12)
+  expect saved.forget_before(1, 12) == 12 and saved.forget_before(1, 12) == 2
   expect states(saved, 1) == ["0.0 open"]
-  expect saved.forget_before(2, 12) and saved.holds.is_empty()
+  expect saved.forget_before(2, 12) == 1 and saved.holds.is_empty()
 }
 
 // ## Positions
