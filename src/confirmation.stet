@@ -23,21 +23,26 @@ pub fn Confirmation.new(vehicle: Str, call: Call, before: Track?, until: Int) ->
   Confirmation { vehicle, route, stop, time, since, until, from: before?.last_place() }
 }
 
+// The vehicle, the route, the stop, `until` and the time, so that a stop's are together and in
+// order.
+type ConfirmationKey = (Text, Int, Int, Int, Int)
+
+fn Confirmation.key(self) -> ConfirmationKey { (@vehicle, @route, @stop, @until, @time) }
+
 data ConfirmationIndexes {
   until: store.Index<Int>,
   stop: store.Index<(Int, Int, Int)>,  // The route, the stop, and `until`.
 }
 
-ConfirmationIndexes is store.Indexes<(Text, Int, Int, Int, Int), Confirmation> {
-  fn add_keys(edit self, _key: (Text, Int, Int, Int, Int), row: Confirmation) {
+ConfirmationIndexes is store.Indexes<ConfirmationKey, Confirmation> {
+  fn add_keys(edit self, _key: ConfirmationKey, row: Confirmation) {
     @until.add(row.until)
     @stop.add((row.route, row.stop, row.until))
   }
 }
 
-// A row's key is its vehicle, route, stop, `until` and time.
 pub type ConfirmationBook {
-  rows: store.Table<(Text, Int, Int, Int, Int), Confirmation, store.InMemory, ConfirmationIndexes> =
+  rows: store.Table<ConfirmationKey, Confirmation, store.InMemory, ConfirmationIndexes> =
     store.Table(),
 }
 
@@ -47,7 +52,7 @@ pub fn ConfirmationBook.new() -> ConfirmationBook { ConfirmationBook {} }
 
 // Whether one is saved for a call of this vehicle's at this stop.
 pub spec fn ConfirmationBook.names(self, vehicle: Str, route: Int, stop: Int) -> Bool {
-  any key: (Text, Int, Int, Int, Int) {
+  any key: ConfirmationKey {
     @rows.row(key) is some(given)
       and given.vehicle == vehicle
       and given.route == route
@@ -57,7 +62,7 @@ pub spec fn ConfirmationBook.names(self, vehicle: Str, route: Int, stop: Int) ->
 
 // One that's saved already isn't written again, so a full disk can't refuse it.
 pub fn ConfirmationBook.add(edit self, given: Confirmation) {
-  key = (given.vehicle, given.route, given.stop, given.until, given.time)
+  key = given.key()
   if not @rows.has(key) { @rows.insert(key, given) }
 }
 
