@@ -29,7 +29,7 @@ pub spec fn is_running(saved: State, id: Str, route: Size, now: Int) -> Bool {
 }
 
 // Lists a route's vehicles, direction by direction, with the leading one of each first.
-pub fn entries(all: Network, saved: State, ids: [Text], route: Size, now: Int) -> List<Entry> {
+pub fn entries(network: Network, saved: State, ids: [Text], route: Size, now: Int) -> List<Entry> {
   // A vehicle is shown only at its one current place, and so only on that route's board.
   claim every entry in result {
     entry.runner.place.route == route
@@ -46,12 +46,12 @@ pub fn entries(all: Network, saved: State, ids: [Text], route: Size, now: Int) -
 
   // Each vehicle is listed under the direction that its place is in, and they're all in order.
   claim every entry in result {
-    entry.runner.direction == all.routes[route].direction_at(entry.runner.place.offset)
+    entry.runner.direction == network.routes[route].direction_at(entry.runner.place.offset)
   }
 
   spec listed = result.map(entry => entry.runner)
-  claim is_in_order(all.routes[route], saved, listed)
-  claim is_settled(all.routes[route], saved, listed, listed.size, -1)
+  claim is_in_order(network.routes[route], saved, listed)
+  claim is_settled(network.routes[route], saved, listed, listed.size, -1)
 
   // Each vehicle that's on the route has a gap, unless it's alone. Those on a detour have no part.
   spec serving = listed.filter(runner => runner.is_on_route())
@@ -63,7 +63,7 @@ pub fn entries(all: Network, saved: State, ids: [Text], route: Size, now: Int) -
   // one that's within it is shown as it was timed.
   claim every entry in result {
     if entry.gap is some(gap) {
-      is_gap_of(all.routes[route], saved, serving, entry.runner, gap)
+      is_gap_of(network.routes[route], saved, serving, entry.runner, gap)
     }
   }
 
@@ -73,10 +73,10 @@ pub fn entries(all: Network, saved: State, ids: [Text], route: Size, now: Int) -
   }
 
   claim every entry in result {
-    entry.spacing == judge(all.routes[route], entry.runner, entry.gap, serving.size)
+    entry.spacing == judge(network.routes[route], entry.runner, entry.gap, serving.size)
   }
 
-  line = all.routes[route]
+  line = network.routes[route]
   var runners = runners_on(line, route, saved, ids, now)
   put_in_order(edit runners, line, saved)
   with_gaps(line, saved, runners)

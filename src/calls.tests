@@ -76,41 +76,45 @@ test "a stop that a vehicle served before it went round the block has no second 
 // ## Made-up trips
 
 // The first two positions settle its direction.
-fn settled_trip(edit rng: random.Rng, all: Network, max_interval: Int) -> List<(Int, Int, Int)> {
+fn settled_trip(
+  edit rng: random.Rng,
+  network: Network,
+  max_interval: Int,
+) -> List<(Int, Int, Int)> {
   steps = [Step { time: -4030, metres: 500 }]
     + made_up.steps_from(edit rng, Step { time: -4000, metres: 700 }, max_interval)
-  made_up.positions(edit rng, all, steps, 10)
+  made_up.positions(edit rng, network, steps, 10)
 }
 
 // Each row is for the stop after the last row's, and is no earlier.
-fn expect_no_stop_skipped(all: Network, saved: State) {
-  rows = saved.calls(all, "V", -window).map(call => call.visit)
+fn expect_no_stop_skipped(network: Network, saved: State) {
+  rows = saved.calls(network, "V", -window).map(call => call.visit)
   for at in 1..rows.size {
-    expect rows[at].stop == (rows[at - 1].stop + 1) % all.routes[0].stops.size
+    expect rows[at].stop == (rows[at - 1].stop + 1) % network.routes[0].stops.size
     expect rows[at].time >= rows[at - 1].time
   }
 }
 
 test "a driver who keeps to the route has a row for each stop, and no alert" (seed: u32) {
   var rng = random.new(seed)
-  all = made_up.towns[rng.below(made_up.towns.size)]
-  fixes = settled_trip(edit rng, all, [40, 90, 240, 600][rng.below(4)])
-  saved = driven(all, made_up.in_any_order(edit rng, fixes))
-  expect saved.trail("V", -window) == driven(all, fixes).trail("V", -window)
-  expect alerts(all, saved) == []
-  expect not outcomes(all, saved).any(row => row.starts_with("bypassed"))
-  expect_no_stop_skipped(all, saved)
+  network = made_up.towns[rng.below(made_up.towns.size)]
+  fixes = settled_trip(edit rng, network, [40, 90, 240, 600][rng.below(4)])
+  saved = driven(network, made_up.in_any_order(edit rng, fixes))
+  expect saved.trail("V", -window) == driven(network, fixes).trail("V", -window)
+  expect alerts(network, saved) == []
+  expect not outcomes(network, saved).any(row => row.starts_with("bypassed"))
+  expect_no_stop_skipped(network, saved)
 }
 
 // It turns, cuts spurs and leaves the road. Wherever it comes back, it drives on for 2 km.
 test "a driver who doesn't has one too" (seed: u32) {
   var rng = random.new(seed)
-  all = made_up.towns[rng.below(2)]
+  network = made_up.towns[rng.below(2)]
   var fixes = List<(Int, Int, Int)>(), step = Step { time: -9000, metres: 500 }
   while step.time < -3000 {
     goal = step.metres + 2000
     while step.metres < goal {
-      fixes.append(made_up.positions(edit rng, all, [step], 0))
+      fixes.append(made_up.positions(edit rng, network, [step], 0))
       metres = 100 * (1 + rng.below(4))
       step = Step { time: step.time + metres / 5, metres: step.metres + metres }
     }
@@ -122,14 +126,14 @@ test "a driver who doesn't has one too" (seed: u32) {
     step = Step { time: step.time + 120, metres: step.metres + 100 * rng.below(25) }
   }
 
-  saved = driven(all, made_up.in_any_order(edit rng, fixes))
-  expect_no_stop_skipped(all, saved)
+  saved = driven(network, made_up.in_any_order(edit rng, fixes))
+  expect_no_stop_skipped(network, saved)
 }
 
 test "positions that keep to the route never take away a confirmed call" (seed: u32) {
   var rng = random.new(seed)
-  all = made_up.towns[rng.below(2)]
-  fixes = settled_trip(edit rng, all, 90)
+  network = made_up.towns[rng.below(2)]
+  fixes = settled_trip(edit rng, network, 90)
   var on_time = copy fixes[..2], delayed = List<(Int, Int, Int)>()
   for fix in fixes[2..] {
     is_delayed = rng.below(5) < 2 and fix.0 - on_time[on_time.size - 1].0 < 200
@@ -138,14 +142,14 @@ test "positions that keep to the route never take away a confirmed call" (seed: 
 
   var saved = State(), confirmed = List<sighting.Visit>()
   for at, fix in on_time + delayed {
-    report(edit saved, all, "V", [fix])
+    report(edit saved, network, "V", [fix])
     stop = ["Far End", "Tip"][rng.below(2)]
     if at >= on_time.size { continue }
-    visit = saved.confirm(all, "V", "back", stop, 0) catch _ { continue }
+    visit = saved.confirm(network, "V", "back", stop, 0) catch _ { continue }
     confirmed.push_unique(visit)
   }
 
-  rows = saved.calls(all, "V", -window).map(call => call.visit)
+  rows = saved.calls(network, "V", -window).map(call => call.visit)
   for visit in confirmed {
     expect rows.any(row => {
       row.stop == visit.stop and row.outcome is :served and (row.time - visit.time).abs() < 600

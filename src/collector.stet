@@ -16,13 +16,13 @@ const max_in_hand = 1024
 data Datagram { sender: net.Peer, bytes: List<u8> }
 
 // Returns once it's canceled, or if the socket fails.
-pub fn collect(socket: net.Socket, routes: Network, vehicles: Fleet) {
+pub fn collect(socket: net.Socket, network: Network, vehicles: Fleet) {
   tasks.workers<Datagram>(
     max_tasks: max_in_hand,
     limits: tasks.request_limits,
     () => next_datagram(socket),
     datagram => {
-      reply = receive(datagram.bytes, routes, vehicles) else return
+      reply = receive(datagram.bytes, network, vehicles) else return
       _ = Udp.reply(socket, datagram.sender, "{reply}\n")
     },
   )
@@ -39,7 +39,7 @@ fn next_datagram(socket: net.Socket) -> tasks.Next<Datagram> {
 
 // Returns the reply. A stranger gets none, and every reply is shorter than a signed datagram. So a
 // forged sender's address can't be used to flood anyone.
-pub fn receive(datagram: [u8], routes: Network, vehicles: Fleet) -> Text? {
+pub fn receive(datagram: [u8], network: Network, vehicles: Fleet) -> Text? {
   // A position is recorded only for the vehicle whose key signed this datagram, and has the time
   // and the place that were signed.
   claim before State.record(_, _, vehicle, allowed, fix, _) {
@@ -48,19 +48,19 @@ pub fn receive(datagram: [u8], routes: Network, vehicles: Fleet) -> Text? {
       and allowed == signed.routes
       and signed.report() is some(report)
       and fix.time == report.time
-      and routes.grid.project(report.lat, report.lon) == fix.point
+      and network.grid.project(report.lat, report.lon) == fix.point
   }
 
   claim (result is not none) == (vehicles.authenticate(datagram) is not none)
 
-  save(try vehicles.authenticate(datagram), routes)
+  save(try vehicles.authenticate(datagram), network)
 }
 
 spec fn acknowledges(reply: Str, time: Int, receipt: Receipt) -> Bool {
   receipt is :current | :late | :repeat and reply == "OK {time} {receipt.name}"
 }
 
-fn save(signed: Signed, routes: Network) -> Text {
+fn save(signed: Signed, network: Network) -> Text {
   // A position is acknowledged only once the change that holds it is on disk.
   claim if result.starts_with("OK") {
     any saved_state.Database<State>.change<Receipt>(_, _) returned receipt {
@@ -76,11 +76,11 @@ fn save(signed: Signed, routes: Network) -> Text {
   }
 
   report = signed.report() else return "ERR - malformed"
-  point = routes.grid.project(report.lat, report.lon) else return "ERR {report.time} off_map"
+  point = network.grid.project(report.lat, report.lon) else return "ERR {report.time} off_map"
   fix = Fix { time: report.time, point }
   receipt = database.change(
     rules.no_caller(),
-    (draft, tx) => draft.record(routes, signed.vehicle, signed.routes, fix, tx.now.seconds()),
+    (draft, tx) => draft.record(network, signed.vehicle, signed.routes, fix, tx.now.seconds()),
   ) catch e {
     Log.line("can't save a position: {e}")
     return "ERR {report.time} try_later"

@@ -47,18 +47,18 @@ test "when it has come back from a detour at a stop that's 100 m from the termin
   var file = town.straight_road_file()
   file.routes[0].directions[0].path[5].lon = town.longitude(town.at(5900))
   file.routes[0].directions[0].path[5].stop = "S5900"
-  all = Network(file)
+  network = Network(file)
   detour = [(-300, 5000, 0), (-240, 5300, 0), (-150, 5600, 200)]
-  saved = driven(all, detour + [(-30, 5900, 0), (0, 6000, 0)])
-  expect history(all, saved)
+  saved = driven(network, detour + [(-30, 5900, 0), (0, 6000, 0)])
+  expect history(network, saved)
     == ["served out S5900 -30", "served out Far End 0", "served back Far End 0"]
 }
 
 // It stands at any stop until time -600, and then drives 1500 m or more.
 test "whichever way it came to the stop, and whatever order its positions arrive in" (seed: u32) {
   var rng = random.new(seed)
-  all = made_up.towns[rng.below(2)]
-  line = all.routes[0]
+  network = made_up.towns[rng.below(2)]
+  line = network.routes[0]
   stop = rng.below(line.stops.size)
   offset = line.stops[stop].offset
 
@@ -70,7 +70,7 @@ test "whichever way it came to the stop, and whatever order its positions arrive
     metres: offset + side * metres,
   })
 
-  var fixes = made_up.positions(edit rng, all, coming, 10)
+  var fixes = made_up.positions(edit rng, network, coming, 10)
   point = line.point_at(offset)
   beside = (-930, point.east + 55 * side, point.north - 55)
   match rng.below(5) {
@@ -89,9 +89,9 @@ test "whichever way it came to the stop, and whatever order its positions arrive
     steps.push(Step { time, metres: offset + speed * (time + 600) })
   }
 
-  fixes.append(made_up.positions(edit rng, all, steps, 10))
-  saved = driven(all, made_up.in_any_order(edit rng, fixes.sorted()))
-  last = saved.calls(all, "V", -window).last_where(call => call.visit.stop == stop)?.visit
+  fixes.append(made_up.positions(edit rng, network, steps, 10))
+  saved = driven(network, made_up.in_any_order(edit rng, fixes.sorted()))
+  last = saved.calls(network, "V", -window).last_where(call => call.visit.stop == stop)?.visit
   expect last?.outcome == :served
 
   // Where the line doubles back, it seems to stand until it has slipped 120 m, plus GPS error.

@@ -16,7 +16,7 @@ type Vehicle { key: TrackerKey, routes: List<Size> }
 
 pub type Fleet { vehicles: Map<Text, Vehicle> }
 
-pub fn Fleet.new(file: FleetFile, all: Network) -> Fleet fails BadFile {
+pub fn Fleet.new(file: FleetFile, network: Network) -> Fleet fails BadFile {
   // It has the file's vehicles and no others, each with the key that the file gives it.
   claim if succeeds {
     (every entry in file.vehicles { result.vehicles.get(entry.id)?.key == entry.key })
@@ -51,9 +51,9 @@ pub fn Fleet.new(file: FleetFile, all: Network) -> Fleet fails BadFile {
     }
 
     var routes = List<Size>()
-    if names.is_empty() { routes = List.filled_by(all.routes.size, at => Size(at)) }
+    if names.is_empty() { routes = List.filled_by(network.routes.size, at => Size(at)) }
     for name in names {
-      routes.push_unique(all.find(name)
+      routes.push_unique(network.find(name)
         else fail BadFile { reason: "{id}: no route is called {name}" })
     }
 

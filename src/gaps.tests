@@ -17,16 +17,16 @@ fn stands(metres: Int, from: Int, to: Int) -> List<(Int, Int)> {
 
 // W's `gap_min` and `spacing` behind V, just after their last position.
 fn shown(v: [(Int, Int)], w: [(Int, Int)]) -> Text {
-  all = town.straight_road(20)
+  network = town.straight_road(20)
   var saved = State(), now = 0
   for (id, fixes) in [("V", v), ("W", w)] {
     for (time, metres) in fixes {
-      expect send(edit saved, all, id, Fix { time, point: town.at(metres) }) is :current
+      expect send(edit saved, network, id, Fix { time, point: town.at(metres) }) is :current
       now = max(now, time)
     }
   }
 
-  listing = listings.spacing(all, board.entries(all, saved, ["V", "W"], 0, now), now)
+  listing = listings.spacing(network, board.entries(network, saved, ["V", "W"], 0, now), now)
   cells = desk.cells(listing).first_where(row => row[0] == "W") else panic("W isn't shown")
   expect cells[4] == "V"
   "{cells[5]} {cells[6]}"
@@ -111,8 +111,8 @@ fn true_gap(ahead: Bus, follower: Bus, usual_kmh: Speed) -> board.Gap {
 }
 
 // The listing has the entries in their order, each with its gap to the nearest tenth of a minute.
-fn check_listing(all: Network, entries: [board.Entry], now: Int) {
-  rows = desk.cells(listings.spacing(all, entries, now))
+fn check_listing(network: Network, entries: [board.Entry], now: Int) {
+  rows = desk.cells(listings.spacing(network, entries, now))
   expect rows.size == entries.size
   for at, entry in entries {
     cells = rows[at]
@@ -130,7 +130,7 @@ fn check_listing(all: Network, entries: [board.Entry], now: Int) {
 test "in stop-and-go traffic, every gap is the true time or else its limit" (seed: u32) {
   var rng = random.new(seed)
   usual_kmh: Speed = 10 + rng.below(50)
-  all = town.straight_road(usual_kmh)
+  network = town.straight_road(usual_kmh)
   ids: List<Text> = ["V", "W", "X"]
   start = 6000 * rng.below(2) + 3000 + 100 * rng.below(25)
   var buses = ids.map(id => Bus { id }), saved = State()
@@ -150,16 +150,16 @@ test "in stop-and-go traffic, every gap is the true time or else its limit" (see
 
       buses[at].move_to(metres)
       fix = Fix { time: 60 * minute, point: town.at(min(metres % lap, lap - metres % lap)) }
-      expect send(edit saved, all, ids[at], fix) is :current
+      expect send(edit saved, network, ids[at], fix) is :current
       if minute <= 1 { continue }
 
-      entries = board.entries(all, saved, ids, 0, fix.time)
+      entries = board.entries(network, saved, ids, 0, fix.time)
       for behind in 1..buses.size {
         expect entries.first_where(entry => entry.runner.id == ids[behind])?.gap
           == true_gap(buses[behind - 1], buses[behind], usual_kmh)
       }
 
-      check_listing(all, entries, fix.time)
+      check_listing(network, entries, fix.time)
     }
   }
 }

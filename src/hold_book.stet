@@ -110,11 +110,11 @@ pub fn HoldBook.release(edit self, vehicle: Str, now: Int) -> Bool {
 }
 
 // Ends a vehicle's hold if its new location is on a route, and outside the hold's stretch.
-pub fn HoldBook.follow(edit self, all: Network, vehicle: Str, latest: Track, now: Int) {
+pub fn HoldBook.follow(edit self, network: Network, vehicle: Str, latest: Track, now: Int) {
   @lapse(vehicle, now)
   hold = @open.get(vehicle) else return
   if latest.status is :on_route(place)
-      and not hold.is_on_stretch(all.routes[hold.from.route], place) {
+      and not hold.is_on_stretch(network.routes[hold.from.route], place) {
     @end(vehicle, hold, :moved_on(latest.fix.time))
   }
 }

@@ -5,8 +5,8 @@ import ./network { Network }
 
 const road = town.straight_road()
 
-fn stop_for(offset: Int, is_moving: Bool, age: Int = 0, all: Network = road) -> Text {
-  line = all.routes[0]
+fn stop_for(offset: Int, is_moving: Bool, age: Int = 0, network: Network = road) -> Text {
+  line = network.routes[0]
   at = holding_stop(line, offset, is_moving, age) else return "none"
   "{line.directions[line.stops[at].direction].name} {line.stops[at].name} {limit(line, at)}"
 }
@@ -48,15 +48,15 @@ test "where two directions meet, a vehicle is held in the one that begins there"
   var file = town.straight_road_file()
   corners = [(0, 0, "First"), (2500, 0, ""), (0, 2500, ""), (0, 0, "Last")]
   file.routes[0].directions = [town.direction("round", corners)]
-  expect stop_for(7000, true, all: Network(file)) == "round First 10"
+  expect stop_for(7000, true, network: Network(file)) == "round First 10"
 }
 
 test "a stop's limit is ten minutes up to 100 m from a terminus, on either side" {
-  all = road_with([(100, 0, "A"), (101, 0, "B"), (5899, 0, "C"), (5900, 0, "D")])
-  expect [100, 101, 5899, 5900].map(offset => stop_for(offset, false, all: all))
+  network = road_with([(100, 0, "A"), (101, 0, "B"), (5899, 0, "C"), (5900, 0, "D")])
+  expect [100, 101, 5899, 5900].map(offset => stop_for(offset, false, network: network))
     == ["out A 10", "out B 3", "out C 3", "out D 10"]
 }
 
 test "a route with no stops has no holding stop" {
-  expect stop_for(2000, each(false, true), all: road_with([])) == "none"
+  expect stop_for(2000, each(false, true), network: road_with([])) == "none"
 }

@@ -26,21 +26,21 @@ fn timestamp(seconds: Int) -> Text { "{Moment.from_seconds(seconds)}".replace(".
 fn age(time: Int, now: Int) -> Text { minutes(max(now - time, 0)) }
 
 // The route, the direction, and the kilometres along that direction.
-fn place_cells(all: Network, place: Place) -> List<Text> {
-  line = all.routes[place.route]
+fn place_cells(network: Network, place: Place) -> List<Text> {
+  line = network.routes[place.route]
   direction = line.directions[line.direction_at(place.offset)]
   [line.name, direction.name, kilometres(place.offset - direction.start)]
 }
 
 // The route, the direction, and the stop's name.
-fn stop_cells(all: Network, number: Size, stop: Size) -> List<Text> {
-  line = all.routes[number]
+fn stop_cells(network: Network, number: Size, stop: Size) -> List<Text> {
+  line = network.routes[number]
   [line.name, line.directions[line.stops[stop].direction].name, line.stops[stop].name]
 }
 
-pub fn routes(all: Network) -> Text {
+pub fn routes(network: Network) -> Text {
   var rows = List<List<Text>>()
-  for each in all.routes {
+  for each in network.routes {
     for at, direction in each.directions {
       stops = each.stops.count(stop => stop.direction == at)
       rows.push([each.name, direction.name, kilometres(direction.end - direction.start), "{stops}"])
@@ -50,18 +50,18 @@ pub fn routes(all: Network) -> Text {
   listing(["route", "direction", "km", "stops"], rows)
 }
 
-pub fn fleet(all: Network, saved: State, ids: [Text], now: Int) -> Text {
-  rows = ids.map(id => vehicle_cells(all, id, saved.location(id)?.track, now))
+pub fn fleet(network: Network, saved: State, ids: [Text], now: Int) -> Text {
+  rows = ids.map(id => vehicle_cells(network, id, saved.location(id)?.track, now))
   listing(["vehicle", "status", "age_min", "route", "direction", "km"], rows)
 }
 
-fn vehicle_cells(all: Network, id: Str, latest: Track?, now: Int) -> List<Text> {
+fn vehicle_cells(network: Network, id: Str, latest: Track?, now: Int) -> List<Text> {
   known = latest else return [id, "silent", "-", "-", "-", "-"]
   seen = age(known.fix.time, now)
   if not known.is_fresh(now) { return [id, "silent", seen, "-", "-", "-"] }
   place = known.last_place() else return [id, "unplaced", seen, "-", "-", "-"]
   cells: List<Text> = [id, if known.status is :on_route(_) { "on_route" } else { "detour" }, seen]
-  cells + place_cells(all, place)
+  cells + place_cells(network, place)
 }
 
 fn gap_minutes(gap: Gap) -> Text {
@@ -69,11 +69,11 @@ fn gap_minutes(gap: Gap) -> Text {
   "{if gap.is_measured { "" } else { "~" }}{minutes(seconds)}"
 }
 
-pub fn spacing(all: Network, entries: [Entry], now: Int) -> Text {
+pub fn spacing(network: Network, entries: [Entry], now: Int) -> Text {
   rows = entries.map(entry => {
     runner = entry.runner
     var cells: List<Text> = [runner.id]
-    cells.extend(place_cells(all, runner.place)[1..])
+    cells.extend(place_cells(network, runner.place)[1..])
     cells.push(age(runner.location.track.fix.time, now))
     cells.append(match entry.gap {
       some(gap) => [gap.ahead, gap_minutes(gap)]
@@ -81,7 +81,7 @@ pub fn spacing(all: Network, entries: [Entry], now: Int) -> Text {
     })
 
     cells.push(entry.spacing.name)
-    cells.push(all.routes[runner.place.route].next_stop(runner.place.offset)?.name else "-")
+    cells.push(network.routes[runner.place.route].next_stop(runner.place.offset)?.name else "-")
     cells
   })
 
@@ -91,22 +91,22 @@ pub fn spacing(all: Network, entries: [Entry], now: Int) -> Text {
   )
 }
 
-pub fn advice(all: Network, route: Size, advised: [Advice]) -> Text {
+pub fn advice(network: Network, route: Size, advised: [Advice]) -> Text {
   rows = advised.map(each => {
     cells: List<Text> = [each.vehicle, "{each.minutes}"]
-    cells + stop_cells(all, route, each.stop)[1..]
+    cells + stop_cells(network, route, each.stop)[1..]
   })
 
   listing(["vehicle", "hold_min", "direction", "stop"], rows)
 }
 
-pub fn holds(all: Network, reviews: [Review], now: Int) -> Text {
+pub fn holds(network: Network, reviews: [Review], now: Int) -> Text {
   rows = reviews.map(review => {
     each = review.hold
     var cells: List<Text> = [age(each.given, now), each.vehicle, each.by, "{each.minutes}"]
     cells.push(minutes(review.stood_seconds))
     cells.push(hold_state(review))
-    cells + stop_cells(all, each.from.route, each.stop)
+    cells + stop_cells(network, each.from.route, each.stop)
   })
 
   listing(
@@ -124,38 +124,38 @@ fn hold_state(review: Review) -> Text {
   }
 }
 
-pub fn stops(all: Network, longest_first: [Wait], now: Int) -> Text {
+pub fn stops(network: Network, longest_first: [Wait], now: Int) -> Text {
   rows = longest_first.map(wait => {
     cells: List<Text> = match wait.last {
       some(last) => [age(last.time, now), last.vehicle]
       none => ["-", "-"]
     }
 
-    cells + stop_cells(all, wait.route, wait.stop)
+    cells + stop_cells(network, wait.route, wait.stop)
   })
 
   listing(["wait_min", "last_vehicle", "route", "direction", "stop"], rows)
 }
 
-pub fn history(all: Network, saved: State, id: Str, now: Int) -> Text {
-  visits(all, saved.calls(all, id, now - window).map(call => call.visit))
+pub fn history(network: Network, saved: State, id: Str, now: Int) -> Text {
+  visits(network, saved.calls(network, id, now - window).map(call => call.visit))
 }
 
-pub fn visits(all: Network, shown: [Visit]) -> Text {
+pub fn visits(network: Network, shown: [Visit]) -> Text {
   rows = shown.map(visit => {
     cells: List<Text> = [timestamp(visit.time), visit.outcome.name]
-    cells + stop_cells(all, visit.route, visit.stop)
+    cells + stop_cells(network, visit.route, visit.stop)
   })
 
   listing(["time", "outcome", "route", "direction", "stop"], rows)
 }
 
-pub fn alerts(all: Network, saved: State, route: Size?, now: Int) -> Text {
+pub fn alerts(network: Network, saved: State, route: Size?, now: Int) -> Text {
   rows = saved.alerts(route, now - window, max_alerts).map(((id, each)) => {
     alert = each.alert else panic("only sightings with an alert are indexed")
     bypassed = each.visits.count(visit => visit.outcome is :bypassed)
     var cells: List<Text> = [age(each.track.fix.time, now), id, alert.kind.name]
-    cells.append(place_cells(all, alert.left))
+    cells.append(place_cells(network, alert.left))
     cells.push("{bypassed}")
     cells
   })

@@ -43,17 +43,17 @@ fn main() {
   options = cli.read<Options>("spacing-board")
   routes_file = settings.json_file<RoutesFile>(options.routes.path())
   fleet_file = settings.json_file<FleetFile>(options.fleet.path())
-  routes = Network(routes_file) catch e { fail config.exit_error(2, "--routes: {e.reason}") }
-  vehicles = Fleet(fleet_file, routes) catch e { fail config.exit_error(2, "--fleet: {e.reason}") }
+  network = Network(routes_file) catch e { fail config.exit_error(2, "--routes: {e.reason}") }
+  vehicles = Fleet(fleet_file, network) catch e { fail config.exit_error(2, "--fleet: {e.reason}") }
   tokens = config.tokens_from_env("TOKENS")
   with saved_state.Store = database.open_in(options.data.path(), saved_state.Options {}) {
     expiry.use_routes(routes_file.fingerprint())
-    database.upkeep().run(() => serve(options, tokens, routes, vehicles))
+    database.upkeep().run(() => serve(options, tokens, network, vehicles))
   }
 }
 
 // The listener ends at SIGTERM, and the collector with it.
-fn serve(options: Options, tokens: config.Tokens, routes: Network, vehicles: Fleet) {
+fn serve(options: Options, tokens: config.Tokens, network: Network, vehicles: Fleet) {
   // What's saved is read only for a query or an order, on a connection that has signed in.
   claim never uses saved_state.Store except [
     talk.answer,
@@ -72,11 +72,11 @@ fn serve(options: Options, tokens: config.Tokens, routes: Network, vehicles: Fle
       options.dispatch.port,
       talk.options,
       port => Console.line("listening on {options.dispatch.line_with_port(port)}"),
-      connection => talk.handle_connection(edit connection, tokens, routes, vehicles),
+      connection => talk.handle_connection(edit connection, tokens, network, vehicles),
       talk.send_goodbye,
       background: expiry.sweep_every_minute,
     ),
-    () => collector.collect(socket, routes, vehicles),
+    () => collector.collect(socket, network, vehicles),
   )
   if not has_listened { tasks.quit(1) }
   if not listener.is_stopping() { fail config.exit_error(1, "the socket for positions failed") }

@@ -12,15 +12,15 @@ import ./track { Fix }
 const road = town.straight_road()
 
 // The board's rows without their ages and next stops, once V, W and X have sent these positions.
-fn board_rows(positions: [List<Position>], all: Network = road) -> List<Text> {
+fn board_rows(positions: [List<Position>], network: Network = road) -> List<Text> {
   ids: List<Text> = ["V", "W", "X"]
   var saved = State(), now = 0
   for at, own in positions {
-    report(edit saved, all, ids[at], own)
+    report(edit saved, network, ids[at], own)
     for (time, _, _) in own { now = max(now, time) }
   }
 
-  listing = listings.spacing(all, board.entries(all, saved, ids, 0, now), now)
+  listing = listings.spacing(network, board.entries(network, saved, ids, 0, now), now)
   desk.cells(listing).map(row => "{row[..3].join(" ")} behind {row[4..7].join(" ")}")
 }
 
@@ -112,7 +112,7 @@ fn Bus.was_seen_to_pass(self, lap: Int, offset: Int, after: Int) -> Bool {
 // minutes, and loses one position in five. This visits the board as each position arrives.
 fn run_evenly(seed: u32, visit: fn([Bus], board.Entry)) {
   var rng = random.new(seed), saved = State()
-  all = town.one_way_streets()
+  network = town.one_way_streets()
   var buses = List.filled_by(9, at => Bus { id: "K{at}", start: 1400 * at })
   ids = buses.map(bus => bus.id)
 
@@ -121,12 +121,12 @@ fn run_evenly(seed: u32, visit: fn([Bus], board.Entry)) {
   for time in 0..3600 by 10 {
     for at, phase in phases {
       if time % 240 != phase or rng.below(5) == 0 { continue }
-      point = all.routes[0].point_at(buses[at].start + metres_per_second * time)
-      expect send(edit saved, all, ids[at], Fix { time, point }) is :current
+      point = network.routes[0].point_at(buses[at].start + metres_per_second * time)
+      expect send(edit saved, network, ids[at], Fix { time, point }) is :current
       buses[at].times.push(time)
 
       // If the board had only two of them, they'd rightly be a bunch.
-      entries = board.entries(all, saved, ids, 0, time)
+      entries = board.entries(network, saved, ids, 0, time)
       if entries.size <= 2 { continue }
       for entry in entries { visit(buses, entry) }
     }

@@ -112,14 +112,14 @@ proof fn skip_and_leg_split_the_stops(line: Route, left: Int, end: Int, metres: 
 // What a vehicle did between two tracks, taken just as they're given. `previous` has to be for the
 // position just before this one. What goes in a trail is `state.sighting_to_save`, which revises
 // both first.
-pub fn Sighting.from_tracks(all: Network, previous: Track?, now: Track) -> Sighting {
+pub fn Sighting.from_tracks(network: Network, previous: Track?, now: Track) -> Sighting {
   // Nothing is served on the way into a detour, during one, on the way back, or across a silence.
   claim every visit in result.visits {
     if visit.outcome is :served {
       now.status is :on_route(end)
         and end.route == visit.route
         and previous is some(start)
-        and all.routes[visit.route].offsets_near(start.fix.point).size > 0
+        and network.routes[visit.route].offsets_near(start.fix.point).size > 0
         and now.fix.time - start.fix.time <= 10 * 60
         and result.leg?.since == start.fix.time
     }
@@ -130,15 +130,15 @@ pub fn Sighting.from_tracks(all: Network, previous: Track?, now: Track) -> Sight
   claim if result.leg is some(leg) {
     previous is some(start)
       and now.status is :on_route(end)
-      and leg.joins(all.routes[end.route], start, end)
-      and leg.has_just_its_stops(all.routes[end.route], end, result.visits)
+      and leg.joins(network.routes[end.route], start, end)
+      and leg.has_just_its_stops(network.routes[end.route], end, result.visits)
   }
 
   // No stop is left out between two places on a route, where the second is up to half a lap on.
   claim if previous?.status is some(:on_route(from))
       and now.status is :on_route(end)
       and from.route == end.route {
-    line = all.routes[end.route]
+    line = network.routes[end.route]
     every at, stop in line.stops {
       if 0 < line.span(from.offset, stop.offset) < line.span(from.offset, end.offset)
           and 2 * line.span(from.offset, end.offset) <= line.length {
@@ -164,13 +164,13 @@ pub fn Sighting.from_tracks(all: Network, previous: Track?, now: Track) -> Sight
         and visit.route == left.route
         and visit.route == end.route
         and (is_skipped(
-          all.routes[end.route],
+          network.routes[end.route],
           visit.stop,
           left.offset,
           end.offset - (result.leg?.metres else 0),
         )
           or (previous?.is_uncounted == true
-            and all.routes[end.route].is_at(visit.stop, left.offset)))
+            and network.routes[end.route].is_at(visit.stop, left.offset)))
     }
   }
 
@@ -182,7 +182,7 @@ pub fn Sighting.from_tracks(all: Network, previous: Track?, now: Track) -> Sight
         and left.route == visit.route
         and now.status is :on_route(end)
         and result.leg is some(leg) {
-      line = all.routes[end.route]
+      line = network.routes[end.route]
       line.span(end.offset - leg.metres, left.offset) <= 500
         or not is_skipped(line, visit.stop, left.offset, end.offset - leg.metres)
     }
@@ -199,7 +199,7 @@ pub fn Sighting.from_tracks(all: Network, previous: Track?, now: Track) -> Sight
   :on_route(place) = now.status
     else return Sighting { track: now, alert: alert.notice(before, now, none) }
 
-  line = all.routes[place.route]
+  line = network.routes[place.route]
   leg = find_leg(line, before, now, place)
   metres = leg?.metres else 0
   skipped = skip.find(line, before, now.fix, place, metres)

@@ -3,21 +3,21 @@ import ./state
 import ./track { Fix }
 
 // Follows positions of (seconds, east, north), and returns the last one's sighting.
-fn last_of(fixes: [(Int, Int, Int)], all: Network = town.routes()) -> Sighting {
-  allowed = List.filled_by(all.routes.size, at => Size(at))
+fn last_of(fixes: [(Int, Int, Int)], network: Network = town.routes()) -> Sighting {
+  allowed = List.filled_by(network.routes.size, at => Size(at))
   var latest: Sighting? = none
   for (time, east, north) in fixes {
     previous = latest?.followed()
-    next = track.follow(all, allowed, previous, Fix { time, point: town.at(east, north) })
-    latest = state.sighting_to_save(all, previous, next, none)
+    next = track.follow(network, allowed, previous, Fix { time, point: town.at(east, north) })
+    latest = state.sighting_to_save(network, previous, next, none)
   }
 
   latest else panic("there's at least one position")
 }
 
-fn visits(fixes: [(Int, Int, Int)], all: Network = town.routes()) -> List<Text> {
-  last_of(fixes, all).visits.map(visit => {
-    "{all.routes[visit.route].stops[visit.stop].name} {visit.outcome.name} {visit.time}"
+fn visits(fixes: [(Int, Int, Int)], network: Network = town.routes()) -> List<Text> {
+  last_of(fixes, network).visits.map(visit => {
+    "{network.routes[visit.route].stops[visit.stop].name} {visit.outcome.name} {visit.time}"
   })
 }
 
@@ -123,14 +123,14 @@ test "slipping back to a stop that was just bypassed doesn't serve it" {
 }
 
 test "a detour along the other direction's street isn't taken for a lap that serves its stops" {
-  all = town.one_way_streets()
+  network = town.one_way_streets()
   detour: List<(Int, Int, Int)> = [(0, 400, 0), (60, 800, 0), (200, 1500, 300)]
-  expect last_of(detour, all).alert?.kind == :detour
+  expect last_of(detour, network).alert?.kind == :detour
 
   // There was just time to go in to Town from there, and out again.
   fixes = detour + [(650, 3000, 0)]
-  expect visits(fixes, all) == ["Market bypassed 200", "School bypassed 200"]
-  expect last_of(fixes, all).alert?.kind == :rejoined
+  expect visits(fixes, network) == ["Market bypassed 200", "School bypassed 200"]
+  expect last_of(fixes, network).alert?.kind == :rejoined
 }
 
 test "after a step back, the stops ahead are served only if it was at most 500 m" {
@@ -143,13 +143,13 @@ test "after a step back, the stops ahead are served only if it was at most 500 m
 }
 
 test "a vehicle that comes back at a stop, facing the other way, doesn't serve the side it skipped" {
-  all = town.routes()
+  network = town.routes()
   church_out = 5
   detour: List<(Int, Int, Int)> = [(0, 3800, 0), (60, 4200, 0), (120, 4600, 400), (200, 5000, 0)]
 
   // It waits for passengers, or else it drives in, with time enough to have gone by the terminus.
   next = each((260, 5000, 0), (500, 4000, 0))
-  expect last_of(detour + [next], all).time_served(town.route_46, church_out) is none
+  expect last_of(detour + [next], network).time_served(town.route_46, church_out) is none
 }
 
 test "a detour round the place where a ring begins bypasses the stop there" {

@@ -7,60 +7,70 @@ import ./network { DirectionEntry, RouteEntry, RoutesFile }
 import ./sighting { Outcome }
 import ./waits
 
-const all = town.routes()
+const town_routes = town.routes()
 
 fn State.stops(self, outcome: Outcome) -> List<Text> {
   @trail("KAA", 0)
     .flat_map(each => each.visits)
     .filter(visit => visit.outcome == outcome)
-    .map(visit => "{all.routes[visit.route].stops[visit.stop].name} {visit.time}")
+    .map(visit => "{town_routes.routes[visit.route].stops[visit.stop].name} {visit.time}")
 }
 
 test "a delayed position off the route takes back the stops that were counted across it" {
   var state = State {}
-  report(edit state, all, "KAA", [(0, 200, 0), (60, 500, 0), (260, 1500, 0), (460, 2500, 0)])
+  report(edit state, town_routes, "KAA", [
+    (0, 200, 0),
+    (60, 500, 0),
+    (260, 1500, 0),
+    (460, 2500, 0),
+  ])
   expect state.stops(:served) == ["Market 160", "School 360"]
 
   location = state.location("KAA")?.track
-  report(edit state, all, "KAA", [(160, 1000, -400)])
+  report(edit state, town_routes, "KAA", [(160, 1000, -400)])
   expect state.stops(:served) == ["School 360"]
   expect state.location("KAA")?.track == location
 }
 
 test "a delayed position on the route sharpens the times, and can confirm a stop" {
   var state = State {}
-  report(edit state, all, "KAA", [(0, 2200, 0), (60, 2500, 0), (380, 4500, 0)])
+  report(edit state, town_routes, "KAA", [(0, 2200, 0), (60, 2500, 0), (380, 4500, 0)])
   expect state.stops(:served) == ["Clinic 330"]
-  report(edit state, all, "KAA", [(170, 3000, 600), (300, 3800, 0)])
+  report(edit state, town_routes, "KAA", [(170, 3000, 600), (300, 3800, 0)])
   expect state.stops(:served) == ["Estate 170", "Estate 170", "Clinic 323"]
 }
 
 test "a backlog that's sent after the newest position fills the gap" {
   var state = State {}
-  report(edit state, all, "KAA", [(0, 200, 0), (60, 500, 0), (900, 2600, 0), (960, 2800, 0)])
+  report(edit state, town_routes, "KAA", [
+    (0, 200, 0),
+    (60, 500, 0),
+    (900, 2600, 0),
+    (960, 2800, 0),
+  ])
   expect state.stops(:served) == []
-  report(edit state, all, "KAA", [(360, 1500, 0), (660, 2500, 0)])
+  report(edit state, town_routes, "KAA", [(360, 1500, 0), (660, 2500, 0)])
   expect state.stops(:served) == ["Market 210", "School 510"]
 }
 
 test "a second position with the same time changes nothing" {
   var state = State {}
-  report(edit state, all, "KAA", [(0, 200, 0), (60, 600, 0), (60, 300, 0)])
+  report(edit state, town_routes, "KAA", [(0, 200, 0), (60, 600, 0), (60, 300, 0)])
   expect state.location("KAA")?.track.fix.point == town.at(600)
 }
 
 test "a leg that spans another position breaks the store's rule" {
   var state = State {}
-  report(edit state, all, "KAA", [(0, 200, 0), (60, 500, 0), (260, 1500, 0)])
+  report(edit state, town_routes, "KAA", [(0, 200, 0), (60, 500, 0), (260, 1500, 0)])
   expect state.has_unbroken_legs("KAA", 60) and state.has_unbroken_legs("KAA", 260)
-  stray = track.follow(all, [], none, Fix { time: 160, point: town.at(1000, -400) })
+  stray = track.follow(town_routes, [], none, Fix { time: 160, point: town.at(1000, -400) })
   state.sightings.insert(("KAA", 160), Sighting { track: stray })
   expect not state.has_unbroken_legs("KAA", 160) and not state.has_unbroken_legs("KAA", 260)
 }
 
 test "a stop's last service is the latest by its own time, and an unconfirmed visit isn't one" {
   var state = State {}
-  report(edit state, all, "KAA", [
+  report(edit state, town_routes, "KAA", [
     (2000, 500, 0),
     (2200, 1500, 0),
     (0, 500, 0),
@@ -68,28 +78,28 @@ test "a stop's last service is the latest by its own time, and an unconfirmed vi
     (720, 4500, 0),
   ])
   (market, estate) = (1, 3)
-  expect state.last_service(all, town.route_46, market, 0)?.time == 2100
-  expect state.last_service(all, town.route_46, market, 2100)?.time == 2100
-  expect state.last_service(all, town.route_46, market, 2101) is none
-  expect state.last_service(all, town.route_8, market, 0) is none
+  expect state.last_service(town_routes, town.route_46, market, 0)?.time == 2100
+  expect state.last_service(town_routes, town.route_46, market, 2100)?.time == 2100
+  expect state.last_service(town_routes, town.route_46, market, 2101) is none
+  expect state.last_service(town_routes, town.route_8, market, 0) is none
   expect state.stops(:unconfirmed) == ["Estate 510"]
-  expect state.last_service(all, town.route_46, estate, 0) is none
+  expect state.last_service(town_routes, town.route_46, estate, 0) is none
 }
 
 test "delayed positions that show a turn leave one turnaround, and the location as it was" {
   var state = State {}
-  report(edit state, all, "KAA", [(34, 3501, 0), (61, 3738, 0), (260, 3711, 0)])
+  report(edit state, town_routes, "KAA", [(34, 3501, 0), (61, 3738, 0), (260, 3711, 0)])
   location = state.location("KAA")
-  report(edit state, all, "KAA", [(125, 4333, 0), (160, 4606, 0), (212, 4171, 0)])
+  report(edit state, town_routes, "KAA", [(125, 4333, 0), (160, 4606, 0), (212, 4171, 0)])
   expect state.location("KAA") == location
-  report(edit state, all, "KAA", [(326, 3141, 0)])
+  report(edit state, town_routes, "KAA", [(326, 3141, 0)])
   expect state.alerts(none, 0, 9).map(found => found.1.track.fix.time) == [212]
 }
 
 test "a correction that's on another route doesn't take a vehicle off its own" {
   var state = State {}
-  report(edit state, all, "KAA", [(0, 1200, 0), (60, 1600, 0), (480, 1700, 0)])
-  report(edit state, all, "KAA", [
+  report(edit state, town_routes, "KAA", [(0, 1200, 0), (60, 1600, 0), (480, 1700, 0)])
+  report(edit state, town_routes, "KAA", [
     (180, 2000, 400),
     (240, 2000, 900),
     (360, 2000, 300),
@@ -102,14 +112,19 @@ test "a correction that's on another route doesn't take a vehicle off its own" {
 
 test "a backlog that's sent newest first counts the same stops" {
   var state = State {}
-  report(edit state, all, "KAA", [(400, 2500, 0), (200, 1500, 0), (0, 500, 0)])
+  report(edit state, town_routes, "KAA", [(400, 2500, 0), (200, 1500, 0), (0, 500, 0)])
   expect state.stops(:served) == ["Market 100", "School 300"]
 }
 
 test "a correction that never agrees with the trail ends, and leaves its legs unbroken" {
   var state = State {}
-  report(edit state, all, "KAA", List.filled_by(max_corrections + 9, i => (100 + i, 600, 0)))
-  report(edit state, all, "KAA", [(0, 200, 0)])
+  report(
+    edit state,
+    town_routes,
+    "KAA",
+    List.filled_by(max_corrections + 9, i => (100 + i, 600, 0)),
+  )
+  report(edit state, town_routes, "KAA", [(0, 200, 0)])
   trail = state.trail("KAA", 0)
   expect trail.count(each => each.track.status is :on_route(_)) == max_corrections
   expect trail.all(each => state.has_unbroken_legs("KAA", each.track.fix.time))
@@ -117,7 +132,7 @@ test "a correction that never agrees with the trail ends, and leaves its legs un
 
 test "old sightings are removed a batch at a time" {
   var state = State {}
-  report(edit state, all, "KAA", [(0, 200, 0), (60, 500, 0), (120, 800, 0), (180, 1100, 0)])
+  report(edit state, town_routes, "KAA", [(0, 200, 0), (60, 500, 0), (120, 800, 0), (180, 1100, 0)])
   expect state.forget_before(180, 2) == 2
   expect state.forget_before(180, 2) == 1
   expect state.trail("KAA", 0).map(each => each.track.fix.time) == [180]
@@ -125,9 +140,9 @@ test "old sightings are removed a batch at a time" {
 
 test "a location that goes back in time, or moves without a new position, breaks the store's rule" {
   var state = State {}
-  report(edit state, all, "KAA", [(0, 200, 0), (60, 500, 0)])
+  report(edit state, town_routes, "KAA", [(0, 200, 0), (60, 500, 0)])
   first = state.location("KAA") else panic("it has reported")
-  report(edit state, all, "KAA", [(120, 900, 0)])
+  report(edit state, town_routes, "KAA", [(120, 900, 0)])
   second = state.location("KAA") else panic("it has reported")
   expect first.may_become(second) and not second.may_become(first)
   expect not second.may_become(Location {
@@ -138,7 +153,7 @@ test "a location that goes back in time, or moves without a new position, breaks
 
 test "a vehicle that comes back at a stop serves it once it has shown its direction" {
   var state = State {}
-  report(edit state, all, "KAA", [
+  report(edit state, town_routes, "KAA", [
     (0, 4100, 0),
     (60, 4400, 0),
     (120, 4600, 400),
@@ -146,13 +161,13 @@ test "a vehicle that comes back at a stop serves it once it has shown its direct
     (260, 5060, 0),
   ])
   expect state.stops(:served) == []
-  report(edit state, all, "KAA", [(320, 5080, 0)])
+  report(edit state, town_routes, "KAA", [(320, 5080, 0)])
   expect state.stops(:served) == ["Church 260"]
 }
 
 test "a vehicle that comes back at a terminus serves it as it stands, since there's one way on" {
   var state = State {}
-  report(edit state, all, "KAA", [
+  report(edit state, town_routes, "KAA", [
     (0, 5100, 0),
     (60, 5400, 0),
     (120, 5600, 400),

@@ -60,7 +60,7 @@ fn parse_command(line: [u8]) -> Command? {
 pub fn handle_connection(
   edit connection: listener.Connection,
   tokens: config.Tokens,
-  routes: Network,
+  network: Network,
   vehicles: Fleet,
 ) {
   claim before answer(_, _, _) {
@@ -75,7 +75,7 @@ pub fn handle_connection(
   }
 
   dispatcher = sign_in(edit connection, tokens) else return
-  answer_commands(edit connection, dispatcher, routes, vehicles)
+  answer_commands(edit connection, dispatcher, network, vehicles)
 }
 
 // The first line has to be `LOGIN token`. Returns the dispatcher's name.
@@ -102,7 +102,7 @@ fn sign_in(edit connection: listener.Connection, tokens: config.Tokens) -> Text?
 fn answer_commands(
   edit connection: listener.Connection,
   dispatcher: Str,
-  routes: Network,
+  network: Network,
   vehicles: Fleet,
 ) {
   loop {
@@ -113,12 +113,12 @@ fn answer_commands(
     command = parse_command(line) else return connection.send("ERR unknown_command\n")
     match command {
       :ask(query) => {
-        reply = answer(query, routes, vehicles) catch refusal { refusal.reply() }
+        reply = answer(query, network, vehicles) catch refusal { refusal.reply() }
         connection.send(reply)
       }
       :order(vehicle, order) => {
         connection.flush()  // Earlier replies needn't wait for the disk.
-        connection.send(carry_out(order, vehicle, dispatcher, routes, vehicles))
+        connection.send(carry_out(order, vehicle, dispatcher, network, vehicles))
       }
       :quit => return connection.send("OK 0\n")
     }
@@ -126,20 +126,20 @@ fn answer_commands(
 }
 
 // Each reply is worked out from one moment's state.
-fn answer(query: Query, routes: Network, vehicles: Fleet) -> Text fails Refusal {
+fn answer(query: Query, network: Network, vehicles: Fleet) -> Text fails Refusal {
   // A board is drawn up from the whole fleet, for the route that was named.
-  claim before board.entries(all, _, ids, route, _) {
+  claim before board.entries(used, _, ids, route, _) {
     query is :board(name) | :advice(name)
-      and all.routes.get(route)?.name == name
+      and used.routes.get(route)?.name == name
       and every id: Text {
         ids.count(each => each == id) == if vehicles.has(id) { 1 } else { 0 }
       }
   }
 
   // The waits are for the route that was named, or else for all of them.
-  claim before waits.longest_first(all, _, only, _) {
+  claim before waits.longest_first(used, _, only, _) {
     query is :stops(name) and match only {
-      some(route) => name is some(wanted) and all.routes.get(route)?.name == wanted
+      some(route) => name is some(wanted) and used.routes.get(route)?.name == wanted
       none => name is none
     }
   }
@@ -165,42 +165,42 @@ fn answer(query: Query, routes: Network, vehicles: Fleet) -> Text fails Refusal 
   if query is :holds(_) { expiry.save_lapses(now) }
   saved = database.state()
   match query {
-    :routes => listings.routes(routes)
-    :fleet => listings.fleet(routes, saved, vehicles.ids(), now)
+    :routes => listings.routes(network)
+    :fleet => listings.fleet(network, saved, vehicles.ids(), now)
     :board(name) => {
-      entries = board.entries(routes, saved, vehicles.ids(), find_route(routes, name), now)
-      listings.spacing(routes, entries, now)
+      entries = board.entries(network, saved, vehicles.ids(), find_route(network, name), now)
+      listings.spacing(network, entries, now)
     }
     :advice(name) => {
-      route = find_route(routes, name)
-      entries = board.entries(routes, saved, vehicles.ids(), route, now)
+      route = find_route(network, name)
+      entries = board.entries(network, saved, vehicles.ids(), route, now)
       listings.advice(
-        routes,
+        network,
         route,
-        advice.for_board(routes.routes[route], entries, saved.holds, now),
+        advice.for_board(network.routes[route], entries, saved.holds, now),
       )
     }
     :stops(name) => {
-      found = waits.longest_first(routes, saved, route_filter(routes, name), now)
-      listings.stops(routes, found, now)
+      found = waits.longest_first(network, saved, route_filter(network, name), now)
+      listings.stops(network, found, now)
     }
-    :history(id) if vehicles.has(id) => listings.history(routes, saved, id, now)
+    :history(id) if vehicles.has(id) => listings.history(network, saved, id, now)
     :history(_) => fail :unknown_vehicle
-    :alerts(name) => listings.alerts(routes, saved, route_filter(routes, name), now)
+    :alerts(name) => listings.alerts(network, saved, route_filter(network, name), now)
     :holds(name) => {
-      listings.holds(routes, saved.reviews(routes, route_filter(routes, name), now), now)
+      listings.holds(network, saved.reviews(network, route_filter(network, name), now), now)
     }
   }
 }
 
 // Returns the reply, once the change is on disk. An order is checked and made in one change, so
 // dispatchers who ask at once take turns.
-fn carry_out(order: Order, vehicle: Str, by: Str, routes: Network, vehicles: Fleet) -> Text {
+fn carry_out(order: Order, vehicle: Str, by: Str, network: Network, vehicles: Fleet) -> Text {
   if not vehicles.has(vehicle) { return Refusal.unknown_vehicle.reply() }
 
   // A refusal doesn't fail the change, so a lapse that it came upon is saved all the same.
   database.change(rules.no_caller(), (draft, tx) => {
-    apply(edit draft, order, vehicle, by, routes, tx.now.seconds()) catch refusal {
+    apply(edit draft, order, vehicle, by, network, tx.now.seconds()) catch refusal {
       refusal.reply()
     }
   }) catch e {
@@ -209,32 +209,32 @@ fn carry_out(order: Order, vehicle: Str, by: Str, routes: Network, vehicles: Fle
   }
 }
 
-fn apply(edit draft: State, order: Order, vehicle: Str, by: Str, routes: Network, now: Int) -> Text
+fn apply(edit draft: State, order: Order, vehicle: Str, by: Str, network: Network, now: Int) -> Text
     fails Refusal {
   claim draft.has_positions_of(old draft)
 
   match order {
     :hold(minutes) => {
-      given = draft.give_hold(routes, vehicle, minutes, by, now)
-      listings.holds(routes, [draft.review(routes, given, none)], now)
+      given = draft.give_hold(network, vehicle, minutes, by, now)
+      listings.holds(network, [draft.review(network, given, none)], now)
     }
     :release => {
       draft.release_hold(vehicle, now)
       "OK 0\n"
     }
     :confirm(direction, stop) => {
-      listings.visits(routes, [draft.confirm(routes, vehicle, direction, stop, now)])
+      listings.visits(network, [draft.confirm(network, vehicle, direction, stop, now)])
     }
   }
 }
 
-fn find_route(routes: Network, name: Str) -> Size fails Refusal {
-  routes.find(name) else fail :unknown_route
+fn find_route(network: Network, name: Str) -> Size fails Refusal {
+  network.find(name) else fail :unknown_route
 }
 
 // Returns none, which stands for every route, if the command named none.
-fn route_filter(routes: Network, name: Text?) -> Size? fails Refusal {
-  find_route(routes, try name)
+fn route_filter(network: Network, name: Text?) -> Size? fails Refusal {
+  find_route(network, try name)
 }
 
 pub fn send_goodbye(socket: net.Conn, reason: listener.EndReason) {

@@ -131,12 +131,12 @@ pub fn Track.metres_if_at(self, line: Route, from: Int, to: Int, fix: Fix) -> In
 }
 
 // `allowed` has the routes that the vehicle may work, the preferred first.
-pub fn follow(all: Network, allowed: [Size], previous: Track?, fix: Fix) -> Track {
+pub fn follow(network: Network, allowed: [Size], previous: Track?, fix: Fix) -> Track {
   claim result.fix == fix
 
   // A position that's off a route's line never leaves the vehicle on that route.
   claim if result.status is :on_route(place) {
-    all.routes[place.route].offsets_near(fix.point).size > 0
+    network.routes[place.route].offsets_near(fix.point).size > 0
   }
 
   // A vehicle changes route only from a detour, and never as it comes onto its own line or leaves
@@ -144,7 +144,7 @@ pub fn follow(all: Network, allowed: [Size], previous: Track?, fix: Fix) -> Trac
   claim if result.status is :on_route(place)
       and previous is some(was)
       and was.last_place() is some(last)
-      and all.routes.get(last.route) is some(own)
+      and network.routes.get(last.route) is some(own)
       and place.route != last.route {
     was.status is :off_route(_, _)
       and (own.offsets_near(was.fix.point).size > 0) == (own.offsets_near(fix.point).size > 0)
@@ -157,10 +157,13 @@ pub fn follow(all: Network, allowed: [Size], previous: Track?, fix: Fix) -> Trac
   if before.last_place() is some(last) and not allowed.has(last.route) { return lost }
 
   move = Move { straight_metres: distance(before.anchor, fix.point), seconds }
-  var next = carry_on(all, before, fix)
-    else place_afresh(all, allowed, before, move, fix)
+  var next = carry_on(network, before, fix)
+    else place_afresh(network, allowed, before, move, fix)
     else not_placed(before, move, fix)
-  if next.status == before.status { next.departure = find_departure(all, allowed, before, fix) }
+  if next.status == before.status {
+    next.departure = find_departure(network, allowed, before, fix)
+  }
+
   next
 }
 
@@ -176,12 +179,12 @@ fn not_placed(before: Track, move: Move, fix: Fix) -> Track {
 }
 
 // A departure lasts for ten minutes, while the vehicle is on that line and isn't at that stop.
-fn find_departure(all: Network, allowed: [Size], before: Track, fix: Fix) -> Departure? {
+fn find_departure(network: Network, allowed: [Size], before: Track, fix: Fix) -> Departure? {
   var found = List<Departure>()
   for number in allowed {
     if before.status is :on_route(own) and own.route != number { continue }
-    for offset in all.routes[number].offsets_near(before.fix.point) {
-      if all.routes[number].has_stop_at(offset) {
+    for offset in network.routes[number].offsets_near(before.fix.point) {
+      if network.routes[number].has_stop_at(offset) {
         found.push(Departure { place: Place { route: number, offset }, time: before.fix.time })
       }
     }
@@ -189,20 +192,20 @@ fn find_departure(all: Network, allowed: [Size], before: Track, fix: Fix) -> Dep
 
   if before.departure is some(earlier) { found.push(earlier) }
   found.first_where(each => {
-    offsets = all.routes[each.place.route].offsets_near(fix.point)
+    offsets = network.routes[each.place.route].offsets_near(fix.point)
     offsets.size > 0 and not offsets.has(each.place.offset) and fix.time - each.time <= max_silence
   })
 }
 
-pub fn placed(all: Network, fix: Fix, place: Place) -> Track {
-  anchor = all.routes[place.route].point_at(place.offset)
+pub fn placed(network: Network, fix: Fix, place: Place) -> Track {
+  anchor = network.routes[place.route].point_at(place.offset)
   Track { fix, status: :on_route(place), anchor }
 }
 
 // The usual case, in which the vehicle stands or goes on along its route.
-fn carry_on(all: Network, before: Track, fix: Fix) -> Track? {
+fn carry_on(network: Network, before: Track, fix: Fix) -> Track? {
   :on_route(place) = before.status else return none
-  line = all.routes[place.route]
+  line = network.routes[place.route]
   offsets = line.offsets_near(fix.point)
   gains = offsets.filter_map(to => least_gain(line, before, place.offset, to, fix))
   least = try gains.min()
@@ -211,7 +214,7 @@ fn carry_on(all: Network, before: Track, fix: Fix) -> Track? {
   next = place.beyond(line, gain)
   doubts = gains.filter(each => each > least).map(each => each - gain)
   Track {
-    ..placed(all, fix, next),
+    ..placed(network, fix, next),
     doubts,
     is_guess,
     is_uncounted: is_guess and before.is_uncounted,
@@ -231,16 +234,16 @@ fn least_gain(line: Route, before: Track, from: Int, to: Int, fix: Fix) -> Int? 
 }
 
 // Places a vehicle that didn't simply carry on. Its own route is tried before any other.
-fn place_afresh(all: Network, allowed: [Size], before: Track, move: Move, fix: Fix) -> Track? {
+fn place_afresh(network: Network, allowed: [Size], before: Track, move: Move, fix: Fix) -> Track? {
   if before.last_place() is some(last) {
-    if fit_move(all, [last.route], before.anchor, move, fix.point) is some(place) {
-      return newly_placed(all, before, fix, place)
+    if fit_move(network, [last.route], before.anchor, move, fix.point) is some(place) {
+      return newly_placed(network, before, fix, place)
     }
 
-    line = all.routes[last.route]
+    line = network.routes[last.route]
     if rejoin(line, last, fix.point) is some(place) {
       is_guess = line.offsets_near(fix.point).size > 1
-      return Track { ..placed(all, fix, place), is_guess, is_uncounted: place != last }
+      return Track { ..placed(network, fix, place), is_guess, is_uncounted: place != last }
     }
 
     // One position on another route's road is more likely a detour than a change of route. And a
@@ -252,33 +255,33 @@ fn place_afresh(all: Network, allowed: [Size], before: Track, move: Move, fix: F
     }
   }
 
-  newly_placed(all, before, fix, try fit_move(all, allowed, before.anchor, move, fix.point))
+  newly_placed(network, before, fix, try fit_move(network, allowed, before.anchor, move, fix.point))
 }
 
 // The most direct way gives a vehicle its place. Any other pass that the move fits is a doubt.
-fn newly_placed(all: Network, before: Track, fix: Fix, place: Place) -> Track {
-  line = all.routes[place.route]
+fn newly_placed(network: Network, before: Track, fix: Fix, place: Place) -> Track {
+  line = network.routes[place.route]
   starts = line.offsets_near(before.anchor) + line.offsets_near(before.fix.point)
   others = line.offsets_near(fix.point).filter(end => {
     end != place.offset
       and starts.any(start => (before.metres_if_at(line, start, end, fix) else 0) > 0)
   })
 
-  Track { ..placed(all, fix, place), doubts: others.map(end => line.ahead(place.offset, end)) }
+  Track { ..placed(network, fix, place), doubts: others.map(end => line.ahead(place.offset, end)) }
 }
 
 // Finds the line that leads most directly from one point to the other. Routes that share a road
 // differ by a few metres, so the first that's about as direct as the best wins.
-fn fit_move(all: Network, routes: [Size], from: Point, move: Move, to: Point) -> Place? {
+fn fit_move(network: Network, routes: [Size], from: Point, move: Move, to: Point) -> Place? {
   claim if result is some(place) { routes.has(place.route) }
-  claim if result is some(place) { all.routes[place.route].offsets_near(to).size > 0 }
+  claim if result is some(place) { network.routes[place.route].offsets_near(to).size > 0 }
 
   if move.straight_metres < min_move { return none }
   var fits = List<(Place, Int)>()
   for number in routes {
-    invariant every fit in fits { all.routes[fit.0.route].offsets_near(to).size > 0 }
+    invariant every fit in fits { network.routes[fit.0.route].offsets_near(to).size > 0 }
 
-    line = all.routes[number]
+    line = network.routes[number]
     var ways = List<(Place, Int)>()
     for start in line.offsets_near(from) {
       for end in line.offsets_near(to) {

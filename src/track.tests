@@ -7,16 +7,16 @@ import ./state
 fn drive(
   fixes: [(Int, Int, Int)],
   allowed: [Size] = [0, 1, 2],
-  all: Network = town.routes(),
+  network: Network = town.routes(),
 ) -> List<Text> {
   var latest: Track? = none, places = List<Text>()
   for (time, east, north) in fixes {
-    next = follow(all, allowed, latest, Fix { time, point: town.at(east, north) })
+    next = follow(network, allowed, latest, Fix { time, point: town.at(east, north) })
     places.push(match next.status {
       :unplaced => "?"
       :off_route(_, _) => "off"
       :on_route(Place { route: number, offset }) => {
-        line = all.routes[number]
+        line = network.routes[number]
         direction = line.directions[line.direction_at(offset)]
         "{line.name} {direction.name} {offset - direction.start}"
       }
@@ -107,9 +107,9 @@ test "a vehicle that turns round on a ring takes the route that goes round the o
   var directions = file.routes[town.ring].directions
   directions[0].path.reverse()
   file.routes.push(RouteEntry { name: "back", directions })
-  all = Network(file) catch e { panic("{e.reason}") }
+  network = Network(file) catch e { panic("{e.reason}") }
   fixes = [(0, 1200, -5000), (60, 1600, -5000), (120, 1300, -5000), (180, 900, -5000)]
-  expect drive(fixes, [town.ring, 3], all) == ["?", "ring round 1600", "off", "back round 7100"]
+  expect drive(fixes, [town.ring, 3], network) == ["?", "ring round 1600", "off", "back round 7100"]
 }
 
 test "one position ends a detour on a ring, even at the place where the ring begins, or past it" {
@@ -156,10 +156,10 @@ test "it makes no difference where a ring is drawn to begin" (seed: u32) {
 }
 
 test "a doubt that an earlier version saved is still followed" {
-  all = town.straight_road()
+  network = town.straight_road()
   fix = Fix { time: 0, point: town.at(5700) }
   status: Status = :on_route(Place { route: 0, offset: 5700 })
   upgraded = Track.upgrade(TrackV1 { fix, status, anchor: fix.point, doubt: 600 })
-  next = follow(all, [0], upgraded, Fix { time: 54, point: town.at(5400) })
-  expect state.revise(all, upgraded, next).last_place()?.offset == 6300
+  next = follow(network, [0], upgraded, Fix { time: 54, point: town.at(5400) })
+  expect state.revise(network, upgraded, next).last_place()?.offset == 6300
 }

@@ -86,10 +86,11 @@ test "one that's first heard on a spur may leave it either way" {
 
 test "a driver who keeps to the route is never reported, wherever it's first heard" (seed: u32) {
   var rng = random.new(seed)
-  all = made_up.towns[rng.below(made_up.towns.size)]
-  start = Step { time: -1500, metres: rng.below(all.routes[0].length) }
+  network = made_up.towns[rng.below(made_up.towns.size)]
+  start = Step { time: -1500, metres: rng.below(network.routes[0].length) }
   steps = made_up.steps_from(edit rng, start, [15, 90, 240, 600][rng.below(4)])
-  saved = driven(all, made_up.in_any_order(edit rng, made_up.positions(edit rng, all, steps, 10)))
-  expect alerts(all, saved) == []
-  expect not outcomes(all, saved).any(row => row.starts_with("bypassed"))
+  saved =
+    driven(network, made_up.in_any_order(edit rng, made_up.positions(edit rng, network, steps, 10)))
+  expect alerts(network, saved) == []
+  expect not outcomes(network, saved).any(row => row.starts_with("bypassed"))
 }

@@ -10,7 +10,7 @@ spec fn has_wait(waits: [Wait], route: Int, stop: Int) -> Bool {
 }
 
 // Lists the stops of one route, or of all of them, with the one that has waited longest first.
-pub fn longest_first(all: Network, saved: State, only: Size?, now: Int) -> List<Wait> {
+pub fn longest_first(network: Network, saved: State, only: Size?, now: Int) -> List<Wait> {
   // Only a visit that's served or confirmed ends a wait, and never one that a detour bypassed.
   claim every wait in result {
     if wait.last is some(service) { saved.has_service(wait.route, wait.stop, service) }
@@ -18,12 +18,12 @@ pub fn longest_first(all: Network, saved: State, only: Size?, now: Int) -> List<
 
   // It lists the stops that were asked for, and no others.
   claim every wait in result {
-    wait.route < all.routes.size
-      and wait.stop < all.routes[wait.route].stops.size
+    wait.route < network.routes.size
+      and wait.stop < network.routes[wait.route].stops.size
       and (only is none or only == wait.route)
   }
 
-  claim every route, line in all.routes {
+  claim every route, line in network.routes {
     if only is none or only == route {
       every stop in 0..line.stops.size { has_wait(result, route, stop) }
     }
@@ -39,10 +39,10 @@ pub fn longest_first(all: Network, saved: State, only: Size?, now: Int) -> List<
   }
 
   var waits = List<Wait>()
-  for route, line in all.routes {
+  for route, line in network.routes {
     if only is some(wanted) and wanted != route { continue }
     for stop in 0..line.stops.size {
-      waits.push(Wait { route, stop, last: saved.last_service(all, route, stop, now - window) })
+      waits.push(Wait { route, stop, last: saved.last_service(network, route, stop, now - window) })
     }
   }
 

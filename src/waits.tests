@@ -3,12 +3,12 @@ import ./helpers/town
 import ./helpers/tracker { report, Position }
 
 test "each route and direction has its own wait at a shared stop" {
-  all = town.routes()
+  network = town.routes()
   var saved = State()
-  report(edit saved, all, "KAA", [(0, 500, 0), (120, 1500, 0)])
+  report(edit saved, network, "KAA", [(0, 500, 0), (120, 1500, 0)])
   var at_market = List<Text>()
-  for wait in longest_first(all, saved, none, 120) {
-    line = all.routes[wait.route]
+  for wait in longest_first(network, saved, none, 120) {
+    line = network.routes[wait.route]
     stop = line.stops[wait.stop]
     if stop.name != "Market" { continue }
     served_by = wait.last?.vehicle else "-"
@@ -33,7 +33,7 @@ fn last_served(saved: State, ids: [Text], wait: Wait, since: Int) -> Int? {
 // any order, so that later ones take back stops that were counted.
 test "each stop has waited since its latest served visit in the last three hours" (seed: u32) {
   var rng = random.new(seed)
-  all = town.routes()
+  network = town.routes()
   ids: List<Text> = ["KAA", "KBB"]
   var reports = List<(Text, Position)>()
   for id in ids {
@@ -48,10 +48,10 @@ test "each stop has waited since its latest served visit in the last three hours
 
   rng.shuffle(edit reports)
   var saved = State()
-  for (id, position) in reports { report(edit saved, all, id, [position]) }
+  for (id, position) in reports { report(edit saved, network, id, [position]) }
 
   since = 30 * rng.below(40)
-  waits = longest_first(all, saved, none, since + 3 * 3600)
+  waits = longest_first(network, saved, none, since + 3 * 3600)
   expect waits.size == 25
   for wait in waits {
     expect wait.last?.time == last_served(saved, ids, wait, since)

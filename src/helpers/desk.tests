@@ -15,27 +15,28 @@ pub fn rows(listing: Str, from_column: Size = 0) -> List<Text> {
 }
 
 // The rows of ALERTS, such as "turnaround R out 4.6 4".
-pub fn alerts(all: Network, saved: State) -> List<Text> {
-  rows(listings.alerts(all, saved, none, 0), 2)
+pub fn alerts(network: Network, saved: State) -> List<Text> {
+  rows(listings.alerts(network, saved, none, 0), 2)
 }
 
 // The rows of V's HISTORY on the first route, such as "served out S0".
-pub fn outcomes(all: Network, saved: State) -> List<Text> {
-  rows(listings.history(all, saved, "V", 0), 1).map(row => row.replace(" {all.routes[0].name}", ""))
+pub fn outcomes(network: Network, saved: State) -> List<Text> {
+  rows(listings.history(network, saved, "V", 0), 1)
+    .map(row => row.replace(" {network.routes[0].name}", ""))
 }
 
 // The same with their times, such as "served out S0 -90".
-pub fn history(all: Network, saved: State) -> List<Text> {
-  (shown, calls) = (outcomes(all, saved), saved.calls(all, "V", -window))
+pub fn history(network: Network, saved: State) -> List<Text> {
+  (shown, calls) = (outcomes(network, saved), saved.calls(network, "V", -window))
   List.filled_by(calls.size, at => "{shown[at]} {calls[at].visit.time}")
 }
 
 // The rows of STOPS, such as "1.5 V R out S0".
-pub fn stops(all: Network, saved: State, now: Int = 0) -> List<Text> {
-  rows(listings.stops(all, waits.longest_first(all, saved, none, now), now))
+pub fn stops(network: Network, saved: State, now: Int = 0) -> List<Text> {
+  rows(listings.stops(network, waits.longest_first(network, saved, none, now), now))
 }
 
 // The whole of HOLDS, for `rows` or `cells` to take apart.
-pub fn holds_listing(all: Network, saved: State, now: Int) -> Text {
-  listings.holds(all, saved.reviews(all, none, now), now)
+pub fn holds_listing(network: Network, saved: State, now: Int) -> Text {
+  listings.holds(network, saved.reviews(network, none, now), now)
 }

@@ -48,9 +48,14 @@ pub fn steps_from(edit rng: random.Rng, start: Step, max_interval: Int) -> List<
 }
 
 // The positions that its tracker sends, with up to `error` metres of GPS error each way.
-pub fn positions(edit rng: random.Rng, all: Network, steps: [Step], error: Int) -> List<Position> {
+pub fn positions(
+  edit rng: random.Rng,
+  network: Network,
+  steps: [Step],
+  error: Int,
+) -> List<Position> {
   steps.map(step => {
-    point = all.routes[0].point_at(step.metres)
+    point = network.routes[0].point_at(step.metres)
     (east, north) = (rng.below(2 * error + 1) - error, rng.below(2 * error + 1) - error)
     (step.time, point.east + east, point.north + north)
   })

@@ -23,32 +23,32 @@ pub fn along(places: [(Int, Int)]) -> List<Position> {
 // Records one position, and leaves its receipt for the test to check.
 pub fn send(
   edit saved: State,
-  all: Network,
+  network: Network,
   id: Str,
   fix: Fix,
   now: Int? = none,
   allowed: List<Size>? = none,
 ) -> Receipt {
-  routes = allowed else List.filled_by(all.routes.size, at => Size(at))
-  saved.record(all, id, routes, fix, now else fix.time)
+  routes = allowed else List.filled_by(network.routes.size, at => Size(at))
+  saved.record(network, id, routes, fix, now else fix.time)
 }
 
 // Records positions in the order given, and expects each to be saved.
 pub fn report(
   edit saved: State,
-  all: Network,
+  network: Network,
   id: Str,
   positions: [Position],
   allowed: List<Size>? = none,
 ) {
   for position in positions {
-    expect send(edit saved, all, id, fix_at(position), allowed: allowed).is_saved()
+    expect send(edit saved, network, id, fix_at(position), allowed: allowed).is_saved()
   }
 }
 
 // The state once vehicle V, which works only the first route, has reported these positions.
-pub fn driven(all: Network, positions: [Position]) -> State {
+pub fn driven(network: Network, positions: [Position]) -> State {
   var saved = State()
-  report(edit saved, all, "V", positions, allowed: [0])
+  report(edit saved, network, "V", positions, allowed: [0])
   saved
 }

@@ -8,7 +8,7 @@ import ../sighting { Visit }
 import ../state { State }
 import ../track { Fix }
 
-const all = town.routes()
+const town_routes = town.routes()
 
 // A vehicle goes from corner to corner at a steady speed, on streets that run east or north.
 data Journey { corners: List<(Int, Int)>, metres_per_second: Int }
@@ -44,7 +44,7 @@ fn Journey.fixes(self, edit rng: random.Rng, max_interval: Int) -> List<Fix> {
 
 // Whether the vehicle really was at a visit's stop, within `slack` seconds of its time.
 fn Journey.bears_out(self, visit: Visit, slack: Int) -> Bool {
-  line = all.routes[visit.route]
+  line = town_routes.routes[visit.route]
   stop = line.point_at(line.stops[visit.stop].offset)
   for time in max(visit.time - slack, 0)..=visit.time + slack {
     (east, north) = @position(time) else break
@@ -70,12 +70,12 @@ fn deliver(fixes: [Fix]) -> State {
   var saved = State(), newest = -1
   for fix in fixes {
     location = saved.location("KAA")?.track
-    expect send(edit saved, all, "KAA", fix, now: max(newest, fix.time)).is_saved()
+    expect send(edit saved, town_routes, "KAA", fix, now: max(newest, fix.time)).is_saved()
     if fix.time <= newest { expect saved.location("KAA")?.track == location }
     newest = max(newest, fix.time)
     expect saved.location("KAA")?.track.fix.time == newest
     routes = [town.route_46, town.route_8, town.ring]
-    expect routes.sum(route => board.entries(all, saved, ["KAA"], route, newest).size) <= 1
+    expect routes.sum(route => board.entries(town_routes, saved, ["KAA"], route, newest).size) <= 1
   }
 
   saved
@@ -85,7 +85,7 @@ fn served(saved: State) -> List<Visit> {
   saved.trail("KAA", 0).flat_map(each => each.visits).filter(visit => visit.outcome is :served)
 }
 
-fn stop_name(visit: Visit) -> Text { all.routes[visit.route].stops[visit.stop].name }
+fn stop_name(visit: Visit) -> Text { town_routes.routes[visit.route].stops[visit.stop].name }
 
 fn alerts(saved: State) -> List<Text> {
   saved.trail("KAA", 0).filter_map(each => each.alert.map(alert => "{alert.kind.name}"))
@@ -170,7 +170,7 @@ test "after a detour, a stop is served only on the side that the vehicle drives"
     if heading * (east - 5000) > 200 { break }
   }
 
-  stops = all.routes[town.route_46].stops
+  stops = town_routes.routes[town.route_46].stops
   sides = Set.of(served(deliver(delayed(edit rng, fixes))).map(visit => visit.stop))
     .keys()
     .map(stop => "{stops[stop].name} {stops[stop].direction}")

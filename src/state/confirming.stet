@@ -22,7 +22,7 @@ spec fn State.has_call(self, vehicle: Str, route: Int, stop: Int, call: Call) ->
 // it. Refuses if there's no such row, or if it can't be confirmed.
 pub fn State.confirm(
   edit self,
-  all: Network,
+  network: Network,
   vehicle: Str,
   direction: Str,
   stop: Str,
@@ -31,9 +31,9 @@ pub fn State.confirm(
   claim identical(self, State { ..old self, confirmations: @confirmations })
   claim if fails { identical(self, old self) }
 
-  call = @calls(all, vehicle, now - window)
-      .last_where(each => all.routes[each.visit.route].is_named(each.visit.stop, direction, stop))
-    else fail :no_call
+  call = @calls(network, vehicle, now - window).last_where(
+    each => network.routes[each.visit.route].is_named(each.visit.stop, direction, stop)
+  ) else fail :no_call
   if not @may_confirm(vehicle, call) { fail :no_call }
 
   // A row that's served already is saved too, since a delayed position may put it in doubt.
@@ -67,18 +67,18 @@ fn State.may_confirm(self, vehicle: Str, call: Call) -> Bool {
 
 // The outcome that dispatchers are shown for a call in a vehicle's trail. A confirmation is laid
 // over a call only here.
-fn State.shown_outcome(self, all: Network, vehicle: Str, call: Call) -> Outcome {
+fn State.shown_outcome(self, network: Network, vehicle: Str, call: Call) -> Outcome {
   claim result == call.visit.outcome or (result is :served and not @is_cut_off(vehicle, call))
 
   if call.visit.outcome is :served or not @may_confirm(vehicle, call) { return call.visit.outcome }
-  is_confirmed = @confirmations.near(vehicle, call).any(given => @find_call(all, given) == call)
+  is_confirmed = @confirmations.near(vehicle, call).any(given => @find_call(network, given) == call)
   if is_confirmed { :served } else { call.visit.outcome }
 }
 
 // The call that a confirmation is for, wherever delayed positions have since put it. They may also
 // have shown that it can't be confirmed.
-fn State.find_call(self, all: Network, given: Confirmation) -> Call? {
-  @nearest_call(given) else @earlier_call(all.routes[given.route], given)
+fn State.find_call(self, network: Network, given: Confirmation) -> Call? {
+  @nearest_call(given) else @earlier_call(network.routes[given.route], given)
 }
 
 // The call between a confirmation's two positions. A short route may turn out to have had several.

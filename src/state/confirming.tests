@@ -8,9 +8,9 @@ import ../network { Network, RouteEntry, RoutesFile }
 const road = town.straight_road()
 
 // The time and outcome of each row of V's HISTORY that has this direction and stop.
-fn calls_at(saved: State, direction: Str, stop: Str, all: Network = road) -> List<Text> {
-  saved.calls(all, "V", -3 * 3600)
-    .filter(call => all.routes[0].is_named(call.visit.stop, direction, stop))
+fn calls_at(saved: State, direction: Str, stop: Str, network: Network = road) -> List<Text> {
+  saved.calls(network, "V", -3 * 3600)
+    .filter(call => network.routes[0].is_named(call.visit.stop, direction, stop))
     .map(call => "{call.visit.time} {call.visit.outcome.name}")
 }
 
@@ -46,10 +46,10 @@ test "a stop's name is compared word by word, and of two with one name the last 
   var file = town.straight_road_file()
   file.routes[0].directions[0].path[5].stop = "Far End"
   file.routes[0].directions[0].path[6].stop = " Far \t End"
-  all = Network(file)
-  var saved = driven(all, unseen_turn)
-  expect saved.confirm(all, "V", "out", "FarEnd", 0) fails :no_call
-  expect saved.confirm(all, "V", "out", "Far End", 0).time == -108
+  network = Network(file)
+  var saved = driven(network, unseen_turn)
+  expect saved.confirm(network, "V", "out", "FarEnd", 0) fails :no_call
+  expect saved.confirm(network, "V", "out", "Far End", 0).time == -108
 }
 
 test "a stop that was bypassed on a detour can't be confirmed, and nor can the lap's before it" {
@@ -68,10 +68,10 @@ test "a stop that was bypassed on a detour can't be confirmed, and nor can the l
 }
 
 test "a stop that a shortcut bypassed can't be confirmed" {
-  all = town.routes()
-  var saved = driven(all, [(-60, 2500, 0), (-30, 2800, 0), (0, 3200, 0)])
-  expect calls_at(saved, "out", "Estate", all) == ["-30 bypassed"]
-  expect saved.confirm(all, "V", "out", "Estate", 0) fails :no_call
+  network = town.routes()
+  var saved = driven(network, [(-60, 2500, 0), (-30, 2800, 0), (0, 3200, 0)])
+  expect calls_at(saved, "out", "Estate", network) == ["-30 bypassed"]
+  expect saved.confirm(network, "V", "out", "Estate", 0) fails :no_call
 }
 
 test "a stop that an early turnaround bypassed can be confirmed, and its alert stays as it was" {
@@ -147,9 +147,9 @@ test "a hold is served once the call at its own stop is confirmed" {
 // ## Delayed positions
 
 // V's call at back Far End is confirmed after these positions.
-fn confirmed(fixes: [Position], all: Network = road) -> State {
-  var saved = driven(all, fixes)
-  expect saved.confirm(all, "V", "back", "Far End", 0) succeeds
+fn confirmed(fixes: [Position], network: Network = road) -> State {
+  var saved = driven(network, fixes)
+  expect saved.confirm(network, "V", "back", "Far End", 0) succeeds
   saved
 }
 
@@ -248,30 +248,30 @@ fn short_road() -> Network {
 }
 
 test "if delayed positions show two laps where one was seen, only the nearer call is confirmed" {
-  all = short_road()
-  var saved = confirmed([(-560, 200, 0), (-500, 400, 0), (0, 200, 0)], all)
-  expect calls_at(saved, "back", "Far End", all) == ["-333 served"]
-  report(edit saved, all, "V", [(-100, 450, 0)])
+  network = short_road()
+  var saved = confirmed([(-560, 200, 0), (-500, 400, 0), (0, 200, 0)], network)
+  expect calls_at(saved, "back", "Far End", network) == ["-333 served"]
+  report(edit saved, network, "V", [(-100, 450, 0)])
   var asked_again = copy saved
-  expect asked_again.confirm(all, "V", "back", "Far End", 0).time == -72
+  expect asked_again.confirm(network, "V", "back", "Far End", 0).time == -72
 
   first_lap: List<Position> = [(-370, 250, 0), (-270, 100, 0), (-200, 250, 0)]
-  report(edit saved, all, "V", first_lap)
-  expect calls_at(saved, "back", "Far End", all) == ["-452 served", "-72 unconfirmed"]
-  report(edit asked_again, all, "V", first_lap)
-  expect calls_at(asked_again, "back", "Far End", all) == ["-452 served", "-72 served"]
+  report(edit saved, network, "V", first_lap)
+  expect calls_at(saved, "back", "Far End", network) == ["-452 served", "-72 unconfirmed"]
+  report(edit asked_again, network, "V", first_lap)
+  expect calls_at(asked_again, "back", "Far End", network) == ["-452 served", "-72 served"]
 }
 
 test "on a short ring, a call that a detour takes back doesn't pass its confirmation to the last lap's" {
   corners = [(0, 0, ""), (600, 0, ""), (600, 100, "Far End"), (0, 200, ""), (0, 0, "")]
-  all = Network(RoutesFile {
+  network = Network(RoutesFile {
     routes: [RouteEntry { name: "R", directions: [town.direction("back", corners)] }],
   })
 
-  var saved = confirmed([(-700, 100, 0), (-660, 300, 0), (-500, 150, 175), (0, 300, 150)], all)
-  expect calls_at(saved, "back", "Far End", all).map(call => call.ends_with(" served"))
+  var saved = confirmed([(-700, 100, 0), (-660, 300, 0), (-500, 150, 175), (0, 300, 150)], network)
+  expect calls_at(saved, "back", "Far End", network).map(call => call.ends_with(" served"))
     == [false, true]
-  earlier = calls_at(saved, "back", "Far End", all)[0]
-  report(edit saved, all, "V", [(-100, 300, 400)])
-  expect calls_at(saved, "back", "Far End", all) == [earlier]
+  earlier = calls_at(saved, "back", "Far End", network)[0]
+  report(edit saved, network, "V", [(-100, 300, 400)])
+  expect calls_at(saved, "back", "Far End", network) == [earlier]
 }

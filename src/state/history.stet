@@ -2,7 +2,7 @@
 part of state
 
 // A vehicle's calls from a time on, the oldest first. Each is a row of its HISTORY.
-pub fn State.calls(self, all: Network, vehicle: Str, since: Int) -> List<Call> {
+pub fn State.calls(self, network: Network, vehicle: Str, since: Int) -> List<Call> {
   trail = @trail(vehicle, since)
   var found = List<Call>()
   for at, each in trail {
@@ -13,7 +13,7 @@ pub fn State.calls(self, all: Network, vehicle: Str, since: Int) -> List<Call> {
         and next.visits.any(later => is_same_call(visit, later))
       if is_continued or visit.time < since { continue }
       seen_at = each.track.fix.time
-      outcome = @shown_outcome(all, vehicle, Call { visit, seen_at })
+      outcome = @shown_outcome(network, vehicle, Call { visit, seen_at })
       found.push(Call { visit: Visit { ..visit, outcome }, seen_at })
     }
   }

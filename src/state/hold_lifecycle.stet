@@ -4,7 +4,7 @@ part of state
 // Holds a vehicle at its holding stop. `minutes` is none if they weren't a whole number.
 pub fn State.give_hold(
   edit self,
-  all: Network,
+  network: Network,
   vehicle: Str,
   minutes: Int?,
   by: Str,
@@ -17,7 +17,7 @@ pub fn State.give_hold(
       and result.by == by
       and result.given == now
       and result.minutes == minutes
-      and hold.is_allowed(all.routes[result.from.route], result.stop, result.minutes)
+      and hold.is_allowed(network.routes[result.from.route], result.stop, result.minutes)
       and not (old @holds).is_held(vehicle, now)
   }
 
@@ -26,7 +26,7 @@ pub fn State.give_hold(
   :on_route(from) = known.track.status else fail :not_on_route
   if not known.track.is_fresh(now) { fail :not_on_route }
 
-  line = all.routes[from.route]
+  line = network.routes[from.route]
   since = known.track.fix.time
   stop = hold.holding_stop(line, from.offset, known.is_moving, now - since) else fail :no_stop
   if @holds.is_held(vehicle, now) { fail :already_held }
@@ -49,17 +49,17 @@ pub fn State.release_hold(edit self, vehicle: Str, now: Int) fails Refusal {
 pub fn State.lapse_holds(edit self, now: Int) { @holds.lapse_all(now) }
 
 // The holds that dispatchers can see, on one route or on all of them, the latest given first.
-pub fn State.reviews(self, all: Network, route: Size?, now: Int) -> List<Review> {
+pub fn State.reviews(self, network: Network, route: Size?, now: Int) -> List<Review> {
   var found = List<Review>()
   for (each, ending) in @holds.given_since(now - window, now) {
-    if route is none or route == each.from.route { found.push(@review(all, each, ending)) }
+    if route is none or route == each.from.route { found.push(@review(network, each, ending)) }
   }
 
   found
 }
 
 // What a hold's vehicle did in its span, as HISTORY shows it.
-pub fn State.review(self, all: Network, given: Hold, ending: Ending?) -> Review {
+pub fn State.review(self, network: Network, given: Hold, ending: Ending?) -> Review {
   (vehicle, until) = (given.vehicle, given.until(ending))
   var trail =
     @sightings.all().under(vehicle).from((vehicle, given.since)).through((vehicle, until)).values()
@@ -69,7 +69,7 @@ pub fn State.review(self, all: Network, given: Hold, ending: Ending?) -> Review 
   Review {
     hold: given,
     ending,
-    outcome: given.last_call(trail, until).map(call => @shown_outcome(all, vehicle, call)),
-    stood_seconds: given.stood_seconds(all.routes[given.from.route], trail, until),
+    outcome: given.last_call(trail, until).map(call => @shown_outcome(network, vehicle, call)),
+    stood_seconds: given.stood_seconds(network.routes[given.from.route], trail, until),
   }
 }

@@ -8,7 +8,9 @@ import ../network { Network }
 const road = town.straight_road()
 
 // V is driving, and is this far round the circuit at time 0.
-fn driving(offset: Int, all: Network = road) -> State { driven(all, along(town.driving(offset))) }
+fn driving(offset: Int, network: Network = road) -> State {
+  driven(network, along(town.driving(offset)))
+}
 
 // V is driving out at 4400, and at time 0 is held at 5000.
 fn held() -> State {
@@ -38,9 +40,9 @@ test "a vehicle can't be held on a route with no stops" {
     for edit point in direction.path { point.stop = none }
   }
 
-  all = Network(file)
-  var saved = driving(4400, all)
-  expect saved.give_hold(all, "V", none, "d1", 0) fails :no_stop
+  network = Network(file)
+  var saved = driving(4400, network)
+  expect saved.give_hold(network, "V", none, "d1", 0) fails :no_stop
 }
 
 test "a vehicle can be held for ten minutes at a terminus" {
@@ -152,13 +154,13 @@ test "a span ends at the lapse, and a backlog that arrives after that leaves the
 }
 
 test "a hold is missed if its vehicle changes route, whatever it serves there" {
-  all = town.routes()
+  network = town.routes()
   var saved = State()
   for at, point in [(200, 0), (600, 0), (2000, 400), (2000, 900)] {
-    if at == 2 { _ = saved.give_hold(all, "V", 1, "d1", 120) }
-    expect send(edit saved, all, "V", fix_at((120 * at, point.0, point.1))) is :current
+    if at == 2 { _ = saved.give_hold(network, "V", 1, "d1", 120) }
+    expect send(edit saved, network, "V", fix_at((120 * at, point.0, point.1))) is :current
   }
 
-  expect saved.reviews(all, town.route_46, 360)[0]
+  expect saved.reviews(network, town.route_46, 360)[0]
     is Review { ending: some(:moved_on(360)), outcome: none, .. }
 }

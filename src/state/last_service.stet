@@ -26,7 +26,7 @@ spec fn State.has_tracked_service(self, route: Int, stop: Int, service: Service)
 
 // The last time that any vehicle served a stop, unless that was before `since`. Of two at one time,
 // it's the vehicle whose name comes last.
-pub fn State.last_service(self, all: Network, route: Int, stop: Int, since: Int) -> Service? {
+pub fn State.last_service(self, network: Network, route: Int, stop: Int, since: Int) -> Service? {
   claim if result is some(service) { @has_service(route, stop, service) }
 
   var last = @last_tracked_service(route, stop, since)
@@ -36,7 +36,7 @@ pub fn State.last_service(self, all: Network, route: Int, stop: Int, since: Int)
     // A call is never later than its confirmation's `until`.
     to_beat = last else Service { vehicle: "", time: since }
     if given.until < to_beat.time { return false }
-    if @find_call(all, given) is some(call)
+    if @find_call(network, given) is some(call)
         and @may_confirm(given.vehicle, call)
         and (call.visit.time, given.vehicle) > (to_beat.time, to_beat.vehicle) {
       last = Service { vehicle: given.vehicle, time: call.visit.time }

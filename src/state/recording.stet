@@ -11,11 +11,11 @@ pub fn Receipt.is_saved(self) -> Bool { self is :current | :late | :repeat }
 
 // Whether a vehicle is on the same route as it was, and level with that place or up to half a lap
 // ahead. On a detour, it counts as being where it left the route.
-spec fn is_no_further_back(all: Network, was: Track, now: Track) -> Bool {
+spec fn is_no_further_back(network: Network, was: Track, now: Track) -> Bool {
   was.last_place() is some(from)
     and now.last_place() is some(to)
     and to.route == from.route
-    and all.routes.get(from.route) is some(line)
+    and network.routes.get(from.route) is some(line)
     and 2 * line.span(from.offset, to.offset) <= line.length
 }
 
@@ -23,7 +23,7 @@ spec fn is_no_further_back(all: Network, was: Track, now: Track) -> Bool {
 // the current location alone.
 pub fn State.record(
   edit self,
-  all: Network,
+  network: Network,
   vehicle: Str,
   allowed: [Size],
   fix: Fix,
@@ -39,8 +39,8 @@ pub fn State.record(
   claim if (old @locations).row(vehicle) is some(was) and was.track.status is not :unplaced {
     @locations.row(vehicle) is some(next)
       and (next == was
-        or is_no_further_back(all, was.track, next.track)
-        or next.track == track.follow(all, allowed, was.track, fix))
+        or is_no_further_back(network, was.track, next.track)
+        or next.track == track.follow(network, allowed, was.track, fix))
   }
 
   // A GPS fault doesn't move a vehicle that's on its route, even if its trail has it on a detour.
@@ -65,14 +65,14 @@ pub fn State.record(
   if fix.time < now - retention { return :too_old }
   if @sightings.has((vehicle, fix.time)) { return :repeat }
 
-  revised = @add_to_trail(all, vehicle, allowed, fix) else return :too_fast
+  revised = @add_to_trail(network, vehicle, allowed, fix) else return :too_fast
 
   // A corrected trail may take a jump that the location rules out, and then runs ahead of it.
   was_shown = @location(vehicle)?.track
   if was_shown is some(was) and (fix.time <= was.fix.time or was.rules_out(fix)) { return :late }
 
-  shown = next_location(all, allowed, was_shown, revised)
+  shown = next_location(network, allowed, was_shown, revised)
   @locations.put(vehicle, shown)
-  @holds.follow(all, vehicle, shown.track, now)
+  @holds.follow(network, vehicle, shown.track, now)
   :current
 }

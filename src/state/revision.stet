@@ -31,7 +31,7 @@ const max_corrections = 500
 // Returns none, and changes nothing, if the position before it shows that it's a GPS fault.
 fn State.add_to_trail(
   edit self,
-  all: Network,
+  network: Network,
   vehicle: Str,
   allowed: [Size],
   fix: Fix,
@@ -42,11 +42,11 @@ fn State.add_to_trail(
   previous_followed = previous?.followed()
   if previous_followed?.rules_out(fix) == true { return none }
 
-  followed = track.follow(all, allowed, previous_followed, fix)
-  next_revised = @correct_later(all, vehicle, allowed, followed)
-  added = sighting_to_save(all, previous_followed, followed, next_revised)
+  followed = track.follow(network, allowed, previous_followed, fix)
+  next_revised = @correct_later(network, vehicle, allowed, followed)
+  added = sighting_to_save(network, previous_followed, followed, next_revised)
   @sightings.insert((vehicle, fix.time), added)
-  @revise_earlier(all, vehicle, previous, added.track)
+  @revise_earlier(network, vehicle, previous, added.track)
   added
 }
 
@@ -55,7 +55,7 @@ fn State.add_to_trail(
 // Returns the revised track of the position after it, if there is one.
 fn State.correct_later(
   edit self,
-  all: Network,
+  network: Network,
   vehicle: Str,
   allowed: [Size],
   delayed: Track,
@@ -64,7 +64,7 @@ fn State.correct_later(
   while next?.followed() is some(was) {
     is_in_reach = followed.size <= max_corrections
     followed.push(
-      if is_in_reach { track.follow(all, allowed, followed.last(), was.fix) } else { was }
+      if is_in_reach { track.follow(network, allowed, followed.last(), was.fix) } else { was }
     )
     next = @first_after(vehicle, was.fix.time)
     if followed.last() == was { break }
@@ -73,7 +73,7 @@ fn State.correct_later(
   // Each is revised by the one after it, so they're saved newest first.
   var next_revised = next?.track
   for at in reverse 1..followed.size {
-    corrected = sighting_to_save(all, followed[at - 1], followed[at], next_revised)
+    corrected = sighting_to_save(network, followed[at - 1], followed[at], next_revised)
     next_revised = corrected.track
     @sightings.put((vehicle, corrected.track.fix.time), corrected)
   }
@@ -85,16 +85,16 @@ fn State.correct_later(
 // Each call that this brings to light lies between the positions that it was made between.
 fn State.revise_earlier(
   edit self,
-  all: Network,
+  network: Network,
   vehicle: Str,
   take previous: Sighting?,
   take next_revised: Track?,
 ) {
   while previous is some(was) {
     followed = was.followed()
-    if revise(all, followed, next_revised) == was.track { return }
+    if revise(network, followed, next_revised) == was.track { return }
     previous = @last_before(vehicle, followed.fix.time)
-    revised = sighting_to_save(all, previous?.followed(), followed, next_revised)
+    revised = sighting_to_save(network, previous?.followed(), followed, next_revised)
     next_revised = revised.track
     @sightings.put((vehicle, followed.fix.time), revised)
   }
@@ -102,14 +102,14 @@ fn State.revise_earlier(
 
 // A position's sighting, between its revised track and that of the position before it.
 pub fn sighting_to_save(
-  all: Network,
+  network: Network,
   previous_followed: Track?,
   followed: Track,
   next_revised: Track?,
 ) -> Sighting {
-  revised = revise(all, followed, next_revised)
-  previous_revised = previous_followed.map(previous => revise(all, previous, revised))
-  var seen = Sighting.from_tracks(all, previous_revised, revised)
+  revised = revise(network, followed, next_revised)
+  previous_revised = previous_followed.map(previous => revise(network, previous, revised))
+  var seen = Sighting.from_tracks(network, previous_revised, revised)
   if revised != followed { seen.unrevised = Box.of(followed) }
   seen
 }
@@ -117,28 +117,28 @@ pub fn sighting_to_save(
 // ## Revising one place
 
 // Where a vehicle must have been at one position, given where it was at the next.
-pub fn revise(all: Network, followed: Track, next_revised: Track?) -> Track {
+pub fn revise(network: Network, followed: Track, next_revised: Track?) -> Track {
   claim result.fix == followed.fix
 
   // A revision puts a position only on the route that it was on, or on one whose line it fits.
   claim result == followed
     or (result.status is :on_route(place)
-      and (all.routes[place.route].offsets_near(followed.fix.point).size > 0
+      and (network.routes[place.route].offsets_near(followed.fix.point).size > 0
         or (followed.status is :on_route(was) and was.route == place.route)))
 
   next = next_revised else return followed
-  place = place_from_doubt(all, followed, next)
-    else place_from_departure(all, followed, next)
+  place = place_from_doubt(network, followed, next)
+    else place_from_departure(network, followed, next)
     else return followed
-  track.placed(all, followed.fix, place)
+  track.placed(network, followed.fix, place)
 }
 
 // The nearest doubt that leads to the next track, if the vehicle's own place doesn't.
-fn place_from_doubt(all: Network, followed: Track, next: Track) -> Place? {
+fn place_from_doubt(network: Network, followed: Track, next: Track) -> Place? {
   :on_route(from) = followed.status else return none
   :on_route(to) = next.status else return none
   if followed.doubts.is_empty() or from.route != to.route { return none }
-  line = all.routes[from.route]
+  line = network.routes[from.route]
   if followed.metres_if_at(line, from.offset, to.offset, next.fix) is not none { return none }
   fits = followed.doubts.filter(
     doubt => followed.metres_if_at(line, from.offset + doubt, to.offset, next.fix) is not none
@@ -148,15 +148,15 @@ fn place_from_doubt(all: Network, followed: Track, next: Track) -> Place? {
 
 // A vehicle that had drawn away from a stop before it showed its direction was already on its way.
 // Placing it there gives the stop a leg that begins at it.
-fn place_from_departure(all: Network, followed: Track, next: Track) -> Place? {
+fn place_from_departure(network: Network, followed: Track, next: Track) -> Place? {
   Departure { place: stop, time } = try followed.departure
   :on_route(end) = next.status else return none
-  line = all.routes[end.route]
+  line = network.routes[end.route]
   leg = try sighting.find_leg(line, followed, next, end)
   if followed.status == :on_route(end.behind(line, leg.metres)) { return none }
 
   // It was on a pass that it could reach from the stop, and of those the nearest to its new place.
-  left = Fix { time, point: all.routes[stop.route].point_at(stop.offset) }
+  left = Fix { time, point: network.routes[stop.route].point_at(stop.offset) }
   (first, second) = (Move.between(left, followed.fix), Move.between(followed.fix, next.fix))
   sides = line.offsets_near(left.point)
   metres = line.offsets_near(followed.fix.point)
@@ -170,10 +170,15 @@ fn place_from_departure(all: Network, followed: Track, next: Track) -> Place? {
 
 // Where a vehicle is shown at its newest position, whose sighting in the trail is `revised`. If it
 // can't be moved there, it's followed from where it was shown.
-fn next_location(all: Network, allowed: [Size], was_shown: Track?, revised: Sighting) -> Location {
-  if was_shown is some(was) and not may_move_to(all, was, revised.track) {
-    followed = track.follow(all, allowed, was, revised.track.fix)
-    return location_at(Sighting.from_tracks(all, was, followed))
+fn next_location(
+  network: Network,
+  allowed: [Size],
+  was_shown: Track?,
+  revised: Sighting,
+) -> Location {
+  if was_shown is some(was) and not may_move_to(network, was, revised.track) {
+    followed = track.follow(network, allowed, was, revised.track.fix)
+    return location_at(Sighting.from_tracks(network, was, followed))
   }
 
   location_at(revised)
@@ -181,10 +186,10 @@ fn next_location(all: Network, allowed: [Size], was_shown: Track?, revised: Sigh
 
 // Whether a vehicle may be moved to where its trail puts it. That has to be on the same route, and
 // level or up to half a lap ahead, unless it has no place yet.
-fn may_move_to(all: Network, shown: Track, revised: Track) -> Bool {
+fn may_move_to(network: Network, shown: Track, revised: Track) -> Bool {
   from = shown.last_place() else return true
   to = revised.last_place() else return false
-  line = all.routes[from.route]
+  line = network.routes[from.route]
   to.route == from.route and line.ahead(from.offset, to.offset) <= line.length / 2
 }
 
