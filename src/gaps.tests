@@ -7,7 +7,6 @@ import ./helpers/tracker { send }
 import ./listings
 import ./network { Network }
 import ./route { Speed }
-import ./state { State }
 import ./track { Fix }
 
 // A position of (seconds, metres) for each minute.
@@ -94,20 +93,16 @@ fn Bus.time_at(self, metres: Int) -> Int? {
 }
 
 // The gap that the board should give, for a vehicle that's less than a lap behind another.
-fn true_gap(ahead: Bus, follower: Bus, usual_kmh: Speed) -> board.Gap {
+fn true_gap(ahead: Bus, follower: Bus, usual_kmh: Speed) -> Gap {
   (ahead_time, ahead_metres) = ahead.latest()
   (time, metres) = follower.latest()
   apart = ahead_metres - metres
-  estimate = board.Gap {
-    ahead: ahead.id,
-    seconds: apart * 18 / (5 * usual_kmh),
-    is_measured: false,
-  }
+  estimate = Gap { ahead: ahead.id, seconds: apart * 18 / (5 * usual_kmh), is_measured: false }
 
   passed = ahead.time_at(metres) else return estimate
   limit = apart * 72 / (5 * usual_kmh) + max(time - ahead_time, 0)
-  if time - passed > limit { return board.Gap { ..estimate, seconds: limit } }
-  board.Gap { ahead: ahead.id, seconds: max(time - passed, 0), is_measured: true }
+  if time - passed > limit { return Gap { ..estimate, seconds: limit } }
+  Gap { ahead: ahead.id, seconds: max(time - passed, 0), is_measured: true }
 }
 
 // The listing has the entries in their order, each with its gap to the nearest tenth of a minute.

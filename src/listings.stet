@@ -1,7 +1,8 @@
 // The tables that dispatchers read.
 import unicode
 import ./advice { Advice }
-import ./board { Entry, Gap }
+import ./board { Entry }
+import ./gaps { Gap }
 import ./hold { Review }
 import ./network { Network }
 import ./sighting { Visit }
