@@ -38,7 +38,7 @@ pub fn entries(network: Network, saved: State, ids: [Text], route: Size, now: In
 
   spec listed = result.map(entry => entry.runner)
   claim is_in_order(network.routes[route], saved, listed)
-  claim is_settled(network.routes[route], saved, listed, listed.size, -1)
+  claim is_settled(network.routes[route], saved, listed)
 
   // Each vehicle that's on the route has a gap, unless it's alone. Those on a detour have no part.
   spec serving = listed.filter(runner => runner.is_on_route())

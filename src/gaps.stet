@@ -1,6 +1,6 @@
 // The time between a vehicle and the one ahead of it, and whether that's too short or too long.
 import ./route { Route }
-import ./runner { lag, lead, Runner }
+import ./runner { Runner }
 import ./running_order { is_by_direction }
 import ./state { State }
 
@@ -8,7 +8,7 @@ import ./state { State }
 const max_slowdown = 4
 
 // A moving vehicle was with one that passed its place up to this many seconds after its position.
-const max_lag = 60
+const max_seconds_together = 60
 
 // A gap is measured if both vehicles were seen to pass one spot, and that time is within its limit.
 // Otherwise it comes from their distance, or is unknown and has no `seconds`.
@@ -80,10 +80,11 @@ spec fn is_as_timed(
 // Whether a vehicle was moving, and not at a terminus, and the one ahead was seen to pass its place
 // over a minute later. It has then most likely driven on, and nothing says how far.
 spec fn is_out_of_date(line: Route, saved: State, ahead: Runner, runner: Runner) -> Bool {
+  seen = runner.location.track.fix.time
   runner.location.is_moving
     and not line.is_terminus(runner.place.offset)
-    and lag(line, saved, ahead, runner) is some(seconds)
-    and seconds > 60
+    and ahead.passed_since(line, saved, runner.place, seen) is some(passed)
+    and passed - seen > 60
 }
 
 // Whether this is the gap from a vehicle to the one that it follows, of those that are `serving`.
@@ -123,10 +124,11 @@ pub fn gap_ahead(line: Route, saved: State, serving: [Runner], runner: Runner) -
   if serving.size == 1 { return none }
   ahead_at = find_followed(serving, at)
   ahead = serving[ahead_at]
+  seen = runner.location.track.fix.time
   if runner.location.is_moving
       and not line.is_terminus(runner.place.offset)
-      and lag(line, saved, ahead, runner) is some(seconds)
-      and seconds > max_lag {
+      and ahead.passed_since(line, saved, runner.place, seen) is some(passed)
+      and passed - seen > max_seconds_together {
     return Gap { ahead: ahead.id, seconds: none, is_measured: false }
   }
 
@@ -145,10 +147,12 @@ pub fn gap_ahead(line: Route, saved: State, serving: [Runner], runner: Runner) -
 // The seconds between two vehicles at a spot that both were seen to pass, if there is one.
 fn time_gap(line: Route, saved: State, ahead: Runner, runner: Runner, metres: Int) -> Int? {
   if metres >= line.length { return none }
+
+  // The spot is the place of whichever was last seen further back.
   seconds = if metres < 0 {
-    -(try lead(line, saved, runner, ahead))
+    (try runner.passed_on_its_way(line, saved, ahead.place)) - ahead.location.track.fix.time
   } else {
-    try lead(line, saved, ahead, runner)
+    runner.location.track.fix.time - try ahead.passed_on_its_way(line, saved, runner.place)
   }
 
   // It's negative if this one stood there as the other went by, so that they were together.

@@ -8,17 +8,19 @@ pub data Runner { id: Text, place: Place, direction: Size, location: Location }
 
 pub fn Runner.is_on_route(self) -> Bool { @location.track.status is :on_route(_) }
 
-// How many seconds before `behind` was at its place `beyond` passed there. Returns none unless
-// `beyond` was seen to drive through that place on its way to where it is now.
-pub fn lead(line: Route, saved: State, beyond: Runner, behind: Runner) -> Int? {
-  var metres_left = line.ahead(behind.place.offset, beyond.place.offset)
-  var passed: Int? = none
-  saved.walk_back(beyond.id, each => {
-    place = each.track.last_place() else return false
-    metres = line.ahead(behind.place.offset, place.offset)
+// ## Two searches of a vehicle's trail, each for the time at which it passed a place
 
-    // The distance grows if the vehicle skipped the place. Its lap before that doesn't count.
-    if place.route != behind.place.route or metres > metres_left + jitter { return false }
+// When it passed a place on its way to where it is now. Returns none unless it was seen to drive
+// through there. This is what orders two vehicles, and times the gap between them.
+pub fn Runner.passed_on_its_way(self, line: Route, saved: State, spot: Place) -> Int? {
+  var metres_left = line.ahead(spot.offset, @place.offset)
+  var passed: Int? = none
+  saved.walk_back(@id, each => {
+    place = each.track.last_place() else return false
+    metres = line.ahead(spot.offset, place.offset)
+
+    // The distance grows if the vehicle skipped the spot. Its lap before that doesn't count.
+    if place.route != spot.route or metres > metres_left + jitter { return false }
     metres_left = metres
     if each.leg is some(leg) and metres <= leg.metres {
       passed = leg.time_at(metres, each.track.fix.time)
@@ -27,20 +29,19 @@ pub fn lead(line: Route, saved: State, beyond: Runner, behind: Runner) -> Int? {
     passed is none
   })
 
-  behind.location.track.fix.time - try passed
+  passed
 }
 
-// How many seconds after a vehicle's latest position `other` was last seen to drive on from that
-// place. Unlike `lead`, this counts wherever `other` has gone since, and not while it's still
-// there.
-pub fn lag(line: Route, saved: State, other: Runner, runner: Runner) -> Int? {
-  since = runner.location.track.fix.time
+// When it was last seen to drive on from a place, by a position that's later than `since`. This
+// counts wherever it has gone since, and not while it's still there. It shows that a quiet vehicle
+// has been passed.
+pub fn Runner.passed_since(self, line: Route, saved: State, spot: Place, since: Int) -> Int? {
   var passed: Int? = none
-  saved.walk_back(other.id, each => {
+  saved.walk_back(@id, each => {
     if each.track.fix.time <= since { return false }
     if each.leg is some(leg) and each.track.status is :on_route(end) {
-      metres = line.ahead(runner.place.offset, end.offset)
-      if end.route == runner.place.route and 0 < metres <= leg.metres {
+      metres = line.ahead(spot.offset, end.offset)
+      if end.route == spot.route and 0 < metres <= leg.metres {
         passed = leg.time_at(metres, each.track.fix.time)
       }
     }
@@ -48,5 +49,5 @@ pub fn lag(line: Route, saved: State, other: Runner, runner: Runner) -> Int? {
     passed is none
   })
 
-  (try passed) - since
+  passed
 }

@@ -1,6 +1,6 @@
 // The order of a route's vehicles.
 import ./route { Route }
-import ./runner { lead, Runner }
+import ./runner { Runner }
 import ./state { State }
 
 // Whether a vehicle that was last seen further back along a direction is really in front. It was
@@ -10,8 +10,8 @@ spec fn is_unseen_leader(line: Route, saved: State, runner: Runner, beyond: Runn
     and runner.place.offset < beyond.place.offset
     and not line.is_terminus(runner.place.offset)
     and runner.location.is_moving
-    and lead(line, saved, beyond, runner) is some(seconds)
-    and seconds < 0
+    and beyond.passed_on_its_way(line, saved, runner.place) is some(passed)
+    and passed > runner.location.track.fix.time
 }
 
 pub spec fn is_by_direction(board: [Runner]) -> Bool {
@@ -41,17 +41,28 @@ pub spec fn is_in_order(line: Route, saved: State, board: [Runner]) -> Bool {
   }
 }
 
-// Whether none of the first `count` vehicles is next behind one that it leads. Those on a detour
-// are left out, and so is the one at `skip`.
-pub spec fn is_settled(line: Route, saved: State, board: [Runner], count: Int, skip: Int) -> Bool {
+// Whether no vehicle is next behind one that it leads. Those on a detour are left out.
+pub spec fn is_settled(line: Route, saved: State, board: [Runner]) -> Bool {
+  is_settled_so_far(line, saved, board, board.size, none)
+}
+
+// The same of the first `count` vehicles, without any at `moving`, which is on its way up to its
+// turn.
+spec fn is_settled_so_far(
+  line: Route,
+  saved: State,
+  board: [Runner],
+  count: Int,
+  moving: Int?,
+) -> Bool {
   every later in 0..min(count, board.size) {
     every at in 0..later {
-      if at != skip
-          and later != skip
+      if at != moving
+          and later != moving
           and board[at].is_on_route()
           and board[later].is_on_route()
           and is_unseen_leader(line, saved, board[later], board[at]) {
-        any between in at + 1..later { between != skip and board[between].is_on_route() }
+        any between in at + 1..later { between != moving and board[between].is_on_route() }
       }
     }
   }
@@ -62,17 +73,17 @@ pub spec fn is_settled(line: Route, saved: State, board: [Runner], count: Int, s
 pub fn put_in_order(edit runners: List<Runner>, line: Route, saved: State) {
   claim is_permutation(runners, old runners)
   claim is_in_order(line, saved, runners)
-  claim is_settled(line, saved, runners, runners.size, -1)
+  claim is_settled(line, saved, runners)
 
   runners.sort_by(runner => (runner.direction, -runner.place.offset, arrival_time(saved, runner)))
   for next in 1..runners.size {
     // Those before `next` are in their final order among themselves, and it's moved up to its turn.
-    invariant is_settled(line, saved, runners, next, -1)
+    invariant is_settled_so_far(line, saved, runners, next, moving: none)
 
     var at = next
     while at > 0 and moves_up(line, saved, runners[at], runners[..at]) {
       invariant is_in_order(line, saved, runners)
-      invariant is_settled(line, saved, runners, next + 1, at)
+      invariant is_settled_so_far(line, saved, runners, next + 1, moving: at)
       invariant every passed in at + 1..=next {
         not runners[passed].is_on_route() or runners[at].place.offset < runners[passed].place.offset
       }
@@ -114,6 +125,6 @@ fn came_through_first(line: Route, saved: State, runner: Runner, beyond: Runner)
     and runner.place.offset < beyond.place.offset
     and not line.is_terminus(runner.place.offset)
     and runner.location.is_moving
-    and lead(line, saved, beyond, runner) is some(seconds)
-    and seconds < 0
+    and beyond.passed_on_its_way(line, saved, runner.place) is some(passed)
+    and passed > runner.location.track.fix.time
 }

@@ -36,7 +36,9 @@ fn State.add_to_trail(
   allowed: [Size],
   fix: Fix,
 ) -> Sighting? {
-  claim if result is not none { @sightings.row((vehicle, fix.time)) is not none }
+  claim if result is some(added) {
+    added.track.fix == fix and @sightings.row((vehicle, fix.time)) is not none
+  }
 
   previous = @last_before(vehicle, fix.time)
   previous_followed = previous?.followed()
