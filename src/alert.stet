@@ -5,7 +5,8 @@ import ./track { max_silence, Place, Track }
 // A shortcut is a detour that no position was sent from.
 pub type Kind = detour | rejoined | shortcut | turnaround | route_change
 
-// `left` is the vehicle's last place before it happened, and `skipped_metres` begin there.
+// `left` is the vehicle's last place before it happened, and `skipped_metres` begin there. Those
+// are only saved, since ALERTS counts the sighting's bypassed stops.
 pub data Alert { kind: Kind, left: Place, skipped_metres: Int = 0 }
 
 // `skipped` is what the vehicle skipped between the two tracks.

@@ -23,8 +23,7 @@ pub fn Confirmation.new(vehicle: Str, call: Call, before: Track?, until: Int) ->
   Confirmation { vehicle, route, stop, time, since, until, from: before?.last_place() }
 }
 
-// The vehicle, the route, the stop, `until` and the time, so that a stop's are together and in
-// order.
+// The vehicle, the route, the stop, `until` and the time. So a stop's are together, and in order.
 type ConfirmationKey = (Text, Int, Int, Int, Int)
 
 fn Confirmation.key(self) -> ConfirmationKey { (@vehicle, @route, @stop, @until, @time) }

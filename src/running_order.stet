@@ -46,8 +46,7 @@ pub spec fn is_settled(line: Route, saved: State, board: [Runner]) -> Bool {
   is_settled_so_far(line, saved, board, board.size, none)
 }
 
-// The same of the first `count` vehicles, without any at `moving`, which is on its way up to its
-// turn.
+// The same of the first `count` vehicles, without any at `moving`, which is still on its way up.
 spec fn is_settled_so_far(
   line: Route,
   saved: State,

@@ -50,8 +50,7 @@ pub fn find(line: Route, before: Track, fix: Fix, end: Place, driven: Int) -> Sk
     none
   }
 
-  // It can't have kept to the line, so it turned back or went round, unless it's back where it
-  // left.
+  // If it can't have kept to the line, and isn't back near where it left, it turned or went round.
   entry = end.offset - driven
   if could_drive is none
       and fix.time - before.fix.time <= max_silence
@@ -90,9 +89,8 @@ fn is_early_turn(line: Route, left: Int, entry: Int, was_on_route: Bool) -> Bool
 }
 
 // The stops in the metres that a vehicle skipped from its last place, before those that it drove.
-// It was seen at both ends, so a stop at either is left out. But if only one position had put it at
-// that last place, a stop there has no visit yet, so it's included unless the leg comes round to
-// it.
+// It was seen at both ends, so a stop at either is left out. The exception is a last place that a
+// single position gave it, where a stop has no visit yet, unless the leg comes round to it again.
 pub fn stops(line: Route, before: Track, skipped: Int, driven: Int) -> List<Size> {
   require 0 <= skipped < line.length
   claim every at in result {

@@ -31,9 +31,11 @@ pub fn State.confirm(
   claim identical(self, State { ..old self, confirmations: @confirmations })
   claim if fails { identical(self, old self) }
 
-  call = @calls(network, vehicle, now - window).last_where(
-    each => network.routes[each.visit.route].is_named(each.visit.stop, direction, stop)
-  ) else fail :no_call
+  history = @calls(network, vehicle, now - window)
+  call = history.last_where(each => {
+    network.routes[each.visit.route].is_named(each.visit.stop, direction, stop)
+  }) else fail :no_call
+
   if not @may_confirm(vehicle, call) { fail :no_call }
 
   // A row that's served already is saved too, since a delayed position may put it in doubt.
@@ -65,8 +67,8 @@ fn State.may_confirm(self, vehicle: Str, call: Call) -> Bool {
 
 // ## Finding a confirmation's call
 
-// The outcome that dispatchers are shown for a call in a vehicle's trail. A confirmation is laid
-// over a call only here.
+// The outcome that dispatchers are shown for a call in a vehicle's trail. HISTORY and HOLDS both
+// get it from here.
 fn State.shown_outcome(self, network: Network, vehicle: Str, call: Call) -> Outcome {
   claim result == call.visit.outcome or (result is :served and not @is_cut_off(vehicle, call))
 
