@@ -81,7 +81,7 @@ fn erratic_fixes(edit rng: random.Rng) -> List<Fix> {
   arrivals.sorted_by(arrival => arrival.0).map(arrival => arrival.1)
 }
 
-// Where a new position should put a vehicle, in the words of NOTES.md.
+// Where a new position should put a vehicle, in the words of "Delayed positions" in NOTES.md.
 fn expected_after(last: Track, corrected: Track, fix: Fix) -> Track {
   from = last.last_place() else return corrected
   if corrected.last_place() is some(to) and (to.offset - from.offset + 12_000) % 12_000 <= 6000 {
