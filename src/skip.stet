@@ -56,7 +56,6 @@ pub fn find(line: Route, before: Track, fix: Fix, end: Place, driven: Int) -> Sk
       and fix.time - before.fix.time <= max_silence
       and line.ahead(entry, left.offset) > max_step_back {
     metres = line.ahead(left.offset, entry)
-    proof route.spans_add_up(line, left.offset, entry, end.offset)
     if is_early_turn(line, left.offset, entry, was_on_route) {
       return Skip { cause: :turned_early, metres }
     }
